@@ -1,0 +1,32 @@
+// broker --config FILE --subscribers HOST:PORT
+//
+// Takes readings from redundant sensors, and forwards those of the one that it trusts.
+
+import cli
+import net
+import tasks
+import server/listener
+import ./measurement
+import ./state { Shared }
+import ./subscribers
+
+data Options is cli.Cli {
+  config: cli.File,          // a JSON file that lists the measurements
+  subscribers: net.Address,  // where displays connect, over TCP
+}
+
+// The exit code is 2 for a bad option or config, and 1 for any other failure.
+fn main() {
+  options = cli.read<Options>("broker")
+  with Shared = state.new(measurement.load_all(options.config.path())) {
+    has_listened = listener.serve(
+      options.subscribers.host,
+      options.subscribers.port,
+      subscribers.options,
+      port => Console.line("listening on {options.subscribers.line_with_port(port)}"),
+      connection => subscribers.handle_connection(edit connection),
+      subscribers.send_goodbye,
+    )
+    if not has_listened { tasks.quit(1) }
+  }
+}

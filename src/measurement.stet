@@ -1,0 +1,24 @@
+// The operator's config file, which lists the measurements.
+import json { Json }
+import settings
+import ./name { Name }
+
+pub data Measurement is Json { name: Name }
+
+data Config is Json { measurements: List<Measurement> }
+
+pub fn load_all(file: Path) -> List<Measurement> {
+  Config { measurements } = settings.json_file<Config>(file)
+  if measurements.is_empty() {
+    fail settings.invalid("--config", "it lists no measurements")
+  }
+
+  var names = Set<Text>()
+  for measurement in measurements {
+    if not names.add(measurement.name) {
+      fail settings.invalid("--config", "it lists {measurement.name} twice")
+    }
+  }
+
+  measurements
+}
