@@ -3,7 +3,7 @@ import server/scenarios { checkpoint, run_command, send_sigterm, write_bytes }
 
 with scenarios
 
-const vessel = `{"measurements": [{"name": "heading"}, {"name": "depth"}]}`
+const vessel: [u8] = embed "../demo/vessel.json"
 
 fn with_broker(scenario: fn()) {
   scenarios.run(
@@ -36,11 +36,12 @@ test "a line that isn't a command closes the connection" {
 }
 
 test "a bad config stops the broker, with the reason" {
+  depth = `{"name": "depth", "scale": "linear"}`
   (measurements, reason) = each(
     ("", "no measurements"),
-    (`{"name": "depth"}, {"name": "depth"}`, "twice"),
-    (`{"name": "pipe tension"}`, "letters"),
-    (`{"name": "depth", "tolerence": 1}`, "isn't allowed here"),
+    ("{depth}, {depth}", "twice"),
+    (depth.replace("depth", "water depth"), "letters"),
+    (depth.replace("scale", "scales"), "isn't allowed here"),
   )
   config = "\{\"measurements\": [{measurements}]}"
   scenarios.run(main, autostart: false, files: [("bad.json", config)], () => {

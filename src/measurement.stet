@@ -2,8 +2,9 @@
 import json { Json }
 import settings
 import ./name { Name }
+import ./value { Scale }
 
-pub data Measurement is Json { name: Name }
+pub data Measurement is Json { name: Name, scale: Scale }
 
 data Config is Json { measurements: List<Measurement> }
 

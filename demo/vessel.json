@@ -1,0 +1,7 @@
+{
+  "measurements": [
+    {"name": "heading", "scale": "compass"},
+    {"name": "depth", "scale": "linear"},
+    {"name": "tension", "scale": "linear"}
+  ]
+}

@@ -1,0 +1,17 @@
+// What subscribers are told about a measurement.
+import ./name { Name }
+import ./value { Value }
+
+pub type Event = switch(previous: Name?, next: Name?) | reading(sensor: Name, value: Value)
+
+// Returns the line that subscribers get for the event at `position` of a measurement's stream.
+pub fn Event.line(self, measurement: Name, position: Int) -> Text {
+  place = "{measurement} {position}"
+  match self {
+    :switch(previous, next) => "switch {place} {previous else "-"} {next else "-"}\n"
+    :reading(sensor, value) => "reading {place} {sensor} {value.text().without_trailing_zeros()}\n"
+  }
+}
+
+expect Event.switch(none, "gyro1").line("heading", 1) == "switch heading 1 - gyro1\n"
+expect Event.reading("gyro1", 350).line("heading", 2) == "reading heading 2 gyro1 350\n"
