@@ -1,29 +1,69 @@
 // These tests run the real main on a simulated network and clock.
-import server/scenarios { checkpoint, run_command, send_sigterm, write_bytes }
+import server/scenarios { checkpoint, run_command, send_sigterm, udp_connect_to, write_bytes }
 
 with scenarios
 
 const vessel: [u8] = embed "../demo/vessel.json"
 
+const addresses = "--sensors 127.0.0.1:8091 --subscribers 127.0.0.1:8090"
+
 fn with_broker(scenario: fn()) {
   scenarios.run(
     main,
-    settings: ["--config", "vessel.json", "--subscribers", "127.0.0.1:8090"],
+    settings: "--config vessel.json {addresses}".words().list(),
     files: [("vessel.json", vessel)],
-    scenario,
+    () => {
+      udp_connect_to("sensors", 8091)
+      scenario()
+    },
   )
 }
+
+fn publish(datagram: Str) { _ = write_bytes("sensors", datagram, 1ms) }
 
 // Sends text on a display's connection, and returns the lines that have arrived 100 ms later.
 fn send(display: Str, text: Str) -> List<Text> {
   write_bytes(display, text, 100ms).bytes().utf8_lossy().lines().map(line => "{line}")
 }
 
+fn receive(display: Str) -> List<Text> { send(display, "") }
+
 test "a display can subscribe to the measurements in the config" {
   with_broker(() => {
     expect send("bridge", "subscribe wind\n") == ["error unknown-measurement"]
     expect send("bridge", "subscribe heading\r\nsubscribe depth\n")
       == ["following heading 0 -", "following depth 0 -"]
+    expect send("bridge", "subscribe depth\n") == ["error already-subscribed"]
+  })
+}
+
+test "displays get the same numbered lines, and a late one is told where it starts" {
+  with_broker(() => {
+    _ = send("bridge", "subscribe heading\n")
+    publish("heading spare 2 1000 1 359.5")
+    publish("depth sounder 1 1000 1 812")
+    expect receive("bridge") == ["switch heading 1 - spare", "reading heading 2 spare 359.5"]
+    expect send("survey", "subscribe heading\n") == ["following heading 2 spare"]
+
+    publish("heading gyro 1 1000 1 0.25")
+    publish("heading spare 2 1000 2 359.6")
+    lines = receive("bridge")
+    expect lines == ["switch heading 3 spare gyro", "reading heading 4 gyro 0.25"]
+    expect receive("survey") == lines
+  })
+}
+
+test "a bad datagram is logged, within a limit, and changes nothing" {
+  with_broker(() => {
+    _ = send("bridge", "subscribe heading\n")
+    since = checkpoint()
+    publish("wind vane 1 1000 1 12")
+    publish("heading gyro 1 1000 1 511")
+    for _ in 0..100 { publish("$HEHDT,274.07,T*03") }
+
+    expect receive("bridge") == []
+    expect since.was_logged("no such measurement") and since.was_logged("from 0 to 360")
+    expect since.was_logged("expected MEASUREMENT") and since.log_lines().size < 40
   })
 }
 
@@ -46,7 +86,7 @@ test "a bad config stops the broker, with the reason" {
   config = "\{\"measurements\": [{measurements}]}"
   scenarios.run(main, autostart: false, files: [("bad.json", config)], () => {
     since = checkpoint()
-    _ = run_command("--config bad.json --subscribers 127.0.0.1:8090")
+    _ = run_command("--config bad.json {addresses}")
     expect since.exit_codes() == [2] and since.was_logged(reason)
   })
 }

@@ -1,17 +1,63 @@
-// The state that publishers and subscribers share.
-import shared_state { SharedState, Table, Visitor }
+// The state that publishers and subscribers share. A panel and its stream change together, so a
+// new subscriber's summary is always exactly that of the position where it starts reading.
+import shared_state { SharedState, Table, Tx, Visitor }
+import tasks
+import ./event { Event }
 import ./measurement { Measurement }
+import ./panel { Panel }
+import ./report { Report }
+import ./stream { Stream, TooFarBehind }
 
 pub shared port Shared = SharedState<State>
 
-pub type State { measurements: Table<Text, Measurement> = Table() }
+// Wakes the subscribers when there may be something to send.
+pub const news = tasks.Notify.new()
 
-fn State.visit_tables(edit self, edit visitor: Visitor) { @measurements.visit(edit visitor) }
+pub type State { channels: Table<Text, Channel> = Table() }
+
+type Channel { panel: Panel, stream: Stream }
+
+// Lines for a subscriber, and the position in the stream that they bring it to.
+pub data Update { lines: Text, position: Int }
+
+pub data UnknownMeasurement {}
+
+fn State.visit_tables(edit self, edit visitor: Visitor) {
+  @channels.visit_with_rows(edit visitor, Channel.visit_tables)
+}
+
+fn Channel.visit_tables(edit self, edit visitor: Visitor) { @stream.visit_tables(edit visitor) }
 
 pub fn new(measurements: [Measurement]) -> SharedState<State> {
   var state = State {}
-  for measurement in measurements { state.measurements.put(measurement.name, measurement) }
+  for each in measurements {
+    state.channels.put(each.name, Channel { panel: Panel(each), stream: Stream(each.name) })
+  }
+
   shared_state.new(state, State.visit_tables)
 }
 
-pub fn State.has_measurement(self, name: Str) -> Bool { @measurements.has(name) }
+pub fn State.receive(edit self, edit tx: Tx, report: Report) {
+  edit channel = @channels.get_to_edit(report.measurement) else fail UnknownMeasurement {}
+  channel.publish(edit tx, channel.panel.receive(report))
+}
+
+fn Channel.publish(edit self, edit tx: Tx, events: [Event]) {
+  for event in events { @stream.add(event) }
+
+  if not events.is_empty() { tx.wake_all(news) }
+}
+
+// Returns how things stand, for a new subscriber.
+pub fn State.summary(self, name: Str) -> Update? {
+  Channel { panel, stream } = try @channels.get(name)
+  lines = "following {name} {stream.position} {panel.source else "-"}\n"
+  Update { lines, position: stream.position }
+}
+
+pub fn State.position(self, name: Str) -> Int { @channels.at(name).stream.position }
+
+pub fn State.update_after(self, name: Str, seen: Int) -> Update fails TooFarBehind {
+  stream = @channels.at(name).stream
+  Update { lines: stream.lines_after(seen), position: stream.position }
+}

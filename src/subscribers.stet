@@ -4,6 +4,7 @@ import shared_state
 import tasks
 import server/listener
 import ./state { Shared }
+import ./stream { TooFarBehind }
 
 const max_line_size = 256
 
@@ -19,18 +20,48 @@ fn parse_subscribe(line: [u8]) -> Text? {
   name
 }
 
+// `seen` is the position of the last line that was sent, for each measurement that it follows.
+type Subscriber { seen: Map<Text, Int> = Map() }
+
+// Returns the reply.
+fn Subscriber.subscribe(edit self, name: Str) -> Text {
+  // A second summary would skip the lines that are waiting to be sent.
+  if @seen.has(name) { return "error already-subscribed\n" }
+  summary = shared_state.read(Shared, state => state.summary(name))
+    else return "error unknown-measurement\n"
+  @seen[name] = summary.position
+  summary.lines
+}
+
+fn Subscriber.has_news(self) -> Bool {
+  shared_state.read(Shared, state => @seen.any((name, seen) => state.position(name) > seen))
+}
+
+fn Subscriber.send_news(edit self, edit connection: listener.Connection) {
+  for name, edit seen in @seen {
+    update = shared_state.read(Shared, state => state.update_after(name, seen))
+    connection.send(update.lines)
+    seen = update.position
+  }
+}
+
 pub fn handle_connection(edit connection: listener.Connection) {
+  var subscriber = Subscriber {}
   loop {
+    subscriber.send_news(edit connection) catch TooFarBehind(_) {
+      return connection.send("error too-slow\n")
+    }
+
     connection.mark_idle()
-    line = connection.read_line(max_line_size)
+    line =
+      connection.read_line_or(max_line_size, state.news, () => subscriber.has_news()) else continue
 
     // A bad line closes the connection, since the client may be speaking some other protocol.
     name = parse_subscribe(line) else return connection.send("error bad-command\n")
-    if shared_state.read(Shared, state => state.has_measurement(name)) {
-      connection.send("following {name} 0 -\n")
-    } else {
-      connection.send("error unknown-measurement\n")
-    }
+    connection.send(subscriber.subscribe(name))
+
+    // From now on it may only listen. If it dies, a write to it times out.
+    if not subscriber.seen.is_empty() { connection.idle_timeout = forever }
   }
 }
 
