@@ -1,13 +1,18 @@
 // What subscribers are told about a measurement.
 import ./name { Name }
+import ./sensor { Standing }
 import ./value { Value }
 
-pub type Event = switch(previous: Name?, next: Name?) | reading(sensor: Name, value: Value)
+pub type Event =
+  | status(sensor: Name, standing: Standing)
+  | switch(previous: Name?, next: Name?)
+  | reading(sensor: Name, value: Value)
 
 // Returns the line that subscribers get for the event at `position` of a measurement's stream.
 pub fn Event.line(self, measurement: Name, position: Int) -> Text {
   place = "{measurement} {position}"
   match self {
+    :status(sensor, standing) => "sensor {place} {sensor} {standing.name}\n"
     :switch(previous, next) => "switch {place} {previous else "-"} {next else "-"}\n"
     :reading(sensor, value) => "reading {place} {sensor} {value.text().without_trailing_zeros()}\n"
   }

@@ -32,7 +32,7 @@ fn main() {
       port => Console.line("listening on {options.subscribers.line_with_port(port)}"),
       connection => subscribers.handle_connection(edit connection),
       subscribers.send_goodbye,
-      background: () => publishers.serve(socket),
+      background: () => tasks.cancel_when(() => publishers.serve(socket), publishers.watch),
     )
     if not has_listened { tasks.quit(1) }
   }

@@ -1,5 +1,7 @@
 // These tests run the real main on a simulated network and clock.
-import server/scenarios { checkpoint, run_command, send_sigterm, udp_connect_to, write_bytes }
+import server/scenarios {
+  checkpoint, move_clock, run_command, send_sigterm, udp_connect_to, wait, write_bytes,
+}
 
 with scenarios
 
@@ -42,14 +44,35 @@ test "displays get the same numbered lines, and a late one is told where it star
     _ = send("bridge", "subscribe heading\n")
     publish("heading spare 2 1000 1 359.5")
     publish("depth sounder 1 1000 1 812")
-    expect receive("bridge") == ["switch heading 1 - spare", "reading heading 2 spare 359.5"]
-    expect send("survey", "subscribe heading\n") == ["following heading 2 spare"]
+    expect receive("bridge") == [
+      "sensor heading 1 spare trusted",
+      "switch heading 2 - spare",
+      "reading heading 3 spare 359.5",
+    ]
+    expect send("survey", "subscribe heading\n")
+      == ["following heading 3 spare", "sensor heading 3 spare trusted"]
 
     publish("heading gyro 1 1000 1 0.25")
     publish("heading spare 2 1000 2 359.6")
     lines = receive("bridge")
-    expect lines == ["switch heading 3 spare gyro", "reading heading 4 gyro 0.25"]
+    expect lines == [
+      "sensor heading 4 gyro trusted",
+      "switch heading 5 spare gyro",
+      "reading heading 6 gyro 0.25",
+    ]
     expect receive("survey") == lines
+  })
+}
+
+test "displays are told of a silence when no sensor is reporting, whatever the date does" {
+  with_broker(() => {
+    publish("depth sounder 1 1000 1 812")
+    _ = send("bridge", "subscribe depth\n")
+    move_clock(each(1h, -1h))
+    wait(2500ms)
+    expect receive("bridge") == []
+    wait(500ms)
+    expect receive("bridge") == ["sensor depth 4 sounder silent", "switch depth 5 sounder -"]
   })
 }
 

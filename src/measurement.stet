@@ -4,7 +4,11 @@ import settings
 import ./name { Name }
 import ./value { Scale }
 
-pub data Measurement is Json { name: Name, scale: Scale }
+type Milliseconds = Int where 1 <= it <= 86_400_000
+
+pub data Measurement is Json { name: Name, scale: Scale, probation_ms: Milliseconds = 10_000 }
+
+pub fn Measurement.probation(self) -> Duration { Duration.from_ms(@probation_ms) }
 
 data Config is Json { measurements: List<Measurement> }
 

@@ -11,6 +11,7 @@ pub type Panel {
   pub readonly measurement: Measurement,
   pub readonly sensors: List<Sensor> = [],  // in the order that they were first heard
   pub readonly source: Name? = none,
+  first_heard_at: MonotonicTime? = none,
 }
 
 pub table Refusal  | reason: Literal {
@@ -22,29 +23,66 @@ pub table Refusal  | reason: Literal {
 pub fn Panel.new(measurement: Measurement) -> Panel { Panel { measurement } }
 
 // Takes a sensor's report, and returns what subscribers have to be told.
-pub fn Panel.receive(edit self, report: Report) -> List<Event> fails Refusal {
-  if not @measurement.scale.allows(report.value) { fail :out_of_range }
+pub fn Panel.receive(edit self, report: Report, now: MonotonicTime) -> List<Event> fails Refusal {
+  if @refusal(report, now) is some(refusal) { fail refusal }
+
+  // A late report mustn't hide the silence before it, even if no timer has noticed that yet.
+  var events = @review(now)
   if edit @sensors.first_where(sensor => sensor.name == report.sensor) is some(sensor) {
-    if sensor.has_passed(report) { fail :out_of_order }
-    sensor.hear(report)
+    sensor.hear(report, now)
   } else {
-    if @sensors.size >= max_sensors { fail :too_many_sensors }
-    @sensors.push(Sensor(report))
+    events.push(@admit(report, now))
   }
 
+  events.append(@review(now))
+  if @source == report.sensor { events.push(:reading(report.sensor, report.value)) }
+  events
+}
+
+fn Panel.refusal(self, report: Report, now: MonotonicTime) -> Refusal? {
+  if not @measurement.scale.allows(report.value) { return :out_of_range }
+  if @sensors.first_where(sensor => sensor.name == report.sensor) is some(sensor) {
+    if sensor.has_passed(report, now) { return :out_of_order }
+  } else if @sensors.size >= max_sensors {
+    return :too_many_sensors
+  }
+
+  none
+}
+
+// The first sensors are trusted at once, so that displays aren't blank after a start. One that
+// joins later may be a failed sensor under a new name, so it serves a probation.
+fn Panel.admit(edit self, report: Report, now: MonotonicTime) -> Event {
+  first_heard_at = @first_heard_at else now
+  @first_heard_at = first_heard_at
+  sensor = Sensor(report, now, is_trusted: now - first_heard_at < @measurement.probation())
+  @sensors.push(sensor)
+  status_of(sensor)
+}
+
+// Judges every sensor as of `now`, chooses the source, and returns what has changed.
+pub fn Panel.review(edit self, now: MonotonicTime) -> List<Event> {
   var events = List<Event>()
+  for edit sensor in @sensors {
+    before = sensor.standing
+    sensor.update_standing(now, @measurement.probation())
+    if sensor.standing != before { events.push(status_of(sensor)) }
+  }
+
   best = choose_source(@sensors, @source)
   if best != @source {
     events.push(:switch(@source, best))
     @source = best
   }
 
-  if @source == report.sensor { events.push(:reading(report.sensor, report.value)) }
   events
 }
 
+pub fn status_of(sensor: Sensor) -> Event { :status(sensor.name, sensor.standing) }
+
 // Between equal ranks the current source stays, so that displays don't switch for nothing.
 fn choose_source(sensors: [Sensor], current: Name?) -> Name? {
-  best = try sensors.min_by(sensor => (sensor.rank, current != sensor.name))
+  trusted = sensors.filter(sensor => sensor.standing is :trusted)
+  best = try trusted.min_by(sensor => (sensor.rank, current != sensor.name))
   best.name
 }

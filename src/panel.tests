@@ -1,9 +1,15 @@
+import ./sensor { Standing }
 import ./value { Value }
 
-const heading = Measurement { name: "heading", scale: :compass }
+const heading = Measurement { name: "heading", scale: :compass, probation_ms: 1000 }
 
-// A panel with the sensors a, b, c and so on, whose ranks are 1, 2, 3 unless a test gives others.
-type Rig { panel: Panel = Panel(heading), sequence: u64 = 0 }
+// A panel and a clock. The sensors a, b, c and so on have the ranks 1, 2, 3, and promise a report
+// every 100 ms, unless a test says otherwise.
+type Rig {
+  panel: Panel = Panel(heading),
+  now: MonotonicTime = MonotonicTime.distant_past(),
+  sequence: u64 = 0,
+}
 
 fn Rig.next_report(edit self, sensor: Name, value: Value) -> Report {
   @sequence += 1
@@ -11,17 +17,32 @@ fn Rig.next_report(edit self, sensor: Name, value: Value) -> Report {
   Report { measurement: "heading", sensor, rank, interval: 100ms, sequence: @sequence, value }
 }
 
-fn Rig.send(edit self, report: Report) -> List<Event> { @panel.receive(report) }
+fn Rig.send(edit self, report: Report) -> List<Event> { @panel.receive(report, @now) }
 
 fn Rig.report(edit self, sensor: Name, value: Value) -> List<Event> {
   @send(@next_report(sensor, value))
 }
 
+fn Rig.wait(edit self, time: Duration) -> List<Event> {
+  @now += time
+  @panel.review(@now)
+}
+
+// Has the sensors report these values every 100 ms, starting 100 ms from now.
+fn Rig.run(edit self, time: Duration, values: [(Name, Value)]) {
+  for _ in 0..time / 100ms {
+    @now += 100ms
+    for (sensor, value) in values { _ = @report(sensor, value) }
+  }
+}
+
+fn Rig.standings(self) -> List<Standing> { @panel.sensors.map(sensor => sensor.standing) }
+
 test "only the best rank is forwarded, after the switch to it" {
   var rig = Rig {}
-  expect rig.report("b", 10) == [:switch(none, "b"), :reading("b", 10)]
-  expect rig.report("c", 10) == []
-  expect rig.report("a", 11) == [:switch("b", "a"), :reading("a", 11)]
+  expect rig.report("b", 10) == [:status("b", :trusted), :switch(none, "b"), :reading("b", 10)]
+  expect rig.report("c", 10) == [:status("c", :trusted)]
+  expect rig.report("a", 11) == [:status("a", :trusted), :switch("b", "a"), :reading("a", 11)]
   expect rig.report("b", 10) == []
 }
 
@@ -45,4 +66,60 @@ test "a heading that's off the compass is refused" {
   var rig = Rig {}
   expect rig.report("a", each(-1, 511)) fails :out_of_range
   expect rig.panel.sensors.is_empty()
+}
+
+test "a sensor is set aside once three of its own intervals have passed" {
+  var rig = Rig {}
+  _ = rig.report("a", 10)
+  _ = rig.send(Report { ..rig.next_report("b", 10), interval: 1s })
+  expect rig.wait(300ms) == []
+  expect rig.wait(1us) == [:status("a", :silent), :switch("a", "b")]
+  expect rig.wait(2700ms) == [:status("b", :silent), :switch("b", none)]
+}
+
+test "a late report doesn't hide a silence, even with a longer promise" {
+  var rig = Rig {}
+  _ = rig.report("a", 10)
+  rig.now += 301ms
+  expect rig.send(Report { ..rig.next_report("a", 10), interval: 1m })
+    == [:status("a", :silent), :switch("a", none), :status("a", :probation)]
+}
+
+test "a recovered sensor returns after a whole probation, which a relapse starts again" {
+  var rig = Rig {}
+  rig.run(100ms, [("a", 10), ("b", 10)])
+  for _ in 0..2 {
+    rig.run(400ms, [("b", 10)])
+    expect rig.standings() == [:silent, :trusted]
+    rig.run(1s, [("a", 10), ("b", 10)])
+    expect rig.standings() == [:probation, :trusted] and rig.panel.source == "b"
+  }
+
+  rig.now += 100ms
+  expect rig.report("a", 10) == [:status("a", :trusted), :switch("b", "a"), :reading("a", 10)]
+}
+
+test "a probation can't be served by saying nothing" {
+  var rig = Rig {}
+  _ = rig.report("a", 10)
+  _ = rig.wait(1s)
+  _ = rig.send(Report { ..rig.next_report("a", 10), interval: 1m })
+  expect rig.wait(2m) == []
+}
+
+test "a sensor that joins late serves a probation" {
+  var rig = Rig {}
+  rig.run(900ms, [("c", 10)])
+  rig.run(100ms, [("b", 10)])
+  rig.run(100ms, [("a", 10)])
+  expect rig.standings() == [:trusted, :trusted, :probation]
+}
+
+test "a sensor that restarts its count is heard again once it's silent" {
+  var rig = Rig { sequence: 500 }
+  _ = rig.report("a", 10)
+  rig.sequence = 0
+  expect rig.report("a", 10) fails :out_of_order
+  _ = rig.wait(301ms)
+  expect rig.report("a", 10) == [:status("a", :probation)]
 }

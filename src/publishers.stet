@@ -13,6 +13,15 @@ const max_datagram_size = 65_535
 // A sensor that's set up wrongly would otherwise fill the log.
 const complaint_limit = BucketLimit { n: 1, per: 1s, burst: 20 }
 
+const review_interval = 20ms
+
+// Notices the sensors that go silent, even when no other is reporting. Runs until it's canceled.
+pub fn watch() {
+  while tasks.sleep(review_interval) is :woke {
+    shared_state.change(Shared, (state, tx) => state.review(edit tx, Clock.monotonic()))
+  }
+}
+
 // Runs until it's canceled, and ends the program if the socket fails.
 pub fn serve(socket: net.Socket) {
   var datagram = List<u8>(), complaints = Bucket.full(complaint_limit, Clock.monotonic())
@@ -40,7 +49,10 @@ pub fn serve(socket: net.Socket) {
 fn handle_datagram(datagram: [u8]) -> Literal? {
   parsed = report.parse(datagram)
     else return "expected MEASUREMENT SENSOR RANK INTERVAL_MS SEQUENCE VALUE, each in its range"
-  shared_state.change(Shared, (state, tx) => state.receive(edit tx, parsed)) catch e {
+  shared_state.change(
+    Shared,
+    (state, tx) => state.receive(edit tx, parsed, Clock.monotonic()),
+  ) catch e {
     return match e {
       UnknownMeasurement(_) => "the config has no such measurement"
       Refusal(refusal) => refusal.reason

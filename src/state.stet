@@ -4,7 +4,7 @@ import shared_state { SharedState, Table, Tx, Visitor }
 import tasks
 import ./event { Event }
 import ./measurement { Measurement }
-import ./panel { Panel }
+import ./panel { Panel, status_of }
 import ./report { Report }
 import ./stream { Stream, TooFarBehind }
 
@@ -37,9 +37,16 @@ pub fn new(measurements: [Measurement]) -> SharedState<State> {
   shared_state.new(state, State.visit_tables)
 }
 
-pub fn State.receive(edit self, edit tx: Tx, report: Report) {
+pub fn State.receive(edit self, edit tx: Tx, report: Report, now: MonotonicTime) {
   edit channel = @channels.get_to_edit(report.measurement) else fail UnknownMeasurement {}
-  channel.publish(edit tx, channel.panel.receive(report))
+  channel.publish(edit tx, channel.panel.receive(report, now))
+}
+
+pub fn State.review(edit self, edit tx: Tx, now: MonotonicTime) {
+  for name in @channels.keys() {
+    edit channel = @channels.at_to_edit(name)
+    channel.publish(edit tx, channel.panel.review(now))
+  }
 }
 
 fn Channel.publish(edit self, edit tx: Tx, events: [Event]) {
@@ -51,7 +58,11 @@ fn Channel.publish(edit self, edit tx: Tx, events: [Event]) {
 // Returns how things stand, for a new subscriber.
 pub fn State.summary(self, name: Str) -> Update? {
   Channel { panel, stream } = try @channels.get(name)
-  lines = "following {name} {stream.position} {panel.source else "-"}\n"
+  var lines = "following {name} {stream.position} {panel.source else "-"}\n"
+  for sensor in panel.sensors {
+    lines.add(status_of(sensor).line(panel.measurement.name, stream.position))
+  }
+
   Update { lines, position: stream.position }
 }
 
