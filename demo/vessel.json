@@ -1,7 +1,7 @@
 {
   "measurements": [
-    {"name": "heading", "scale": "compass"},
-    {"name": "depth", "scale": "linear"},
-    {"name": "tension", "scale": "linear"}
+    {"name": "heading", "scale": "compass", "tolerance": 2},
+    {"name": "depth", "scale": "linear", "tolerance": 1.5},
+    {"name": "tension", "scale": "linear", "tolerance": 50}
   ]
 }

@@ -45,20 +45,21 @@ test "displays get the same numbered lines, and a late one is told where it star
     publish("heading spare 2 1000 1 359.5")
     publish("depth sounder 1 1000 1 812")
     expect receive("bridge") == [
-      "sensor heading 1 spare trusted",
+      "sensor heading 1 spare trusted unchecked",
       "switch heading 2 - spare",
-      "reading heading 3 spare 359.5",
+      "reading heading 3 spare 359.5 unchecked",
     ]
     expect send("survey", "subscribe heading\n")
-      == ["following heading 3 spare", "sensor heading 3 spare trusted"]
+      == ["following heading 3 spare", "sensor heading 3 spare trusted unchecked"]
 
     publish("heading gyro 1 1000 1 0.25")
     publish("heading spare 2 1000 2 359.6")
     lines = receive("bridge")
     expect lines == [
-      "sensor heading 4 gyro trusted",
-      "switch heading 5 spare gyro",
-      "reading heading 6 gyro 0.25",
+      "sensor heading 4 spare trusted agreed",
+      "sensor heading 5 gyro trusted agreed",
+      "switch heading 6 spare gyro",
+      "reading heading 7 gyro 0.25 agreed",
     ]
     expect receive("survey") == lines
   })
@@ -72,7 +73,8 @@ test "displays are told of a silence when no sensor is reporting, whatever the d
     wait(2500ms)
     expect receive("bridge") == []
     wait(500ms)
-    expect receive("bridge") == ["sensor depth 4 sounder silent", "switch depth 5 sounder -"]
+    expect receive("bridge")
+      == ["sensor depth 4 sounder silent unchecked", "switch depth 5 sounder -"]
   })
 }
 
@@ -99,12 +101,13 @@ test "a line that isn't a command closes the connection" {
 }
 
 test "a bad config stops the broker, with the reason" {
-  depth = `{"name": "depth", "scale": "linear"}`
+  depth = `{"name": "depth", "scale": "linear", "tolerance": 1}`
   (measurements, reason) = each(
     ("", "no measurements"),
     ("{depth}, {depth}", "twice"),
     (depth.replace("depth", "water depth"), "letters"),
     (depth.replace("scale", "scales"), "isn't allowed here"),
+    (depth.replace("1", "-1"), "tolerance"),
   )
   config = "\{\"measurements\": [{measurements}]}"
   scenarios.run(main, autostart: false, files: [("bad.json", config)], () => {

@@ -2,11 +2,19 @@
 import json { Json }
 import settings
 import ./name { Name }
-import ./value { Scale }
+import ./value { Distance, Scale }
 
 type Milliseconds = Int where 1 <= it <= 86_400_000
 
-pub data Measurement is Json { name: Name, scale: Scale, probation_ms: Milliseconds = 10_000 }
+pub data Measurement is Json {
+  name: Name,
+  scale: Scale,
+  tolerance: Distance,  // how far apart two values may be, and still agree
+  stray_after_ms: Milliseconds = 2000,
+  probation_ms: Milliseconds = 10_000,
+}
+
+pub fn Measurement.stray_after(self) -> Duration { Duration.from_ms(@stray_after_ms) }
 
 pub fn Measurement.probation(self) -> Duration { Duration.from_ms(@probation_ms) }
 

@@ -4,6 +4,7 @@ import ./measurement { Measurement }
 import ./name { Name }
 import ./report { Report }
 import ./sensor { Sensor }
+import ./vote { Vote }
 
 pub const max_sensors = 32
 
@@ -31,11 +32,20 @@ pub fn Panel.receive(edit self, report: Report, now: MonotonicTime) -> List<Even
   if edit @sensors.first_where(sensor => sensor.name == report.sensor) is some(sensor) {
     sensor.hear(report, now)
   } else {
-    events.push(@admit(report, now))
+    @admit(report, now)
   }
 
   events.append(@review(now))
-  if @source == report.sensor { events.push(:reading(report.sensor, report.value)) }
+  if @source == report.sensor {
+    source = @sensors.first_where(sensor => sensor.name == report.sensor)
+      else panic("it has just been heard")
+
+    // While the source is outvoted but not yet stray, its readings are dropped.
+    if source.verdict is not :outvoted {
+      events.push(:reading(source.name, source.value, source.verdict))
+    }
+  }
+
   events
 }
 
@@ -52,21 +62,23 @@ fn Panel.refusal(self, report: Report, now: MonotonicTime) -> Refusal? {
 
 // The first sensors are trusted at once, so that displays aren't blank after a start. One that
 // joins later may be a failed sensor under a new name, so it serves a probation.
-fn Panel.admit(edit self, report: Report, now: MonotonicTime) -> Event {
+fn Panel.admit(edit self, report: Report, now: MonotonicTime) {
   first_heard_at = @first_heard_at else now
   @first_heard_at = first_heard_at
   sensor = Sensor(report, now, is_trusted: now - first_heard_at < @measurement.probation())
   @sensors.push(sensor)
-  status_of(sensor)
 }
 
 // Judges every sensor as of `now`, chooses the source, and returns what has changed.
 pub fn Panel.review(edit self, now: MonotonicTime) -> List<Event> {
   var events = List<Event>()
+  values = @sensors.filter_map(sensor => if sensor.votes(now) { sensor.value } else { none })
+  vote = Vote(@measurement.scale, @measurement.tolerance, values)
+  has_trusted = @sensors.any(sensor => sensor.votes(now) and sensor.standing is :trusted)
   for edit sensor in @sensors {
-    before = sensor.standing
-    sensor.update_standing(now, @measurement.probation())
-    if sensor.standing != before { events.push(status_of(sensor)) }
+    verdict = if sensor.votes(now) { vote.verdict(sensor.value) } else { :unchecked }
+    sensor.judge(@measurement, verdict, has_trusted, now)
+    if sensor.take_news() { events.push(status_of(sensor)) }
   }
 
   best = choose_source(@sensors, @source)
@@ -78,11 +90,15 @@ pub fn Panel.review(edit self, now: MonotonicTime) -> List<Event> {
   events
 }
 
-pub fn status_of(sensor: Sensor) -> Event { :status(sensor.name, sensor.standing) }
+pub fn status_of(sensor: Sensor) -> Event { :status(sensor.name, sensor.standing, sensor.verdict) }
 
-// Between equal ranks the current source stays, so that displays don't switch for nothing.
+// So that displays don't switch for nothing, the current source stays between equal ranks, and
+// while it's outvoted but not yet stray.
 fn choose_source(sensors: [Sensor], current: Name?) -> Name? {
-  trusted = sensors.filter(sensor => sensor.standing is :trusted)
-  best = try trusted.min_by(sensor => (sensor.rank, current != sensor.name))
+  candidates = sensors.filter(sensor => {
+    sensor.standing is :trusted and (sensor.verdict is not :outvoted or current == sensor.name)
+  })
+
+  best = try candidates.min_by(sensor => (sensor.rank, current != sensor.name))
   best.name
 }

@@ -1,7 +1,13 @@
 import ./sensor { Standing }
 import ./value { Value }
 
-const heading = Measurement { name: "heading", scale: :compass, probation_ms: 1000 }
+const heading = Measurement {
+  name: "heading",
+  scale: :compass,
+  tolerance: 2,
+  stray_after_ms: 500,
+  probation_ms: 1000,
+}
 
 // A panel and a clock. The sensors a, b, c and so on have the ranks 1, 2, 3, and promise a report
 // every 100 ms, unless a test says otherwise.
@@ -40,9 +46,11 @@ fn Rig.standings(self) -> List<Standing> { @panel.sensors.map(sensor => sensor.s
 
 test "only the best rank is forwarded, after the switch to it" {
   var rig = Rig {}
-  expect rig.report("b", 10) == [:status("b", :trusted), :switch(none, "b"), :reading("b", 10)]
-  expect rig.report("c", 10) == [:status("c", :trusted)]
-  expect rig.report("a", 11) == [:status("a", :trusted), :switch("b", "a"), :reading("a", 11)]
+  expect rig.report("b", 10)
+    == [:status("b", :trusted, :unchecked), :switch(none, "b"), :reading("b", 10, :unchecked)]
+  expect rig.report("c", 10) == [:status("b", :trusted, :agreed), :status("c", :trusted, :agreed)]
+  expect rig.report("a", 11)
+    == [:status("a", :trusted, :agreed), :switch("b", "a"), :reading("a", 11, :agreed)]
   expect rig.report("b", 10) == []
 }
 
@@ -73,8 +81,9 @@ test "a sensor is set aside once three of its own intervals have passed" {
   _ = rig.report("a", 10)
   _ = rig.send(Report { ..rig.next_report("b", 10), interval: 1s })
   expect rig.wait(300ms) == []
-  expect rig.wait(1us) == [:status("a", :silent), :switch("a", "b")]
-  expect rig.wait(2700ms) == [:status("b", :silent), :switch("b", none)]
+  expect rig.wait(1us)
+    == [:status("a", :silent, :unchecked), :status("b", :trusted, :unchecked), :switch("a", "b")]
+  expect rig.wait(2700ms) == [:status("b", :silent, :unchecked), :switch("b", none)]
 }
 
 test "a late report doesn't hide a silence, even with a longer promise" {
@@ -82,7 +91,7 @@ test "a late report doesn't hide a silence, even with a longer promise" {
   _ = rig.report("a", 10)
   rig.now += 301ms
   expect rig.send(Report { ..rig.next_report("a", 10), interval: 1m })
-    == [:status("a", :silent), :switch("a", none), :status("a", :probation)]
+    == [:status("a", :silent, :unchecked), :switch("a", none), :status("a", :probation, :unchecked)]
 }
 
 test "a recovered sensor returns after a whole probation, which a relapse starts again" {
@@ -96,7 +105,8 @@ test "a recovered sensor returns after a whole probation, which a relapse starts
   }
 
   rig.now += 100ms
-  expect rig.report("a", 10) == [:status("a", :trusted), :switch("b", "a"), :reading("a", 10)]
+  expect rig.report("a", 10)
+    == [:status("a", :trusted, :agreed), :switch("b", "a"), :reading("a", 10, :agreed)]
 }
 
 test "a probation can't be served by saying nothing" {
@@ -121,5 +131,83 @@ test "a sensor that restarts its count is heard again once it's silent" {
   rig.sequence = 0
   expect rig.report("a", 10) fails :out_of_order
   _ = rig.wait(301ms)
-  expect rig.report("a", 10) == [:status("a", :probation)]
+  expect rig.report("a", 10) == [:status("a", :probation, :unchecked)]
+}
+
+// The sensors a, b and c are trusted, and agree across north.
+fn three_gyros() -> Rig {
+  var rig = Rig {}
+  rig.run(2s, [("a", 0), ("b", 359.5), ("c", 0.5)])
+  rig
+}
+
+test "an outvoted source isn't forwarded, and is soon set aside" {
+  var rig = three_gyros()
+  expect rig.report("a", 20) == [:status("a", :trusted, :outvoted)]
+  rig.run(400ms, [("a", 20), ("b", 359.5), ("c", 0.5)])
+  expect rig.wait(99ms) == []
+  expect rig.wait(1ms) == [:status("a", :stray, :outvoted), :switch("a", "b")]
+
+  rig.run(1s, [("a", 0), ("b", 359.5), ("c", 0.5)])
+  expect rig.standings() == [:probation, :trusted, :trusted]
+  rig.run(100ms, [("a", 0), ("b", 359.5), ("c", 0.5)])
+  expect rig.panel.source == "a"
+}
+
+test "nobody is set aside for being the first or the last to see a sudden change" {
+  var rig = three_gyros()
+  rig.run(100ms, [("a", 40), ("b", 359.5), ("c", 0.5)])
+  rig.run(100ms, [("a", 40), ("b", 40), ("c", 0.5)])
+  rig.run(1s, [("a", 40), ("b", 40), ("c", 40)])
+  expect rig.standings() == [:trusted, :trusted, :trusted]
+}
+
+test "a good reading now and then doesn't save a sensor, or let it return" {
+  var rig = three_gyros()
+  for _ in 0..20 {
+    rig.run(300ms, [("a", 20), ("b", 0), ("c", 0)])
+    rig.run(100ms, [("a", 0), ("b", 0), ("c", 0)])
+  }
+
+  expect rig.standings() == [:probation, :trusted, :trusted]
+}
+
+test "displays are never switched to an outvoted sensor" {
+  var rig = Rig {}
+  rig.run(100ms, [("b", 10), ("c", 10)])
+  expect rig.report("a", 50) == [:status("a", :trusted, :outvoted)]
+}
+
+test "two that disagree are both disputed, and the better rank is forwarded with that mark" {
+  var rig = Rig {}
+  rig.run(100ms, [("b", 10), ("a", 10)])
+  expect rig.report("b", 20)
+    == [:status("b", :trusted, :disputed), :status("a", :trusted, :disputed)]
+  rig.run(1m, [("a", 10), ("b", 20)])
+  expect rig.report("a", 10) == [:reading("a", 10, :disputed)]
+  expect rig.standings() == [:trusted, :trusted]
+}
+
+test "a sensor that comes back in dispute with the source stays on probation" {
+  var rig = Rig {}
+  rig.run(100ms, [("a", 10), ("b", 10)])
+  rig.run(1s, [("b", 10)])
+  rig.run(1m, [("a", 90), ("b", 10)])
+  expect rig.standings() == [:probation, :trusted]
+  expect rig.report("b", 10) == [:reading("b", 10, :disputed)]
+}
+
+test "two that come back in dispute with each other still give a source" {
+  var rig = three_gyros()
+  _ = rig.wait(1s)
+  rig.run(2s, [("a", 90), ("b", 10)])
+  expect rig.report("a", 90) == [:reading("a", 90, :disputed)]
+}
+
+test "a stray sensor isn't forgiven by a silence, or by outliving the others" {
+  var rig = three_gyros()
+  rig.run(1s, [("a", 20), ("b", 0), ("c", 0)])
+  _ = rig.wait(each(0s, 1h))
+  rig.run(1m, [("a", 20)])
+  expect rig.standings() == [:stray, :silent, :silent] and rig.panel.source is none
 }

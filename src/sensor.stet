@@ -1,22 +1,31 @@
 // What the broker knows about one sensor, and the rules for setting it aside and taking it back.
+import ./measurement { Measurement }
 import ./name { Name }
 import ./report { Rank, Report }
 import ./value { Value }
+import ./vote { Verdict }
 
 // A sensor is silent once it has been quiet for more than this many of its promised intervals.
 const intervals_until_silent = 3
 
-pub type Standing = trusted | probation | silent
+pub type Standing = trusted | probation | silent | stray
 
 pub type Sensor {
   pub readonly name: Name,
   pub readonly rank: Rank,
   pub readonly value: Value,
   pub readonly standing: Standing,
+  pub readonly verdict: Verdict = :unchecked,
   pub readonly heard_at: MonotonicTime,
   interval: Duration,
   sequence: u64,
   probation_began: MonotonicTime,
+  judged_at: MonotonicTime,
+  announced: (Standing, Verdict)? = none,
+  doubt: Duration = 0s,  // grows while it's outvoted, and shrinks while it isn't
+
+  // This outlasts a silence, which would otherwise be a way to be forgiven.
+  is_stray: Bool = false,
 }
 
 pub fn Sensor.new(report: Report, now: MonotonicTime, is_trusted: Bool) -> Sensor {
@@ -29,6 +38,7 @@ pub fn Sensor.new(report: Report, now: MonotonicTime, is_trusted: Bool) -> Senso
     interval: report.interval,
     sequence: report.sequence,
     probation_began: now,
+    judged_at: now,
   }
 }
 
@@ -50,19 +60,56 @@ pub fn Sensor.hear(edit self, report: Report, now: MonotonicTime) {
   @sequence = report.sequence
 }
 
-pub fn Sensor.update_standing(edit self, now: MonotonicTime, probation: Duration) {
-  if @is_silent(now) {
-    @standing = :silent
-    return
-  }
+// A sensor that's stray or on probation still votes. If it didn't, a wrong source could never be
+// outvoted once the good sensors had each had a fault.
+pub fn Sensor.votes(self, now: MonotonicTime) -> Bool { not @is_silent(now) }
 
-  match @standing {
-    :trusted => {}
-    :silent => {
-      @standing = :probation
-      @probation_began = now
-    }
+// `has_trusted` says whether any sensor that votes is trusted.
+pub fn Sensor.judge(
+  edit self,
+  measurement: Measurement,
+  verdict: Verdict,
+  has_trusted: Bool,
+  now: MonotonicTime,
+) {
+  @weigh(verdict, measurement.stray_after(), now)
+
+  // A dispute doesn't say who's wrong, but it's no time to take over from a trusted sensor.
+  is_contradicted = verdict is :outvoted or (verdict is :disputed and has_trusted)
+  if @fault(now) is some(fault) {
+    @standing = fault
+  } else if @standing is :trusted {
+    return
+  } else if @standing is not :probation or is_contradicted {
+    @standing = :probation
+    @probation_began = now
+  } else if @heard_at - @probation_began >= measurement.probation() {
     // It takes a report to end a probation, or a slow sensor could serve one by saying nothing.
-    :probation => if @heard_at - @probation_began >= probation { @standing = :trusted }
+    @standing = :trusted
   }
+}
+
+// Sensors report at different times, so the first to see a sudden change is outvoted for a moment.
+// Doubt has to build up before a sensor is stray, and one good reading doesn't wipe it out.
+fn Sensor.weigh(edit self, verdict: Verdict, stray_after: Duration, now: MonotonicTime) {
+  elapsed = now - @judged_at
+  @doubt = if @verdict is :outvoted { @doubt + elapsed } else { max(@doubt - elapsed, 0s) }
+  @verdict = verdict
+  @judged_at = now
+  if @is_stray and verdict is :agreed {
+    @is_stray = false
+    @doubt = 0s
+  } else if @doubt >= stray_after {
+    @is_stray = true
+  }
+}
+
+fn Sensor.fault(self, now: MonotonicTime) -> Standing? {
+  if @is_silent(now) { :silent } else if @is_stray { :stray } else { none }
+}
+
+// Returns whether its standing or its verdict has changed since the last call.
+pub fn Sensor.take_news(edit self) -> Bool {
+  before = replace(edit @announced, (@standing, @verdict))
+  before != @announced
 }
