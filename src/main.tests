@@ -101,7 +101,7 @@ test "a line that isn't a command closes the connection" {
 }
 
 test "a bad config stops the broker, with the reason" {
-  depth = `{"name": "depth", "scale": "linear", "tolerance": 1}`
+  depth = `{"name": "depth", "scale": "linear", "tolerance": 1, "movement": 0}`
   (measurements, reason) = each(
     ("", "no measurements"),
     ("{depth}, {depth}", "twice"),

@@ -10,9 +10,13 @@ pub data Measurement is Json {
   name: Name,
   scale: Scale,
   tolerance: Distance,  // how far apart two values may be, and still agree
+  movement: Distance,   // a value has moved once it has changed by more than this
+  freeze_after_ms: Milliseconds = 5000,
   stray_after_ms: Milliseconds = 2000,
   probation_ms: Milliseconds = 10_000,
 }
+
+pub fn Measurement.freeze_after(self) -> Duration { Duration.from_ms(@freeze_after_ms) }
 
 pub fn Measurement.stray_after(self) -> Duration { Duration.from_ms(@stray_after_ms) }
 

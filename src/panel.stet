@@ -30,7 +30,7 @@ pub fn Panel.receive(edit self, report: Report, now: MonotonicTime) -> List<Even
   // A late report mustn't hide the silence before it, even if no timer has noticed that yet.
   var events = @review(now)
   if edit @sensors.first_where(sensor => sensor.name == report.sensor) is some(sensor) {
-    sensor.hear(report, now)
+    sensor.hear(@measurement, report, now)
   } else {
     @admit(report, now)
   }
@@ -71,6 +71,7 @@ fn Panel.admit(edit self, report: Report, now: MonotonicTime) {
 
 // Judges every sensor as of `now`, chooses the source, and returns what has changed.
 pub fn Panel.review(edit self, now: MonotonicTime) -> List<Event> {
+  @mark_frozen(now)
   var events = List<Event>()
   values = @sensors.filter_map(sensor => if sensor.votes(now) { sensor.value } else { none })
   vote = Vote(@measurement.scale, @measurement.tolerance, values)
@@ -88,6 +89,22 @@ pub fn Panel.review(edit self, now: MonotonicTime) -> List<Event> {
   }
 
   events
+}
+
+fn Panel.mark_frozen(edit self, now: MonotonicTime) {
+  is_frozen = @sensors.map(sensor => {
+    others = @sensors.filter_map(other => if other.name != sensor.name and other.is_witness(now) {
+      other.motion
+    } else {
+      none
+    })
+
+    sensor.motion.is_left_behind(@measurement, others, now)
+  })
+
+  for index, edit sensor in @sensors {
+    if is_frozen[index] { sensor.mark_frozen() }
+  }
 }
 
 pub fn status_of(sensor: Sensor) -> Event { :status(sensor.name, sensor.standing, sensor.verdict) }

@@ -5,6 +5,8 @@ const heading = Measurement {
   name: "heading",
   scale: :compass,
   tolerance: 2,
+  movement: 0.05,
+  freeze_after_ms: 1000,
   stray_after_ms: 500,
   probation_ms: 1000,
 }
@@ -210,4 +212,86 @@ test "a stray sensor isn't forgiven by a silence, or by outliving the others" {
   _ = rig.wait(each(0s, 1h))
   rig.run(1m, [("a", 20)])
   expect rig.standings() == [:stray, :silent, :silent] and rig.panel.source is none
+}
+
+// Like `run`, but the `moving` sensors swing between 359.9° and 0.1°, and `held` ones report 0°.
+fn Rig.yaw(edit self, time: Duration, held: [Name], moving: [Name]) {
+  for round in 0..time / 100ms {
+    @run(100ms, held.map(sensor => (sensor, 0)))
+    for sensor in moving {
+      _ = @report(sensor, if round % 2 == 0 { 0.1 } else { 359.9 })
+    }
+  }
+}
+
+test "a sensor that holds its value while the others move is frozen, though it's within tolerance" {
+  others: List<Name> = each(["b"], ["b", "c"])
+  var rig = Rig {}
+  rig.yaw(1s, held: ["a"], moving: others)
+  expect rig.panel.source == "a"
+  rig.yaw(100ms, held: ["a"], moving: others)
+  expect rig.standings()[0] == :frozen and rig.panel.source == "b"
+
+  rig.yaw(1s, held: [], moving: others + ["a"])
+  expect rig.standings()[0] == :probation
+  rig.yaw(100ms, held: [], moving: others + ["a"])
+  expect rig.panel.source == "a"
+}
+
+test "nobody is frozen while the vessel is still, or as it starts to turn" {
+  var rig = three_gyros()
+  rig.run(1m, [("a", 0), ("b", 359.5), ("c", 0.5)])
+  rig.yaw(900ms, held: ["a"], moving: ["b", "c"])
+  expect rig.standings() == [:trusted, :trusted, :trusted]
+}
+
+test "noise across north isn't movement" {
+  var rig = Rig {}
+  for _ in 0..50 {
+    rig.run(100ms, [("a", 0), ("b", 359.99)])
+    rig.run(100ms, [("a", 0), ("b", 0.01)])
+  }
+
+  expect rig.standings() == [:trusted, :trusted]
+}
+
+test "a sensor that jumps away and back doesn't make a steady one look frozen" {
+  var rig = Rig {}
+  rig.run(5s, [("a", 10), ("b", 10)])
+  rig.run(each(100ms, 900ms, 1s, 5s), [("a", 10), ("b", 50)])
+  rig.run(5s, [("a", 10), ("b", 10)])
+  expect rig.standings() == [:trusted, :trusted]
+}
+
+test "one restless sensor doesn't make two steady ones look frozen" {
+  var rig = three_gyros()
+  rig.yaw(10s, held: ["a", "b"], moving: ["c"])
+  expect rig.standings() == [:trusted, :trusted, :trusted]
+}
+
+test "a stray sensor's movement doesn't count against the last good one" {
+  var rig = three_gyros()
+  rig.run(1s, [("a", 0), ("b", 0), ("c", 50)])
+  for _ in 0..50 {
+    rig.run(100ms, [("a", 0), ("c", 60)])
+    rig.run(100ms, [("a", 0), ("c", 70)])
+  }
+
+  expect rig.standings() == [:trusted, :silent, :stray]
+}
+
+test "sensors that have frozen one after another can't outvote the last" {
+  var rig = three_gyros()
+  rig.yaw(2s, held: ["a"], moving: ["b", "c"])
+  rig.yaw(2s, held: ["a", "b"], moving: ["c"])
+  rig.run(2s, [("a", 0), ("b", 0), ("c", 30)])
+  expect rig.standings() == [:frozen, :frozen, :trusted]
+}
+
+test "a frozen sensor stays so until its value changes" {
+  var rig = Rig {}
+  rig.yaw(2s, held: ["a"], moving: ["b"])
+  _ = rig.wait(1h)
+  rig.run(2s, [("a", 360)])
+  expect rig.standings() == [:frozen, :silent]
 }

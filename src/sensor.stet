@@ -1,5 +1,6 @@
 // What the broker knows about one sensor, and the rules for setting it aside and taking it back.
 import ./measurement { Measurement }
+import ./motion { Motion }
 import ./name { Name }
 import ./report { Rank, Report }
 import ./value { Value }
@@ -8,7 +9,7 @@ import ./vote { Verdict }
 // A sensor is silent once it has been quiet for more than this many of its promised intervals.
 const intervals_until_silent = 3
 
-pub type Standing = trusted | probation | silent | stray
+pub type Standing = trusted | probation | silent | frozen | stray
 
 pub type Sensor {
   pub readonly name: Name,
@@ -17,6 +18,7 @@ pub type Sensor {
   pub readonly standing: Standing,
   pub readonly verdict: Verdict = :unchecked,
   pub readonly heard_at: MonotonicTime,
+  pub readonly motion: Motion,
   interval: Duration,
   sequence: u64,
   probation_began: MonotonicTime,
@@ -24,7 +26,8 @@ pub type Sensor {
   announced: (Standing, Verdict)? = none,
   doubt: Duration = 0s,  // grows while it's outvoted, and shrinks while it isn't
 
-  // This outlasts a silence, which would otherwise be a way to be forgiven.
+  // These outlast a silence, which would otherwise be a way to be forgiven.
+  is_frozen: Bool = false,
   is_stray: Bool = false,
 }
 
@@ -35,6 +38,7 @@ pub fn Sensor.new(report: Report, now: MonotonicTime, is_trusted: Bool) -> Senso
     value: report.value,
     standing: if is_trusted { :trusted } else { :probation },
     heard_at: now,
+    motion: Motion(report.value, now),
     interval: report.interval,
     sequence: report.sequence,
     probation_began: now,
@@ -52,7 +56,9 @@ pub fn Sensor.has_passed(self, report: Report, now: MonotonicTime) -> Bool {
   report.sequence <= @sequence and not @is_silent(now)
 }
 
-pub fn Sensor.hear(edit self, report: Report, now: MonotonicTime) {
+pub fn Sensor.hear(edit self, measurement: Measurement, report: Report, now: MonotonicTime) {
+  if measurement.scale.distance(report.value, @value) > 0 { @is_frozen = false }
+  @motion.observe(measurement, report.value, now)
   @rank = report.rank
   @value = report.value
   @heard_at = now
@@ -62,7 +68,12 @@ pub fn Sensor.hear(edit self, report: Report, now: MonotonicTime) {
 
 // A sensor that's stray or on probation still votes. If it didn't, a wrong source could never be
 // outvoted once the good sensors had each had a fault.
-pub fn Sensor.votes(self, now: MonotonicTime) -> Bool { not @is_silent(now) }
+pub fn Sensor.votes(self, now: MonotonicTime) -> Bool { not @is_silent(now) and not @is_frozen }
+
+// Whether its movement counts against a sensor that holds still. A stray one's may be its fault.
+pub fn Sensor.is_witness(self, now: MonotonicTime) -> Bool { @votes(now) and not @is_stray }
+
+pub fn Sensor.mark_frozen(edit self) { @is_frozen = true }
 
 // `has_trusted` says whether any sensor that votes is trusted.
 pub fn Sensor.judge(
@@ -105,7 +116,9 @@ fn Sensor.weigh(edit self, verdict: Verdict, stray_after: Duration, now: Monoton
 }
 
 fn Sensor.fault(self, now: MonotonicTime) -> Standing? {
-  if @is_silent(now) { :silent } else if @is_stray { :stray } else { none }
+  if @is_silent(now) { return :silent }
+  if @is_frozen { return :frozen }
+  if @is_stray { :stray } else { none }
 }
 
 // Returns whether its standing or its verdict has changed since the last call.
