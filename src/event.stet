@@ -6,6 +6,7 @@ import ./vote { Verdict }
 
 pub type Event =
   | status(sensor: Name, standing: Standing, verdict: Verdict)
+  | forgotten(sensor: Name)
   | switch(previous: Name?, next: Name?)
   | reading(sensor: Name, value: Value, verdict: Verdict)
 
@@ -14,6 +15,7 @@ pub fn Event.line(self, measurement: Name, position: Int) -> Text {
   place = "{measurement} {position}"
   match self {
     :status(sensor, standing, verdict) => "sensor {place} {sensor} {standing.name} {verdict.name}\n"
+    :forgotten(sensor) => "forgotten {place} {sensor}\n"
     :switch(previous, next) => "switch {place} {previous else "-"} {next else "-"}\n"
     :reading(sensor, value, verdict) =>
       "reading {place} {sensor} {value.text().without_trailing_zeros()} {verdict.name}\n"

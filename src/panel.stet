@@ -18,7 +18,7 @@ pub type Panel {
 pub table Refusal  | reason: Literal {
   out_of_range     | "a compass value has to be from 0 to 360"
   out_of_order     | "its sequence number is no higher than the sensor's last"
-  too_many_sensors | "the measurement has too many sensors"
+  too_many_sensors | "the measurement has too many sensors that are reporting"
 }
 
 pub fn Panel.new(measurement: Measurement) -> Panel { Panel { measurement } }
@@ -32,7 +32,7 @@ pub fn Panel.receive(edit self, report: Report, now: MonotonicTime) -> List<Even
   if edit @sensors.first_where(sensor => sensor.name == report.sensor) is some(sensor) {
     sensor.hear(@measurement, report, now)
   } else {
-    @admit(report, now)
+    @admit(report, now, edit events)
   }
 
   events.append(@review(now))
@@ -53,7 +53,7 @@ fn Panel.refusal(self, report: Report, now: MonotonicTime) -> Refusal? {
   if not @measurement.scale.allows(report.value) { return :out_of_range }
   if @sensors.first_where(sensor => sensor.name == report.sensor) is some(sensor) {
     if sensor.has_passed(report, now) { return :out_of_order }
-  } else if @sensors.size >= max_sensors {
+  } else if @sensors.size >= max_sensors and not @sensors.any(sensor => sensor.is_silent(now)) {
     return :too_many_sensors
   }
 
@@ -62,11 +62,22 @@ fn Panel.refusal(self, report: Report, now: MonotonicTime) -> Refusal? {
 
 // The first sensors are trusted at once, so that displays aren't blank after a start. One that
 // joins later may be a failed sensor under a new name, so it serves a probation.
-fn Panel.admit(edit self, report: Report, now: MonotonicTime) {
+fn Panel.admit(edit self, report: Report, now: MonotonicTime, edit events: List<Event>) {
   first_heard_at = @first_heard_at else now
   @first_heard_at = first_heard_at
-  sensor = Sensor(report, now, is_trusted: now - first_heard_at < @measurement.probation())
-  @sensors.push(sensor)
+  is_full = @sensors.size >= max_sensors
+  if is_full { events.push(:forgotten(@forget_longest_silent(now))) }
+
+  // Once any sensor has been forgotten, a newcomer might be that one.
+  is_early = now - first_heard_at < @measurement.probation() and not is_full
+  @sensors.push(Sensor(report, now, is_trusted: is_early))
+}
+
+// Without this, the names of replaced sensors would in time leave no room for a new one.
+fn Panel.forget_longest_silent(edit self, now: MonotonicTime) -> Name {
+  index = @sensors.find_min_by(sensor => (not sensor.is_silent(now), sensor.heard_at))
+    else panic("the panel is full")
+  @sensors.remove(index).name
 }
 
 // Judges every sensor as of `now`, chooses the source, and returns what has changed.

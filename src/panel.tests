@@ -295,3 +295,18 @@ test "a frozen sensor stays so until its value changes" {
   rig.run(2s, [("a", 360)])
   expect rig.standings() == [:frozen, :silent]
 }
+
+test "a full panel makes room only by forgetting the sensor that has been silent longest" {
+  var rig = Rig {}
+  _ = rig.send(Report { ..rig.next_report("a", 10), interval: 1m })
+  for number in 1..max_sensors {
+    rig.now += 1ms
+    _ = rig.report("b{number}", 10)
+  }
+
+  expect rig.report("c", 10) fails :too_many_sensors
+  _ = rig.wait(400ms)
+  expect rig.report("c", 10).has(:forgotten("b1"))
+  expect rig.report("b1", 10) == [:forgotten("b2"), :status("b1", :probation, :agreed)]
+  expect rig.panel.sensors.size == max_sensors and rig.panel.source == "a"
+}
