@@ -32,7 +32,9 @@ fn main() {
       port => Console.line("listening on {options.subscribers.line_with_port(port)}"),
       connection => subscribers.handle_connection(edit connection),
       subscribers.send_goodbye,
-      background: () => tasks.cancel_when(() => publishers.serve(socket), publishers.watch),
+      background: () => {
+        _ = tasks.all(() => publishers.serve(socket), publishers.watch, subscribers.keep_beating)
+      },
     )
     if not has_listened { tasks.quit(1) }
   }

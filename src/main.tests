@@ -1,6 +1,7 @@
 // These tests run the real main on a simulated network and clock.
 import server/scenarios {
   checkpoint, move_clock, run_command, send_sigterm, udp_connect_to, wait, write_bytes,
+  write_bytes_until,
 }
 
 with scenarios
@@ -23,9 +24,12 @@ fn with_broker(scenario: fn()) {
 
 fn publish(datagram: Str) { _ = write_bytes("sensors", datagram, 1ms) }
 
-// Sends text on a display's connection, and returns the lines that have arrived 100 ms later.
-fn send(display: Str, text: Str) -> List<Text> {
-  write_bytes(display, text, 100ms).bytes().utf8_lossy().lines().map(line => "{line}")
+// Sends text on a display's connection, and returns the lines that arrive, apart from heartbeats.
+fn send(display: Str, text: Str) -> List<Text> { lines_of(write_bytes(display, text, 100ms)) }
+
+fn lines_of(reply: scenarios.Reply) -> List<Text> {
+  text = reply.bytes().utf8_lossy()
+  text.lines().filter(line => line != "heartbeat").map(line => "{line}")
 }
 
 fn receive(display: Str) -> List<Text> { send(display, "") }
@@ -75,6 +79,14 @@ test "displays are told of a silence when no sensor is reporting, whatever the d
     wait(500ms)
     expect receive("bridge")
       == ["sensor depth 4 sounder silent unchecked", "switch depth 5 sounder -"]
+  })
+}
+
+test "a display that only listens stays connected, and gets a heartbeat each second" {
+  with_broker(() => {
+    _ = send("bridge", "subscribe depth\n")
+    reply = write_bytes_until("bridge", "", 2m, _ => false)
+    expect reply.bytes() == "heartbeat\n".repeat(120) and not reply.is_closed()
   })
 }
 

@@ -13,7 +13,7 @@ pub shared port Shared = SharedState<State>
 // Wakes the subscribers when there may be something to send.
 pub const news = tasks.Notify.new()
 
-pub type State { channels: Table<Text, Channel> = Table() }
+pub type State { channels: Table<Text, Channel> = Table(), pub readonly heartbeats: Int = 0 }
 
 type Channel { panel: Panel, stream: Stream }
 
@@ -47,6 +47,11 @@ pub fn State.review(edit self, edit tx: Tx, now: MonotonicTime) {
     edit channel = @channels.at_to_edit(name)
     channel.publish(edit tx, channel.panel.review(now))
   }
+}
+
+pub fn State.beat(edit self, edit tx: Tx) {
+  @heartbeats += 1
+  tx.wake_all(news)
 }
 
 fn Channel.publish(edit self, edit tx: Tx, events: [Event]) {

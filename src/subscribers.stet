@@ -7,6 +7,7 @@ import ./state { Shared }
 import ./stream { TooFarBehind }
 
 const max_line_size = 256
+const heartbeat_interval = 1s
 
 pub const options: listener.Options = listener.Options {
   shutdown_timeout: 4s,
@@ -21,7 +22,7 @@ fn parse_subscribe(line: [u8]) -> Text? {
 }
 
 // `seen` is the position of the last line that was sent, for each measurement that it follows.
-type Subscriber { seen: Map<Text, Int> = Map() }
+type Subscriber { seen: Map<Text, Int> = Map(), heartbeats: Int = 0 }
 
 // Returns the reply.
 fn Subscriber.subscribe(edit self, name: Str) -> Text {
@@ -29,12 +30,27 @@ fn Subscriber.subscribe(edit self, name: Str) -> Text {
   if @seen.has(name) { return "error already-subscribed\n" }
   summary = shared_state.read(Shared, state => state.summary(name))
     else return "error unknown-measurement\n"
+  if @seen.is_empty() { @heartbeats = heartbeat_count() }
   @seen[name] = summary.position
   summary.lines
 }
 
 fn Subscriber.has_news(self) -> Bool {
-  shared_state.read(Shared, state => @seen.any((name, seen) => state.position(name) > seen))
+  @is_owed_heartbeat()
+    or shared_state.read(Shared, state => @seen.any((name, seen) => state.position(name) > seen))
+}
+
+fn Subscriber.is_owed_heartbeat(self) -> Bool {
+  not @seen.is_empty() and heartbeat_count() > @heartbeats
+}
+
+fn heartbeat_count() -> Int { shared_state.read(Shared, state => state.heartbeats) }
+
+// Lets a display tell a quiet measurement from a dead broker. Runs until it's canceled.
+pub fn keep_beating() {
+  while tasks.sleep(heartbeat_interval) is :woke {
+    shared_state.change(Shared, (state, tx) => state.beat(edit tx))
+  }
 }
 
 fn Subscriber.send_news(edit self, edit connection: listener.Connection) {
@@ -42,6 +58,11 @@ fn Subscriber.send_news(edit self, edit connection: listener.Connection) {
     update = shared_state.read(Shared, state => state.update_after(name, seen))
     connection.send(update.lines)
     seen = update.position
+  }
+
+  if @is_owed_heartbeat() {
+    @heartbeats = heartbeat_count()
+    connection.send("heartbeat\n")
   }
 }
 
