@@ -1,0 +1,166 @@
+// Generated voyages, watched by a display that checks the stream against the rules in NOTES.md. It
+// knows only the lines that it's sent and what the sensors reported, and shares no rule with the
+// broker.
+import ./measurement { Measurement }
+import ./panel { Panel }
+import ./report { Report }
+import ./event { Event }
+import ./value { Number, Value }
+
+const heading = Measurement {
+  name: "heading",
+  scale: :compass,
+  tolerance: 2,
+  movement: 0.5,
+  freeze_after_ms: 300,
+  stray_after_ms: 400,
+  probation_ms: 500,
+}
+
+table Gyro | rank: Int | interval: Duration {
+  a        | 1         | 100ms
+  b        | 2         | 100ms
+  c        | 2         | 200ms
+  d        | 3         | 100ms
+}
+
+type Behavior = good | quiet | stuck | off_by_two | off_by_ninety
+type Rounds = Int where 1 <= it <= 12
+
+// For some rounds of 100 ms, each gyro behaves in one way.
+type Leg { rounds: Rounds, is_turning: Bool, behaviors: [Behavior; 4] }
+
+type Heard { gyro: Gyro, degrees: Int, at: MonotonicTime }
+type Shown { standing: Text, verdict: Text }
+
+type Display {
+  source: Text = "-",
+  shown: Map<Text, Shown> = Map(),
+  last_aside_at: Map<Text, MonotonicTime> = Map(),
+}
+
+// Reads some lines, and returns the readings among them.
+fn Display.read_lines(edit self, events: [Event], now: MonotonicTime) -> List<Text> {
+  var readings = List<Text>()
+  for name, shown in @shown {
+    if shown.standing is "silent" | "frozen" | "stray" { @last_aside_at[name] = now }
+  }
+
+  for event in events {
+    line = event.line("heading", 1)
+    match line.words().list() {
+      ["sensor", _, _, name, standing, verdict] => {
+        if standing is "silent" | "frozen" | "stray" { @last_aside_at[name] = now }
+        if standing == "trusted" and @last_aside_at.get(name) is some(aside_at) {
+          expect now - aside_at >= 500ms
+        }
+
+        @shown[name] = Shown { standing, verdict }
+      }
+      ["switch", _, _, previous, next] => {
+        expect previous == @source and next != @source
+        @source = next
+      }
+      ["reading", _, _, name, degrees, verdict] => {
+        expect name == @source and @shown[name] == Shown { standing: "trusted", verdict }
+        readings.push("{name} {degrees}")
+      }
+      else => panic("an unexpected line")
+    }
+  }
+
+  readings
+}
+
+fn are_close(a: Heard, b: Heard) -> Bool {
+  [-360, 0, 360].any(turn => (a.degrees + turn - b.degrees).abs() <= 2)
+}
+
+fn expected_verdict(heard: Heard, voters: [Heard]) -> Str {
+  backed = voters.filter(one => 2 * voters.count(other => are_close(one, other)) > voters.size)
+  if voters.size == 1 or not voters.has(heard) { return "unchecked" }
+  if backed.has(heard) { return "agreed" }
+  if backed.is_empty() { "disputed" } else { "outvoted" }
+}
+
+fn Display.check(self, latest: [Heard], now: MonotonicTime) {
+  voters = latest.filter(heard => @shown[heard.gyro.name].standing is not "silent" | "frozen")
+  source = Gyro.from_name(@source)
+  expect @source == "-" or @shown[@source].standing == "trusted"
+  for heard in latest {
+    shown = @shown[heard.gyro.name]
+    expect (shown.standing == "silent") == (now > heard.at + heard.gyro.interval * 3)
+    expect shown.verdict == expected_verdict(heard, voters)
+    if shown.standing == "trusted" and shown.verdict != "outvoted" {
+      expect source is some(gyro) and gyro.rank <= heard.gyro.rank
+    }
+  }
+}
+
+type Voyage {
+  panel: Panel = Panel(heading),
+  display: Display = Display {},
+  latest: Map<Text, Heard> = Map(),
+  now: MonotonicTime = MonotonicTime.distant_past(),
+  course: Int = 355,
+  sequence: u64 = 0,
+}
+
+fn Voyage.report(edit self, gyro: Gyro, degrees: Int) {
+  @sequence += 1
+  report = Report {
+    measurement: "heading",
+    sensor: gyro.name,
+    rank: gyro.rank,
+    interval: gyro.interval,
+    sequence: @sequence,
+    value: Number.units(degrees * 1_000_000),
+  }
+
+  @latest[gyro.name] = Heard { gyro, degrees, at: @now }
+  readings = @display.read_lines(@panel.receive(report, @now), @now)
+  @display.check(@latest.values(), @now)
+  if @display.source == gyro.name and @display.shown[gyro.name].verdict != "outvoted" {
+    expect readings == ["{gyro.name} {degrees}"]
+  } else {
+    expect readings.is_empty()
+  }
+}
+
+fn Voyage.sail(edit self, leg: Leg) {
+  for _ in 0..leg.rounds {
+    if leg.is_turning { @course = (@course + 1) % 360 }
+    for index, gyro in Gyro.all {
+      @now += 25ms
+      match leg.behaviors[index] {
+        :good => @report(gyro, @course)
+        :stuck => @report(gyro, @latest.get(gyro.name)?.degrees else @course)
+        :off_by_two => @report(gyro, (@course + 2) % 360)
+        :off_by_ninety => @report(gyro, (@course + 90) % 360)
+        :quiet => {
+          expect @display.read_lines(@panel.review(@now), @now).is_empty()
+          @display.check(@latest.values(), @now)
+        }
+      }
+    }
+  }
+}
+
+fn Voyage.turn(edit self, behaviors: [Behavior; 4]) {
+  @sail(Leg { rounds: 12, is_turning: true, behaviors })
+}
+
+test "the rules hold on any voyage, and the broker always recovers" (legs: List<Leg>) {
+  var voyage = Voyage {}
+  for leg in legs { voyage.sail(leg) }
+
+  voyage.turn([:good; 4])
+  expect voyage.display.source == "a"
+  expect voyage.display.shown.all((_, shown) => shown.standing == "trusted")
+
+  // Whatever came before, each kind of fault is still found.
+  (fault, standing) =
+    each((Behavior.quiet, "silent"), (:stuck, "frozen"), (:off_by_ninety, "stray"))
+  voyage.turn([fault, :good, :good, :good])
+  expect voyage.display.shown["a"].standing == standing and voyage.display.source is "b" | "c"
+}
