@@ -1,4 +1,5 @@
 // These tests run the real main on a simulated network and clock.
+import tasks
 import server/scenarios {
   checkpoint, move_clock, run_command, send_sigterm, udp_connect_to, wait, write_bytes,
   write_bytes_until,
@@ -10,11 +11,11 @@ const vessel: [u8] = embed "../demo/vessel.json"
 
 const addresses = "--sensors 127.0.0.1:8091 --subscribers 127.0.0.1:8090"
 
-fn with_broker(scenario: fn()) {
+fn with_broker(config: [u8] = vessel, scenario: fn()) {
   scenarios.run(
     main,
     settings: "--config vessel.json {addresses}".words().list(),
-    files: [("vessel.json", vessel)],
+    files: [("vessel.json", config)],
     () => {
       udp_connect_to("sensors", 8091)
       scenario()
@@ -66,6 +67,58 @@ test "displays get the same numbered lines, and a late one is told where it star
       "reading heading 7 gyro 0.25 agreed",
     ]
     expect receive("survey") == lines
+  })
+}
+
+// Subscribes, and returns the summary's position and the stream's lines for the next second.
+fn follow(display: Str) -> (Int, List<Text>) {
+  lines = lines_of(write_bytes_until(display, "subscribe heading\n", 1s, _ => false))
+  start = position_of(lines[0])
+  (start, lines.filter(line => position_of(line) > start))
+}
+
+fn position_of(line: Str) -> Int {
+  line.words().get(2)?.to_int() else panic("a line has a position")
+}
+
+test "displays that join during a switch each get the rest of the same stream" {
+  with_broker(() => {
+    _ = send("bridge", "subscribe heading\n")
+    udp_connect_to("spare", 8091)
+    (joiners, _, _) = simulate(
+      only: [],
+      () => tasks.all(
+        () => tasks.map_index(3, i => follow("display-{i}")),
+        () => for sequence in 1..=3 {
+          _ = write_bytes("spare", "heading spare 2 9000 {sequence} 10", 1ms)
+        },
+        () => for sequence in 1..=3 { publish("heading gyro 1 9000 {sequence} 11") },
+      ),
+    )
+
+    whole = receive("bridge")
+    expect whole.count(
+      line => line.ends_with(" gyro 11 agreed") or line.ends_with(" gyro 11 unchecked")
+    ) == 3
+    for (start, lines) in joiners { expect lines == whole[start..] }
+  })
+}
+
+// The simulated socket holds about 700 of these lines.
+test "a display that stops reading delays nobody, and is cut off without a gap" {
+  with_broker(vessel.replace(`"linear"`, `"linear", "backlog": 128`), () => {
+    for display in ["stalled", "bridge"] { _ = send(display, "subscribe depth\n") }
+
+    var whole = List<Text>(), reports = 1000
+    for sequence in 1..=reports {
+      publish("depth {"s".repeat(64)} 1 1000 {sequence} 812")
+      if sequence % 500 == 0 { whole.append(receive("bridge")) }
+    }
+
+    expect whole.map(line => position_of(line)) == List.filled_by(reports + 2, i => i + 1)
+    reply = write_bytes_until("stalled", "", 5s, _ => false)
+    lines = lines_of(reply)
+    expect lines == whole[..lines.size - 1] + ["error too-slow"] and reply.is_closed()
   })
 }
 

@@ -6,6 +6,9 @@ import ./value { Distance, Scale }
 
 type Milliseconds = Int where 1 <= it <= 86_400_000
 
+// One report can add two lines for every sensor, and even the shortest backlog has to hold those.
+pub type Backlog = Int where 128 <= it <= 16_384
+
 pub data Measurement is Json {
   name: Name,
   scale: Scale,
@@ -14,6 +17,7 @@ pub data Measurement is Json {
   freeze_after_ms: Milliseconds = 5000,
   stray_after_ms: Milliseconds = 2000,
   probation_ms: Milliseconds = 10_000,
+  backlog: Backlog = 4096,  // how many lines a subscriber may fall behind
 }
 
 pub fn Measurement.freeze_after(self) -> Duration { Duration.from_ms(@freeze_after_ms) }

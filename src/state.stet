@@ -31,7 +31,10 @@ fn Channel.visit_tables(edit self, edit visitor: Visitor) { @stream.visit_tables
 pub fn new(measurements: [Measurement]) -> SharedState<State> {
   var state = State {}
   for each in measurements {
-    state.channels.put(each.name, Channel { panel: Panel(each), stream: Stream(each.name) })
+    state.channels.put(each.name, Channel {
+      panel: Panel(each),
+      stream: Stream(each.name, each.backlog),
+    })
   }
 
   shared_state.new(state, State.visit_tables)

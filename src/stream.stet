@@ -2,27 +2,26 @@
 // position, so they can't differ in what they see or in its order.
 import shared_state { Queue, Visitor }
 import ./event { Event }
+import ./measurement { Backlog }
 import ./name { Name }
-
-// A subscriber that falls more lines behind than this is disconnected.
-pub const backlog = 4096
 
 pub type Stream {
   measurement: Name,
+  backlog: Backlog,
   recent: Queue<Text> = Queue(),
   pub readonly position: Int = 0,  // of the latest line. The first is 1.
 }
 
 pub data TooFarBehind {}
 
-pub fn Stream.new(measurement: Name) -> Stream { Stream { measurement } }
+pub fn Stream.new(measurement: Name, backlog: Backlog) -> Stream { Stream { measurement, backlog } }
 
 pub fn Stream.visit_tables(edit self, edit visitor: Visitor) { @recent.visit(edit visitor) }
 
 pub fn Stream.add(edit self, event: Event) {
   @position += 1
   @recent.push_back(event.line(@measurement, @position))
-  if @recent.size() > backlog { @recent.pop_front() }
+  if @recent.size() > @backlog { @recent.pop_front() }
 }
 
 // Returns every line that comes after the one at `seen`.
@@ -40,7 +39,8 @@ pub fn Stream.lines_after(self, seen: Int) -> Text fails TooFarBehind {
 }
 
 test "a reader gets all that it hasn't seen, or else nothing" {
-  var stream = Stream("depth")
+  backlog = 4096
+  var stream = Stream("depth", backlog)
   for _ in 0..backlog + 5 { stream.add(:switch(none, "a")) }
 
   expect stream.lines_after(backlog + 5) == ""

@@ -1,0 +1,102 @@
+// Runs the built broker on real sockets, with the longest names, a full panel and many displays.
+// It starts in an empty folder, with the program's path in PROGRAM and a free port in PORT.
+import exec
+import io
+import net
+import settings
+import unix
+
+const measurement: Text = "m".repeat(64)
+const sensor_count = 32
+const batch_size = 50  // few enough datagrams for the system's buffer to hold
+
+fn sensor(rank: Int) -> Text { "{rank}".pad_start(64, 's') }
+
+// The interval is long, so that nothing here depends on the machine's speed.
+fn report(socket: net.Socket, rank: Int, sequence: Int) {
+  datagram = "{measurement} {sensor(rank)} {rank} 600000 {sequence} {sequence}"
+  if Udp.write(socket, datagram) is not :sent { panic("a report wasn't sent") }
+}
+
+type Display { connection: net.Conn, received: Text = "" }
+
+fn Display.new(port: net.Port) -> Display {
+  var display = Display { connection: net.connect("127.0.0.1", port) }
+  display.connection.add("subscribe {measurement}\n")
+  display.read_past("following ")
+  display
+}
+
+fn Display.read_past(edit self, wanted: Str) {
+  var searched = @received.size
+  while not @received[max(searched - wanted.size, 0)..].contains(wanted) {
+    searched = @received.size
+    @received.add((@connection.next() else panic("a display was cut off")).utf8_lossy())
+  }
+}
+
+fn Display.stream(self) -> List<Str> { @received.lines().filter(line => line != "heartbeat") }
+
+fn reading(sequence: Int) -> Text { "{sensor(1)} {sequence} agreed\n" }
+
+// Has the best sensor report, no faster than the display gets its readings.
+fn publish(socket: net.Socket, edit pacer: Display, first: Int, last: Int) {
+  for sequence in first..=last {
+    report(socket, 1, sequence)
+    if sequence % batch_size == 0 { pacer.read_past(reading(sequence)) }
+  }
+}
+
+fn many_displays_get_one_stream(socket: net.Socket, port: net.Port) {
+  var displays = List.filled_by(200, _ => Display(port)), pacer = Display(port)
+  for rank in reverse 1..sensor_count + 1 { report(socket, rank, 0) }
+
+  publish(socket, edit pacer, 1, 1000)
+  stream = pacer.stream()
+  if stream.count(line => line.starts_with("reading ")) != sensor_count + 1000 {
+    panic("a reading was lost")
+  }
+
+  for edit display in displays {
+    display.read_past(reading(1000))
+    if display.stream() != stream { panic("two displays differ") }
+  }
+}
+
+// This sends 16 MB, which is far more than a socket's buffers and the backlog hold.
+fn a_stalled_display_is_cut_off(socket: net.Socket, port: net.Port) {
+  var stalled = Display(port), pacer = Display(port)
+  publish(socket, edit pacer, 1001, 100_000)
+  stalled.read_past("error too-slow\n")
+  lines = stalled.stream()
+  if lines[..lines.size - 1] != pacer.stream()[..lines.size - 1] { panic("a line was skipped") }
+}
+
+fn main() {
+  program = Env.get("PROGRAM") else panic("PROGRAM isn't set")
+  port = settings.port("PORT") else panic("PORT isn't set")
+  rules = `"scale": "linear", "tolerance": 1000000, "movement": 1000000`
+  io.save("config.json", "\{\"measurements\": [\{\"name\": \"{measurement}\", {rules}}]}")
+  address = "127.0.0.1:{port}"
+  command = exec.any_program(program, [
+    "--config",
+    "config.json",
+    "--sensors",
+    address,
+    "--subscribers",
+    address,
+  ])
+  :started(broker) = exec.start(command, exec.Start { output: :pipe, error: :inherit })
+    else panic("the broker didn't start")
+  if Exec.stream(broker, :output)?.next() is none { panic("the broker didn't start") }
+
+  :ok(socket) = Udp.connect("127.0.0.1", port) else panic("there's no socket")
+  many_displays_get_one_stream(socket, port)
+  a_stalled_display_is_cut_off(socket, port)
+
+  // On Windows, :term is a kill.
+  stopped = exec.stop(broker, :term, 10s)
+  if stopped is not :exited(0) and Process.system() is not :windows {
+    panic("the broker didn't stop cleanly")
+  }
+}
