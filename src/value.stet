@@ -53,3 +53,7 @@ pub proof fn north_is_not_special(a: Value, b: Value, turned_a: Value, turned_b:
 
   claim Scale.compass.distance(turned_a, turned_b) == Scale.compass.distance(a, b)
 }
+
+pub proof fn no_detour_is_shorter(scale: Scale, a: Value, via: Value, b: Value) {
+  claim scale.distance(a, b).units <= scale.distance(a, via).units + scale.distance(b, via).units
+}

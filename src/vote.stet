@@ -1,5 +1,5 @@
 // Compares the latest values of a measurement's sensors.
-import ./value { Distance, Scale, Value }
+import ./value { Distance, Scale, Value, no_detour_is_shorter }
 
 pub type Verdict =
   | agreed     // more than half of the values, counting this one, are within the tolerance of it
@@ -23,4 +23,95 @@ pub fn Vote.verdict(self, value: Value) -> Verdict {
 
 fn is_backed(scale: Scale, tolerance: Distance, values: [Value], value: Value) -> Bool {
   values.count(other => scale.distance(value, other) <= tolerance) > values.size / 2
+}
+
+pub proof fn two_are_disputed_exactly_when_they_disagree(
+  scale: Scale,
+  tolerance: Distance,
+  a: Value,
+  b: Value,
+) {
+  claim if scale.distance(a, b) > tolerance {
+    Vote(scale, tolerance, [a, b]).verdict(a) is :disputed
+      and Vote(scale, tolerance, [a, b]).verdict(b) is :disputed
+  } else {
+    Vote(scale, tolerance, [a, b]).verdict(a) is :agreed
+      and Vote(scale, tolerance, [a, b]).verdict(b) is :agreed
+  }
+}
+
+spec fn is_accurate(scale: Scale, tolerance: Distance, value: Value, truth: Value) -> Bool {
+  2 * scale.distance(value, truth).units <= tolerance.units
+}
+
+spec fn is_far_off(scale: Scale, tolerance: Distance, value: Value, truth: Value) -> Bool {
+  2 * scale.distance(value, truth).units > 3 * tolerance.units
+}
+
+// While most sensors are within half the tolerance of the truth, the rest can report anything. An
+// accurate value is still agreed, and one that's off by over one and a half tolerances is outvoted.
+pub proof fn a_minority_cannot_mislead(
+  scale: Scale,
+  tolerance: Distance,
+  values: List<Value>,
+  value: Value,
+  truth: Value,
+) {
+  require 2 <= values.size <= Size.max_items()
+  require 2 * values.count(each => is_accurate(scale, tolerance, each, truth)) > values.size
+
+  claim if is_accurate(scale, tolerance, value, truth) {
+    Vote(scale, tolerance, values).verdict(value) is :agreed
+  }
+
+  claim if is_far_off(scale, tolerance, value, truth) {
+    Vote(scale, tolerance, values).verdict(value) is :outvoted
+  }
+
+  backing_follows_accuracy(scale, tolerance, values, value, truth)
+  prove every each in values {
+    if is_accurate(scale, tolerance, each, truth) { is_backed(scale, tolerance, values, each) }
+  } by {
+    backing_follows_accuracy(scale, tolerance, values, each, truth)
+  }
+
+  count_range(values, each => is_accurate(scale, tolerance, each, truth))
+}
+
+proof fn backing_follows_accuracy(
+  scale: Scale,
+  tolerance: Distance,
+  values: [Value],
+  value: Value,
+  truth: Value,
+) {
+  require values.size <= Size.max_items()
+  require 2 * values.count(each => is_accurate(scale, tolerance, each, truth)) > values.size
+
+  claim if is_accurate(scale, tolerance, value, truth) {
+    is_backed(scale, tolerance, values, value)
+  }
+
+  claim if is_far_off(scale, tolerance, value, truth) {
+    not is_backed(scale, tolerance, values, value)
+  }
+
+  prove every each in values {
+    if is_accurate(scale, tolerance, each, truth) {
+      if scale.distance(value, each) <= tolerance {
+        not is_far_off(scale, tolerance, value, truth)
+      } else {
+        not is_accurate(scale, tolerance, value, truth)
+      }
+    }
+  } by {
+    no_detour_is_shorter(scale, value, truth, each)
+    no_detour_is_shorter(scale, value, each, truth)
+  }
+
+  counts_overlap(
+    values,
+    each => is_accurate(scale, tolerance, each, truth),
+    each => scale.distance(value, each) <= tolerance,
+  )
 }
