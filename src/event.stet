@@ -26,3 +26,31 @@ expect Event.switch(none, "gyro1").line("heading", 1) == "switch heading 1 - gyr
 
 expect Event.reading("gyro1", 350, :agreed).line("heading", 2)
   == "reading heading 2 gyro1 350 agreed\n"
+
+// The source that a display shows after these events, if it began by showing `start`.
+pub spec fn source_shown(start: Name?, events: [Event]) -> Name? {
+  last = events.last() else return start
+  if last is :switch(_, next) { next } else { source_shown(start, events[..events.size - 1]) }
+}
+
+// Whether every reading comes from the source that a display is showing by then, and every switch
+// leads from that source to another.
+pub spec fn is_announced(start: Name?, events: [Event]) -> Bool {
+  last = events.last() else return true
+  earlier = events[..events.size - 1]
+  shown = source_shown(start, earlier)
+  is_announced(start, earlier) and match last {
+    :reading(sensor, _, _) => shown == sensor
+    :switch(previous, next) => previous == shown and next != shown
+    :status(_, _, _) | :forgotten(_) => true
+  }
+}
+
+// So a whole stream is announced if each batch of its events is.
+pub proof fn batches_join(start: Name?, first: [Event], second: [Event]) {
+  claim source_shown(start, first + second) == source_shown(source_shown(start, first), second)
+  claim is_announced(start, first + second)
+    == (is_announced(start, first) and is_announced(source_shown(start, first), second))
+
+  if second.size > 0 { batches_join(start, first, second[..second.size - 1]) }
+}

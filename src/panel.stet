@@ -1,5 +1,5 @@
 // The sensors of one measurement, and the choice of its source. Nothing here uses a port.
-import ./event { Event }
+import ./event { Event, batches_join, is_announced, source_shown }
 import ./measurement { Measurement }
 import ./name { Name }
 import ./report { Report }
@@ -14,6 +14,10 @@ pub type Panel {
   pub readonly source: Name? = none,
   first_heard_at: MonotonicTime? = none,
 }
+  // No two sensors have the same name.
+  claim every i, a in @sensors {
+    every j, b in @sensors { i == j or a.name != b.name }
+  }
 
 pub table Refusal  | reason: Literal {
   out_of_range     | "a compass value has to be from 0 to 360"
@@ -25,6 +29,38 @@ pub fn Panel.new(measurement: Measurement) -> Panel { Panel { measurement } }
 
 // Takes a sensor's report, and returns what subscribers have to be told.
 pub fn Panel.receive(edit self, report: Report, now: MonotonicTime) -> List<Event> fails Refusal {
+  claim if succeeds {
+    is_announced(old @source, result) and source_shown(old @source, result) == @source
+  }
+
+  claim if succeeds { is_best(@source, @sensors) }
+
+  // The only reading that's forwarded is this one, and only from a sensor that's fit to follow.
+  claim if succeeds {
+    every event in result {
+      if event is :reading(name, value, verdict) {
+        name == report.sensor
+          and value == report.value
+          and verdict is not :outvoted
+          and any sensor in @sensors {
+            sensor.name == name
+              and sensor.verdict == verdict
+              and sensor.standing is :trusted
+              and sensor.is_faultless(now)
+          }
+      }
+    }
+  }
+
+  // The source's reading is always forwarded, unless it's outvoted.
+  claim if succeeds and @source == report.sensor {
+    every sensor in @sensors {
+      if sensor.name == report.sensor and sensor.verdict is not :outvoted {
+        result.last() == :reading(report.sensor, report.value, sensor.verdict)
+      }
+    }
+  }
+
   if @refusal(report, now) is some(refusal) { fail refusal }
 
   // A late report mustn't hide the silence before it, even if no timer has noticed that yet.
@@ -35,14 +71,16 @@ pub fn Panel.receive(edit self, report: Report, now: MonotonicTime) -> List<Even
     @admit(report, now, edit events)
   }
 
-  events.append(@review(now))
+  changes = @review(now)
+  proof batches_join(old @source, events, changes)
+  events.append(changes)
   if @source == report.sensor {
     source = @sensors.first_where(sensor => sensor.name == report.sensor)
       else panic("it has just been heard")
 
     // While the source is outvoted but not yet stray, its readings are dropped.
     if source.verdict is not :outvoted {
-      events.push(:reading(source.name, source.value, source.verdict))
+      events.push(:reading(report.sensor, report.value, source.verdict))
     }
   }
 
@@ -63,6 +101,8 @@ fn Panel.refusal(self, report: Report, now: MonotonicTime) -> Refusal? {
 // The first sensors are trusted at once, so that displays aren't blank after a start. One that
 // joins later may be a failed sensor under a new name, so it serves a probation.
 fn Panel.admit(edit self, report: Report, now: MonotonicTime, edit events: List<Event>) {
+  proved require every sensor in @sensors { sensor.name != report.sensor }
+
   first_heard_at = @first_heard_at else now
   @first_heard_at = first_heard_at
   is_full = @sensors.size >= max_sensors
@@ -82,6 +122,13 @@ fn Panel.forget_longest_silent(edit self, now: MonotonicTime) -> Name {
 
 // Judges every sensor as of `now`, chooses the source, and returns what has changed.
 pub fn Panel.review(edit self, now: MonotonicTime) -> List<Event> {
+  claim is_announced(old @source, result) and source_shown(old @source, result) == @source
+  claim every event in result { event is not :reading(_, _, _) }
+  claim is_best(@source, @sensors)
+  claim every sensor in @sensors { sensor.standing is not :trusted or sensor.is_faultless(now) }
+  claim @sensors.size == old @sensors.size
+    and every i, sensor in @sensors { sensor.name == (old @sensors)[i].name }
+
   @mark_frozen(now)
   var events = List<Event>()
   values = @sensors.filter_map(sensor => if sensor.votes(now) { sensor.value } else { none })
@@ -100,6 +147,20 @@ pub fn Panel.review(edit self, now: MonotonicTime) -> List<Event> {
   }
 
   events
+}
+
+// The source is trusted, and no trusted sensor is passed over for a worse rank, or for no source at
+// all, unless it's outvoted.
+spec fn is_best(source: Name?, sensors: [Sensor]) -> Bool {
+  if source is none {
+    return every other in sensors { other.standing is not :trusted or other.verdict is :outvoted }
+  }
+
+  any sensor in sensors {
+    source == sensor.name and sensor.standing is :trusted and every other in sensors {
+      other.standing is not :trusted or other.verdict is :outvoted or sensor.rank <= other.rank
+    }
+  }
 }
 
 fn Panel.mark_frozen(edit self, now: MonotonicTime) {
@@ -123,6 +184,8 @@ pub fn status_of(sensor: Sensor) -> Event { :status(sensor.name, sensor.standing
 // So that displays don't switch for nothing, the current source stays between equal ranks, and
 // while it's outvoted but not yet stray.
 fn choose_source(sensors: [Sensor], current: Name?) -> Name? {
+  claim is_best(result, sensors)
+
   candidates = sensors.filter(sensor => {
     sensor.standing is :trusted and (sensor.verdict is not :outvoted or current == sensor.name)
   })

@@ -30,6 +30,9 @@ pub type Sensor {
   is_frozen: Bool = false,
   is_stray: Bool = false,
 }
+  claim every method except [judge] {
+    @standing == old @standing and @probation_began == old @probation_began
+  }
 
 pub fn Sensor.new(report: Report, now: MonotonicTime, is_trusted: Bool) -> Sensor {
   Sensor {
@@ -75,6 +78,10 @@ pub fn Sensor.is_witness(self, now: MonotonicTime) -> Bool { @votes(now) and not
 
 pub fn Sensor.mark_frozen(edit self) { @is_frozen = true }
 
+pub spec fn Sensor.is_faultless(self, now: MonotonicTime) -> Bool {
+  now - @heard_at <= @interval * 3 and not @is_frozen and not @is_stray
+}
+
 // `has_trusted` says whether any sensor that votes is trusted.
 pub fn Sensor.judge(
   edit self,
@@ -83,6 +90,33 @@ pub fn Sensor.judge(
   has_trusted: Bool,
   now: MonotonicTime,
 ) {
+  claim @name == old @name and @verdict == verdict
+
+  // A sensor with a fault is set aside at once, and one without keeps its trust.
+  claim @is_faultless(now) == (@standing is :trusted | :probation)
+  claim if old @standing is :trusted and @is_faultless(now) { @standing is :trusted }
+
+  // The only way back is through a probation, which any fault or outvoted value starts again.
+  claim if old @standing is not :trusted and @standing is :trusted {
+    old @standing is :probation
+      and verdict is not :outvoted
+      and @heard_at - old @probation_began >= Duration.from_ms(measurement.probation_ms)
+  }
+
+  claim if @standing is :probation and (old @standing is not :probation or verdict is :outvoted) {
+    @probation_began == now
+  }
+
+  claim @probation_began == old @probation_began or @probation_began == now
+
+  // One that has served it, and that the majority agrees with, does come back.
+  claim if old @standing is :probation
+      and @is_faultless(now)
+      and verdict is :agreed
+      and @heard_at - old @probation_began >= Duration.from_ms(measurement.probation_ms) {
+    @standing is :trusted
+  }
+
   @weigh(verdict, measurement.stray_after(), now)
 
   // A dispute doesn't say who's wrong, but it's no time to take over from a trusted sensor.
