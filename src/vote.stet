@@ -74,8 +74,6 @@ pub proof fn a_minority_cannot_mislead(
   } by {
     backing_follows_accuracy(scale, tolerance, values, each, truth)
   }
-
-  count_range(values, each => is_accurate(scale, tolerance, each, truth))
 }
 
 proof fn backing_follows_accuracy(
@@ -105,13 +103,6 @@ proof fn backing_follows_accuracy(
       }
     }
   } by {
-    no_detour_is_shorter(scale, value, truth, each)
     no_detour_is_shorter(scale, value, each, truth)
   }
-
-  counts_overlap(
-    values,
-    each => is_accurate(scale, tolerance, each, truth),
-    each => scale.distance(value, each) <= tolerance,
-  )
 }
