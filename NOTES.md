@@ -15,3 +15,16 @@
 4. A sensor that was set aside doesn't come back until it has behaved for a whole probation.
 5. Headings are compared the short way round, so 359° and 1° are 2° apart.
 6. Two sensors that disagree, with no third, are both marked as disputed, and neither is set aside for it.
+
+## Other rules
+- Between equal ranks the current source stays. If neither is the source, the one that was first heard wins.
+- A sensor may change its rank or its interval in any report. A report that's late is judged by the earlier promise.
+- An outvoted source keeps its place, with its readings dropped, until it's stray or agreed again. Displays are never switched to an outvoted sensor.
+- Time spent outvoted adds up, and wears off at the same rate, so an occasional good reading doesn't save a sensor.
+- A sensor keeps moving if it changes by more than `movement` at least once in each `freeze_after_ms`. A single jump doesn't count, and nor does a stray sensor's movement. In a slower drift, a stuck sensor only shows up as stray or disputed.
+- A frozen or stray sensor is still so when it comes back from a silence.
+- A probation ends at one of the sensor's own reports, and never while it's saying nothing.
+- After a switch, displays get the new source's next report, and not its last one.
+- Silence is judged by when the broker reads a datagram, so an outage of the network or a long pause of the broker puts every sensor on probation.
+- A 33rd sensor is ignored while none of the 32 is silent. One that takes a forgotten sensor's place serves a probation.
+- A connection that hasn't subscribed is closed after a minute of silence, and so is one whose writes have been blocked for a minute.
