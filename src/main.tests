@@ -143,6 +143,14 @@ test "a display that only listens stays connected, and gets a heartbeat each sec
   })
 }
 
+test "a connection that never subscribes is closed after a minute" {
+  with_broker(() => {
+    _ = send("lost", "subscribe wind\n")
+    expect not write_bytes("lost", "", 55s).is_closed()
+    expect write_bytes("lost", "", 10s).is_closed()
+  })
+}
+
 test "a bad datagram is logged, within a limit, and changes nothing" {
   with_broker(() => {
     _ = send("bridge", "subscribe heading\n")
