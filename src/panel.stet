@@ -3,8 +3,12 @@ import ./event { Event, batches_join, is_announced, source_shown }
 import ./measurement { Measurement }
 import ./name { Name }
 import ./report { Report }
+import ./rules {
+  has_due_verdicts, is_best, is_mostly_accurate, live_values, majority_prevails, same_voters,
+}
 import ./sensor { Sensor }
-import ./vote { Vote }
+import ./value { Value }
+import ./vote { Vote, due_verdict, is_far_off }
 
 pub const max_sensors = 32
 
@@ -18,6 +22,8 @@ pub type Panel {
   claim every i, a in @sensors {
     every j, b in @sensors { i == j or a.name != b.name }
   }
+
+  claim every method { @measurement == old @measurement }
 
 pub table Refusal  | reason: Literal {
   out_of_range     | "a compass value has to be from 0 to 360"
@@ -34,6 +40,22 @@ pub fn Panel.receive(edit self, report: Report, now: MonotonicTime) -> List<Even
   }
 
   claim if succeeds { is_best(@source, @sensors) }
+  claim if succeeds { has_due_verdicts(@measurement, @sensors, now) }
+
+  // The report becomes its sensor's latest, and no other sensor's latest changes.
+  claim if succeeds {
+    any sensor in @sensors { sensor.name == report.sensor }
+  }
+
+  claim if succeeds {
+    every sensor in @sensors {
+      if sensor.name == report.sensor {
+        sensor.has_heard(report, now)
+      } else {
+        any before in old @sensors { sensor.has_same_report(before) }
+      }
+    }
+  }
 
   // The only reading that's forwarded is this one, and only from a sensor that's fit to follow.
   claim if succeeds {
@@ -48,6 +70,17 @@ pub fn Panel.receive(edit self, report: Report, now: MonotonicTime) -> List<Even
               and sensor.standing is :trusted
               and sensor.is_faultless(now)
           }
+      }
+    }
+  }
+
+  // While most live sensors are accurate, no reading is far off, whatever the rest report.
+  claim every truth: Value {
+    if succeeds and is_mostly_accurate(@measurement, @sensors, truth, now) {
+      every event in result {
+        if event is :reading(_, value, _) {
+          not is_far_off(@measurement.scale, @measurement.tolerance, value, truth)
+        }
       }
     }
   }
@@ -80,6 +113,14 @@ pub fn Panel.receive(edit self, report: Report, now: MonotonicTime) -> List<Even
 
     // While the source is outvoted but not yet stray, its readings are dropped.
     if source.verdict is not :outvoted {
+      prove every truth: Value {
+        if is_mostly_accurate(@measurement, @sensors, truth, now) {
+          not is_far_off(@measurement.scale, @measurement.tolerance, report.value, truth)
+        }
+      } by {
+        majority_prevails(@measurement, @sensors, source, truth, now)
+      }
+
       events.push(:reading(report.sensor, report.value, source.verdict))
     }
   }
@@ -125,21 +166,13 @@ pub fn Panel.review(edit self, now: MonotonicTime) -> List<Event> {
   claim is_announced(old @source, result) and source_shown(old @source, result) == @source
   claim every event in result { event is not :reading(_, _, _) }
   claim is_best(@source, @sensors)
+  claim has_due_verdicts(@measurement, @sensors, now)
   claim every sensor in @sensors { sensor.standing is not :trusted or sensor.is_faultless(now) }
   claim @sensors.size == old @sensors.size
-    and every i, sensor in @sensors { sensor.name == (old @sensors)[i].name }
+    and every i, sensor in @sensors { sensor.has_same_report((old @sensors)[i]) }
 
   @mark_frozen(now)
-  var events = List<Event>()
-  values = @sensors.filter_map(sensor => if sensor.votes(now) { sensor.value } else { none })
-  vote = Vote(@measurement.scale, @measurement.tolerance, values)
-  has_trusted = @sensors.any(sensor => sensor.votes(now) and sensor.standing is :trusted)
-  for edit sensor in @sensors {
-    verdict = if sensor.votes(now) { vote.verdict(sensor.value) } else { :unchecked }
-    sensor.judge(@measurement, verdict, has_trusted, now)
-    if sensor.take_news() { events.push(status_of(sensor)) }
-  }
-
+  var events = @judge(now)
   best = choose_source(@sensors, @source)
   if best != @source {
     events.push(:switch(@source, best))
@@ -147,20 +180,6 @@ pub fn Panel.review(edit self, now: MonotonicTime) -> List<Event> {
   }
 
   events
-}
-
-// The source is trusted, and no trusted sensor is passed over for a worse rank, or for no source at
-// all, unless it's outvoted.
-spec fn is_best(source: Name?, sensors: [Sensor]) -> Bool {
-  if source is none {
-    return every other in sensors { other.standing is not :trusted or other.verdict is :outvoted }
-  }
-
-  any sensor in sensors {
-    source == sensor.name and sensor.standing is :trusted and every other in sensors {
-      other.standing is not :trusted or other.verdict is :outvoted or sensor.rank <= other.rank
-    }
-  }
 }
 
 fn Panel.mark_frozen(edit self, now: MonotonicTime) {
@@ -177,6 +196,45 @@ fn Panel.mark_frozen(edit self, now: MonotonicTime) {
   for index, edit sensor in @sensors {
     if is_frozen[index] { sensor.mark_frozen() }
   }
+}
+
+// Holds a vote, gives each sensor its verdict and its standing, and returns those that have
+// changed.
+fn Panel.judge(edit self, now: MonotonicTime) -> List<Event> {
+  claim every event in result { event is :status(_, _, _) }
+  claim has_due_verdicts(@measurement, @sensors, now)
+  claim every sensor in @sensors { sensor.standing is not :trusted or sensor.is_faultless(now) }
+  claim @source == old @source
+    and @sensors.size == old @sensors.size
+    and every i, sensor in @sensors { sensor.has_same_report((old @sensors)[i]) }
+
+  var events = List<Event>()
+  values = @sensors.filter_map(sensor => if sensor.votes(now) { sensor.value } else { none })
+  prove values == live_values(@sensors, now)
+  vote = Vote(@measurement.scale, @measurement.tolerance, values)
+  has_trusted = @sensors.any(sensor => sensor.votes(now) and sensor.standing is :trusted)
+  for at, edit sensor in @sensors {
+    invariant every i in 0..at {
+      @sensors[i].verdict
+        == if @sensors[i].is_live(now) {
+          due_verdict(
+            @measurement.scale,
+            @measurement.tolerance,
+            live_values(old @sensors, now),
+            @sensors[i].value,
+          )
+        } else {
+          :unchecked
+        }
+    }
+
+    verdict = if sensor.votes(now) { vote.verdict(sensor.value) } else { :unchecked }
+    sensor.judge(@measurement, verdict, has_trusted, now)
+    if sensor.take_news() { events.push(status_of(sensor)) }
+  }
+
+  proof same_voters(old @sensors, @sensors, now)
+  events
 }
 
 pub fn status_of(sensor: Sensor) -> Event { :status(sensor.name, sensor.standing, sensor.verdict) }

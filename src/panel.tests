@@ -1,5 +1,4 @@
 import ./sensor { Standing }
-import ./value { Value }
 
 const heading = Measurement {
   name: "heading",

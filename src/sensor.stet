@@ -78,8 +78,22 @@ pub fn Sensor.is_witness(self, now: MonotonicTime) -> Bool { @votes(now) and not
 
 pub fn Sensor.mark_frozen(edit self) { @is_frozen = true }
 
+pub spec fn Sensor.is_live(self, now: MonotonicTime) -> Bool {
+  now - @heard_at <= @interval * 3 and not @is_frozen
+}
+
+pub spec fn Sensor.has_heard(self, report: Report, now: MonotonicTime) -> Bool {
+  (@name, @rank, @interval, @sequence, @value, @heard_at)
+    == (report.sensor, report.rank, report.interval, report.sequence, report.value, now)
+}
+
+pub spec fn Sensor.has_same_report(self, other: Sensor) -> Bool {
+  (@name, @rank, @interval, @sequence, @value, @heard_at)
+    == (other.name, other.rank, other.interval, other.sequence, other.value, other.heard_at)
+}
+
 pub spec fn Sensor.is_faultless(self, now: MonotonicTime) -> Bool {
-  now - @heard_at <= @interval * 3 and not @is_frozen and not @is_stray
+  @is_live(now) and not @is_stray
 }
 
 // `has_trusted` says whether any sensor that votes is trusted.

@@ -8,6 +8,7 @@ pub type Verdict =
   | unchecked  // there's nothing to compare it with
 
 pub type Vote { scale: Scale, tolerance: Distance, values: List<Value>, has_majority: Bool }
+  claim @has_majority == any value in @values { has_backing(@scale, @tolerance, @values, value) }
 
 pub fn Vote.new(scale: Scale, tolerance: Distance, take values: List<Value>) -> Vote {
   has_majority = values.any(value => is_backed(scale, tolerance, values, value))
@@ -16,13 +17,39 @@ pub fn Vote.new(scale: Scale, tolerance: Distance, take values: List<Value>) -> 
 
 // `value` is one of the vote's own.
 pub fn Vote.verdict(self, value: Value) -> Verdict {
+  claim result == due_verdict(@scale, @tolerance, @values, value)
+
   if @values.size < 2 { return :unchecked }
   if is_backed(@scale, @tolerance, @values, value) { return :agreed }
   if @has_majority { :outvoted } else { :disputed }
 }
 
 fn is_backed(scale: Scale, tolerance: Distance, values: [Value], value: Value) -> Bool {
+  claim result == has_backing(scale, tolerance, values, value)
+
   values.count(other => scale.distance(value, other) <= tolerance) > values.size / 2
+}
+
+spec fn has_backing(scale: Scale, tolerance: Distance, values: [Value], value: Value) -> Bool {
+  2 * values.count(other => scale.distance(value, other) <= tolerance) > values.size
+}
+
+// README.md's table of verdicts.
+pub spec fn due_verdict(
+  scale: Scale,
+  tolerance: Distance,
+  values: [Value],
+  value: Value,
+) -> Verdict {
+  if values.size <= 1 {
+    :unchecked
+  } else if has_backing(scale, tolerance, values, value) {
+    :agreed
+  } else if any other in values { has_backing(scale, tolerance, values, other) } {
+    :outvoted
+  } else {
+    :disputed
+  }
 }
 
 pub proof fn two_are_disputed_exactly_when_they_disagree(
@@ -40,11 +67,11 @@ pub proof fn two_are_disputed_exactly_when_they_disagree(
   }
 }
 
-spec fn is_accurate(scale: Scale, tolerance: Distance, value: Value, truth: Value) -> Bool {
+pub spec fn is_accurate(scale: Scale, tolerance: Distance, value: Value, truth: Value) -> Bool {
   2 * scale.distance(value, truth).units <= tolerance.units
 }
 
-spec fn is_far_off(scale: Scale, tolerance: Distance, value: Value, truth: Value) -> Bool {
+pub spec fn is_far_off(scale: Scale, tolerance: Distance, value: Value, truth: Value) -> Bool {
   2 * scale.distance(value, truth).units > 3 * tolerance.units
 }
 
@@ -76,6 +103,27 @@ pub proof fn a_minority_cannot_mislead(
   }
 }
 
+// The same, of the verdicts that the broker is held to. A lone value is its own majority.
+pub proof fn far_off_is_outvoted(
+  scale: Scale,
+  tolerance: Distance,
+  values: [Value],
+  value: Value,
+  truth: Value,
+) {
+  require values.has(value) and is_far_off(scale, tolerance, value, truth)
+  require 2 * values.count(each => is_accurate(scale, tolerance, each, truth)) > values.size
+
+  claim due_verdict(scale, tolerance, values, value) is :outvoted
+
+  backing_follows_accuracy(scale, tolerance, values, value, truth)
+  prove every each in values {
+    if is_accurate(scale, tolerance, each, truth) { has_backing(scale, tolerance, values, each) }
+  } by {
+    backing_follows_accuracy(scale, tolerance, values, each, truth)
+  }
+}
+
 proof fn backing_follows_accuracy(
   scale: Scale,
   tolerance: Distance,
@@ -83,15 +131,14 @@ proof fn backing_follows_accuracy(
   value: Value,
   truth: Value,
 ) {
-  require values.size <= Size.max_items()
   require 2 * values.count(each => is_accurate(scale, tolerance, each, truth)) > values.size
 
   claim if is_accurate(scale, tolerance, value, truth) {
-    is_backed(scale, tolerance, values, value)
+    has_backing(scale, tolerance, values, value)
   }
 
   claim if is_far_off(scale, tolerance, value, truth) {
-    not is_backed(scale, tolerance, values, value)
+    not has_backing(scale, tolerance, values, value)
   }
 
   prove every each in values {

@@ -1,0 +1,118 @@
+// The terms of the claims about a measurement's sensors. They restate README.md, and none of them
+// runs, so they mustn't call the code that they judge.
+import ./measurement { Measurement }
+import ./name { Name }
+import ./sensor { Sensor }
+import ./value { Value }
+import ./vote { due_verdict, far_off_is_outvoted, is_accurate, is_far_off }
+
+// The source is trusted, and no trusted sensor is passed over for a worse rank, or for no source at
+// all, unless it's outvoted.
+pub spec fn is_best(source: Name?, sensors: [Sensor]) -> Bool {
+  if source is none {
+    return every other in sensors { other.standing is not :trusted or other.verdict is :outvoted }
+  }
+
+  any sensor in sensors {
+    source == sensor.name and sensor.standing is :trusted and every other in sensors {
+      other.standing is not :trusted or other.verdict is :outvoted or sensor.rank <= other.rank
+    }
+  }
+}
+
+// The latest values of the sensors that are neither silent nor frozen.
+pub spec fn live_values(sensors: [Sensor], now: MonotonicTime) -> [Value] {
+  sensors.filter(sensor => sensor.is_live(now)).map(sensor => sensor.value)
+}
+
+// Whether each sensor has the verdict that a vote among the live ones gives it.
+pub spec fn has_due_verdicts(
+  measurement: Measurement,
+  sensors: [Sensor],
+  now: MonotonicTime,
+) -> Bool {
+  every sensor in sensors {
+    sensor.verdict
+      == if sensor.is_live(now) {
+        due_verdict(
+          measurement.scale,
+          measurement.tolerance,
+          live_values(sensors, now),
+          sensor.value,
+        )
+      } else {
+        :unchecked
+      }
+  }
+}
+
+// Whether more than half of the live sensors are within half the tolerance of the truth.
+pub spec fn is_mostly_accurate(
+  measurement: Measurement,
+  sensors: [Sensor],
+  truth: Value,
+  now: MonotonicTime,
+) -> Bool {
+  values = live_values(sensors, now)
+  accurate =
+    values.count(value => is_accurate(measurement.scale, measurement.tolerance, value, truth))
+  2 * accurate > values.size
+}
+
+pub proof fn majority_prevails(
+  measurement: Measurement,
+  sensors: [Sensor],
+  sensor: Sensor,
+  truth: Value,
+  now: MonotonicTime,
+) {
+  require has_due_verdicts(measurement, sensors, now)
+  require is_mostly_accurate(measurement, sensors, truth, now)
+  require sensors.has(sensor) and sensor.is_live(now) and sensor.verdict is not :outvoted
+
+  claim not is_far_off(measurement.scale, measurement.tolerance, sensor.value, truth)
+
+  if is_far_off(measurement.scale, measurement.tolerance, sensor.value, truth) {
+    far_off_is_outvoted(
+      measurement.scale,
+      measurement.tolerance,
+      live_values(sensors, now),
+      sensor.value,
+      truth,
+    )
+  }
+}
+
+// Rule 6: if just two sensors are live, and they disagree, both are marked.
+pub proof fn a_lone_pair_is_disputed(
+  measurement: Measurement,
+  sensors: [Sensor],
+  now: MonotonicTime,
+) {
+  require has_due_verdicts(measurement, sensors, now)
+  require is_lone_dispute(measurement, sensors, now)
+
+  claim every sensor in sensors { not sensor.is_live(now) or sensor.verdict is :disputed }
+}
+
+pub spec fn is_lone_dispute(
+  measurement: Measurement,
+  sensors: [Sensor],
+  now: MonotonicTime,
+) -> Bool {
+  values = live_values(sensors, now)
+  values.size == 2 and measurement.scale.distance(values[0], values[1]) > measurement.tolerance
+}
+
+pub proof fn same_voters(before: [Sensor], after: [Sensor], now: MonotonicTime) {
+  require before.size == after.size
+  require every i, sensor in after {
+    sensor.value == before[i].value and sensor.is_live(now) == before[i].is_live(now)
+  }
+
+  claim live_values(before, now) == live_values(after, now)
+
+  if after.size > 0 {
+    same_voters(before[..after.size - 1], after[..after.size - 1], now)
+  }
+}
