@@ -4,7 +4,8 @@ import ./measurement { Measurement }
 import ./name { Name }
 import ./report { Report }
 import ./rules {
-  has_due_verdicts, is_best, is_mostly_accurate, live_values, majority_prevails, same_voters,
+  has_due_verdicts, has_sensor, is_acceptable, is_best, is_due_switch, is_mostly_accurate,
+  live_values, majority_prevails, same_voters,
 }
 import ./sensor { Sensor }
 import ./value { Value }
@@ -23,6 +24,7 @@ pub type Panel {
     every j, b in @sensors { i == j or a.name != b.name }
   }
 
+  claim @sensors.size <= max_sensors
   claim every method { @measurement == old @measurement }
 
 pub table Refusal  | reason: Literal {
@@ -35,6 +37,9 @@ pub fn Panel.new(measurement: Measurement) -> Panel { Panel { measurement } }
 
 // Takes a sensor's report, and returns what subscribers have to be told.
 pub fn Panel.receive(edit self, report: Report, now: MonotonicTime) -> List<Event> fails Refusal {
+  claim succeeds == is_acceptable(@measurement, old @sensors, report, now)
+  claim if fails { identical(self, old self) }
+
   claim if succeeds {
     is_announced(old @source, result) and source_shown(old @source, result) == @source
   }
@@ -43,10 +48,7 @@ pub fn Panel.receive(edit self, report: Report, now: MonotonicTime) -> List<Even
   claim if succeeds { has_due_verdicts(@measurement, @sensors, now) }
 
   // The report becomes its sensor's latest, and no other sensor's latest changes.
-  claim if succeeds {
-    any sensor in @sensors { sensor.name == report.sensor }
-  }
-
+  claim if succeeds { has_sensor(@sensors, report.sensor) }
   claim if succeeds {
     every sensor in @sensors {
       if sensor.name == report.sensor {
@@ -55,6 +57,11 @@ pub fn Panel.receive(edit self, report: Report, now: MonotonicTime) -> List<Even
         any before in old @sensors { sensor.has_same_report(before) }
       }
     }
+  }
+
+  // A sensor is only forgotten while it's silent, to make room in a full panel.
+  claim every before in old @sensors {
+    has_sensor(@sensors, before.name) or (before.is_overdue(now) and @sensors.size == max_sensors)
   }
 
   // The only reading that's forwarded is this one, and only from a sensor that's fit to follow.
@@ -165,7 +172,7 @@ fn Panel.forget_longest_silent(edit self, now: MonotonicTime) -> Name {
 pub fn Panel.review(edit self, now: MonotonicTime) -> List<Event> {
   claim is_announced(old @source, result) and source_shown(old @source, result) == @source
   claim every event in result { event is not :reading(_, _, _) }
-  claim is_best(@source, @sensors)
+  claim is_best(@source, @sensors) and is_due_switch(old @source, @source, @sensors)
   claim has_due_verdicts(@measurement, @sensors, now)
   claim every sensor in @sensors { sensor.standing is not :trusted or sensor.is_faultless(now) }
   claim @sensors.size == old @sensors.size
@@ -242,7 +249,11 @@ pub fn status_of(sensor: Sensor) -> Event { :status(sensor.name, sensor.standing
 // So that displays don't switch for nothing, the current source stays between equal ranks, and
 // while it's outvoted but not yet stray.
 fn choose_source(sensors: [Sensor], current: Name?) -> Name? {
-  claim is_best(result, sensors)
+  proved require every i, a in sensors {
+    every j, b in sensors { i == j or a.name != b.name }
+  }
+
+  claim is_best(result, sensors) and is_due_switch(current, result, sensors)
 
   candidates = sensors.filter(sensor => {
     sensor.standing is :trusted and (sensor.verdict is not :outvoted or current == sensor.name)

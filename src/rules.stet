@@ -2,9 +2,34 @@
 // runs, so they mustn't call the code that they judge.
 import ./measurement { Measurement }
 import ./name { Name }
+import ./report { Report }
 import ./sensor { Sensor }
 import ./value { Value }
 import ./vote { due_verdict, far_off_is_outvoted, is_accurate, is_far_off }
+
+pub spec fn has_sensor(sensors: [Sensor], name: Name) -> Bool {
+  any sensor in sensors { sensor.name == name }
+}
+
+// A report is taken unless it's off the compass, is a repeat, or is from a 33rd sensor while none
+// of the 32 is silent.
+pub spec fn is_acceptable(
+  measurement: Measurement,
+  sensors: [Sensor],
+  report: Report,
+  now: MonotonicTime,
+) -> Bool {
+  is_in_range = measurement.scale is :linear or 0 <= report.value <= 360
+  is_repeat = any sensor in sensors {
+    sensor.name == report.sensor
+      and report.sequence <= sensor.sequence
+      and not sensor.is_overdue(now)
+  }
+
+  has_room = sensors.size < 32
+    or any sensor in sensors { sensor.name == report.sensor or sensor.is_overdue(now) }
+  is_in_range and not is_repeat and has_room
+}
 
 // The source is trusted, and no trusted sensor is passed over for a worse rank, or for no source at
 // all, unless it's outvoted.
@@ -18,6 +43,18 @@ pub spec fn is_best(source: Name?, sensors: [Sensor]) -> Bool {
       other.standing is not :trusted or other.verdict is :outvoted or sensor.rank <= other.rank
     }
   }
+}
+
+// Displays are never switched to an outvoted sensor, and only leave a trusted one for a better
+// rank.
+pub spec fn is_due_switch(previous: Name?, next: Name?, sensors: [Sensor]) -> Bool {
+  previous == next
+    or (every sensor in sensors {
+      (next != sensor.name or sensor.verdict is not :outvoted)
+        and (previous != sensor.name
+          or sensor.standing is not :trusted
+          or any better in sensors { next == better.name and better.rank < sensor.rank })
+    })
 }
 
 // The latest values of the sensors that are neither silent nor frozen.

@@ -20,7 +20,7 @@ pub type Sensor {
   pub readonly heard_at: MonotonicTime,
   pub readonly motion: Motion,
   interval: Duration,
-  sequence: u64,
+  pub readonly sequence: u64,
   probation_began: MonotonicTime,
   judged_at: MonotonicTime,
   announced: (Standing, Verdict)? = none,
@@ -78,8 +78,10 @@ pub fn Sensor.is_witness(self, now: MonotonicTime) -> Bool { @votes(now) and not
 
 pub fn Sensor.mark_frozen(edit self) { @is_frozen = true }
 
+pub spec fn Sensor.is_overdue(self, now: MonotonicTime) -> Bool { now - @heard_at > @interval * 3 }
+
 pub spec fn Sensor.is_live(self, now: MonotonicTime) -> Bool {
-  now - @heard_at <= @interval * 3 and not @is_frozen
+  not @is_overdue(now) and not @is_frozen
 }
 
 pub spec fn Sensor.has_heard(self, report: Report, now: MonotonicTime) -> Bool {
