@@ -21,7 +21,7 @@
 - A sensor may change its rank or its interval in any report. A report that's late is judged by the earlier promise.
 - An outvoted source keeps its place, with its readings dropped, until it's stray or agreed again. Displays are never switched to an outvoted sensor.
 - Time spent outvoted adds up, and wears off at the same rate, so an occasional good reading doesn't save a sensor.
-- A sensor keeps moving if it changes by more than `movement` at least once in each `freeze_after_ms`. A single jump doesn't count, and nor does a stray sensor's movement. In a slower drift, a stuck sensor only shows up as stray or disputed.
+- A sensor keeps moving if it changes by more than `movement` at least once in each `freeze_after_ms`. That's timed from its first change, so a jump, or a jump and a jump back, doesn't count. Nor does a stray sensor's movement. In a slower drift, a stuck sensor only shows up as stray or disputed.
 - A frozen or stray sensor is still so when it comes back from a silence.
 - A probation ends at one of the sensor's own reports, and never while it's saying nothing.
 - After a switch, displays get the new source's next report, and not its last one.

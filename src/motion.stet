@@ -9,13 +9,14 @@ pub type Motion {
   value: Value,
   held_from: MonotonicTime,  // the first and last reports of exactly this value
   held_until: MonotonicTime,
-  anchor: Value,            // the value after the last step
-  run_from: MonotonicTime,  // the first and last steps of the latest run
-  run_until: MonotonicTime,
+  anchor: Value,     // the value after the last step
+  run: Run? = none,  // the latest. A sensor's first report isn't a step, so at first there's none.
 }
 
+type Run { first_step: MonotonicTime, last_step: MonotonicTime }
+
 pub fn Motion.new(value: Value, now: MonotonicTime) -> Motion {
-  Motion { value, held_from: now, held_until: now, anchor: value, run_from: now, run_until: now }
+  Motion { value, held_from: now, held_until: now, anchor: value }
 }
 
 pub fn Motion.observe(edit self, measurement: Measurement, value: Value, now: MonotonicTime) {
@@ -23,14 +24,15 @@ pub fn Motion.observe(edit self, measurement: Measurement, value: Value, now: Mo
   @held_until = now
   @value = value
   if measurement.scale.distance(value, @anchor) > measurement.movement {
-    if not @is_moving(measurement, now) { @run_from = now }
-    @run_until = now
+    @run = Run { first_step: @current_run(measurement, now)?.first_step else now, last_step: now }
     @anchor = value
   }
 }
 
-fn Motion.is_moving(self, measurement: Measurement, now: MonotonicTime) -> Bool {
-  now - @run_until < measurement.freeze_after()
+// Returns none if the sensor isn't moving.
+fn Motion.current_run(self, measurement: Measurement, now: MonotonicTime) -> Run? {
+  run = try @run
+  if now - run.last_step < measurement.freeze_after() { run } else { none }
 }
 
 // Whether more than half of the others are moving, and kept moving for `freeze_after` while this
@@ -42,8 +44,9 @@ pub fn Motion.is_left_behind(
   now: MonotonicTime,
 ) -> Bool {
   moving_past = others.count(other => {
-    overlap = min(@held_until, other.run_until) - max(@held_from, other.run_from)
-    other.is_moving(measurement, now) and overlap >= measurement.freeze_after()
+    run = other.current_run(measurement, now) else return false
+    overlap = min(@held_until, run.last_step) - max(@held_from, run.first_step)
+    overlap >= measurement.freeze_after()
   })
 
   moving_past > others.size / 2

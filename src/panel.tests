@@ -226,6 +226,7 @@ fn Rig.yaw(edit self, time: Duration, held: [Name], moving: [Name]) {
 test "a sensor that holds its value while the others move is frozen, though it's within tolerance" {
   others: List<Name> = each(["b"], ["b", "c"])
   var rig = Rig {}
+  rig.yaw(100ms, held: ["a"] + others, moving: [])
   rig.yaw(1s, held: ["a"], moving: others)
   expect rig.panel.source == "a"
   rig.yaw(100ms, held: ["a"], moving: others)
@@ -260,6 +261,15 @@ test "a sensor that jumps away and back doesn't make a steady one look frozen" {
   rig.run(each(100ms, 900ms, 1s, 5s), [("a", 10), ("b", 50)])
   rig.run(5s, [("a", 10), ("b", 10)])
   expect rig.standings() == [:trusted, :trusted]
+}
+
+test "a newcomer that settles in two jumps doesn't make a steady source look frozen" {
+  var rig = Rig {}
+  rig.run(5s, [("a", 10)])
+  rig.run(600ms, [("a", 10), ("b", 0)])
+  rig.run(600ms, [("a", 10), ("b", 50)])
+  rig.run(5s, [("a", 10), ("b", 10)])
+  expect rig.standings() == [:trusted, :trusted] and rig.panel.source == "a"
 }
 
 test "one restless sensor doesn't make two steady ones look frozen" {
