@@ -6,9 +6,9 @@ import ./value { Value }
 // run is a series of steps, each less than `freeze_after` from the last. One jump, or a jump and a
 // later jump back, is too short a run to make a steady sensor look frozen.
 pub type Motion {
-  value: Value,
-  held_from: MonotonicTime,  // the first and last reports of exactly this value
-  held_until: MonotonicTime,
+  pub readonly value: Value,
+  pub readonly held_from: MonotonicTime,  // the first and last reports of exactly this value
+  pub readonly held_until: MonotonicTime,
   anchor: Value,     // the value after the last step
   run: Run? = none,  // the latest. A sensor's first report isn't a step, so at first there's none.
 }
@@ -16,10 +16,14 @@ pub type Motion {
 type Run { first_step: MonotonicTime, last_step: MonotonicTime }
 
 pub fn Motion.new(value: Value, now: MonotonicTime) -> Motion {
+  claim result.is_new(value, now)
+
   Motion { value, held_from: now, held_until: now, anchor: value }
 }
 
 pub fn Motion.observe(edit self, measurement: Measurement, value: Value, now: MonotonicTime) {
+  claim @follows(old self, measurement, value, now)
+
   if measurement.scale.distance(value, @value) > 0 { @held_from = now }
   @held_until = now
   @value = value
@@ -43,6 +47,9 @@ pub fn Motion.is_left_behind(
   others: [Motion],
   now: MonotonicTime,
 ) -> Bool {
+  claim result
+    == (2 * others.count(other => other.moved_past(self, measurement, now)) > others.size)
+
   moving_past = others.count(other => {
     run = other.current_run(measurement, now) else return false
     overlap = min(@held_until, run.last_step) - max(@held_from, run.first_step)
@@ -50,4 +57,63 @@ pub fn Motion.is_left_behind(
   })
 
   moving_past > others.size / 2
+}
+
+pub spec fn Motion.is_new(self, value: Value, now: MonotonicTime) -> Bool {
+  (@value, @anchor, @held_from, @held_until) == (value, value, now, now) and @run is none
+}
+
+// Whether this is `before` with one more report.
+pub spec fn Motion.follows(
+  self,
+  before: Motion,
+  measurement: Measurement,
+  value: Value,
+  now: MonotonicTime,
+) -> Bool {
+  is_repeat = measurement.scale.distance(value, before.value) == 0
+  is_step = measurement.scale.distance(value, before.anchor) > measurement.movement
+  first_step = if before.run is some(run)
+      and now - run.last_step < Duration.from_ms(measurement.freeze_after_ms) {
+    run.first_step
+  } else {
+    now
+  }
+
+  (@value, @held_from, @held_until) == (value, if is_repeat { before.held_from } else { now }, now)
+    and @anchor == (if is_step { value } else { before.anchor })
+    and @run == (if is_step { Run { first_step, last_step: now } } else { before.run })
+}
+
+// Whether it's still moving, and its run lasted for `freeze_after_ms` of the time that `held` was
+// repeating its value.
+pub spec fn Motion.moved_past(
+  self,
+  held: Motion,
+  measurement: Measurement,
+  now: MonotonicTime,
+) -> Bool {
+  limit = Duration.from_ms(measurement.freeze_after_ms)
+  run = @run else return false
+  now - run.last_step < limit
+    and held.held_until - held.held_from >= limit
+    and held.held_until - run.first_step >= limit
+    and run.last_step - held.held_from >= limit
+    and run.last_step - run.first_step >= limit
+}
+
+// Whenever they come, a sensor's first three reports can't make another look frozen.
+pub fn two_jumps_freeze_nobody(
+  measurement: Measurement,
+  held: Motion,
+  values: [Value; 3],
+  times: [MonotonicTime; 3],
+  now: MonotonicTime,
+) -> Bool {
+  claim result
+
+  var jumpy = Motion(values[0], times[0])
+  jumpy.observe(measurement, values[1], times[1])
+  jumpy.observe(measurement, values[2], times[2])
+  not held.is_left_behind(measurement, [jumpy], now)
 }

@@ -4,8 +4,8 @@ import ./measurement { Measurement }
 import ./name { Name }
 import ./report { Report }
 import ./rules {
-  has_due_verdicts, has_sensor, is_acceptable, is_best, is_due_switch, is_mostly_accurate,
-  live_values, majority_prevails, same_voters,
+  has_due_freezes, has_due_verdicts, has_sensor, is_acceptable, is_best, is_due_switch,
+  is_mostly_accurate, live_values, majority_prevails, most_moved_past, witnesses, same_voters,
 }
 import ./sensor { Sensor }
 import ./value { Value }
@@ -46,6 +46,9 @@ pub fn Panel.receive(edit self, report: Report, now: MonotonicTime) -> List<Even
 
   claim if succeeds { is_best(@source, @sensors) }
   claim if succeeds { has_due_verdicts(@measurement, @sensors, now) }
+  claim if succeeds {
+    every sensor in @sensors { sensor.shows_its_fault(now) }
+  }
 
   // The report becomes its sensor's latest, and no other sensor's latest changes.
   claim if succeeds { has_sensor(@sensors, report.sensor) }
@@ -55,6 +58,21 @@ pub fn Panel.receive(edit self, report: Report, now: MonotonicTime) -> List<Even
         sensor.has_heard(report, now)
       } else {
         any before in old @sensors { sensor.has_same_report(before) }
+      }
+    }
+  }
+
+  // A sensor whose value has just changed isn't frozen, and nothing else ends a freeze.
+  claim if succeeds {
+    every before in old @sensors {
+      every sensor in @sensors {
+        if sensor.name == before.name {
+          if @measurement.scale.distance(sensor.value, before.value) > 0 {
+            not sensor.is_frozen
+          } else {
+            sensor.is_frozen or not before.is_frozen
+          }
+        }
       }
     }
   }
@@ -105,12 +123,7 @@ pub fn Panel.receive(edit self, report: Report, now: MonotonicTime) -> List<Even
 
   // A late report mustn't hide the silence before it, even if no timer has noticed that yet.
   var events = @review(now)
-  if edit @sensors.first_where(sensor => sensor.name == report.sensor) is some(sensor) {
-    sensor.hear(@measurement, report, now)
-  } else {
-    @admit(report, now, edit events)
-  }
-
+  if @record(report, now) is some(name) { events.push(:forgotten(name)) }
   changes = @review(now)
   proof batches_join(old @source, events, changes)
   events.append(changes)
@@ -136,6 +149,8 @@ pub fn Panel.receive(edit self, report: Report, now: MonotonicTime) -> List<Even
 }
 
 fn Panel.refusal(self, report: Report, now: MonotonicTime) -> Refusal? {
+  claim (result is none) == is_acceptable(@measurement, @sensors, report, now)
+
   if not @measurement.scale.allows(report.value) { return :out_of_range }
   if @sensors.first_where(sensor => sensor.name == report.sensor) is some(sensor) {
     if sensor.has_passed(report, now) { return :out_of_order }
@@ -146,19 +161,56 @@ fn Panel.refusal(self, report: Report, now: MonotonicTime) -> Refusal? {
   none
 }
 
+// Makes the report its sensor's latest, and returns the name of any sensor that had to make room.
+fn Panel.record(edit self, report: Report, now: MonotonicTime) -> Name? {
+  proved require is_acceptable(@measurement, @sensors, report, now)
+
+  claim @source == old @source
+  claim has_sensor(@sensors, report.sensor)
+  claim every sensor in @sensors {
+    if sensor.name == report.sensor {
+      sensor.has_heard(report, now)
+    } else {
+      (old @sensors).has(sensor)
+    }
+  }
+
+  claim every before in old @sensors {
+    if result == before.name {
+      before.is_overdue(now)
+        and @sensors.size == max_sensors
+        and not has_sensor(@sensors, before.name)
+    } else {
+      has_sensor(@sensors, before.name)
+    }
+  }
+
+  claim every before in old @sensors {
+    every sensor in @sensors {
+      if before.name == report.sensor == sensor.name { sensor.follows(before, @measurement, now) }
+    }
+  }
+
+  edit sensor =
+    @sensors.first_where(sensor => sensor.name == report.sensor) else return @admit(report, now)
+  sensor.hear(@measurement, report, now)
+  none
+}
+
 // The first sensors are trusted at once, so that displays aren't blank after a start. One that
 // joins later may be a failed sensor under a new name, so it serves a probation.
-fn Panel.admit(edit self, report: Report, now: MonotonicTime, edit events: List<Event>) {
+fn Panel.admit(edit self, report: Report, now: MonotonicTime) -> Name? {
   proved require every sensor in @sensors { sensor.name != report.sensor }
 
   first_heard_at = @first_heard_at else now
   @first_heard_at = first_heard_at
   is_full = @sensors.size >= max_sensors
-  if is_full { events.push(:forgotten(@forget_longest_silent(now))) }
+  forgotten = if is_full { @forget_longest_silent(now) } else { none }
 
   // Once any sensor has been forgotten, a newcomer might be that one.
   is_early = now - first_heard_at < @measurement.probation() and not is_full
   @sensors.push(Sensor(report, now, is_trusted: is_early))
+  forgotten
 }
 
 // Without this, the names of replaced sensors would in time leave no room for a new one.
@@ -174,9 +226,18 @@ pub fn Panel.review(edit self, now: MonotonicTime) -> List<Event> {
   claim every event in result { event is not :reading(_, _, _) }
   claim is_best(@source, @sensors) and is_due_switch(old @source, @source, @sensors)
   claim has_due_verdicts(@measurement, @sensors, now)
-  claim every sensor in @sensors { sensor.standing is not :trusted or sensor.is_faultless(now) }
+  claim every sensor in @sensors { sensor.shows_its_fault(now) }
   claim @sensors.size == old @sensors.size
     and every i, sensor in @sensors { sensor.has_same_report((old @sensors)[i]) }
+
+  claim has_due_freezes(@measurement, old @sensors, @sensors, now)
+
+  // No sensor is found frozen before it has repeated its value for `freeze_after_ms`.
+  claim every i, sensor in @sensors {
+    if sensor.is_frozen and not (old @sensors)[i].is_frozen {
+      sensor.heard_at - sensor.motion.held_from >= Duration.from_ms(@measurement.freeze_after_ms)
+    }
+  }
 
   @mark_frozen(now)
   var events = @judge(now)
@@ -190,19 +251,25 @@ pub fn Panel.review(edit self, now: MonotonicTime) -> List<Event> {
 }
 
 fn Panel.mark_frozen(edit self, now: MonotonicTime) {
-  is_frozen = @sensors.map(sensor => {
-    others = @sensors.filter_map(other => if other.name != sensor.name and other.is_witness(now) {
-      other.motion
-    } else {
-      none
-    })
+  claim has_due_freezes(@measurement, old @sensors, @sensors, now)
 
-    sensor.motion.is_left_behind(@measurement, others, now)
-  })
-
+  is_frozen = @sensors.map(sensor => @is_left_behind(sensor, now))
   for index, edit sensor in @sensors {
     if is_frozen[index] { sensor.mark_frozen() }
   }
+}
+
+fn Panel.is_left_behind(self, sensor: Sensor, now: MonotonicTime) -> Bool {
+  claim result == most_moved_past(@measurement, @sensors, sensor, now)
+
+  others = @sensors.filter_map(other => if other.name != sensor.name and other.is_witness(now) {
+    other.motion
+  } else {
+    none
+  })
+
+  prove others == witnesses(@sensors, sensor, now)
+  sensor.motion.is_left_behind(@measurement, others, now)
 }
 
 // Holds a vote, gives each sensor its verdict and its standing, and returns those that have
@@ -210,10 +277,11 @@ fn Panel.mark_frozen(edit self, now: MonotonicTime) {
 fn Panel.judge(edit self, now: MonotonicTime) -> List<Event> {
   claim every event in result { event is :status(_, _, _) }
   claim has_due_verdicts(@measurement, @sensors, now)
-  claim every sensor in @sensors { sensor.standing is not :trusted or sensor.is_faultless(now) }
+  claim every sensor in @sensors { sensor.shows_its_fault(now) }
   claim @source == old @source
     and @sensors.size == old @sensors.size
     and every i, sensor in @sensors { sensor.has_same_report((old @sensors)[i]) }
+  claim every i, sensor in @sensors { sensor.is_frozen == (old @sensors)[i].is_frozen }
 
   var events = List<Event>()
   values = @sensors.filter_map(sensor => if sensor.votes(now) { sensor.value } else { none })

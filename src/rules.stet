@@ -1,6 +1,7 @@
 // The terms of the claims about a measurement's sensors. They restate README.md, and none of them
 // runs, so they mustn't call the code that they judge.
 import ./measurement { Measurement }
+import ./motion { Motion }
 import ./name { Name }
 import ./report { Report }
 import ./sensor { Sensor }
@@ -80,6 +81,36 @@ pub spec fn has_due_verdicts(
       } else {
         :unchecked
       }
+  }
+}
+
+// The motions of the other sensors that are live and aren't stray.
+pub spec fn witnesses(sensors: [Sensor], sensor: Sensor, now: MonotonicTime) -> [Motion] {
+  sensors
+    .filter(other => other.name != sensor.name and other.is_live(now) and not other.is_stray)
+    .map(other => other.motion)
+}
+
+pub spec fn most_moved_past(
+  measurement: Measurement,
+  sensors: [Sensor],
+  sensor: Sensor,
+  now: MonotonicTime,
+) -> Bool {
+  others = witnesses(sensors, sensor, now)
+  2 * others.count(other => other.moved_past(sensor.motion, measurement, now)) > others.size
+}
+
+// Whether the frozen sensors are those that already were, and those that most of their witnesses
+// have moved past.
+pub spec fn has_due_freezes(
+  measurement: Measurement,
+  before: [Sensor],
+  after: [Sensor],
+  now: MonotonicTime,
+) -> Bool {
+  before.size == after.size and every i, sensor in before {
+    after[i].is_frozen == (sensor.is_frozen or most_moved_past(measurement, before, sensor, now))
   }
 }
 

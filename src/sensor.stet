@@ -27,14 +27,18 @@ pub type Sensor {
   doubt: Duration = 0s,  // grows while it's outvoted, and shrinks while it isn't
 
   // These outlast a silence, which would otherwise be a way to be forgiven.
-  is_frozen: Bool = false,
-  is_stray: Bool = false,
+  pub readonly is_frozen: Bool = false,
+  pub readonly is_stray: Bool = false,
 }
+  claim @motion.value == @value and @motion.held_until == @heard_at
+  claim every method except [hear] { @motion == old @motion }
   claim every method except [judge] {
     @standing == old @standing and @probation_began == old @probation_began
   }
 
 pub fn Sensor.new(report: Report, now: MonotonicTime, is_trusted: Bool) -> Sensor {
+  claim not result.is_frozen and not result.is_stray and result.motion.is_new(report.value, now)
+
   Sensor {
     name: report.sensor,
     rank: report.rank,
@@ -60,6 +64,8 @@ pub fn Sensor.has_passed(self, report: Report, now: MonotonicTime) -> Bool {
 }
 
 pub fn Sensor.hear(edit self, measurement: Measurement, report: Report, now: MonotonicTime) {
+  claim @follows(old self, measurement, now)
+
   if measurement.scale.distance(report.value, @value) > 0 { @is_frozen = false }
   @motion.observe(measurement, report.value, now)
   @rank = report.rank
@@ -89,13 +95,32 @@ pub spec fn Sensor.has_heard(self, report: Report, now: MonotonicTime) -> Bool {
     == (report.sensor, report.rank, report.interval, report.sequence, report.value, now)
 }
 
+// Whether this is `before` with its latest value added. Only a new value ends a freeze.
+pub spec fn Sensor.follows(
+  self,
+  before: Sensor,
+  measurement: Measurement,
+  now: MonotonicTime,
+) -> Bool {
+  @motion.follows(before.motion, measurement, @value, now)
+    and @is_frozen == (before.is_frozen and measurement.scale.distance(@value, before.value) == 0)
+}
+
 pub spec fn Sensor.has_same_report(self, other: Sensor) -> Bool {
-  (@name, @rank, @interval, @sequence, @value, @heard_at)
-    == (other.name, other.rank, other.interval, other.sequence, other.value, other.heard_at)
+  (@name, @rank, @interval, @sequence, @motion)
+      == (other.name, other.rank, other.interval, other.sequence, other.motion)
+    and (@value, @heard_at) == (other.value, other.heard_at)
 }
 
 pub spec fn Sensor.is_faultless(self, now: MonotonicTime) -> Bool {
   @is_live(now) and not @is_stray
+}
+
+// Whether its standing names its gravest fault, if it has one.
+pub spec fn Sensor.shows_its_fault(self, now: MonotonicTime) -> Bool {
+  (@standing is :silent) == @is_overdue(now)
+    and (@standing is :frozen) == (not @is_overdue(now) and @is_frozen)
+    and (@standing is :stray) == (@is_live(now) and @is_stray)
 }
 
 // `has_trusted` says whether any sensor that votes is trusted.
@@ -109,6 +134,7 @@ pub fn Sensor.judge(
   claim @name == old @name and @verdict == verdict
 
   // A sensor with a fault is set aside at once, and one without keeps its trust.
+  claim @shows_its_fault(now)
   claim @is_faultless(now) == (@standing is :trusted | :probation)
   claim if old @standing is :trusted and @is_faultless(now) { @standing is :trusted }
 
