@@ -18,6 +18,7 @@ pub type Panel {
   pub readonly sensors: List<Sensor> = [],  // in the order that they were first heard
   pub readonly source: Name? = none,
   first_heard_at: MonotonicTime? = none,
+  reviewed_at: MonotonicTime = MonotonicTime.distant_past(),
 }
   // No two sensors have the same name.
   claim every i, a in @sensors {
@@ -25,6 +26,12 @@ pub type Panel {
   }
 
   claim @sensors.size <= max_sensors
+  claim every sensor in @sensors {
+    sensor.judged_at == @reviewed_at
+      and (sensor.is_stray or sensor.doubt < Duration.from_ms(@measurement.stray_after_ms))
+      and (sensor.standing is not :trusted or not sensor.is_stray)
+  }
+
   claim every method { @measurement == old @measurement }
 
 pub table Refusal  | reason: Literal {
@@ -72,6 +79,34 @@ pub fn Panel.receive(edit self, report: Report, now: MonotonicTime) -> List<Even
           } else {
             sensor.is_frozen or not before.is_frozen
           }
+        }
+      }
+    }
+  }
+
+  // A stray sensor isn't forgiven by coming back from a silence.
+  claim if succeeds {
+    every before in old @sensors {
+      every sensor in @sensors {
+        if sensor.name == before.name and before.is_stray and before.is_overdue(now) {
+          sensor.is_stray or sensor.verdict is :agreed
+        }
+      }
+    }
+  }
+
+  // Rule 6: a dispute never costs a sensor its trust. Only a silence, a freeze or being outvoted
+  // does.
+  claim if succeeds {
+    every before in old @sensors {
+      every sensor in @sensors {
+        if sensor.name == before.name
+            and before.standing is :trusted
+            and sensor.standing is not :trusted {
+          before.verdict is :outvoted
+            or not before.is_live(now)
+            or most_moved_past(@measurement, old @sensors, before, now)
+            or not sensor.is_live(now)
         }
       }
     }
@@ -163,9 +198,9 @@ fn Panel.refusal(self, report: Report, now: MonotonicTime) -> Refusal? {
 
 // Makes the report its sensor's latest, and returns the name of any sensor that had to make room.
 fn Panel.record(edit self, report: Report, now: MonotonicTime) -> Name? {
-  proved require is_acceptable(@measurement, @sensors, report, now)
+  proved require now == @reviewed_at and is_acceptable(@measurement, @sensors, report, now)
 
-  claim @source == old @source
+  claim @source == old @source and @reviewed_at == now
   claim has_sensor(@sensors, report.sensor)
   claim every sensor in @sensors {
     if sensor.name == report.sensor {
@@ -200,7 +235,7 @@ fn Panel.record(edit self, report: Report, now: MonotonicTime) -> Name? {
 // The first sensors are trusted at once, so that displays aren't blank after a start. One that
 // joins later may be a failed sensor under a new name, so it serves a probation.
 fn Panel.admit(edit self, report: Report, now: MonotonicTime) -> Name? {
-  proved require every sensor in @sensors { sensor.name != report.sensor }
+  proved require now == @reviewed_at and not has_sensor(@sensors, report.sensor)
 
   first_heard_at = @first_heard_at else now
   @first_heard_at = first_heard_at
@@ -222,6 +257,9 @@ fn Panel.forget_longest_silent(edit self, now: MonotonicTime) -> Name {
 
 // Judges every sensor as of `now`, chooses the source, and returns what has changed.
 pub fn Panel.review(edit self, now: MonotonicTime) -> List<Event> {
+  require now >= @reviewed_at
+
+  claim @reviewed_at == now
   claim is_announced(old @source, result) and source_shown(old @source, result) == @source
   claim every event in result { event is not :reading(_, _, _) }
   claim is_best(@source, @sensors) and is_due_switch(old @source, @source, @sensors)
@@ -231,6 +269,16 @@ pub fn Panel.review(edit self, now: MonotonicTime) -> List<Event> {
     and every i, sensor in @sensors { sensor.has_same_report((old @sensors)[i]) }
 
   claim has_due_freezes(@measurement, old @sensors, @sensors, now)
+  claim every i, sensor in @sensors { sensor.is_weighed((old @sensors)[i], @measurement, now) }
+
+  // Rule 6: a trusted sensor that's live keeps its trust, unless it has been outvoted until now.
+  claim every i, before in old @sensors {
+    if before.standing is :trusted
+        and @sensors[i].is_live(now)
+        and @sensors[i].standing is not :trusted {
+      before.verdict is :outvoted and now > before.judged_at
+    }
+  }
 
   // No sensor is found frozen before it has repeated its value for `freeze_after_ms`.
   claim every i, sensor in @sensors {
@@ -275,6 +323,16 @@ fn Panel.is_left_behind(self, sensor: Sensor, now: MonotonicTime) -> Bool {
 // Holds a vote, gives each sensor its verdict and its standing, and returns those that have
 // changed.
 fn Panel.judge(edit self, now: MonotonicTime) -> List<Event> {
+  proved require now >= @reviewed_at
+
+  claim @reviewed_at == now
+  claim every i, sensor in @sensors { sensor.is_weighed((old @sensors)[i], @measurement, now) }
+  claim every i, before in old @sensors {
+    if before.standing is :trusted and @sensors[i].is_faultless(now) {
+      @sensors[i].standing is :trusted
+    }
+  }
+
   claim every event in result { event is :status(_, _, _) }
   claim has_due_verdicts(@measurement, @sensors, now)
   claim every sensor in @sensors { sensor.shows_its_fault(now) }
@@ -308,6 +366,7 @@ fn Panel.judge(edit self, now: MonotonicTime) -> List<Event> {
     if sensor.take_news() { events.push(status_of(sensor)) }
   }
 
+  @reviewed_at = now
   proof same_voters(old @sensors, @sensors, now)
   events
 }

@@ -22,9 +22,9 @@ pub type Sensor {
   interval: Duration,
   pub readonly sequence: u64,
   probation_began: MonotonicTime,
-  judged_at: MonotonicTime,
+  pub readonly judged_at: MonotonicTime,
   announced: (Standing, Verdict)? = none,
-  doubt: Duration = 0s,  // grows while it's outvoted, and shrinks while it isn't
+  pub readonly doubt: Duration = 0s,  // grows while it's outvoted, and shrinks while it isn't
 
   // These outlast a silence, which would otherwise be a way to be forgiven.
   pub readonly is_frozen: Bool = false,
@@ -104,6 +104,8 @@ pub spec fn Sensor.follows(
 ) -> Bool {
   @motion.follows(before.motion, measurement, @value, now)
     and @is_frozen == (before.is_frozen and measurement.scale.distance(@value, before.value) == 0)
+    and (@standing, @verdict, @doubt, @is_stray)
+      == (before.standing, before.verdict, before.doubt, before.is_stray)
 }
 
 pub spec fn Sensor.has_same_report(self, other: Sensor) -> Bool {
@@ -114,6 +116,33 @@ pub spec fn Sensor.has_same_report(self, other: Sensor) -> Bool {
 
 pub spec fn Sensor.is_faultless(self, now: MonotonicTime) -> Bool {
   @is_live(now) and not @is_stray
+}
+
+// Whether its doubt has followed the verdict that it had since `before` was judged. It's stray from
+// when that reaches `stray_after_ms`, until it agrees with a majority.
+pub spec fn Sensor.is_weighed(
+  self,
+  before: Sensor,
+  measurement: Measurement,
+  now: MonotonicTime,
+) -> Bool {
+  elapsed = now - before.judged_at
+  due_doubt = if before.is_stray and @verdict is :agreed {
+    0s
+  } else if before.verdict is :outvoted {
+    before.doubt + elapsed
+  } else {
+    max(before.doubt - elapsed, 0s)
+  }
+
+  @judged_at == now
+    and @doubt == due_doubt
+    and @is_stray
+      == if before.is_stray {
+        @verdict is not :agreed
+      } else {
+        @doubt >= Duration.from_ms(measurement.stray_after_ms)
+      }
 }
 
 // Whether its standing names its gravest fault, if it has one.
@@ -137,6 +166,8 @@ pub fn Sensor.judge(
   claim @shows_its_fault(now)
   claim @is_faultless(now) == (@standing is :trusted | :probation)
   claim if old @standing is :trusted and @is_faultless(now) { @standing is :trusted }
+
+  claim @is_weighed(old self, measurement, now)
 
   // The only way back is through a probation, which any fault or outvoted value starts again.
   claim if old @standing is not :trusted and @standing is :trusted {
