@@ -4,8 +4,9 @@ import ./measurement { Measurement }
 import ./name { Name }
 import ./report { Report }
 import ./rules {
-  has_due_freezes, has_due_verdicts, has_sensor, is_acceptable, is_best, is_due_switch,
-  is_mostly_accurate, live_values, majority_prevails, most_moved_past, witnesses, same_voters,
+  Review, is_held_to, has_due_freezes, has_due_probations, has_due_verdicts, has_sensor,
+  is_acceptable, is_best, is_due_switch, is_mostly_accurate, live_values, majority_prevails,
+  most_moved_past, witnesses, same_voters,
 }
 import ./sensor { Sensor }
 import ./value { Value }
@@ -19,20 +20,30 @@ pub type Panel {
   pub readonly source: Name? = none,
   first_heard_at: MonotonicTime? = none,
   reviewed_at: MonotonicTime = MonotonicTime.distant_past(),
+  reviews: ProofOnly<List<Review>> = proof_only([]),  // every one so far
 }
   // No two sensors have the same name.
   claim every i, a in @sensors {
     every j, b in @sensors { i == j or a.name != b.name }
   }
 
-  claim @sensors.size <= max_sensors
+  claim @sensors.size <= max_sensors and @sensors.is_empty() == (@first_heard_at is none)
   claim every sensor in @sensors {
-    sensor.judged_at == @reviewed_at
+    sensor.heard_at <= sensor.judged_at == @reviewed_at
       and (sensor.is_stray or sensor.doubt < Duration.from_ms(@measurement.stray_after_ms))
       and (sensor.standing is not :trusted or not sensor.is_stray)
   }
 
-  claim every method { @measurement == old @measurement }
+  // Rule 4: a trusted sensor has reported a whole probation after every lapse under its name.
+  claim every review in @reviews {
+    review.at <= @reviewed_at and every lapsed in review.after {
+      if review.is_lapse(lapsed) { is_held_to(@measurement, @sensors, lapsed.name, review.at) }
+    }
+  }
+
+  claim every method {
+    @measurement == old @measurement and (old @reviews).is_prefix_of(@reviews)
+  }
 
 pub table Refusal  | reason: Literal {
   out_of_range     | "a compass value has to be from 0 to 360"
@@ -107,6 +118,21 @@ pub fn Panel.receive(edit self, report: Report, now: MonotonicTime) -> List<Even
             or not before.is_live(now)
             or most_moved_past(@measurement, old @sensors, before, now)
             or not sensor.is_live(now)
+        }
+      }
+    }
+  }
+
+  // A newcomer is trusted at once only within a probation of the first report, and if there's room.
+  claim if succeeds { @first_heard_at == (old @first_heard_at else now) }
+  claim if succeeds and not has_sensor(old @sensors, report.sensor) and report.interval > 0s {
+    is_early = now - (old @first_heard_at else now) < Duration.from_ms(@measurement.probation_ms)
+    every sensor in @sensors {
+      if sensor.name == report.sensor {
+        if is_early and old @sensors.size < max_sensors {
+          sensor.standing is :trusted
+        } else {
+          sensor.standing is :probation and sensor.probation_began == now
         }
       }
     }
@@ -226,6 +252,12 @@ fn Panel.record(edit self, report: Report, now: MonotonicTime) -> Name? {
     }
   }
 
+  claim @first_heard_at == (old @first_heard_at else now)
+  claim if not has_sensor(old @sensors, report.sensor) {
+    is_early = now - (old @first_heard_at else now) < Duration.from_ms(@measurement.probation_ms)
+    @sensors.last() == Sensor(report, now, is_trusted: is_early and old @sensors.size < max_sensors)
+  }
+
   edit sensor =
     @sensors.first_where(sensor => sensor.name == report.sensor) else return @admit(report, now)
   sensor.hear(@measurement, report, now)
@@ -240,7 +272,7 @@ fn Panel.admit(edit self, report: Report, now: MonotonicTime) -> Name? {
   first_heard_at = @first_heard_at else now
   @first_heard_at = first_heard_at
   is_full = @sensors.size >= max_sensors
-  forgotten = if is_full { @forget_longest_silent(now) } else { none }
+  forgotten = if is_full { forget_longest_silent(edit @sensors, now) } else { none }
 
   // Once any sensor has been forgotten, a newcomer might be that one.
   is_early = now - first_heard_at < @measurement.probation() and not is_full
@@ -249,17 +281,19 @@ fn Panel.admit(edit self, report: Report, now: MonotonicTime) -> Name? {
 }
 
 // Without this, the names of replaced sensors would in time leave no room for a new one.
-fn Panel.forget_longest_silent(edit self, now: MonotonicTime) -> Name {
-  index = @sensors.find_min_by(sensor => (not sensor.is_silent(now), sensor.heard_at))
+fn forget_longest_silent(edit sensors: List<Sensor>, now: MonotonicTime) -> Name {
+  index = sensors.find_min_by(sensor => (not sensor.is_silent(now), sensor.heard_at))
     else panic("the panel is full")
-  @sensors.remove(index).name
+  sensors.remove(index).name
 }
 
 // Judges every sensor as of `now`, chooses the source, and returns what has changed.
 pub fn Panel.review(edit self, now: MonotonicTime) -> List<Event> {
   require now >= @reviewed_at
 
-  claim @reviewed_at == now
+  claim @reviewed_at == now and @first_heard_at == old @first_heard_at
+  claim @reviews.last() is some(review) and review.at == now and review.after == @sensors
+  claim has_due_probations(@measurement, old @sensors, @sensors, now)
   claim is_announced(old @source, result) and source_shown(old @source, result) == @source
   claim every event in result { event is not :reading(_, _, _) }
   claim is_best(@source, @sensors) and is_due_switch(old @source, @source, @sensors)
@@ -325,14 +359,10 @@ fn Panel.is_left_behind(self, sensor: Sensor, now: MonotonicTime) -> Bool {
 fn Panel.judge(edit self, now: MonotonicTime) -> List<Event> {
   proved require now >= @reviewed_at
 
-  claim @reviewed_at == now
+  claim @reviewed_at == now and @first_heard_at == old @first_heard_at
+  claim @reviews.last() is some(review) and review.at == now and review.after == @sensors
+  claim has_due_probations(@measurement, old @sensors, @sensors, now)
   claim every i, sensor in @sensors { sensor.is_weighed((old @sensors)[i], @measurement, now) }
-  claim every i, before in old @sensors {
-    if before.standing is :trusted and @sensors[i].is_faultless(now) {
-      @sensors[i].standing is :trusted
-    }
-  }
-
   claim every event in result { event is :status(_, _, _) }
   claim has_due_verdicts(@measurement, @sensors, now)
   claim every sensor in @sensors { sensor.shows_its_fault(now) }
@@ -367,6 +397,7 @@ fn Panel.judge(edit self, now: MonotonicTime) -> List<Event> {
   }
 
   @reviewed_at = now
+  @reviews = proof_only(@reviews + [Review { at: now, before: old @sensors, after: @sensors }])
   proof same_voters(old @sensors, @sensors, now)
   events
 }

@@ -184,3 +184,54 @@ pub proof fn same_voters(before: [Sensor], after: [Sensor], now: MonotonicTime) 
     same_voters(before[..after.size - 1], after[..after.size - 1], now)
   }
 }
+
+// The sensors just before and after they were judged.
+pub spec data Review { at: MonotonicTime, before: List<Sensor>, after: List<Sensor> }
+
+// Whether a sensor of `after` has to begin its probation again: it has a fault, or it's on
+// probation and is outvoted or in a dispute with a trusted sensor.
+pub spec fn Review.is_lapse(self, sensor: Sensor) -> Bool {
+  has_trusted = any i, other in @before {
+    other.standing is :trusted and @after.get(i) is some(judged) and judged.is_live(@at)
+  }
+
+  match sensor.standing {
+    :trusted => false
+    :probation => sensor.verdict is :outvoted or (sensor.verdict is :disputed and has_trusted)
+    :silent | :frozen | :stray => true
+  }
+}
+
+// Whether the sensor of this name can't be trusted without a whole probation after `lapsed_at`. If
+// it has been forgotten, the panel is full, and so will never again trust a newcomer at once.
+pub spec fn is_held_to(
+  measurement: Measurement,
+  sensors: [Sensor],
+  name: Name,
+  lapsed_at: MonotonicTime,
+) -> Bool {
+  (has_sensor(sensors, name) or sensors.size == 32) and every sensor in sensors {
+    sensor.name != name or match sensor.standing {
+      :trusted => sensor.heard_at - lapsed_at >= Duration.from_ms(measurement.probation_ms)
+      :probation => sensor.probation_began >= lapsed_at
+      :silent | :frozen | :stray => true
+    }
+  }
+}
+
+// Whether each faultless sensor has kept its trust, or else is trusted just if it has served a
+// probation, which only a lapse starts again.
+pub spec fn has_due_probations(
+  measurement: Measurement,
+  before: [Sensor],
+  after: [Sensor],
+  now: MonotonicTime,
+) -> Bool {
+  has_trusted = any i, other in before {
+    other.standing is :trusted and after.get(i) is some(judged) and judged.is_live(now)
+  }
+
+  before.size == after.size and every i, sensor in after {
+    sensor.serves_probation(before[i], measurement, has_trusted, now)
+  }
+}

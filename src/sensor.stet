@@ -21,7 +21,7 @@ pub type Sensor {
   pub readonly motion: Motion,
   interval: Duration,
   pub readonly sequence: u64,
-  probation_began: MonotonicTime,
+  pub readonly probation_began: MonotonicTime,
   pub readonly judged_at: MonotonicTime,
   announced: (Standing, Verdict)? = none,
   pub readonly doubt: Duration = 0s,  // grows while it's outvoted, and shrinks while it isn't
@@ -104,6 +104,7 @@ pub spec fn Sensor.follows(
 ) -> Bool {
   @motion.follows(before.motion, measurement, @value, now)
     and @is_frozen == (before.is_frozen and measurement.scale.distance(@value, before.value) == 0)
+    and @probation_began == before.probation_began
     and (@standing, @verdict, @doubt, @is_stray)
       == (before.standing, before.verdict, before.doubt, before.is_stray)
 }
@@ -145,6 +146,26 @@ pub spec fn Sensor.is_weighed(
       }
 }
 
+pub spec fn Sensor.serves_probation(
+  self,
+  before: Sensor,
+  measurement: Measurement,
+  has_trusted: Bool,
+  now: MonotonicTime,
+) -> Bool {
+  if not @is_faultless(now) { return true }
+  if before.standing is :trusted { return @standing is :trusted }
+  if before.standing is not :probation
+      or @verdict is :outvoted
+      or (@verdict is :disputed and has_trusted) {
+    return @standing is :probation and @probation_began == now
+  }
+
+  has_served = @heard_at - before.probation_began >= Duration.from_ms(measurement.probation_ms)
+  @probation_began == before.probation_began
+    and @standing == if has_served { :trusted } else { :probation }
+}
+
 // Whether its standing names its gravest fault, if it has one.
 pub spec fn Sensor.shows_its_fault(self, now: MonotonicTime) -> Bool {
   (@standing is :silent) == @is_overdue(now)
@@ -168,6 +189,7 @@ pub fn Sensor.judge(
   claim if old @standing is :trusted and @is_faultless(now) { @standing is :trusted }
 
   claim @is_weighed(old self, measurement, now)
+  claim @serves_probation(old self, measurement, has_trusted, now)
 
   // The only way back is through a probation, which any fault or outvoted value starts again.
   claim if old @standing is not :trusted and @standing is :trusted {
