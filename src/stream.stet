@@ -1,16 +1,33 @@
 // One measurement's numbered lines. Every subscriber reads the same ones, each from its own
 // position, so they can't differ in what they see or in its order.
-import shared_state { Queue, Visitor }
+import shared_state { Table, Visitor }
 import ./event { Event }
 import ./measurement { Backlog }
 import ./name { Name }
 
 pub type Stream {
-  measurement: Name,
-  backlog: Backlog,
-  recent: Queue<Text> = Queue(),
+  pub readonly measurement: Name,
+  pub readonly backlog: Backlog,
+  recent: Table<Int, Text> = Table(),  // by position. Proofs can't follow a Queue's pop_front.
   pub readonly position: Int = 0,  // of the latest line. The first is 1.
+  pub readonly events: ProofOnly<List<Event>> = proof_only([]),  // every one so far
+  pub readonly lines: ProofOnly<List<Text>> = proof_only([]),
 }
+  // Each event has one line, which carries its position.
+  claim @position == @events.size == @lines.size
+  claim every i, line in @lines { line == @events[i].line(@measurement, i + 1) }
+
+  // The backlog holds the latest lines, and no others.
+  claim every i in max(@position - @backlog, 0)..@position { @recent.get(i + 1) == @lines[i] }
+  claim every at: Int {
+    not @recent.has(at) or @position - @backlog < at <= @position
+  }
+
+  // A line never changes once it has a position.
+  claim every method {
+    (old @lines).is_prefix_of(@lines)
+      and (@measurement, @backlog) == (old @measurement, old @backlog)
+  }
 
 pub data TooFarBehind {}
 
@@ -19,20 +36,34 @@ pub fn Stream.new(measurement: Name, backlog: Backlog) -> Stream { Stream { meas
 pub fn Stream.visit_tables(edit self, edit visitor: Visitor) { @recent.visit(edit visitor) }
 
 pub fn Stream.add(edit self, event: Event) {
+  claim @events == old @events + [event]
+
   @position += 1
-  @recent.push_back(event.line(@measurement, @position))
-  if @recent.size() > @backlog { @recent.pop_front() }
+  line = event.line(@measurement, @position)
+  @events = proof_only(@events + [event])
+  @lines = proof_only(@lines + [line])
+  @recent.put(@position, line)
+  @recent.remove(@position - @backlog)
+}
+
+// The text of every line after the one at `seen`.
+pub spec fn Stream.text_after(self, seen: Int) -> [u8] {
+  if 0 <= seen <= @position { @lines[seen..].flat_map(line => line.bytes) } else { [] }
 }
 
 // Returns every line that comes after the one at `seen`.
 pub fn Stream.lines_after(self, seen: Int) -> Text fails TooFarBehind {
   require 0 <= seen <= @position
 
-  unseen = @position - seen
-  if unseen > @recent.size() { fail TooFarBehind {} }
+  claim fails == (@position - seen > @backlog)
+  claim if succeeds { result.bytes == @text_after(seen) }
+
+  if @position - seen > @backlog { fail TooFarBehind {} }
   var lines = ""
-  for index in @recent.size() - unseen..@recent.size() {
-    lines.add(@recent.get(index) else panic("the index is inside the queue"))
+  for before in seen..@position {
+    invariant lines.bytes == @lines[seen..before].flat_map(line => line.bytes)
+
+    lines.add(@recent.at(before + 1))
   }
 
   lines
