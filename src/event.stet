@@ -1,6 +1,6 @@
 // What subscribers are told about a measurement.
 import ./name { Name }
-import ./sensor { Standing }
+import ./sensor { Standing, Status }
 import ./value { Value }
 import ./vote { Verdict }
 
@@ -53,4 +53,21 @@ pub proof fn batches_join(start: Name?, first: [Event], second: [Event]) {
     == (is_announced(start, first) and is_announced(source_shown(start, first), second))
 
   if second.size > 0 { batches_join(start, first, second[..second.size - 1]) }
+}
+
+// What a display shows for the sensor `name` after these events, if it began by showing `start`.
+pub spec fn status_shown(name: Name, start: Status?, events: [Event]) -> Status? {
+  last = events.last() else return start
+  match last {
+    :status(sensor, standing, verdict) if sensor == name => (standing, verdict)
+    :forgotten(sensor) if sensor == name => none
+    else => status_shown(name, start, events[..events.size - 1])
+  }
+}
+
+pub proof fn statuses_join(name: Name, start: Status?, first: [Event], second: [Event]) {
+  claim status_shown(name, start, first + second)
+    == status_shown(name, status_shown(name, start, first), second)
+
+  if second.size > 0 { statuses_join(name, start, first, second[..second.size - 1]) }
 }

@@ -1,12 +1,12 @@
 // The sensors of one measurement, and the choice of its source. Nothing here uses a port.
-import ./event { Event, batches_join, is_announced, source_shown }
+import ./event { Event, batches_join, is_announced, source_shown, status_shown, statuses_join }
 import ./measurement { Measurement }
 import ./name { Name }
 import ./report { Report }
 import ./rules {
-  Review, is_held_to, has_due_freezes, has_due_probations, has_due_verdicts, has_sensor,
-  is_acceptable, is_best, is_due_switch, is_mostly_accurate, live_values, majority_prevails,
-  most_moved_past, witnesses, same_voters,
+  Review, announced_status, has_no_news, tells_every_change, is_held_to, has_due_freezes,
+  has_due_probations, has_due_verdicts, has_sensor, is_acceptable, is_best, is_due_switch,
+  is_mostly_accurate, live_values, majority_prevails, most_moved_past, witnesses, same_voters,
 }
 import ./sensor { Sensor }
 import ./value { Value }
@@ -60,6 +60,10 @@ pub fn Panel.receive(edit self, report: Report, now: MonotonicTime) -> List<Even
 
   claim if succeeds {
     is_announced(old @source, result) and source_shown(old @source, result) == @source
+  }
+
+  claim if succeeds {
+    tells_every_change(old @sensors, result, @sensors) and has_no_news(@sensors)
   }
 
   claim if succeeds { is_best(@source, @sensors) }
@@ -187,6 +191,13 @@ pub fn Panel.receive(edit self, report: Report, now: MonotonicTime) -> List<Even
   if @record(report, now) is some(name) { events.push(:forgotten(name)) }
   changes = @review(now)
   proof batches_join(old @source, events, changes)
+  prove every name: Name {
+    status_shown(name, announced_status(old @sensors, name), events + changes)
+      == announced_status(@sensors, name)
+  } by {
+    statuses_join(name, announced_status(old @sensors, name), events, changes)
+  }
+
   events.append(changes)
   if @source == report.sensor {
     source = @sensors.first_where(sensor => sensor.name == report.sensor)
@@ -228,6 +239,11 @@ fn Panel.record(edit self, report: Report, now: MonotonicTime) -> Name? {
 
   claim @source == old @source and @reviewed_at == now
   claim has_sensor(@sensors, report.sensor)
+  claim every name: Name {
+    announced_status(@sensors, name)
+      == if result == name { none } else { announced_status(old @sensors, name) }
+  }
+
   claim every sensor in @sensors {
     if sensor.name == report.sensor {
       sensor.has_heard(report, now)
@@ -295,6 +311,7 @@ pub fn Panel.review(edit self, now: MonotonicTime) -> List<Event> {
   claim @reviews.last() is some(review) and review.at == now and review.after == @sensors
   claim has_due_probations(@measurement, old @sensors, @sensors, now)
   claim is_announced(old @source, result) and source_shown(old @source, result) == @source
+  claim tells_every_change(old @sensors, result, @sensors) and has_no_news(@sensors)
   claim every event in result { event is not :reading(_, _, _) }
   claim is_best(@source, @sensors) and is_due_switch(old @source, @source, @sensors)
   claim has_due_verdicts(@measurement, @sensors, now)
@@ -363,6 +380,7 @@ fn Panel.judge(edit self, now: MonotonicTime) -> List<Event> {
   claim @reviews.last() is some(review) and review.at == now and review.after == @sensors
   claim has_due_probations(@measurement, old @sensors, @sensors, now)
   claim every i, sensor in @sensors { sensor.is_weighed((old @sensors)[i], @measurement, now) }
+  claim tells_every_change(old @sensors, result, @sensors) and has_no_news(@sensors)
   claim every event in result { event is :status(_, _, _) }
   claim has_due_verdicts(@measurement, @sensors, now)
   claim every sensor in @sensors { sensor.shows_its_fault(now) }
@@ -389,6 +407,14 @@ fn Panel.judge(edit self, now: MonotonicTime) -> List<Event> {
         } else {
           :unchecked
         }
+    }
+
+    invariant every i, before in old @sensors {
+      status_shown(before.name, before.announced, events) == @sensors[i].announced
+    }
+
+    invariant every name: Name {
+      has_sensor(old @sensors, name) or status_shown(name, none, events) is none
     }
 
     verdict = if sensor.votes(now) { vote.verdict(sensor.value) } else { :unchecked }

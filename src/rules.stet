@@ -1,10 +1,11 @@
 // The terms of the claims about a measurement's sensors. They restate README.md, and none of them
 // runs, so they mustn't call the code that they judge.
+import ./event { Event, status_shown }
 import ./measurement { Measurement }
 import ./motion { Motion }
 import ./name { Name }
 import ./report { Report }
-import ./sensor { Sensor }
+import ./sensor { Sensor, Status }
 import ./value { Value }
 import ./vote { due_verdict, far_off_is_outvoted, is_accurate, is_far_off }
 
@@ -234,4 +235,20 @@ pub spec fn has_due_probations(
   before.size == after.size and every i, sensor in after {
     sensor.serves_probation(before[i], measurement, has_trusted, now)
   }
+}
+
+pub spec fn announced_status(sensors: [Sensor], name: Name) -> Status? {
+  sensor = sensors.first_where(sensor => sensor.name == name) else return none
+  sensor.announced
+}
+
+// Whether these events bring a display that showed `before` to show `after`.
+pub spec fn tells_every_change(before: [Sensor], events: [Event], after: [Sensor]) -> Bool {
+  every name: Name {
+    status_shown(name, announced_status(before, name), events) == announced_status(after, name)
+  }
+}
+
+pub spec fn has_no_news(sensors: [Sensor]) -> Bool {
+  every sensor in sensors { sensor.announced == (sensor.standing, sensor.verdict) }
 }

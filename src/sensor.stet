@@ -11,6 +11,8 @@ const intervals_until_silent = 3
 
 pub type Standing = trusted | probation | silent | frozen | stray
 
+pub type Status = (Standing, Verdict)
+
 pub type Sensor {
   pub readonly name: Name,
   pub readonly rank: Rank,
@@ -23,8 +25,8 @@ pub type Sensor {
   pub readonly sequence: u64,
   pub readonly probation_began: MonotonicTime,
   pub readonly judged_at: MonotonicTime,
-  announced: (Standing, Verdict)? = none,
-  pub readonly doubt: Duration = 0s,  // grows while it's outvoted, and shrinks while it isn't
+  pub readonly announced: Status? = none,  // what displays were last told
+  pub readonly doubt: Duration = 0s,       // grows while it's outvoted, and shrinks while it isn't
 
   // These outlast a silence, which would otherwise be a way to be forgiven.
   pub readonly is_frozen: Bool = false,

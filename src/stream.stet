@@ -24,10 +24,7 @@ pub type Stream {
   }
 
   // A line never changes once it has a position.
-  claim every method {
-    (old @lines).is_prefix_of(@lines)
-      and (@measurement, @backlog) == (old @measurement, old @backlog)
-  }
+  claim every method { @extends(old self) }
 
 pub data TooFarBehind {}
 
@@ -44,6 +41,12 @@ pub fn Stream.add(edit self, event: Event) {
   @lines = proof_only(@lines + [line])
   @recent.put(@position, line)
   @recent.remove(@position - @backlog)
+}
+
+// Whether this is `earlier`, with any number of lines added.
+pub spec fn Stream.extends(self, earlier: Stream) -> Bool {
+  earlier.lines.is_prefix_of(@lines)
+    and (@measurement, @backlog) == (earlier.measurement, earlier.backlog)
 }
 
 // The text of every line after the one at `seen`.

@@ -3,6 +3,7 @@ import net
 import shared_state
 import tasks
 import server/listener
+import ./channel { news }
 import ./state { Shared }
 import ./stream { TooFarBehind }
 
@@ -74,8 +75,7 @@ pub fn handle_connection(edit connection: listener.Connection) {
     }
 
     connection.mark_idle()
-    line =
-      connection.read_line_or(max_line_size, state.news, () => subscriber.has_news()) else continue
+    line = connection.read_line_or(max_line_size, news, () => subscriber.has_news()) else continue
 
     // A bad line closes the connection, since the client may be speaking some other protocol.
     name = parse_subscribe(line) else return connection.send("error bad-command\n")

@@ -1,0 +1,113 @@
+// One measurement's panel and its stream. They change together, so a new subscriber's summary is
+// always exactly that of the position where it starts reading.
+import shared_state { Tx, Visitor }
+import tasks
+import ./event { Event, batches_join, is_announced, source_shown, status_shown, statuses_join }
+import ./measurement { Measurement }
+import ./name { Name }
+import ./panel { Panel, Refusal, status_of }
+import ./report { Report }
+import ./rules { announced_status, has_no_news, tells_every_change }
+import ./sensor { Sensor, Standing }
+import ./stream { Stream }
+import ./vote { Verdict }
+
+// Wakes the subscribers when there may be something to send.
+pub const news = tasks.Notify.new()
+
+pub type Channel { pub readonly panel: Panel, pub readonly stream: Stream }
+  // Rule 2: in the whole stream, every reading is from the source that was last announced.
+  claim is_announced(none, @stream.events)
+
+  // Rule 1: a display that has read the whole stream shows the panel's source and sensors.
+  claim source_shown(none, @stream.events) == @panel.source
+  claim tells_every_change([], @stream.events, @panel.sensors) and has_no_news(@panel.sensors)
+
+  claim @stream.measurement == @panel.measurement.name
+  claim every method { @stream.extends(old @stream) }
+
+// Lines for a subscriber, and the position in the stream that they bring it to.
+pub data Update { lines: Text, position: Int }
+
+pub fn Channel.new(measurement: Measurement) -> Channel {
+  Channel { panel: Panel(measurement), stream: Stream(measurement.name, measurement.backlog) }
+}
+
+pub fn Channel.visit_tables(edit self, edit visitor: Visitor) { @stream.visit_tables(edit visitor) }
+
+pub fn Channel.receive(edit self, edit tx: Tx, report: Report, now: MonotonicTime) fails Refusal {
+  claim if succeeds {
+    any Panel.receive(_, _, _) returned events { @stream.events == old @stream.events + events }
+  }
+
+  events = @panel.receive(report, now)
+  proof histories_join(@stream.events, old @panel.sensors, events, @panel.sensors)
+  publish(edit @stream, edit tx, events)
+}
+
+pub fn Channel.review(edit self, edit tx: Tx, now: MonotonicTime) {
+  events = @panel.review(now)
+  proof histories_join(@stream.events, old @panel.sensors, events, @panel.sensors)
+  publish(edit @stream, edit tx, events)
+}
+
+fn publish(edit stream: Stream, edit tx: Tx, events: [Event]) {
+  claim stream.events == old stream.events + events and stream.extends(old stream)
+
+  for event in events { stream.add(event) }
+
+  if not events.is_empty() { tx.wake_all(news) }
+}
+
+// Returns how things stand, for a new subscriber.
+pub fn Channel.summary(self) -> Update {
+  // A late display is told of the source and the sensors that an early one shows at that position.
+  claim result.position == @stream.position
+  claim result.lines.bytes
+    == following_line(
+      @stream.measurement,
+      result.position,
+      source_shown(none, @stream.events),
+    ).bytes
+      + @panel.sensors.flat_map(
+        sensor => status_of(sensor).line(@stream.measurement, result.position).bytes
+      )
+
+  var lines = following_line(@stream.measurement, @stream.position, @panel.source)
+  for sensor in @panel.sensors {
+    lines.add(status_of(sensor).line(@stream.measurement, @stream.position))
+  }
+
+  Update { lines, position: @stream.position }
+}
+
+fn following_line(measurement: Name, position: Int, source: Name?) -> Text {
+  "following {measurement} {position} {source else "-"}\n"
+}
+
+// The summary's sensors are just those that an early display shows, and are as it shows them.
+pub proof fn summary_matches_stream(
+  channel: Channel,
+  name: Name,
+  standing: Standing,
+  verdict: Verdict,
+) {
+  claim (status_shown(name, none, channel.stream.events) == (standing, verdict))
+    == any sensor in channel.panel.sensors { status_of(sensor) == :status(name, standing, verdict) }
+}
+
+proof fn histories_join(earlier: [Event], before: [Sensor], events: [Event], after: [Sensor]) {
+  require tells_every_change([], earlier, before) and tells_every_change(before, events, after)
+
+  claim tells_every_change([], earlier + events, after)
+  claim source_shown(none, earlier + events) == source_shown(source_shown(none, earlier), events)
+  claim is_announced(none, earlier + events)
+    == (is_announced(none, earlier) and is_announced(source_shown(none, earlier), events))
+
+  batches_join(none, earlier, events)
+  prove every name: Name {
+    status_shown(name, none, earlier + events) == announced_status(after, name)
+  } by {
+    statuses_join(name, none, earlier, events)
+  }
+}
