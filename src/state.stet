@@ -8,6 +8,18 @@ import ./stream { TooFarBehind }
 pub shared port Shared = SharedState<State>
 
 pub type State { channels: Table<Text, Channel> = Table(), pub readonly heartbeats: Int = 0 }
+  claim every name: Text {
+    if @channels.get(name) is some(channel) { channel.stream.measurement == name }
+  }
+
+  // No measurement is lost, and no line of its stream is lost or changed.
+  claim every method except [visit_tables] {
+    every name: Text {
+      if (old @channels).get(name) is some(before) {
+        @channels.get(name) is some(channel) and channel.stream.extends(before.stream)
+      }
+    }
+  }
 
 pub data UnknownMeasurement {}
 
@@ -36,11 +48,25 @@ pub fn State.beat(edit self, edit tx: Tx) {
   tx.wake_all(news)
 }
 
-pub fn State.summary(self, name: Str) -> Update? { (try @channels.get(name)).summary() }
+pub fn State.summary(self, name: Str) -> Update? {
+  claim if @channels.get(name) is some(channel) {
+    result == channel.summary()
+  } else {
+    result is none
+  }
+
+  (try @channels.get(name)).summary()
+}
 
 pub fn State.position(self, name: Str) -> Int { @channels.at(name).stream.position }
 
 pub fn State.update_after(self, name: Str, seen: Int) -> Update fails TooFarBehind {
+  claim fails == (@channels.at(name).stream.position - seen > @channels.at(name).stream.backlog)
+  claim if succeeds {
+    result.lines.bytes == @channels.at(name).stream.text_after(seen)
+      and result.position == @channels.at(name).stream.position
+  }
+
   stream = @channels.at(name).stream
   Update { lines: stream.lines_after(seen), position: stream.position }
 }

@@ -72,6 +72,14 @@ pub fn Stream.lines_after(self, seen: Int) -> Text fails TooFarBehind {
   lines
 }
 
+// Rule 1: a reader that catches up in two goes gets the same text as one that does it in one. So it
+// makes no difference when a display joins, or how often it's served.
+pub proof fn reads_join(earlier: Stream, later: Stream, seen: Int) {
+  require later.extends(earlier) and 0 <= seen <= earlier.position
+
+  claim earlier.text_after(seen) + later.text_after(earlier.position) == later.text_after(seen)
+}
+
 test "a reader gets all that it hasn't seen, or else nothing" {
   backlog = 4096
   var stream = Stream("depth", backlog)

@@ -4,7 +4,7 @@ import shared_state
 import tasks
 import server/listener
 import ./channel { news }
-import ./state { Shared }
+import ./state { Shared, State }
 import ./stream { TooFarBehind }
 
 const max_line_size = 256
@@ -27,6 +27,16 @@ type Subscriber { seen: Map<Text, Int> = Map(), heartbeats: Int = 0 }
 
 // Returns the reply.
 fn Subscriber.subscribe(edit self, name: Str) -> Text {
+  // Reading starts at the position of the summary that's sent, and no other position moves.
+  claim every other, seen in old @seen { @seen.get(other) == seen }
+  claim every other, seen in @seen {
+    (old @seen).has(other)
+      or (other == name
+        and any State.summary(_, asked) returned some(summary) {
+          asked == name and seen == summary.position and result == summary.lines
+        })
+  }
+
   // A second summary would skip the lines that are waiting to be sent.
   if @seen.has(name) { return "error already-subscribed\n" }
   summary = shared_state.read(Shared, state => state.summary(name))
@@ -55,16 +65,44 @@ pub fn keep_beating() {
 }
 
 fn Subscriber.send_news(edit self, edit connection: listener.Connection) {
-  for name, edit seen in @seen {
-    update = shared_state.read(Shared, state => state.update_after(name, seen))
-    connection.send(update.lines)
-    seen = update.position
+  claim every name, seen in old @seen {
+    if succeeds {
+      any catch_up(_, asked, from) returned to {
+        asked == name and from == seen and @seen.get(name) == to
+      }
+    }
   }
+
+  claim if succeeds { catch_up.calls.size == @seen.size }
+
+  for name, edit seen in @seen { seen = catch_up(edit connection, name, seen) }
 
   if @is_owed_heartbeat() {
     @heartbeats = heartbeat_count()
     connection.send("heartbeat\n")
   }
+}
+
+// Sends the lines that come after the one at `seen`, and returns the position of the last.
+fn catch_up(edit connection: listener.Connection, name: Str, seen: Int) -> Int {
+  claim if succeeds {
+    listener.Connection.send.calls.size == 1 and listener.Connection.send never failed
+  }
+
+  claim before listener.Connection.send(_, bytes) {
+    last State.update_after(_, asked, from) returned update
+      and asked == name
+      and from == seen
+      and bytes == update.lines.bytes
+  }
+
+  claim if succeeds {
+    last State.update_after returned update and result == update.position
+  }
+
+  update = shared_state.read(Shared, state => state.update_after(name, seen))
+  connection.send(update.lines)
+  update.position
 }
 
 pub fn handle_connection(edit connection: listener.Connection) {
