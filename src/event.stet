@@ -24,8 +24,17 @@ pub fn Event.line(self, measurement: Name, position: Int) -> Text {
 
 expect Event.switch(none, "gyro1").line("heading", 1) == "switch heading 1 - gyro1\n"
 
+expect Event.forgotten("gyro1").line("heading", 3) == "forgotten heading 3 gyro1\n"
+
 expect Event.reading("gyro1", 350, :agreed).line("heading", 2)
   == "reading heading 2 gyro1 350 agreed\n"
+
+test "a reading's line keeps its value and its verdict" (reading: Value, verdict: Verdict) {
+  line = Event.reading("a", reading, verdict).line("depth", 1)
+  expect line.words().list() is ["reading", "depth", "1", "a", number, mark]
+    and value.parse(number) == reading
+    and mark == verdict.name
+}
 
 // The source that a display shows after these events, if it began by showing `start`.
 pub spec fn source_shown(start: Name?, events: [Event]) -> Name? {

@@ -319,3 +319,19 @@ test "a full panel makes room only by forgetting the sensor that has been silent
   expect rig.report("b1", 10) == [:forgotten("b2"), :status("b1", :probation, :agreed)]
   expect rig.panel.sensors.size == max_sensors and rig.panel.source == "a"
 }
+
+test "a stray sensor that's forgotten and comes back can't return while it's outvoted" {
+  var rig = three_gyros()
+  rig.run(1s, [("a", 20), ("b", 0), ("c", 0)])
+  rig.run(1s, [("b", 0), ("c", 0)])
+  for number in 0..max_sensors - 2 { _ = rig.report("d{number}", 0) }
+
+  expect not rig.panel.sensors.any(sensor => sensor.name == "a")
+  rig.run(1s, [("b", 0), ("c", 0)])
+  rig.run(5s, [("a", 20), ("b", 0), ("c", 0)])
+  expect rig.standings().last() == :stray
+  rig.run(1s, [("a", 0), ("b", 0), ("c", 0)])
+  expect rig.panel.source == "b"
+  rig.run(100ms, [("a", 0), ("b", 0), ("c", 0)])
+  expect rig.panel.source == "a"
+}

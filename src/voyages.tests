@@ -30,13 +30,16 @@ type Rounds = Int where 1 <= it <= 12
 // For some rounds of 100 ms, each gyro behaves in one way.
 type Leg { rounds: Rounds, is_turning: Bool, behaviors: [Behavior; 4] }
 
-type Heard { gyro: Gyro, degrees: Int, at: MonotonicTime }
+type Heard { gyro: Gyro, degrees: Int, at: MonotonicTime, unchanged_since: MonotonicTime }
 type Shown { standing: Text, verdict: Text }
 
 type Display {
   source: Text = "-",
   shown: Map<Text, Shown> = Map(),
   last_aside_at: Map<Text, MonotonicTime> = Map(),
+  read_at: MonotonicTime = MonotonicTime.distant_past(),
+  outvoted_in_all: Map<Text, Duration> = Map(),
+  outvoted_unbroken: Map<Text, Duration> = Map(),
 }
 
 // Reads some lines, and returns the readings among them.
@@ -44,8 +47,13 @@ fn Display.read_lines(edit self, events: [Event], now: MonotonicTime) -> List<Te
   var readings = List<Text>()
   for name, shown in @shown {
     if shown.standing is "silent" | "frozen" | "stray" { @last_aside_at[name] = now }
+    if shown.verdict == "outvoted" {
+      @outvoted_in_all.get_or_insert(name, 0s) += now - @read_at
+      @outvoted_unbroken.get_or_insert(name, 0s) += now - @read_at
+    }
   }
 
+  @read_at = now
   for event in events {
     line = event.line("heading", 1)
     match line.words().list() {
@@ -55,6 +63,7 @@ fn Display.read_lines(edit self, events: [Event], now: MonotonicTime) -> List<Te
           expect now - aside_at >= 500ms
         }
 
+        if verdict != "outvoted" { @outvoted_unbroken[name] = 0s }
         @shown[name] = Shown { standing, verdict }
       }
       ["switch", _, _, previous, next] => {
@@ -91,6 +100,10 @@ fn Display.check(self, latest: [Heard], now: MonotonicTime) {
     shown = @shown[heard.gyro.name]
     expect (shown.standing == "silent") == (now > heard.at + heard.gyro.interval * 3)
     expect shown.verdict == expected_verdict(heard, voters)
+    name = heard.gyro.name
+    if shown.standing == "frozen" { expect heard.at - heard.unchanged_since >= 300ms }
+    if shown.standing == "stray" { expect @outvoted_in_all[name] >= 400ms }
+    if (@outvoted_unbroken.get(name) else 0s) >= 400ms { expect shown.standing == "stray" }
     if shown.standing == "trusted" and shown.verdict != "outvoted" {
       expect source is some(gyro) and gyro.rank <= heard.gyro.rank
     }
@@ -117,7 +130,13 @@ fn Voyage.report(edit self, gyro: Gyro, degrees: Int) {
     value: Number.units(degrees * 1_000_000),
   }
 
-  @latest[gyro.name] = Heard { gyro, degrees, at: @now }
+  unchanged_since = if @latest.get(gyro.name) is some(last) and last.degrees == degrees {
+    last.unchanged_since
+  } else {
+    @now
+  }
+
+  @latest[gyro.name] = Heard { gyro, degrees, at: @now, unchanged_since }
   readings = @display.read_lines(@panel.receive(report, @now), @now)
   @display.check(@latest.values(), @now)
   if @display.source == gyro.name and @display.shown[gyro.name].verdict != "outvoted" {
