@@ -104,6 +104,124 @@ test "displays that join during a switch each get the rest of the same stream" {
   })
 }
 
+// What a display shows for one measurement, from its lines alone.
+type Screen { position: Int = 0, source: Text = "-", sensors: Map<Text, Text> = Map() }
+
+fn screen_of(measurement: Str, lines: [Text]) -> Screen {
+  var screen = Screen {}, start = -1
+  for line in lines.filter(line => line.words().get(1) == measurement) {
+    words = line.words().list()
+    position = position_of(line)
+    if words[0] == "following" {
+      start = position
+    } else {
+      is_summary = words[0] == "sensor" and position == start == screen.position
+      expect is_summary or position == screen.position + 1
+    }
+
+    screen.position = position
+    match words {
+      ["following", _, _, source] | ["switch", _, _, _, source] => screen.source = source
+      ["sensor", _, _, name, standing, verdict] => screen.sensors[name] = "{standing} {verdict}"
+      ["forgotten", _, _, name] => expect screen.sensors.swap_remove(name) is not none
+      ["reading", _, _, name, _, _] => expect name == screen.source
+      else => panic("an unexpected line")
+    }
+  }
+
+  screen
+}
+
+type Topic = heading | depth
+type Unit = a | b | c
+type Step = report(Topic, Unit, is_off: Bool) | pause | join
+type Steps = List<Step> where it.size <= 16
+
+const subscribe_to_both = "subscribe heading\nsubscribe depth\n"
+
+test "whenever a display joins, it shows what the first one does, for each measurement" (
+  steps: Steps,
+) {
+  with_broker(() => {
+    var received: List<List<Text>> = [send("display-0", subscribe_to_both)]
+    for sequence, step in steps + [:join] {
+      match step {
+        :report(topic, unit, is_off) => publish(
+          "{topic.name} {unit.name} {Int(unit) + 1} 300 {sequence} {if is_off { 50 } else { 10 }}"
+        )
+        :pause => wait(400ms)
+        :join => received.push(send("display-{received.size}", subscribe_to_both))
+      }
+    }
+
+    wait(1s)  // Every sensor goes silent, so no more lines can come between these reads.
+    for index, edit lines in received { lines.append(receive("display-{index}")) }
+
+    for topic in Topic.all {
+      whole = received[0].filter(line => line.words().get(1) == topic.name)
+      for lines in received {
+        own = lines.filter(line => line.words().get(1) == topic.name)
+        start = position_of(own[0])
+        summary = own.filter(line => position_of(line) == start)
+        expect screen_of(topic.name, summary) == screen_of(topic.name, whole[..start + 1])
+        expect own[summary.size..] == whole[start + 1..]
+      }
+
+      expect screen_of(topic.name, whole).source == "-"
+    }
+  })
+}
+
+test "a forgotten sensor is taken off an early display, and isn't in a late one's summary" {
+  with_broker(() => {
+    var lines = send("bridge", "subscribe depth\n")
+    publish("depth old 1 10 1 812")
+    wait(100ms)
+    for rank in 1..=32 { publish("depth s{rank} {rank} 9000 1 812") }
+
+    lines.append(receive("bridge"))
+    screen = screen_of("depth", lines)
+    expect screen.sensors.size == 32 and not screen.sensors.has("old")
+    expect screen_of("depth", send("survey", "subscribe depth\n")) == screen
+  })
+}
+
+// Has three gyros report once a second, and returns the source that a display shows halfway through
+// each round. `headings` gives gyro1's heading and the others', for a round's number.
+fn sources_during(rounds: Int, headings: fn(Int) -> (F64, F64)) -> Text {
+  var lines = send("bridge", "subscribe heading\n"), sources = ""
+  for round in 0..rounds {
+    (first, others) = headings(round)
+    for rank in 1..=3 {
+      publish("heading gyro{rank} {rank} 1000 {round} {if rank == 1 { first } else { others }}")
+    }
+
+    lines.append(lines_of(write_bytes_until("bridge", "", 500ms, _ => false)))
+    sources.add(screen_of("heading", lines).source.trim_prefix("gyro"))
+    wait(500ms)
+  }
+
+  sources
+}
+
+test "by default a source is frozen after 5 s, and returns after 10 s of probation" {
+  with_broker(() => {
+    sources = sources_during(22, round => {
+      heading = if round % 2 == 0 { 359.5 } else { 0.5 }
+      (if round < 9 { 0 } else { heading }, heading)
+    })
+
+    expect sources == "111111" + "222" + "2222222222" + "111"
+  })
+}
+
+test "by default a source is stray after 2 s, and returns after 10 s of probation" {
+  with_broker(() => {
+    sources = sources_during(20, round => (if 2 <= round < 7 { 20 } else { 359.5 }, 0.5))
+    expect sources == "1111" + "222" + "2222222222" + "111"
+  })
+}
+
 // The simulated socket holds about 700 of these lines.
 test "a display that stops reading delays nobody, and is cut off without a gap" {
   with_broker(vessel.replace(`"linear"`, `"linear", "backlog": 128`), () => {
@@ -119,6 +237,26 @@ test "a display that stops reading delays nobody, and is cut off without a gap" 
     reply = write_bytes_until("stalled", "", 5s, _ => false)
     lines = lines_of(reply)
     expect lines == whole[..lines.size - 1] + ["error too-slow"] and reply.is_closed()
+  })
+}
+
+test "a display whose writes have been blocked for a minute is closed" {
+  (stall, is_closed) = each((50s, false), (70s, true))
+  with_broker(() => {
+    _ = send("stalled", "subscribe depth\n")
+    for sequence in 1..=1000 { publish("depth {"s".repeat(64)} 1 600000 {sequence} 812") }
+
+    wait(stall)
+    expect write_bytes_until("stalled", "", 5s, _ => false).is_closed() == is_closed
+  })
+}
+
+test "a display that stops halfway through a command still gets its lines" {
+  with_broker(() => {
+    _ = send("bridge", "subscribe depth\nsubscr")
+    publish("depth sounder 1 1000 1 812")
+    expect receive("bridge").last() == "reading depth 3 sounder 812 unchecked"
+    expect send("bridge", "ibe heading\n") == ["following heading 0 -"]
   })
 }
 
