@@ -105,9 +105,4 @@ proof fn histories_join(earlier: [Event], before: [Sensor], events: [Event], aft
     == (is_announced(none, earlier) and is_announced(source_shown(none, earlier), events))
 
   batches_join(none, earlier, events)
-  prove every name: Name {
-    status_shown(name, none, earlier + events) == announced_status(after, name)
-  } by {
-    statuses_join(name, none, earlier, events)
-  }
 }

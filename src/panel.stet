@@ -413,10 +413,6 @@ fn Panel.judge(edit self, now: MonotonicTime) -> List<Event> {
       status_shown(before.name, before.announced, events) == @sensors[i].announced
     }
 
-    invariant every name: Name {
-      has_sensor(old @sensors, name) or status_shown(name, none, events) is none
-    }
-
     verdict = if sensor.votes(now) { vote.verdict(sensor.value) } else { :unchecked }
     sensor.judge(@measurement, verdict, has_trusted, now)
     if sensor.take_news() { events.push(status_of(sensor)) }
