@@ -4,9 +4,10 @@ import ./measurement { Measurement }
 import ./name { Name }
 import ./report { Report }
 import ./rules {
-  Review, announced_status, has_no_news, tells_every_change, is_held_to, has_due_freezes,
-  has_due_probations, has_due_verdicts, has_sensor, is_acceptable, is_best, is_due_switch,
-  is_mostly_accurate, live_values, majority_prevails, most_moved_past, witnesses, same_voters,
+  Review, announced_status, has_due_freezes, has_due_probations, has_due_verdicts, has_no_news,
+  has_sensor, is_acceptable, is_best, is_due_switch, is_forgiven_fairly, is_held_to,
+  is_mostly_accurate, is_set_aside_fairly, live_values, majority_prevails, most_moved_past,
+  same_voters, tells_every_change, witnesses,
 }
 import ./sensor { Sensor }
 import ./value { Value }
@@ -28,6 +29,8 @@ pub type Panel {
   }
 
   claim @sensors.size <= max_sensors and @sensors.is_empty() == (@first_heard_at is none)
+
+  // All were judged together, and any whose doubt had run out was set aside.
   claim every sensor in @sensors {
     sensor.heard_at <= sensor.judged_at == @reviewed_at
       and (sensor.is_stray or sensor.doubt < Duration.from_ms(@measurement.stray_after_ms))
@@ -69,6 +72,10 @@ pub fn Panel.receive(edit self, report: Report, now: MonotonicTime) -> List<Even
   claim if succeeds { is_best(@source, @sensors) }
   claim if succeeds { has_due_verdicts(@measurement, @sensors, now) }
   claim if succeeds {
+    @reviews.last() is some(review) and review.at == now and review.after == @sensors
+  }
+
+  claim if succeeds {
     every sensor in @sensors { sensor.shows_its_fault(now) }
   }
 
@@ -84,44 +91,12 @@ pub fn Panel.receive(edit self, report: Report, now: MonotonicTime) -> List<Even
     }
   }
 
-  // A sensor whose value has just changed isn't frozen, and nothing else ends a freeze.
   claim if succeeds {
     every before in old @sensors {
       every sensor in @sensors {
         if sensor.name == before.name {
-          if @measurement.scale.distance(sensor.value, before.value) > 0 {
-            not sensor.is_frozen
-          } else {
-            sensor.is_frozen or not before.is_frozen
-          }
-        }
-      }
-    }
-  }
-
-  // A stray sensor isn't forgiven by coming back from a silence.
-  claim if succeeds {
-    every before in old @sensors {
-      every sensor in @sensors {
-        if sensor.name == before.name and before.is_stray and before.is_overdue(now) {
-          sensor.is_stray or sensor.verdict is :agreed
-        }
-      }
-    }
-  }
-
-  // Rule 6: a dispute never costs a sensor its trust. Only a silence, a freeze or being outvoted
-  // does.
-  claim if succeeds {
-    every before in old @sensors {
-      every sensor in @sensors {
-        if sensor.name == before.name
-            and before.standing is :trusted
-            and sensor.standing is not :trusted {
-          before.verdict is :outvoted
-            or not before.is_live(now)
-            or most_moved_past(@measurement, old @sensors, before, now)
-            or not sensor.is_live(now)
+          is_forgiven_fairly(@measurement, before, sensor, now)
+            and is_set_aside_fairly(@measurement, old @sensors, before, sensor, now)
         }
       }
     }
@@ -149,9 +124,10 @@ pub fn Panel.receive(edit self, report: Report, now: MonotonicTime) -> List<Even
 
   // The only reading that's forwarded is this one, and only from a sensor that's fit to follow.
   claim if succeeds {
-    every event in result {
+    every i, event in result {
       if event is :reading(name, value, verdict) {
-        name == report.sensor
+        i == result.size - 1
+          and name == report.sensor
           and value == report.value
           and verdict is not :outvoted
           and any sensor in @sensors {

@@ -1,5 +1,5 @@
-// The terms of the claims about a measurement's sensors. They restate README.md, and none of them
-// runs, so they mustn't call the code that they judge.
+// The terms of the claims about a measurement's sensors. They restate README.md and NOTES.md, whose
+// rule numbers they use. They mustn't call the code that they judge, or one slip would change both.
 import ./event { Event, status_shown }
 import ./measurement { Measurement }
 import ./motion { Motion }
@@ -184,6 +184,39 @@ pub proof fn same_voters(before: [Sensor], after: [Sensor], now: MonotonicTime) 
   if after.size > 0 {
     same_voters(before[..after.size - 1], after[..after.size - 1], now)
   }
+}
+
+// What a report, from any sensor, may forgive this one. A silence that no timer had noticed still
+// costs it its trust, a freeze ends just when its value changes, and a stray sensor that was silent
+// has to agree with a majority.
+pub spec fn is_forgiven_fairly(
+  measurement: Measurement,
+  before: Sensor,
+  after: Sensor,
+  now: MonotonicTime,
+) -> Bool {
+  has_changed = measurement.scale.distance(after.value, before.value) > 0
+  (if before.is_overdue(now) { after.standing is not :trusted })
+    and (if has_changed { not after.is_frozen } else { after.is_frozen or not before.is_frozen })
+    and (if before.is_stray and before.is_overdue(now) {
+      after.is_stray or after.verdict is :agreed
+    })
+}
+
+// Rule 6: a report never costs a sensor its trust for a dispute, but only for a silence, a freeze
+// or having been outvoted. `sensors` are those that `before` was among.
+pub spec fn is_set_aside_fairly(
+  measurement: Measurement,
+  sensors: [Sensor],
+  before: Sensor,
+  after: Sensor,
+  now: MonotonicTime,
+) -> Bool {
+  if before.standing is not :trusted or after.standing is :trusted { return true }
+  before.verdict is :outvoted
+    or not before.is_live(now)
+    or most_moved_past(measurement, sensors, before, now)
+    or not after.is_live(now)
 }
 
 // The sensors just before and after they were judged.
