@@ -260,6 +260,34 @@ test "a display that stops halfway through a command still gets its lines" {
   })
 }
 
+test "each reading is sent at once, without waiting for another or for a heartbeat" {
+  with_broker(() => {
+    publish("depth sounder 1 1000 0 812")
+    _ = send("bridge", subscribe_to_both)
+    for sequence in 1..=3 {
+      publish("depth sounder 1 1000 {sequence} 812")
+      expect lines_of(write_bytes("bridge", "", 5ms))
+        == ["reading depth {3 + sequence} sounder 812 unchecked"]
+    }
+  })
+}
+
+test "a silence is announced within 25 ms" {
+  interval_ms = each(100, 110, 120, 130)
+  with_broker(() => {
+    publish("depth sounder 1 {interval_ms} 1 812")
+    lines = lines_of(
+      write_bytes_until(
+        "bridge",
+        "subscribe depth\n",
+        Duration.from_ms(3 * interval_ms + 25),
+        _ => false,
+      )
+    )
+    expect lines.last() == "switch depth 5 sounder -"
+  })
+}
+
 test "displays are told of a silence when no sensor is reporting, whatever the date does" {
   with_broker(() => {
     publish("depth sounder 1 1000 1 812")
