@@ -5,7 +5,8 @@
 - **May a sensor cut its probation short when no other is left?** No. The displays are told that there's no source until it has served it.
 - **Does a new sensor serve a probation?** Only if it joins late. Those heard within one probation of a measurement's first report are trusted at once, so that the displays aren't blank after a start. Nothing is saved, so a restart also forgives every sensor.
 - **Has a stray sensor recovered when the others go quiet?** No, it has to agree with a majority first. If it's the last one and has been repaired, give it a new name or restart the broker.
-- **Are two still sensors frozen when only a third moves?** They can't be told from two good sensors and a wild one, so the majority wins. With only two sensors, the one that keeps moving wins.
+- **Are two still sensors frozen when only a third moves?** They can't be told from two good sensors and a wild one, so the majority wins.
+- **Is a still sensor frozen or disputed when the only other keeps moving?** The spec asks for both. They're disputed once they disagree, but after `freeze_after_ms` the still one is frozen, and the other is forwarded as `unchecked`. So a wild sensor can displace a good one that repeats its value exactly.
 - **Who may publish and subscribe?** Anyone who can reach the ports. The spec has no sign-in, so the broker belongs on the vessel's own sensor network.
 
 ## Rules that must always hold
@@ -22,7 +23,7 @@
 - An outvoted source keeps its place, with its readings dropped, until it's stray or agreed again. Displays are never switched to an outvoted sensor.
 - Time spent outvoted adds up, and wears off at the same rate, so an occasional good reading doesn't save a sensor.
 - A sensor keeps moving if it changes by more than `movement` at least once in each `freeze_after_ms`. That's timed from its first change, so a jump, or a jump and a jump back, doesn't count. Nor does a stray sensor's movement. In a slower drift, a stuck sensor only shows up as stray or disputed.
-- A frozen or stray sensor is still so when it comes back from a silence.
+- A frozen or stray sensor is still so when it comes back from a silence. If it was forgotten meanwhile, it serves a probation like any newcomer.
 - A probation ends at one of the sensor's own reports, and never while it's saying nothing.
 - After a switch, displays get the new source's next report, and not its last one.
 - Silence is judged by when the broker reads a datagram, so an outage of the network or a long pause of the broker puts every sensor on probation.

@@ -78,19 +78,39 @@ Every sensor that's neither silent nor frozen votes with its latest value, and g
 The source is the trusted sensor with the best rank. NOTES.md has the finer rules.
 
 ## What's proved, and what's tested
-Proved, for every input:
-- Two headings are compared by the shorter turn between them, wherever north lies.
-- A vote of two values marks both as disputed if they're further apart than the tolerance, and both as agreed otherwise.
-- If most values in a vote are within half the tolerance of the truth, those are agreed, and any that's off by more than one and a half tolerances is outvoted.
-- In the events that a measurement's sensors produce, every reading comes from the source that was last announced.
-- The source is trusted, and no trusted sensor with a better rank is passed over unless it's outvoted.
-- A reading is forwarded exactly when its accepted report comes from the source and isn't outvoted, and its value isn't changed. That sensor is never one that has been found silent, frozen or stray.
-- A sensor that's set aside is trusted again only after a whole probation, which a fault or an outvoted value starts again.
+The proofs hold for every input. They begin at a parsed report and its time, and end at the text that's handed to a display's connection. A sensor is *live* if it's neither silent nor frozen, and a *review* is the judging of a measurement's sensors that's done before and after each accepted report, and on a timer.
+
+Proved of the stream:
+- Each event has one line with the next position, and a line never changes afterward.
+- Each time that a display is served, it's sent exactly the lines after its position, and its position moves to the last of them. It's found too slow exactly when it's more than `backlog` lines behind.
+- A late display starts at its summary's position, and that summary has just the source, standings and verdicts that the stream's events up to there give an early display.
+- In a whole stream, every reading comes from the source that was last announced.
+
+Proved of the source and its readings:
+- A report is refused exactly when it's off the compass, is a repeat or overtaken, or is from a 33rd sensor while none is silent. A refusal changes nothing, and any other report becomes its sensor's latest.
+- After each report and review, every verdict is that of a vote among the live sensors' latest values, as in the table above. Headings are compared by the shorter turn, wherever north lies.
+- The source is trusted, and no trusted sensor with a better rank is passed over unless it's outvoted. A switch never leads to an outvoted sensor, and only leaves a trusted one for a better rank.
+- A reading is forwarded, once and unchanged, exactly when its accepted report comes from the source and isn't outvoted. That sensor is never silent, frozen or stray.
+- While most live sensors are within half the tolerance of the truth, no forwarded reading is off by more than one and a half tolerances. That says nothing of a majority that's wrong.
+- If just two sensors are live and they disagree, both are disputed. A sensor only loses its trust by going silent, freezing or having been outvoted. So one of the two can still be found frozen, if it repeats its value while the other keeps moving.
+
+Proved of setting a sensor aside and taking it back:
+- It's silent exactly when it has been quiet for more than three intervals, and a late report can't hide that.
+- A review finds it frozen exactly when most of the other live sensors that aren't stray are moving, and kept moving for `freeze_after_ms` while it repeated one value. A new value ends that, and nothing else does unless the sensor is forgotten. One other sensor's first three reports are never enough to freeze it.
+- It's stray from when its time outvoted, less what has worn off, reaches `stray_after_ms`, until it's agreed or forgotten.
+- A trusted sensor has reported at least a whole probation after every review that found it silent, frozen or stray, or on probation and either outvoted or in dispute with a trusted sensor. That holds even if it was forgotten in between. Nothing else starts the time again, and one that has served it is trusted.
+- A newcomer is trusted at once only within a probation of the first report, and only if the measurement has room. A sensor is only forgotten while it's silent, to make room.
+
+Checked at run time, with a panic: that a measurement's clock doesn't go backward, and that a display's position is within its stream.
 
 Only tested:
-- Which sensors vote, finding that a sensor is frozen or stray, and admitting new sensors. These have examples, and generated voyages that an independent display checks.
-- Parsing, and turning events into lines.
-- That all displays get the same lines in order, including ones that join during a switch, and that a stalled one is cut off without a gap. These run on a simulated network, and on real sockets with 200 displays and 32 sensors.
+- Reading datagrams, commands and the config, and the wording of lines. The proofs share the functions that word them.
+- That each datagram reaches its measurement, that the timer reviews every measurement, and that displays are woken promptly.
+- The loop that serves a connection: sending the reply to `subscribe`, heartbeats, timeouts, and closing a display that's too slow. These run on a simulated network, with displays that join at generated points and during a switch, and on real sockets with 200 displays and 32 sensors.
+- That the sensor that's forgotten is the one that has been silent longest.
+- That the rules together find a fault and recover from it. Generated voyages are checked for that by an independent display.
+
+Neither proved nor tested: the `full` error, a port that can't be opened or that fails, and which of two equal ranks wins when neither is the source.
 
 ## Source files
-`panel` chooses one measurement's source, using `sensor`, `vote` and `motion`, and none of those does any I/O. `stream` numbers the resulting events. `publishers` and `subscribers` serve the two ports, and share them through `state`.
+`panel` chooses one measurement's source, using `sensor`, `vote` and `motion`, and none of those does any I/O. `rules` has the terms of the claims about them. `stream` numbers the resulting events, and `channel` keeps a panel and its stream in step. `publishers` and `subscribers` serve the two ports, and share them through `state`.
