@@ -107,10 +107,10 @@ Only tested:
 - Reading datagrams, commands and the config, and the wording of lines. The proofs share the functions that word them.
 - That each datagram reaches its measurement, that the timer reviews every measurement, and that displays are woken promptly.
 - The loop that serves a connection: sending the reply to `subscribe`, heartbeats, timeouts, and closing a display that's too slow. These run on a simulated network, with displays that join at generated points and during a switch, and on real sockets with 200 displays and 32 sensors.
-- That the sensor that's forgotten is the one that has been silent longest.
+- That the sensor that's forgotten is the one that has been silent longest, and which of two equal ranks wins when neither is the source.
 - That the rules together find a fault and recover from it. Generated voyages are checked for that by an independent display.
 
-Neither proved nor tested: the `full` error, a port that can't be opened or that fails, and which of two equal ranks wins when neither is the source.
+Neither proved nor tested: the `full` error, and a port that can't be opened or that fails.
 
 ## Source files
 `panel` chooses one measurement's source, using `sensor`, `vote` and `motion`, and none of those does any I/O. `rules` has the terms of the claims about them. `stream` numbers the resulting events, and `channel` keeps a panel and its stream in step. `publishers` and `subscribers` serve the two ports, and share them through `state`.

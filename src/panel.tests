@@ -63,6 +63,17 @@ test "an equal rank doesn't take over" {
   expect rig.panel.source == "b"
 }
 
+test "between equal ranks, the one that was heard first replaces a lost source" {
+  var rig = Rig {}
+  _ = rig.report("a", 10)
+  names: List<Name> = each(["b", "c"], ["c", "b"])
+  for name in names {
+    _ = rig.send(Report { ..rig.next_report(name, 10), rank: 2, interval: 1m })
+  }
+
+  expect rig.wait(1s).last() == :switch("a", names[0])
+}
+
 test "a repeated or overtaken datagram is refused" {
   var rig = Rig {}
   first = rig.next_report("a", 10)

@@ -37,6 +37,12 @@ fn Subscriber.subscribe(edit self, name: Str) -> Text {
         })
   }
 
+  // Any measurement that has a summary can be followed.
+  claim (old @seen).has(name)
+    or any State.summary(_, asked) returned summary {
+      asked == name and (summary is not none) == @seen.has(name)
+    }
+
   // A second summary would skip the lines that are waiting to be sent.
   if @seen.has(name) { return "error already-subscribed\n" }
   summary = shared_state.read(Shared, state => state.summary(name))
