@@ -224,6 +224,28 @@ test "a stray sensor isn't forgiven by a silence, or by outliving the others" {
   expect rig.standings() == [:stray, :silent, :silent] and rig.panel.source is none
 }
 
+test "the last values of sensors that have died don't make the survivor stray" {
+  var rig = Rig {}
+  _ = rig.report("a", 10)
+  for name in ["b", "c"] {
+    _ = rig.send(Report { ..rig.next_report(name, 10), interval: 400ms })
+  }
+
+  rig.run(2s, [("a", 20)])
+  expect rig.standings() == [:trusted, :silent, :silent]
+  expect rig.report("a", 20) == [:reading("a", 20, :unchecked)]
+}
+
+test "a sensor that has died isn't stray for its last value, and so can come back alone" {
+  var rig = Rig {}
+  _ = rig.send(Report { ..rig.next_report("a", 10), interval: 400ms })
+  rig.run(100ms, [("b", 10), ("c", 10)])
+  rig.run(2s, [("b", 20), ("c", 20)])
+  _ = rig.wait(1s)
+  rig.run(2s, [("a", 20)])
+  expect rig.standings() == [:trusted, :silent, :silent] and rig.panel.source == "a"
+}
+
 // Like `run`, but the `moving` sensors swing between 359.9° and 0.1°, and `held` ones report 0°.
 fn Rig.yaw(edit self, time: Duration, held: [Name], moving: [Name]) {
   for round in 0..time / 100ms {
