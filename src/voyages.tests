@@ -30,7 +30,14 @@ type Rounds = Int where 1 <= it <= 12
 // For some rounds of 100 ms, each gyro behaves in one way.
 type Leg { rounds: Rounds, is_turning: Bool, behaviors: [Behavior; 4] }
 
-type Heard { gyro: Gyro, degrees: Int, at: MonotonicTime, unchanged_since: MonotonicTime }
+type Heard {
+  gyro: Gyro,
+  degrees: Int,
+  interval: Duration,
+  at: MonotonicTime,
+  unchanged_since: MonotonicTime,
+}
+
 type Shown { standing: Text, verdict: Text }
 
 type Display {
@@ -98,7 +105,7 @@ fn Display.check(self, latest: [Heard], now: MonotonicTime) {
   expect @source == "-" or @shown[@source].standing == "trusted"
   for heard in latest {
     shown = @shown[heard.gyro.name]
-    expect (shown.standing == "silent") == (now > heard.at + heard.gyro.interval * 3)
+    expect (shown.standing == "silent") == (now > heard.at + heard.interval * 3)
     expect shown.verdict == expected_verdict(heard, voters)
     name = heard.gyro.name
     if shown.standing == "frozen" { expect heard.at - heard.unchanged_since >= 300ms }
@@ -117,15 +124,17 @@ type Voyage {
   now: MonotonicTime = MonotonicTime.distant_past(),
   course: Int = 355,
   sequence: u64 = 0,
+  slowness: Int = 1,  // multiplies each gyro's promised interval
 }
 
 fn Voyage.report(edit self, gyro: Gyro, degrees: Int) {
+  interval = gyro.interval * @slowness
   @sequence += 1
   report = Report {
     measurement: "heading",
     sensor: gyro.name,
     rank: gyro.rank,
-    interval: gyro.interval,
+    interval,
     sequence: @sequence,
     value: Number.units(degrees * 1_000_000),
   }
@@ -136,7 +145,7 @@ fn Voyage.report(edit self, gyro: Gyro, degrees: Int) {
     @now
   }
 
-  @latest[gyro.name] = Heard { gyro, degrees, at: @now, unchanged_since }
+  @latest[gyro.name] = Heard { gyro, degrees, interval, at: @now, unchanged_since }
   readings = @display.read_lines(@panel.receive(report, @now), @now)
   @display.check(@latest.values(), @now)
   if @display.source == gyro.name and @display.shown[gyro.name].verdict != "outvoted" {
@@ -144,6 +153,11 @@ fn Voyage.report(edit self, gyro: Gyro, degrees: Int) {
   } else {
     expect readings.is_empty()
   }
+}
+
+fn Voyage.review(edit self) {
+  expect @display.read_lines(@panel.review(@now), @now).is_empty()
+  @display.check(@latest.values(), @now)
 }
 
 fn Voyage.sail(edit self, leg: Leg) {
@@ -156,10 +170,7 @@ fn Voyage.sail(edit self, leg: Leg) {
         :stuck => @report(gyro, @latest.get(gyro.name)?.degrees else @course)
         :off_by_two => @report(gyro, (@course + 2) % 360)
         :off_by_ninety => @report(gyro, (@course + 90) % 360)
-        :quiet => {
-          expect @display.read_lines(@panel.review(@now), @now).is_empty()
-          @display.check(@latest.values(), @now)
-        }
+        :quiet => @review()
       }
     }
   }
@@ -182,4 +193,25 @@ test "the rules hold on any voyage, and the broker always recovers" (legs: List<
     each((Behavior.quiet, "silent"), (:stuck, "frozen"), (:off_by_ninety, "stray"))
   voyage.turn([fault, :good, :good, :good])
   expect voyage.display.shown["a"].standing == standing and voyage.display.source is "b" | "c"
+}
+
+type Pause = Int where 1 <= it <= 300
+
+// After a pause of some milliseconds, a gyro reports the true course, or else the timer runs.
+type Beat { pause: Pause, gyro: Gyro? }
+
+test "a truthful gyro is never stray, whoever is late or dies as the course changes" (
+  before: List<Beat>,
+  after: List<Beat>,
+) {
+  var voyage = Voyage { slowness: 3 }
+  for gyro in Gyro.all { voyage.report(gyro, 10) }
+
+  for (course, beats) in [(10, before), (50, after)] {
+    for beat in beats {
+      voyage.now += Duration.from_ms(beat.pause)
+      if beat.gyro is some(gyro) { voyage.report(gyro, course) } else { voyage.review() }
+      expect voyage.display.shown.all((_, shown) => shown.standing != "stray")
+    }
+  }
 }
