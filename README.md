@@ -71,7 +71,7 @@ Every sensor that's neither silent nor frozen votes with its latest value, and g
 |-|-|
 | `silent` | It has been quiet for more than three of its intervals. Its next report ends that |
 | `frozen` | It repeated exactly one value for `freeze_after_ms`, while most of the others kept moving. A new value ends that |
-| `stray` | It was outvoted for `stray_after_ms`. Agreeing with a majority ends that |
+| `stray` | It was outvoted for `stray_after_ms`, and it and the majority have each reported since they began to differ. Agreeing with a majority ends that |
 | `probation` | Its fault has ended, or it joined late. A fault, being outvoted or a dispute with a trusted sensor starts the time again |
 | `trusted` | It may be the source |
 
@@ -97,7 +97,7 @@ Proved of the source and its readings:
 Proved of setting a sensor aside and taking it back:
 - It's silent exactly when it has been quiet for more than three intervals, and a late report can't hide that.
 - A review finds it frozen exactly when most of the other live sensors that aren't stray are moving, and kept moving for `freeze_after_ms` while it repeated one value. A new value ends that, and nothing else does unless the sensor is forgotten. One other sensor's first three reports are never enough to freeze it.
-- It's stray from when its time outvoted, less what has worn off, reaches `stray_after_ms`, until it's agreed or forgotten.
+- A review finds it stray exactly when it's outvoted, its time outvoted less what has worn off has reached `stray_after_ms`, and both it and an agreed sensor have reported since it last became outvoted. It stays so until it's agreed or forgotten.
 - A trusted sensor has reported at least a whole probation after every review that found it silent, frozen or stray, or on probation and either outvoted or in dispute with a trusted sensor. That holds even if it was forgotten in between. Nothing else starts the time again, and one that has served it is trusted.
 - A newcomer is trusted at once only within a probation of the first report, and only if the measurement has room. A sensor is only forgotten while it's silent, to make room.
 
@@ -108,7 +108,7 @@ Only tested:
 - That each datagram reaches its measurement, that the timer reviews every measurement, and that displays are woken promptly.
 - The loop that serves a connection: sending the reply to `subscribe`, heartbeats, timeouts, and closing a display that's too slow. These run on a simulated network, with displays that join at generated points and during a switch, and on real sockets with 200 displays and 32 sensors.
 - That the sensor that's forgotten is the one that has been silent longest, and which of two equal ranks wins when neither is the source.
-- That the rules together find a fault and recover from it. Generated voyages are checked for that by an independent display.
+- That the rules together find a fault and recover from it. Generated voyages are checked for that by an independent display, and so is that truthful sensors are never stray, whichever are late or die around a sudden change.
 
 Neither proved nor tested: the `full` error, and a port that can't be opened or that fails.
 

@@ -4,14 +4,14 @@ import ./measurement { Measurement }
 import ./name { Name }
 import ./report { Report }
 import ./rules {
-  Review, announced_status, has_due_freezes, has_due_probations, has_due_verdicts, has_no_news,
-  has_sensor, is_acceptable, is_best, is_due_switch, is_forgiven_fairly, is_held_to,
+  Review, announced_status, has_due_freezes, has_due_probations, has_due_strays, has_due_verdicts,
+  has_no_news, has_sensor, is_acceptable, is_best, is_due_switch, is_forgiven_fairly, is_held_to,
   is_mostly_accurate, is_set_aside_fairly, live_values, majority_prevails, most_moved_past,
   same_voters, tells_every_change, witnesses,
 }
 import ./sensor { Sensor }
 import ./value { Value }
-import ./vote { Vote, due_verdict, is_far_off }
+import ./vote { Verdict, Vote, due_verdict, is_far_off }
 
 pub const max_sensors = 32
 
@@ -30,10 +30,9 @@ pub type Panel {
 
   claim @sensors.size <= max_sensors and @sensors.is_empty() == (@first_heard_at is none)
 
-  // All were judged together, and any whose doubt had run out was set aside.
+  // All were judged together, and any that's stray was set aside.
   claim every sensor in @sensors {
     sensor.heard_at <= sensor.judged_at == @reviewed_at
-      and (sensor.is_stray or sensor.doubt < Duration.from_ms(@measurement.stray_after_ms))
       and (sensor.standing is not :trusted or not sensor.is_stray)
   }
 
@@ -296,14 +295,14 @@ pub fn Panel.review(edit self, now: MonotonicTime) -> List<Event> {
     and every i, sensor in @sensors { sensor.has_same_report((old @sensors)[i]) }
 
   claim has_due_freezes(@measurement, old @sensors, @sensors, now)
-  claim every i, sensor in @sensors { sensor.is_weighed((old @sensors)[i], @measurement, now) }
+  claim has_due_strays(@measurement, old @sensors, @sensors, now)
 
-  // Rule 6: a trusted sensor that's live keeps its trust, unless it has been outvoted until now.
+  // Rule 6: a trusted sensor that's live keeps its trust, unless it was and still is outvoted.
   claim every i, before in old @sensors {
     if before.standing is :trusted
         and @sensors[i].is_live(now)
         and @sensors[i].standing is not :trusted {
-      before.verdict is :outvoted and now > before.judged_at
+      before.verdict is :outvoted and @sensors[i].verdict is :outvoted
     }
   }
 
@@ -355,7 +354,7 @@ fn Panel.judge(edit self, now: MonotonicTime) -> List<Event> {
   claim @reviewed_at == now and @first_heard_at == old @first_heard_at
   claim @reviews.last() is some(review) and review.at == now and review.after == @sensors
   claim has_due_probations(@measurement, old @sensors, @sensors, now)
-  claim every i, sensor in @sensors { sensor.is_weighed((old @sensors)[i], @measurement, now) }
+  claim has_due_strays(@measurement, old @sensors, @sensors, now)
   claim tells_every_change(old @sensors, result, @sensors) and has_no_news(@sensors)
   claim every event in result { event is :status(_, _, _) }
   claim has_due_verdicts(@measurement, @sensors, now)
@@ -370,6 +369,13 @@ fn Panel.judge(edit self, now: MonotonicTime) -> List<Event> {
   prove values == live_values(@sensors, now)
   vote = Vote(@measurement.scale, @measurement.tolerance, values)
   has_trusted = @sensors.any(sensor => sensor.votes(now) and sensor.standing is :trusted)
+  verdicts = @sensors.map(sensor => if sensor.votes(now) {
+    vote.verdict(sensor.value)
+  } else {
+    Verdict.unchecked
+  })
+
+  majority_heard_at = last_agreed_report(@sensors, verdicts)
   for at, edit sensor in @sensors {
     invariant every i in 0..at {
       @sensors[i].verdict
@@ -385,12 +391,21 @@ fn Panel.judge(edit self, now: MonotonicTime) -> List<Event> {
         }
     }
 
+    invariant every i in 0..at {
+      @sensors[i].verdict == verdicts[i]
+        and @sensors[i].is_weighed(
+          (old @sensors)[i],
+          @measurement,
+          majority_heard_at is some(heard_at) and heard_at > @sensors[i].verdict_since,
+          now,
+        )
+    }
+
     invariant every i, before in old @sensors {
       status_shown(before.name, before.announced, events) == @sensors[i].announced
     }
 
-    verdict = if sensor.votes(now) { vote.verdict(sensor.value) } else { :unchecked }
-    sensor.judge(@measurement, verdict, has_trusted, now)
+    sensor.judge(@measurement, verdicts[at], has_trusted, majority_heard_at, now)
     if sensor.take_news() { events.push(status_of(sensor)) }
   }
 
@@ -398,6 +413,24 @@ fn Panel.judge(edit self, now: MonotonicTime) -> List<Event> {
   @reviews = proof_only(@reviews + [Review { at: now, before: old @sensors, after: @sensors }])
   proof same_voters(old @sensors, @sensors, now)
   events
+}
+
+fn last_agreed_report(sensors: [Sensor], verdicts: [Verdict]) -> MonotonicTime? {
+  proved require sensors.size == verdicts.size
+
+  claim every i, sensor in sensors {
+    verdicts[i] is not :agreed or (result is some(at) and sensor.heard_at <= at)
+  }
+
+  claim result is none
+    or any i, sensor in sensors { verdicts[i] is :agreed and result == sensor.heard_at }
+
+  var latest: MonotonicTime? = none
+  for index, sensor in sensors {
+    if verdicts[index] is :agreed { latest = max(latest else sensor.heard_at, sensor.heard_at) }
+  }
+
+  latest
 }
 
 pub fn status_of(sensor: Sensor) -> Event { :status(sensor.name, sensor.standing, sensor.verdict) }

@@ -246,6 +246,18 @@ test "a sensor that has died isn't stray for its last value, and so can come bac
   expect rig.standings() == [:trusted, :silent, :silent] and rig.panel.source == "a"
 }
 
+test "a wild source gives way to slow backups at their next report" {
+  var rig = Rig {}
+  _ = rig.report("a", 10)
+  for name in ["b", "c"] {
+    _ = rig.send(Report { ..rig.next_report(name, 10), interval: 5s })
+  }
+
+  rig.run(5s, [("a", 20)])
+  expect rig.report("b", 10)
+    == [:status("a", :stray, :outvoted), :switch("a", "b"), :reading("b", 10, :agreed)]
+}
+
 // Like `run`, but the `moving` sensors swing between 359.9° and 0.1°, and `held` ones report 0°.
 fn Rig.yaw(edit self, time: Duration, held: [Name], moving: [Name]) {
   for round in 0..time / 100ms {

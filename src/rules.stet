@@ -115,6 +115,22 @@ pub spec fn has_due_freezes(
   }
 }
 
+// Whether each sensor's doubt has been weighed, and it's stray just if that's due.
+pub spec fn has_due_strays(
+  measurement: Measurement,
+  before: [Sensor],
+  after: [Sensor],
+  now: MonotonicTime,
+) -> Bool {
+  before.size == after.size and every i, sensor in after {
+    has_majority_reported = any other in after {
+      other.verdict is :agreed and other.heard_at > sensor.verdict_since
+    }
+
+    sensor.is_weighed(before[i], measurement, has_majority_reported, now)
+  }
+}
+
 // Whether more than half of the live sensors are within half the tolerance of the truth.
 pub spec fn is_mostly_accurate(
   measurement: Measurement,

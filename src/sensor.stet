@@ -19,6 +19,7 @@ pub type Sensor {
   pub readonly value: Value,
   pub readonly standing: Standing,
   pub readonly verdict: Verdict = :unchecked,
+  pub readonly verdict_since: MonotonicTime,
   pub readonly heard_at: MonotonicTime,
   pub readonly motion: Motion,
   interval: Duration,
@@ -33,6 +34,7 @@ pub type Sensor {
   pub readonly is_stray: Bool = false,
 }
   claim @motion.value == @value and @motion.held_until == @heard_at
+  claim @verdict_since <= @judged_at
   claim every method except [hear] { @motion == old @motion }
   claim every method except [judge] {
     @standing == old @standing and @probation_began == old @probation_began
@@ -46,6 +48,7 @@ pub fn Sensor.new(report: Report, now: MonotonicTime, is_trusted: Bool) -> Senso
     rank: report.rank,
     value: report.value,
     standing: if is_trusted { :trusted } else { :probation },
+    verdict_since: now,
     heard_at: now,
     motion: Motion(report.value, now),
     interval: report.interval,
@@ -106,7 +109,7 @@ pub spec fn Sensor.follows(
 ) -> Bool {
   @motion.follows(before.motion, measurement, @value, now)
     and @is_frozen == (before.is_frozen and measurement.scale.distance(@value, before.value) == 0)
-    and @probation_began == before.probation_began
+    and (@probation_began, @verdict_since) == (before.probation_began, before.verdict_since)
     and (@standing, @verdict, @doubt, @is_stray)
       == (before.standing, before.verdict, before.doubt, before.is_stray)
 }
@@ -121,12 +124,14 @@ pub spec fn Sensor.is_faultless(self, now: MonotonicTime) -> Bool {
   @is_live(now) and not @is_stray
 }
 
-// Whether its doubt has followed the verdict that it had since `before` was judged. It's stray from
-// when that reaches `stray_after_ms`, until it agrees with a majority.
+// Whether its doubt has followed the verdict that it had since `before` was judged. It's found
+// stray when that has reached `stray_after_ms` and it's still outvoted, once it and the majority
+// have each reported since that verdict began. It stays so until it agrees with a majority.
 pub spec fn Sensor.is_weighed(
   self,
   before: Sensor,
   measurement: Measurement,
+  has_majority_reported: Bool,
   now: MonotonicTime,
 ) -> Bool {
   elapsed = now - before.judged_at
@@ -139,12 +144,16 @@ pub spec fn Sensor.is_weighed(
   }
 
   @judged_at == now
+    and @verdict_since == (if @verdict == before.verdict { before.verdict_since } else { now })
     and @doubt == due_doubt
     and @is_stray
       == if before.is_stray {
         @verdict is not :agreed
       } else {
         @doubt >= Duration.from_ms(measurement.stray_after_ms)
+          and @verdict is :outvoted
+          and @heard_at >= @verdict_since
+          and has_majority_reported
       }
 }
 
@@ -175,14 +184,18 @@ pub spec fn Sensor.shows_its_fault(self, now: MonotonicTime) -> Bool {
     and (@standing is :stray) == (@is_live(now) and @is_stray)
 }
 
-// `has_trusted` says whether any sensor that votes is trusted.
+// `has_trusted` says whether any sensor that votes is trusted, and `majority_heard_at` is the time
+// of the latest report from one that's agreed.
 pub fn Sensor.judge(
   edit self,
   measurement: Measurement,
   verdict: Verdict,
   has_trusted: Bool,
+  majority_heard_at: MonotonicTime?,
   now: MonotonicTime,
 ) {
+  proved require now >= @judged_at
+
   claim @name == old @name and @verdict == verdict
 
   // A sensor with a fault is set aside at once, and one without keeps its trust.
@@ -190,7 +203,12 @@ pub fn Sensor.judge(
   claim @is_faultless(now) == (@standing is :trusted | :probation)
   claim if old @standing is :trusted and @is_faultless(now) { @standing is :trusted }
 
-  claim @is_weighed(old self, measurement, now)
+  claim @is_weighed(
+    old self,
+    measurement,
+    majority_heard_at is some(at) and at > @verdict_since,
+    now,
+  )
   claim @serves_probation(old self, measurement, has_trusted, now)
 
   // The only way back is through a probation, which any fault or outvoted value starts again.
@@ -214,7 +232,7 @@ pub fn Sensor.judge(
     @standing is :trusted
   }
 
-  @weigh(verdict, measurement.stray_after(), now)
+  @weigh(verdict, measurement.stray_after(), majority_heard_at, now)
 
   // A dispute doesn't say who's wrong, but it's no time to take over from a trusted sensor.
   is_contradicted = verdict is :outvoted or (verdict is :disputed and has_trusted)
@@ -233,17 +251,35 @@ pub fn Sensor.judge(
 
 // Sensors report at different times, so the first to see a sudden change is outvoted for a moment.
 // Doubt has to build up before a sensor is stray, and one good reading doesn't wipe it out.
-fn Sensor.weigh(edit self, verdict: Verdict, stray_after: Duration, now: MonotonicTime) {
+fn Sensor.weigh(
+  edit self,
+  verdict: Verdict,
+  stray_after: Duration,
+  majority_heard_at: MonotonicTime?,
+  now: MonotonicTime,
+) {
+  proved require now >= @judged_at
+
   elapsed = now - @judged_at
   @doubt = if @verdict is :outvoted { @doubt + elapsed } else { max(@doubt - elapsed, 0s) }
+  if verdict != @verdict { @verdict_since = now }
   @verdict = verdict
   @judged_at = now
   if @is_stray and verdict is :agreed {
     @is_stray = false
     @doubt = 0s
-  } else if @doubt >= stray_after {
+  } else if @doubt >= stray_after and @is_outvoted_afresh(majority_heard_at) {
     @is_stray = true
   }
+}
+
+// The last value of a sensor that's slow or has died says nothing of a change that came after it.
+// So both sides have to have reported since they began to differ.
+fn Sensor.is_outvoted_afresh(self, majority_heard_at: MonotonicTime?) -> Bool {
+  @verdict is :outvoted
+    and @heard_at >= @verdict_since
+    and majority_heard_at is some(at)
+    and at > @verdict_since
 }
 
 fn Sensor.fault(self, now: MonotonicTime) -> Standing? {

@@ -110,7 +110,12 @@ fn Display.check(self, latest: [Heard], now: MonotonicTime) {
     name = heard.gyro.name
     if shown.standing == "frozen" { expect heard.at - heard.unchanged_since >= 300ms }
     if shown.standing == "stray" { expect @outvoted_in_all[name] >= 400ms }
-    if (@outvoted_unbroken.get(name) else 0s) >= 400ms { expect shown.standing == "stray" }
+    outvoted_at = now - (@outvoted_unbroken.get(name) else 0s)
+    is_confirmed = heard.at >= outvoted_at
+      and voters.any(
+        other => other.at > outvoted_at and expected_verdict(other, voters) == "agreed"
+      )
+    if now - outvoted_at >= 400ms and is_confirmed { expect shown.standing == "stray" }
     if shown.standing == "trusted" and shown.verdict != "outvoted" {
       expect source is some(gyro) and gyro.rank <= heard.gyro.rank
     }
