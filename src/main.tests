@@ -222,6 +222,21 @@ test "by default a source is stray after 2 s, and returns after 10 s of probatio
   })
 }
 
+test "displays get every reading in a turn that's faster than the tolerance allows for" {
+  with_broker(() => {
+    _ = send("bridge", "subscribe heading\n")
+    headings: List<Text> = ["354", "357", "0", "3", "6"]
+    for round, heading in headings {
+      for rank in 1..=3 { publish("heading gyro{rank} {rank} 1000 {round} {heading}") }
+
+      wait(1s)
+    }
+
+    readings = receive("bridge").filter(line => line.starts_with("reading "))
+    expect readings.map(line => "{line.words().list()[4]}") == headings
+  })
+}
+
 // The simulated socket holds about 700 of these lines.
 test "a display that stops reading delays nobody, and is cut off without a gap" {
   with_broker(vessel.replace(`"linear"`, `"linear", "backlog": 128`), () => {
