@@ -45,6 +45,8 @@ type Display {
   shown: Map<Text, Shown> = Map(),
   last_aside_at: Map<Text, MonotonicTime> = Map(),
   read_at: MonotonicTime = MonotonicTime.distant_past(),
+  switched_at: MonotonicTime = MonotonicTime.distant_past(),
+  reading_at: MonotonicTime? = none,  // when it last got a reading
   outvoted_in_all: Map<Text, Duration> = Map(),
   outvoted_unbroken: Map<Text, Duration> = Map(),
 }
@@ -76,10 +78,12 @@ fn Display.read_lines(edit self, events: [Event], now: MonotonicTime) -> List<Te
       ["switch", _, _, previous, next] => {
         expect previous == @source and next != @source
         @source = next
+        @switched_at = now
       }
       ["reading", _, _, name, degrees, verdict] => {
         expect name == @source and @shown[name] == Shown { standing: "trusted", verdict }
         readings.push("{name} {degrees}")
+        @reading_at = now
       }
       else => panic("an unexpected line")
     }
@@ -122,6 +126,13 @@ fn Display.check(self, latest: [Heard], now: MonotonicTime) {
   }
 }
 
+// Whether the source has made a report, as the source, that's newer than the display's last
+// reading.
+fn Display.is_behind(self, latest: Map<Text, Heard>) -> Bool {
+  heard = latest.get(@source) else return false
+  heard.at >= @switched_at and not (@reading_at is some(at) and at >= heard.at)
+}
+
 type Voyage {
   panel: Panel = Panel(heading),
   display: Display = Display {},
@@ -158,6 +169,9 @@ fn Voyage.report(edit self, gyro: Gyro, degrees: Int) {
   } else {
     expect readings.is_empty()
   }
+
+  // A display is never left on an old reading while it's told that all is well.
+  if @display.is_behind(@latest) { expect @display.shown[@display.source].verdict != "agreed" }
 }
 
 fn Voyage.review(edit self) {
