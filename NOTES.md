@@ -20,7 +20,8 @@
 ## Other rules
 - Between equal ranks the current source stays. If neither is the source, the one that was first heard wins.
 - A sensor may change its rank or its interval in any report. A report that's late is judged by the earlier promise.
-- An outvoted source keeps its place, with its readings dropped, until it's stray, silent or no longer outvoted. One that's slow or has died isn't stray for its last value, so that can take up to three of its intervals. Displays are never switched to an outvoted sensor.
+- An outvoted source keeps its place, with its readings withheld, until it's stray, silent or no longer outvoted. One that's slow or has died isn't stray for its last value, so that can take up to three of its intervals. Displays are never switched to an outvoted sensor.
+- A withheld reading is only forwarded once it's agreed, and never because the sensors that outvoted it have fallen out or gone silent.
 - Time spent outvoted adds up, and wears off at the same rate, so an occasional good reading doesn't save a sensor.
 - A sensor keeps moving if it changes by more than `movement` at least once in each `freeze_after_ms`. That's timed from its first change, so a jump, or a jump and a jump back, doesn't count. Nor does a stray sensor's movement. In a slower drift, a stuck sensor only shows up as stray or disputed.
 - A frozen or stray sensor is still so when it comes back from a silence. If it was forgotten meanwhile, it serves a probation like any newcomer.

@@ -63,7 +63,7 @@ Every sensor that's neither silent nor frozen votes with its latest value, and g
 | Verdict | Meaning |
 |-|-|
 | `agreed` | More than half of the voters, counting itself, are within the tolerance of it |
-| `outvoted` | It has no such majority, but another sensor has. Its readings aren't forwarded |
+| `outvoted` | It has no such majority, but another sensor has. Its readings are withheld. The source's latest is forwarded late if it comes to be agreed |
 | `disputed` | No sensor has a majority, as when two disagree and there's no third |
 | `unchecked` | It's the only voter, or it doesn't vote |
 
@@ -90,7 +90,7 @@ Proved of the source and its readings:
 - A report is refused exactly when it's off the compass, is a repeat or overtaken, or is from a 33rd sensor while none is silent. A refusal changes nothing, and any other report becomes its sensor's latest.
 - After each report and review, every verdict is that of a vote among the live sensors' latest values, as in the table above. Headings are compared by the shorter turn, wherever north lies.
 - The source is trusted, and no trusted sensor with a better rank is passed over unless it's outvoted. A switch never leads to an outvoted sensor, and only leaves a trusted one for a better rank.
-- A reading is forwarded, once and unchanged, exactly when its accepted report comes from the source and isn't outvoted. That sensor is never silent, frozen or stray.
+- The source's reading is forwarded as it arrives, unless it's outvoted. Then it's forwarded at the first report that leaves it agreed, unless it has been replaced or the source has changed. Nothing else is forwarded, and nothing is changed or sent twice. The sensor is never silent, frozen or stray.
 - While most live sensors are within half the tolerance of the truth, no forwarded reading is off by more than one and a half tolerances. That says nothing of a majority that's wrong.
 - If just two sensors are live and they disagree, both are disputed. A sensor only loses its trust by going silent, freezing or having been outvoted. So one of the two can still be found frozen, if it repeats its value while the other keeps moving.
 

@@ -36,6 +36,10 @@ test "a reading's line keeps its value and its verdict" (reading: Value, verdict
     and mark == verdict.name
 }
 
+pub spec fn has_switch(events: [Event]) -> Bool {
+  any event in events { event is :switch(_, _) }
+}
+
 // The source that a display shows after these events, if it began by showing `start`.
 pub spec fn source_shown(start: Name?, events: [Event]) -> Name? {
   last = events.last() else return start

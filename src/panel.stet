@@ -1,5 +1,7 @@
 // The sensors of one measurement, and the choice of its source. Nothing here uses a port.
-import ./event { Event, batches_join, is_announced, source_shown, status_shown, statuses_join }
+import ./event {
+  Event, batches_join, has_switch, is_announced, source_shown, status_shown, statuses_join,
+}
 import ./measurement { Measurement }
 import ./name { Name }
 import ./report { Report }
@@ -19,6 +21,7 @@ pub type Panel {
   pub readonly measurement: Measurement,
   pub readonly sensors: List<Sensor> = [],  // in the order that they were first heard
   pub readonly source: Name? = none,
+  is_withholding: Bool = false,  // whether the source's latest reading was outvoted, and is unsent
   first_heard_at: MonotonicTime? = none,
   reviewed_at: MonotonicTime = MonotonicTime.distant_past(),
   reviews: ProofOnly<List<Review>> = proof_only([]),  // every one so far
@@ -121,16 +124,19 @@ pub fn Panel.receive(edit self, report: Report, now: MonotonicTime) -> List<Even
     has_sensor(@sensors, before.name) or (before.is_overdue(now) and @sensors.size == max_sensors)
   }
 
-  // The only reading that's forwarded is this one, and only from a sensor that's fit to follow.
+  // The only reading that's forwarded is the latest of a sensor that's fit to follow. It's this
+  // report's, or else one that was withheld and is now agreed.
   claim if succeeds {
     every i, event in result {
       if event is :reading(name, value, verdict) {
         i == result.size - 1
-          and name == report.sensor
-          and value == report.value
+          and not @is_withholding
+          and (name == report.sensor
+            or (old @is_withholding and old @source == name and verdict is :agreed))
           and verdict is not :outvoted
           and any sensor in @sensors {
             sensor.name == name
+              and sensor.value == value
               and sensor.verdict == verdict
               and sensor.standing is :trusted
               and sensor.is_faultless(now)
@@ -150,13 +156,25 @@ pub fn Panel.receive(edit self, report: Report, now: MonotonicTime) -> List<Even
     }
   }
 
-  // The source's reading is always forwarded, unless it's outvoted.
+  // The source's reading is forwarded at once, unless it's outvoted.
   claim if succeeds and @source == report.sensor {
     every sensor in @sensors {
       if sensor.name == report.sensor and sensor.verdict is not :outvoted {
         result.last() == :reading(report.sensor, report.value, sensor.verdict)
       }
     }
+  }
+
+  // One that's outvoted is withheld until it's forwarded, replaced, or the source changes.
+  claim if succeeds {
+    @is_withholding
+      == ((@source == report.sensor or (old @is_withholding and not has_switch(result)))
+        and result.last() is not some(:reading(_, _, _)))
+  }
+
+  // No report leaves the displays waiting for the reading of a source that's agreed.
+  claim if succeeds and @is_withholding {
+    every sensor in @sensors { @source != sensor.name or sensor.verdict is not :agreed }
   }
 
   if @refusal(report, now) is some(refusal) { fail refusal }
@@ -174,22 +192,23 @@ pub fn Panel.receive(edit self, report: Report, now: MonotonicTime) -> List<Even
   }
 
   events.append(changes)
-  if @source == report.sensor {
-    source = @sensors.first_where(sensor => sensor.name == report.sensor)
-      else panic("it has just been heard")
+  source = @sensors.first_where(sensor => @source == sensor.name) else return events
+  is_own_report = source.name == report.sensor
+  if is_own_report { @is_withholding = source.verdict is :outvoted }
 
-    // While the source is outvoted but not yet stray, its readings are dropped.
-    if source.verdict is not :outvoted {
-      prove every truth: Value {
-        if is_mostly_accurate(@measurement, @sensors, truth, now) {
-          not is_far_off(@measurement.scale, @measurement.tolerance, report.value, truth)
-        }
-      } by {
-        majority_prevails(@measurement, @sensors, source, truth, now)
+  // The first sensor to see a sudden change is outvoted until the others report it too.
+  is_confirmed = @is_withholding and source.verdict is :agreed
+  if is_confirmed or (is_own_report and not @is_withholding) {
+    prove every truth: Value {
+      if is_mostly_accurate(@measurement, @sensors, truth, now) {
+        not is_far_off(@measurement.scale, @measurement.tolerance, source.value, truth)
       }
-
-      events.push(:reading(report.sensor, report.value, source.verdict))
+    } by {
+      majority_prevails(@measurement, @sensors, source, truth, now)
     }
+
+    @is_withholding = false
+    events.push(:reading(source.name, source.value, source.verdict))
   }
 
   events
@@ -212,7 +231,7 @@ fn Panel.refusal(self, report: Report, now: MonotonicTime) -> Refusal? {
 fn Panel.record(edit self, report: Report, now: MonotonicTime) -> Name? {
   proved require now == @reviewed_at and is_acceptable(@measurement, @sensors, report, now)
 
-  claim @source == old @source and @reviewed_at == now
+  claim @source == old @source and @is_withholding == old @is_withholding and @reviewed_at == now
   claim has_sensor(@sensors, report.sensor)
   claim every name: Name {
     announced_status(@sensors, name)
@@ -288,6 +307,8 @@ pub fn Panel.review(edit self, now: MonotonicTime) -> List<Event> {
   claim is_announced(old @source, result) and source_shown(old @source, result) == @source
   claim tells_every_change(old @sensors, result, @sensors) and has_no_news(@sensors)
   claim every event in result { event is not :reading(_, _, _) }
+  claim has_switch(result) == (@source != old @source)
+  claim @is_withholding == (old @is_withholding and @source == old @source)
   claim is_best(@source, @sensors) and is_due_switch(old @source, @source, @sensors)
   claim has_due_verdicts(@measurement, @sensors, now)
   claim every sensor in @sensors { sensor.shows_its_fault(now) }
@@ -319,6 +340,7 @@ pub fn Panel.review(edit self, now: MonotonicTime) -> List<Event> {
   if best != @source {
     events.push(:switch(@source, best))
     @source = best
+    @is_withholding = false
   }
 
   events

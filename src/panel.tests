@@ -174,6 +174,23 @@ test "nobody is set aside for being the first or the last to see a sudden change
   expect rig.standings() == [:trusted, :trusted, :trusted]
 }
 
+test "an outvoted reading is forwarded once, when the majority comes to agree with it" {
+  var rig = three_gyros()
+  _ = rig.report("a", 40)
+  expect rig.report("b", 40).last() == :reading("a", 40, :agreed)
+  expect rig.report("c", 40) == [:status("c", :trusted, :agreed)]
+}
+
+test "an outvoted reading isn't forwarded just because the majority has broken up" {
+  var rig = three_gyros()
+  _ = rig.report("a", 40)
+  expect rig.report("b", 10) == [
+    :status("a", :trusted, :disputed),
+    :status("b", :trusted, :disputed),
+    :status("c", :trusted, :disputed),
+  ]
+}
+
 test "a good reading now and then doesn't save a sensor, or let it return" {
   var rig = three_gyros()
   for _ in 0..20 {

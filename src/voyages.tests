@@ -133,6 +133,8 @@ fn Display.is_behind(self, latest: Map<Text, Heard>) -> Bool {
   heard.at >= @switched_at and not (@reading_at is some(at) and at >= heard.at)
 }
 
+fn Display.is_source_agreed(self) -> Bool { @shown.get(@source)?.verdict == "agreed" }
+
 type Voyage {
   panel: Panel = Panel(heading),
   display: Display = Display {},
@@ -162,16 +164,19 @@ fn Voyage.report(edit self, gyro: Gyro, degrees: Int) {
   }
 
   @latest[gyro.name] = Heard { gyro, degrees, interval, at: @now, unchanged_since }
+  was_behind = @display.is_behind(@latest)
   readings = @display.read_lines(@panel.receive(report, @now), @now)
   @display.check(@latest.values(), @now)
   if @display.source == gyro.name and @display.shown[gyro.name].verdict != "outvoted" {
     expect readings == ["{gyro.name} {degrees}"]
+  } else if was_behind and @display.switched_at < @now and @display.is_source_agreed() {
+    expect readings == ["{@display.source} {@latest[@display.source].degrees}"]
   } else {
     expect readings.is_empty()
   }
 
   // A display is never left on an old reading while it's told that all is well.
-  if @display.is_behind(@latest) { expect @display.shown[@display.source].verdict != "agreed" }
+  if @display.is_behind(@latest) { expect not @display.is_source_agreed() }
 }
 
 fn Voyage.review(edit self) {
