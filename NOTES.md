@@ -5,9 +5,11 @@
 - **May a sensor cut its probation short when no other is left?** No. The displays are told that there's no source until it has served it.
 - **Does a new sensor serve a probation?** Only if it joins late. Those heard within one probation of a measurement's first report are trusted at once, so that the displays aren't blank after a start. Nothing is saved, so a restart also forgives every sensor.
 - **Has a stray sensor recovered when the others go quiet?** No, it has to agree with a majority first. If it's the last one and has been repaired, give it a new name or restart the broker.
-- **Are two still sensors frozen when only a third moves?** They can't be told from two good sensors and a wild one, so the majority wins.
-- **Is a still sensor frozen or disputed when the only other keeps moving?** The spec asks for both. They're disputed once they disagree, but after `freeze_after_ms` the still one is frozen, and the other is forwarded as `unchecked`. So a wild sensor can displace a good one that repeats its value exactly.
-- **Who may publish and subscribe?** Anyone who can reach the ports. The spec has no sign-in, so the broker belongs on the vessel's own sensor network.
+- **Are two still sensors frozen when only a third moves?** They can't be told from two good sensors and a wild one, so the majority wins. If two freeze within `freeze_after_ms` of each other, the good one is found stray, and a stuck value is forwarded as `agreed`. The alternative is to mark all three as disputed.
+- **Is a still sensor frozen or disputed when the only other keeps moving?** The spec asks for both. They're disputed once they disagree, but after `freeze_after_ms` the still one is frozen, and the other is forwarded as `unchecked`. So a wild sensor can displace a good one that repeats its value exactly. The alternative is to keep marking its readings as `disputed` while the frozen one disagrees.
+- **Does a stray sensor still vote?** Yes, so that a wrong source can be outvoted by sensors that have recovered. But with four sensors and one stray, a source that then goes wild is only disputed, and is still forwarded, though the other two agree. The alternative is to settle such a dispute among those that aren't stray.
+- **Should a gap that silences every sensor at once cost a probation?** It does, since silence is judged by when the broker reads a datagram. With sensors that report every 100 ms, a network outage or a pause of the broker of half a second leaves the displays with no source for `probation_ms`. The alternative is to excuse such a gap.
+- **Who may publish and subscribe?** Anyone who can reach the ports. The spec has no sign-in, so the broker belongs on the vessel's own sensor network. One forged datagram can shut a sensor out for half an hour, and a flood of reports for one measurement can silence the others.
 
 ## Rules that must always hold
 1. Every display sees the same source at the same point in the stream. None skips a line: one that can't keep up is disconnected.
@@ -27,6 +29,5 @@
 - A frozen or stray sensor is still so when it comes back from a silence. If it was forgotten meanwhile, it serves a probation like any newcomer.
 - A probation ends at one of the sensor's own reports, and never while it's saying nothing.
 - After a switch, displays get the new source's next report, and not its last one.
-- Silence is judged by when the broker reads a datagram, so an outage of the network or a long pause of the broker puts every sensor on probation.
 - A 33rd sensor is ignored while none of the 32 is silent. One that takes a forgotten sensor's place serves a probation.
 - A connection that hasn't subscribed is closed after a minute of silence, and so is one whose writes have been blocked for a minute.
