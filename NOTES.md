@@ -1,15 +1,9 @@
 # Notes
 
 ## Open questions
-- **Which of two disputed sensors do the displays follow?** The spec only says to mark them. The better rank is forwarded, with `disputed` on every reading, since a marked reading is more use than a blank display. Three or more with no majority are treated the same way.
-- **May a sensor cut its probation short when no other is left?** No. The displays are told that there's no source until it has served it.
-- **Does a new sensor serve a probation?** Only if it joins late. Those heard within one probation of a measurement's first report are trusted at once, so that the displays aren't blank after a start. Nothing is saved, so a restart also forgives every sensor.
-- **Has a stray sensor recovered when the others go quiet?** No, it has to agree with a majority first. If it's the last one and has been repaired, give it a new name or restart the broker.
 - **Are two still sensors frozen when only a third moves?** They can't be told from two good sensors and a wild one, so the majority wins. If two freeze within `freeze_after_ms` of each other, the good one is found stray, and a stuck value is forwarded as `agreed`. The alternative is to mark all three as disputed.
 - **Is a still sensor frozen or disputed when the only other keeps moving?** The spec asks for both. They're disputed once they disagree, but after `freeze_after_ms` the still one is frozen, and the other is forwarded as `unchecked`. So a wild sensor can displace a good one that repeats its value exactly. The alternative is to keep marking its readings as `disputed` while the frozen one disagrees.
 - **Does a stray sensor still vote?** Yes, so that a wrong source can be outvoted by sensors that have recovered. But with four sensors and one stray, a source that then goes wild is only disputed, and is still forwarded, though the other two agree. The alternative is to settle such a dispute among those that aren't stray.
-- **Should a gap that silences every sensor at once cost a probation?** It does, since silence is judged by when the broker reads a datagram. With sensors that report every 100 ms, a network outage or a pause of the broker of half a second leaves the displays with no source for `probation_ms`. The alternative is to excuse such a gap.
-- **Who may publish and subscribe?** Anyone who can reach the ports. The spec has no sign-in, so the broker belongs on the vessel's own sensor network. One forged datagram can shut a sensor out for half an hour, and a flood of reports for one measurement can silence the others.
 
 ## Rules that must always hold
 1. Every display sees the same source at the same point in the stream. None skips a line: one that can't keep up is disconnected.
@@ -20,6 +14,7 @@
 6. Two sensors that disagree, with no third, are both marked as disputed, and neither is set aside for it.
 
 ## Other rules
+- In a dispute, the better rank is forwarded, with `disputed` on every reading, since a marked reading is more use than a blank display.
 - Between equal ranks the current source stays. If neither is the source, the one that was first heard wins.
 - A sensor may change its rank or its interval in any report. A report that's late is judged by the earlier promise.
 - An outvoted source keeps its place, with its readings withheld, until it's stray, silent or no longer outvoted. One that's slow or has died isn't stray for its last value, so that can take up to three of its intervals. Displays are never switched to an outvoted sensor.
@@ -27,7 +22,12 @@
 - Time spent outvoted adds up, and wears off at the same rate, so an occasional good reading doesn't save a sensor.
 - A sensor keeps moving if it changes by more than `movement` at least once in each `freeze_after_ms`. That's timed from its first change, so a jump, or a jump and a jump back, doesn't count. Nor does a stray sensor's movement. In a slower drift, a stuck sensor only shows up as stray or disputed.
 - A frozen or stray sensor is still so when it comes back from a silence. If it was forgotten meanwhile, it serves a probation like any newcomer.
+- A stray sensor hasn't recovered just because the others go quiet. If it's the last one and has been repaired, give it a new name or restart the broker.
+- Sensors that are heard within one probation of a measurement's first report are trusted at once, and later ones serve a probation. Nothing is saved, so a restart forgives every sensor.
+- A probation isn't cut short when no other sensor is left. The displays are told that there's no source until it has been served.
+- Silence is judged by when the broker reads a datagram, so a gap that silences every sensor at once still costs each a probation.
 - A probation ends at one of the sensor's own reports, and never while it's saying nothing.
 - After a switch, displays get the new source's next report, and not its last one.
 - A 33rd sensor is ignored while none of the 32 is silent. One that takes a forgotten sensor's place serves a probation.
 - A connection that hasn't subscribed is closed after a minute of silence, and so is one whose writes have been blocked for a minute.
+- Anyone who can reach the ports may publish and subscribe. One forged datagram can shut a sensor out for half an hour, and a flood of reports for one measurement can silence the others.

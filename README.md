@@ -40,6 +40,8 @@ A report is one datagram:
 - `SEQUENCE` goes up with each report, so that a repeated or overtaken datagram is ignored. It may start again once the sensor is silent.
 - `VALUE` is within ±1,000,000,000, and is rounded to six places.
 
+On a network that drops datagrams, have each sensor promise a longer interval than it really reports at. A gap of more than three promised intervals makes it silent, and costs it a probation. If every sensor promises 100 ms, an outage of half a second leaves the displays with no source for `probation_ms`.
+
 There's no reply. A datagram that's ignored is logged with the reason, up to about one a second.
 
 ## Subscribing
