@@ -1,4 +1,5 @@
 // These tests run the real main on a simulated network and clock.
+import net
 import tasks
 import server/scenarios {
   checkpoint, move_clock, run_command, send_sigterm, udp_connect_to, wait, write_bytes,
@@ -234,6 +235,114 @@ test "displays get every reading in a turn that's faster than the tolerance allo
 
     readings = receive("bridge").filter(line => line.starts_with("reading "))
     expect readings.map(line => "{line.words().list()[4]}") == headings
+  })
+}
+
+// The sensors a, b, c and d have the ranks 1 to 4, and report in that order every 100 ms from time
+// 0, while a display watches. It has sockets of its own, since a scene's steps take too long.
+type Trial { topic: Topic, sensors: net.Socket, display: net.Conn, round: Int = 0 }
+
+// The display's lines without their measurement and position. Each change begins with its time.
+type Span { changes: List<Text> = [], readings: List<Text> = [] }
+
+fn Trial.new(topic: Topic) -> Trial {
+  :ok(sensors) = Udp.connect("127.0.0.1", 8091) else panic("there's no socket")
+  display = subscribe(topic)
+  _ = lines_during(1ms, display)
+  Trial { topic, sensors, display }
+}
+
+fn subscribe(topic: Topic) -> net.Conn {
+  display = net.connect("127.0.0.1", 8090)
+  display.add("subscribe {topic.name}\n")
+  display
+}
+
+// Each line that arrives, apart from heartbeats, as its first word and what follows its position.
+fn lines_during(time: Duration, display: net.Conn) -> List<(Text, Text)> {
+  var text = ""
+  tasks.limit_waits(time, () => {
+    while display.next() is some(bytes) { text.add(bytes.utf8_lossy()) }
+  }) catch e {
+    expect e.cause is :timed_out
+  }
+
+  text.lines().filter(line => line != "heartbeat").map(line => {
+    words = line.words().list()
+    ("{words[0]}", words[3..].join(" "))
+  })
+}
+
+// `values` gives each sensor's value for a round's number, or none if it says nothing.
+fn Trial.play_until(edit self, end: Duration, values: fn(Int) -> List<F64?>) -> Span {
+  var span = Span {}
+  while @round < end / 100ms {
+    for index, value in values(@round) {
+      number = value else continue
+      report = "{@topic.name} {"abcd"[index..index + 1]} {index + 1} 100 {@round} {number}"
+      expect Udp.write(@sensors, report) is :sent
+    }
+
+    for (kind, rest) in lines_during(100ms, @display) {
+      if kind == "reading" {
+        span.readings.push(rest)
+      } else {
+        span.changes.push("{@round / 10}.{@round % 10} {kind} {rest}")
+      }
+    }
+
+    @round += 1
+  }
+
+  span
+}
+
+// The source and the sensors, as a display that joins now is told of them.
+fn Trial.summary(self) -> List<Text> { lines_during(1ms, subscribe(@topic)).map(line => line.1) }
+
+fn leaping(round: Int) -> F64 {
+  if round % 2 == 0 { 140 } else { 120 }
+}
+
+// From 2 s, b leaps about while a repeats its depth. This ends just before a is found frozen.
+fn steady_and_leaping() -> Trial {
+  var trial = Trial(:depth)
+  _ = trial.play_until(2s, _ => [100, 100])
+  expect trial.play_until(7s, round => [100, leaping(round)]).changes
+    == ["2.0 sensor a trusted disputed", "2.0 sensor b trusted disputed"]
+  trial
+}
+
+test "two sensors that disagree are still disputed once one is frozen" {
+  with_broker(() => {
+    var trial = steady_and_leaping()
+    span = trial.play_until(9s, round => [100, leaping(round)])
+    expect span.changes == ["7.0 sensor a frozen disputed", "7.0 switch a b"]
+    expect span.readings
+      == ["a 100 disputed"] + List.filled_by(20, round => "b {leaping(round)} disputed")
+    expect trial.summary() == ["b", "a frozen disputed", "b trusted disputed"]
+  })
+}
+
+test "a dispute with a frozen sensor ends when that goes silent" {
+  with_broker(() => {
+    var trial = steady_and_leaping()
+    _ = trial.play_until(10s, round => [100, leaping(round)])
+    expect trial.play_until(10.3s, round => [none, leaping(round)]).changes
+      == ["10.2 sensor a silent unchecked", "10.2 sensor b trusted unchecked"]
+    expect trial.play_until(11s, _ => [none, 120])
+      == Span { readings: List.filled(7, "b 120 unchecked") }
+  })
+}
+
+test "a dispute with a frozen sensor ends when the other comes within the tolerance" {
+  with_broker(() => {
+    var trial = steady_and_leaping()
+    _ = trial.play_until(10s, round => [100, leaping(round)])
+    expect trial.play_until(11s, _ => [100, 101]) == Span {
+      changes: ["10.0 sensor a frozen unchecked", "10.0 sensor b trusted unchecked"],
+      readings: List.filled(10, "b 101 unchecked"),
+    }
   })
 }
 
