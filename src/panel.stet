@@ -7,9 +7,9 @@ import ./name { Name }
 import ./report { Report }
 import ./rules {
   Review, announced_status, has_due_freezes, has_due_probations, has_due_strays, has_due_verdicts,
-  has_no_news, has_sensor, is_acceptable, is_best, is_due_switch, is_forgiven_fairly, is_held_to,
-  is_mostly_accurate, is_set_aside_fairly, live_values, majority_prevails, most_moved_past,
-  same_voters, tells_every_change, witnesses,
+  has_no_news, has_sensor, hides_no_dispute, is_acceptable, is_best, is_due_switch,
+  is_forgiven_fairly, is_held_to, is_mostly_accurate, is_set_aside_fairly, live_values,
+  majority_prevails, most_moved_past, same_voters, tells_every_change, witnesses,
 }
 import ./sensor { Sensor }
 import ./value { Value }
@@ -73,6 +73,7 @@ pub fn Panel.receive(edit self, report: Report, now: MonotonicTime) -> List<Even
 
   claim if succeeds { is_best(@source, @sensors) }
   claim if succeeds { has_due_verdicts(@measurement, @sensors, now) }
+  claim if succeeds { hides_no_dispute(@measurement, @sensors, now) }
   claim if succeeds {
     @reviews.last() is some(review) and review.at == now and review.after == @sensors
   }
@@ -311,6 +312,7 @@ pub fn Panel.review(edit self, now: MonotonicTime) -> List<Event> {
   claim @is_withholding == (old @is_withholding and @source == old @source)
   claim is_best(@source, @sensors) and is_due_switch(old @source, @source, @sensors)
   claim has_due_verdicts(@measurement, @sensors, now)
+  claim hides_no_dispute(@measurement, @sensors, now)
   claim every sensor in @sensors { sensor.shows_its_fault(now) }
   claim @sensors.size == old @sensors.size
     and every i, sensor in @sensors { sensor.has_same_report((old @sensors)[i]) }

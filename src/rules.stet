@@ -189,6 +189,23 @@ pub spec fn is_lone_dispute(
   values.size == 2 and measurement.scale.distance(values[0], values[1]) > measurement.tolerance
 }
 
+// Rule 7: a live sensor isn't shown as unchecked while any that's still reporting disagrees with
+// it.
+pub spec fn hides_no_dispute(
+  measurement: Measurement,
+  sensors: [Sensor],
+  now: MonotonicTime,
+) -> Bool {
+  every sensor in sensors {
+    if sensor.is_live(now) and sensor.announced is some((_, :unchecked)) {
+      every other in sensors {
+        other.is_overdue(now)
+          or measurement.scale.distance(other.value, sensor.value) <= measurement.tolerance
+      }
+    }
+  }
+}
+
 pub proof fn same_voters(before: [Sensor], after: [Sensor], now: MonotonicTime) {
   require before.size == after.size
   require every i, sensor in after {

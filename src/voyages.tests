@@ -105,12 +105,17 @@ fn expected_verdict(heard: Heard, voters: [Heard]) -> Str {
 
 fn Display.check(self, latest: [Heard], now: MonotonicTime) {
   voters = latest.filter(heard => @shown[heard.gyro.name].standing is not "silent" | "frozen")
+  reporting = latest.filter(heard => @shown[heard.gyro.name].standing != "silent")
   source = Gyro.from_name(@source)
   expect @source == "-" or @shown[@source].standing == "trusted"
   for heard in latest {
     shown = @shown[heard.gyro.name]
     expect (shown.standing == "silent") == (now > heard.at + heard.interval * 3)
     expect shown.verdict == expected_verdict(heard, voters)
+    if voters.has(heard) and shown.verdict == "unchecked" {
+      expect reporting.all(other => are_close(heard, other))
+    }
+
     name = heard.gyro.name
     if shown.standing == "frozen" { expect heard.at - heard.unchanged_since >= 300ms }
     if shown.standing == "stray" { expect @outvoted_in_all[name] >= 400ms }
