@@ -2,7 +2,6 @@
 
 ## Open questions
 - **Are two still sensors frozen when only a third moves?** They can't be told from two good sensors and a wild one, so the majority wins. If two freeze within `freeze_after_ms` of each other, the good one is found stray, and a stuck value is forwarded as `agreed`. The alternative is to mark all three as disputed.
-- **Is a still sensor frozen or disputed when the only other keeps moving?** The spec asks for both. They're disputed once they disagree, but after `freeze_after_ms` the still one is frozen, and the other is forwarded as `unchecked`. So a wild sensor can displace a good one that repeats its value exactly. The alternative is to keep marking its readings as `disputed` while the frozen one disagrees.
 - **Does a stray sensor still vote?** Yes, so that a wrong source can be outvoted by sensors that have recovered. But with four sensors and one stray, a source that then goes wild is only disputed, and is still forwarded, though the other two agree. The alternative is to settle such a dispute among those that aren't stray.
 
 ## Rules that must always hold
@@ -12,6 +11,8 @@
 4. A sensor that was set aside doesn't come back until it has behaved for a whole probation.
 5. Headings are compared the short way round, so 359° and 1° are 2° apart.
 6. Two sensors that disagree, with no third, are both marked as disputed, and neither is set aside for it.
+7. A sensor isn't shown as `unchecked` while it's the only voter and a frozen sensor that's still reporting disagrees with it.
+8. A warning never changes which sensor the displays follow, or which readings they get.
 
 ## Other rules
 - In a dispute, the better rank is forwarded, with `disputed` on every reading, since a marked reading is more use than a blank display.
@@ -21,6 +22,7 @@
 - A withheld reading is only forwarded once it's agreed, and never because the sensors that outvoted it have fallen out or gone silent.
 - Time spent outvoted adds up, and wears off at the same rate, so an occasional good reading doesn't save a sensor.
 - A sensor keeps moving if it changes by more than `movement` at least once in each `freeze_after_ms`. That's timed from its first change, so a jump, or a jump and a jump back, doesn't count. Nor does a stray sensor's movement. In a slower drift, a stuck sensor only shows up as stray or disputed.
+- A still sensor is frozen when the only other keeps moving, even if that one is wild. The displays are switched to the one that moves, with a warning while the two disagree.
 - A frozen or stray sensor is still so when it comes back from a silence. If it was forgotten meanwhile, it serves a probation like any newcomer.
 - A stray sensor hasn't recovered just because the others go quiet. If it's the last one and has been repaired, give it a new name or restart the broker.
 - Sensors that are heard within one probation of a measurement's first report are trusted at once, and later ones serve a probation. Nothing is saved, so a restart forgives every sensor.

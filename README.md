@@ -50,7 +50,7 @@ A display sends `subscribe MEASUREMENT` for each one that it wants, and keeps it
 | Line | Meaning |
 |-|-|
 | `following MEASUREMENT POSITION SOURCE` | The reply. A `sensor` line for each known sensor follows, with the same position |
-| `sensor MEASUREMENT POSITION SENSOR STANDING VERDICT` | A sensor's standing or verdict has changed |
+| `sensor MEASUREMENT POSITION SENSOR STANDING VERDICT` | A sensor's standing, or the verdict that's shown for it, has changed |
 | `switch MEASUREMENT POSITION PREVIOUS NEXT` | The source has changed |
 | `reading MEASUREMENT POSITION SENSOR VALUE VERDICT` | A reading from the source |
 | `forgotten MEASUREMENT POSITION SENSOR` | A measurement holds 32 sensors, and the one silent longest has made room for a new one |
@@ -68,6 +68,9 @@ Every sensor that's neither silent nor frozen votes with its latest value, and g
 | `outvoted` | It has no such majority, but another sensor has. Its readings are withheld. The source's latest is forwarded late if it comes to be agreed |
 | `disputed` | No sensor has a majority, as when two disagree and there's no third |
 | `unchecked` | It's the only voter, or it doesn't vote |
+
+A *warning* shows a sensor as `disputed` in place of its verdict, on `sensor` and `reading` lines and in a late display's summary. It changes only that word, and every other rule goes by the verdict.
+- When there's just one voter, each frozen sensor that isn't silent and is further than the tolerance from it has a warning. While there's any such sensor, so has the voter.
 
 | Standing | Meaning |
 |-|-|
@@ -95,6 +98,8 @@ Proved of the source and its readings:
 - The source's reading is forwarded as it arrives, unless it's outvoted. Then it's forwarded at the first report that leaves it agreed, unless it has been replaced or the source has changed. Nothing else is forwarded, and nothing is changed or sent twice. The sensor is never silent, frozen or stray.
 - While most live sensors are within half the tolerance of the truth, no forwarded reading is off by more than one and a half tolerances. That says nothing of a majority that's wrong.
 - If just two sensors are live and they disagree, both are disputed. A sensor only loses its trust by going silent, freezing or having been outvoted. So one of the two can still be found frozen, if it repeats its value while the other keeps moving.
+- After each report and review, a sensor is shown with its verdict, or as disputed exactly when it's due a warning, and a reading has the same word. No live sensor is shown as unchecked while one that isn't silent disagrees with it.
+- Giving a warning changes nothing else about a sensor, and all that's proved here of the source, readings and standings goes by the verdicts alone.
 
 Proved of setting a sensor aside and taking it back:
 - It's silent exactly when it has been quiet for more than three intervals, and a late report can't hide that.
@@ -115,4 +120,4 @@ Only tested:
 Neither proved nor tested: the `full` error, and a port that can't be opened or that fails.
 
 ## Source files
-`panel` chooses one measurement's source, using `sensor`, `vote` and `motion`, and none of those does any I/O. `rules` has the terms of the claims about them. `stream` numbers the resulting events, and `channel` keeps a panel and its stream in step. `publishers` and `subscribers` serve the two ports, and share them through `state`.
+`panel` chooses one measurement's source, using `sensor`, `vote` and `motion`, and `warning` then says which sensors are shown as disputed. None of those does any I/O. `rules` has the terms of the claims about them. `stream` numbers the resulting events, and `channel` keeps a panel and its stream in step. `publishers` and `subscribers` serve the two ports, and share them through `state`.

@@ -68,6 +68,14 @@ pub proof fn batches_join(start: Name?, first: [Event], second: [Event]) {
   if second.size > 0 { batches_join(start, first, second[..second.size - 1]) }
 }
 
+pub proof fn statuses_keep_the_source(start: Name?, events: [Event]) {
+  require every event in events { event is :status(_, _, _) }
+
+  claim is_announced(start, events) and source_shown(start, events) == start
+
+  if events.size > 0 { statuses_keep_the_source(start, events[..events.size - 1]) }
+}
+
 // What a display shows for the sensor `name` after these events, if it began by showing `start`.
 pub spec fn status_shown(name: Name, start: Status?, events: [Event]) -> Status? {
   last = events.last() else return start

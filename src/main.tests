@@ -248,7 +248,7 @@ type Span { changes: List<Text> = [], readings: List<Text> = [] }
 fn Trial.new(topic: Topic) -> Trial {
   :ok(sensors) = Udp.connect("127.0.0.1", 8091) else panic("there's no socket")
   display = subscribe(topic)
-  _ = lines_during(1ms, display)
+  _ = lines_during(100ms, display)
   Trial { topic, sensors, display }
 }
 
@@ -298,7 +298,7 @@ fn Trial.play_until(edit self, end: Duration, values: fn(Int) -> List<F64?>) -> 
 }
 
 // The source and the sensors, as a display that joins now is told of them.
-fn Trial.summary(self) -> List<Text> { lines_during(1ms, subscribe(@topic)).map(line => line.1) }
+fn Trial.summary(self) -> List<Text> { lines_during(100ms, subscribe(@topic)).map(line => line.1) }
 
 fn leaping(round: Int) -> F64 {
   if round % 2 == 0 { 140 } else { 120 }

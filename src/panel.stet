@@ -1,19 +1,21 @@
 // The sensors of one measurement, and the choice of its source. Nothing here uses a port.
 import ./event {
   Event, batches_join, has_switch, is_announced, source_shown, status_shown, statuses_join,
+  statuses_keep_the_source,
 }
 import ./measurement { Measurement }
 import ./name { Name }
 import ./report { Report }
 import ./rules {
   Review, announced_status, has_due_freezes, has_due_probations, has_due_strays, has_due_verdicts,
-  has_no_news, has_sensor, hides_no_dispute, is_acceptable, is_best, is_due_switch,
-  is_forgiven_fairly, is_held_to, is_mostly_accurate, is_set_aside_fairly, live_values,
-  majority_prevails, most_moved_past, same_voters, tells_every_change, witnesses,
+  has_due_warnings, has_no_news, has_sensor, hides_no_dispute, is_acceptable, is_best,
+  is_due_switch, is_forgiven_fairly, is_held_to, is_mostly_accurate, is_set_aside_fairly,
+  live_values, majority_prevails, most_moved_past, same_voters, tells_every_change, witnesses,
 }
 import ./sensor { Sensor }
 import ./value { Value }
 import ./vote { Verdict, Vote, due_verdict, is_far_off }
+import ./warning
 
 pub const max_sensors = 32
 
@@ -73,6 +75,7 @@ pub fn Panel.receive(edit self, report: Report, now: MonotonicTime) -> List<Even
 
   claim if succeeds { is_best(@source, @sensors) }
   claim if succeeds { has_due_verdicts(@measurement, @sensors, now) }
+  claim if succeeds { has_due_warnings(@measurement, @sensors, now) }
   claim if succeeds { hides_no_dispute(@measurement, @sensors, now) }
   claim if succeeds {
     @reviews.last() is some(review) and review.at == now and review.after == @sensors
@@ -132,13 +135,14 @@ pub fn Panel.receive(edit self, report: Report, now: MonotonicTime) -> List<Even
       if event is :reading(name, value, verdict) {
         i == result.size - 1
           and not @is_withholding
-          and (name == report.sensor
-            or (old @is_withholding and old @source == name and verdict is :agreed))
           and verdict is not :outvoted
           and any sensor in @sensors {
             sensor.name == name
               and sensor.value == value
-              and sensor.verdict == verdict
+              and (name == report.sensor
+                or (old @is_withholding and old @source == name and sensor.verdict is :agreed))
+              and sensor.verdict is not :outvoted
+              and sensor.shown_verdict == verdict
               and sensor.standing is :trusted
               and sensor.is_faultless(now)
           }
@@ -161,7 +165,7 @@ pub fn Panel.receive(edit self, report: Report, now: MonotonicTime) -> List<Even
   claim if succeeds and @source == report.sensor {
     every sensor in @sensors {
       if sensor.name == report.sensor and sensor.verdict is not :outvoted {
-        result.last() == :reading(report.sensor, report.value, sensor.verdict)
+        result.last() == :reading(report.sensor, report.value, sensor.shown_verdict)
       }
     }
   }
@@ -209,7 +213,7 @@ pub fn Panel.receive(edit self, report: Report, now: MonotonicTime) -> List<Even
     }
 
     @is_withholding = false
-    events.push(:reading(source.name, source.value, source.verdict))
+    events.push(:reading(source.name, source.value, source.shown_verdict))
   }
 
   events
@@ -312,6 +316,7 @@ pub fn Panel.review(edit self, now: MonotonicTime) -> List<Event> {
   claim @is_withholding == (old @is_withholding and @source == old @source)
   claim is_best(@source, @sensors) and is_due_switch(old @source, @source, @sensors)
   claim has_due_verdicts(@measurement, @sensors, now)
+  claim has_due_warnings(@measurement, @sensors, now)
   claim hides_no_dispute(@measurement, @sensors, now)
   claim every sensor in @sensors { sensor.shows_its_fault(now) }
   claim @sensors.size == old @sensors.size
@@ -338,6 +343,8 @@ pub fn Panel.review(edit self, now: MonotonicTime) -> List<Event> {
 
   @mark_frozen(now)
   var events = @judge(now)
+  proof statuses_keep_the_source(@source, events)
+  prove tells_every_change(old @sensors, events, @sensors)
   best = choose_source(@sensors, @source)
   if best != @source {
     events.push(:switch(@source, best))
@@ -382,13 +389,13 @@ fn Panel.judge(edit self, now: MonotonicTime) -> List<Event> {
   claim tells_every_change(old @sensors, result, @sensors) and has_no_news(@sensors)
   claim every event in result { event is :status(_, _, _) }
   claim has_due_verdicts(@measurement, @sensors, now)
+  claim has_due_warnings(@measurement, @sensors, now)
   claim every sensor in @sensors { sensor.shows_its_fault(now) }
   claim @source == old @source
     and @sensors.size == old @sensors.size
     and every i, sensor in @sensors { sensor.has_same_report((old @sensors)[i]) }
   claim every i, sensor in @sensors { sensor.is_frozen == (old @sensors)[i].is_frozen }
 
-  var events = List<Event>()
   values = @sensors.filter_map(sensor => if sensor.votes(now) { sensor.value } else { none })
   prove values == live_values(@sensors, now)
   vote = Vote(@measurement.scale, @measurement.tolerance, values)
@@ -425,17 +432,44 @@ fn Panel.judge(edit self, now: MonotonicTime) -> List<Event> {
         )
     }
 
-    invariant every i, before in old @sensors {
-      status_shown(before.name, before.announced, events) == @sensors[i].announced
-    }
-
     sensor.judge(@measurement, verdicts[at], has_trusted, majority_heard_at, now)
-    if sensor.take_news() { events.push(status_of(sensor)) }
   }
 
+  events = announce(@measurement, edit @sensors, now)
   @reviewed_at = now
   @reviews = proof_only(@reviews + [Review { at: now, before: old @sensors, after: @sensors }])
   proof same_voters(old @sensors, @sensors, now)
+  events
+}
+
+// Returns the changes in what displays show for the sensors, once those have been judged.
+fn announce(
+  measurement: Measurement,
+  edit sensors: List<Sensor>,
+  now: MonotonicTime,
+) -> List<Event> {
+  proved require every i, a in sensors {
+    every j, b in sensors { i == j or a.name != b.name }
+  }
+
+  claim has_due_warnings(measurement, sensors, now)
+  claim tells_every_change(old sensors, result, sensors) and has_no_news(sensors)
+  claim every event in result { event is :status(_, _, _) }
+
+  // Rule 8: a warning changes nothing else about a sensor.
+  claim sensors.size == old sensors.size
+    and every i, sensor in sensors { sensor.is_judged_like((old sensors)[i]) }
+
+  var events = List<Event>()
+  warnings = warning.find_all(measurement, sensors, now)
+  for at, edit sensor in sensors {
+    invariant every i, before in old sensors {
+      status_shown(before.name, before.announced, events) == sensors[i].announced
+    }
+
+    if sensor.take_news(warnings[at]) { events.push(status_of(sensor)) }
+  }
+
   events
 }
 
@@ -457,7 +491,9 @@ fn last_agreed_report(sensors: [Sensor], verdicts: [Verdict]) -> MonotonicTime? 
   latest
 }
 
-pub fn status_of(sensor: Sensor) -> Event { :status(sensor.name, sensor.standing, sensor.verdict) }
+pub fn status_of(sensor: Sensor) -> Event {
+  :status(sensor.name, sensor.standing, sensor.shown_verdict)
+}
 
 // So that displays don't switch for nothing, the current source stays between equal ranks, and
 // while it's outvoted but not yet stray.

@@ -189,6 +189,45 @@ pub spec fn is_lone_dispute(
   values.size == 2 and measurement.scale.distance(values[0], values[1]) > measurement.tolerance
 }
 
+// A lone voter is one that's live and unchecked. It's in dispute with each frozen sensor that isn't
+// silent and is further than the tolerance from it.
+spec fn is_frozen_dispute(
+  measurement: Measurement,
+  frozen: Sensor,
+  voter: Sensor,
+  now: MonotonicTime,
+) -> Bool {
+  voter.is_live(now)
+    and voter.verdict is :unchecked
+    and frozen.is_frozen
+    and not frozen.is_overdue(now)
+    and measurement.scale.distance(frozen.value, voter.value) > measurement.tolerance
+}
+
+pub spec fn is_due_warning(
+  measurement: Measurement,
+  sensors: [Sensor],
+  sensor: Sensor,
+  now: MonotonicTime,
+) -> Bool {
+  sensor.verdict is :unchecked and any other in sensors {
+    is_frozen_dispute(measurement, sensor, other, now)
+      or is_frozen_dispute(measurement, other, sensor, now)
+  }
+}
+
+// Whether each sensor is shown with its verdict, or as disputed just if it's due a warning.
+pub spec fn has_due_warnings(
+  measurement: Measurement,
+  sensors: [Sensor],
+  now: MonotonicTime,
+) -> Bool {
+  every sensor in sensors {
+    sensor.shown_verdict
+      == if is_due_warning(measurement, sensors, sensor, now) { :disputed } else { sensor.verdict }
+  }
+}
+
 // Rule 7: a live sensor isn't shown as unchecked while any that's still reporting disagrees with
 // it.
 pub spec fn hides_no_dispute(
@@ -316,5 +355,5 @@ pub spec fn tells_every_change(before: [Sensor], events: [Event], after: [Sensor
 }
 
 pub spec fn has_no_news(sensors: [Sensor]) -> Bool {
-  every sensor in sensors { sensor.announced == (sensor.standing, sensor.verdict) }
+  every sensor in sensors { sensor.announced == (sensor.standing, sensor.shown_verdict) }
 }

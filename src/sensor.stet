@@ -20,6 +20,7 @@ pub type Sensor {
   pub readonly standing: Standing,
   pub readonly verdict: Verdict = :unchecked,
   pub readonly verdict_since: MonotonicTime,
+  pub readonly shown_verdict: Verdict = :unchecked,  // only for displays, since it may be a warning
   pub readonly heard_at: MonotonicTime,
   pub readonly motion: Motion,
   interval: Duration,
@@ -118,6 +119,11 @@ pub spec fn Sensor.has_same_report(self, other: Sensor) -> Bool {
   (@name, @rank, @interval, @sequence, @motion)
       == (other.name, other.rank, other.interval, other.sequence, other.motion)
     and (@value, @heard_at) == (other.value, other.heard_at)
+}
+
+// Whether they differ only in what displays are told.
+pub spec fn Sensor.is_judged_like(self, other: Sensor) -> Bool {
+  identical(self, Sensor { ..other, shown_verdict: @shown_verdict, announced: @announced })
 }
 
 pub spec fn Sensor.is_faultless(self, now: MonotonicTime) -> Bool {
@@ -288,8 +294,9 @@ fn Sensor.fault(self, now: MonotonicTime) -> Standing? {
   if @is_stray { :stray } else { none }
 }
 
-// Returns whether its standing or its verdict has changed since the last call.
-pub fn Sensor.take_news(edit self) -> Bool {
-  before = replace(edit @announced, (@standing, @verdict))
+// Returns whether what displays should show for it has changed since the last call.
+pub fn Sensor.take_news(edit self, has_warning: Bool) -> Bool {
+  @shown_verdict = if has_warning { :disputed } else { @verdict }
+  before = replace(edit @announced, (@standing, @shown_verdict))
   before != @announced
 }

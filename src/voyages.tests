@@ -103,15 +103,30 @@ fn expected_verdict(heard: Heard, voters: [Heard]) -> Str {
   if backed.is_empty() { "disputed" } else { "outvoted" }
 }
 
+fn Display.voters(self, latest: [Heard]) -> List<Heard> {
+  latest.filter(heard => @shown[heard.gyro.name].standing is not "silent" | "frozen")
+}
+
+// The gyros that should be shown as disputed, whatever their verdicts are.
+fn Display.warned(self, latest: [Heard]) -> List<Heard> {
+  [voter] = @voters(latest)[..] else return []
+  frozen = latest.filter(
+    heard => @shown[heard.gyro.name].standing == "frozen" and not are_close(heard, voter)
+  )
+  if frozen.is_empty() { [] } else { frozen + [voter] }
+}
+
 fn Display.check(self, latest: [Heard], now: MonotonicTime) {
-  voters = latest.filter(heard => @shown[heard.gyro.name].standing is not "silent" | "frozen")
+  voters = @voters(latest)
+  warned = @warned(latest)
   reporting = latest.filter(heard => @shown[heard.gyro.name].standing != "silent")
   source = Gyro.from_name(@source)
   expect @source == "-" or @shown[@source].standing == "trusted"
   for heard in latest {
     shown = @shown[heard.gyro.name]
     expect (shown.standing == "silent") == (now > heard.at + heard.interval * 3)
-    expect shown.verdict == expected_verdict(heard, voters)
+    expect shown.verdict
+      == if warned.has(heard) { "disputed" } else { expected_verdict(heard, voters) }
     if voters.has(heard) and shown.verdict == "unchecked" {
       expect reporting.all(other => are_close(heard, other))
     }

@@ -1,0 +1,33 @@
+// Finds the sensors that are shown as disputed though the vote doesn't say so, because still and
+// moving sensors disagree. This comes after the judging, and only changes a word on the displays.
+import ./measurement { Measurement }
+import ./rules { is_due_warning }
+import ./sensor { Sensor }
+
+// Returns whether each sensor has a warning.
+pub fn find_all(measurement: Measurement, sensors: [Sensor], now: MonotonicTime) -> List<Bool> {
+  claim result.size == sensors.size and every i, sensor in sensors {
+    result[i] == is_due_warning(measurement, sensors, sensor, now)
+  }
+
+  sensors.map(sensor => {
+    sensor.verdict is :unchecked and sensors.any(other => {
+      contradicts_lone_voter(measurement, sensor, other, now)
+        or contradicts_lone_voter(measurement, other, sensor, now)
+    })
+  })
+}
+
+// The frozen sensor may be the one that's right, if the value is steady and the voter is wild.
+fn contradicts_lone_voter(
+  measurement: Measurement,
+  sensor: Sensor,
+  voter: Sensor,
+  now: MonotonicTime,
+) -> Bool {
+  sensor.is_frozen
+    and not sensor.is_silent(now)
+    and voter.verdict is :unchecked
+    and voter.votes(now)
+    and measurement.scale.distance(sensor.value, voter.value) > measurement.tolerance
+}
