@@ -346,6 +346,49 @@ test "a dispute with a frozen sensor ends when the other comes within the tolera
   })
 }
 
+// A turn from 350° that gains 0.1° in each round.
+fn turning(round: Int) -> F64 { F64((3500 + round) % 3600) / 10 }
+
+test "a stuck pair still outvotes a gyro that turns on, but is shown as disputed" {
+  with_broker(() => {
+    var trial = Trial(:heading)
+    _ = trial.play_until(2s, round => List.filled(3, turning(round)))
+    expect trial.play_until(7s, round => [352, 352, turning(round)]) == Span {
+      changes: ["4.1 sensor c trusted outvoted", "6.1 sensor c stray outvoted"],
+      readings: List.filled(50, "a 352 agreed"),
+    }
+
+    // c takes three reports to move by more than 0.2°, and its first step after 7 s is at 7.2 s.
+    expect trial.play_until(10s, round => [352, 352, turning(round)]) == Span {
+      changes: ["7.2 sensor a trusted disputed", "7.2 sensor b trusted disputed"],
+      readings: List.filled(3, "a 352 agreed") + List.filled(27, "a 352 disputed"),
+    }
+
+    expect trial.play_until(16s, round => [352.1, 352, turning(round)]) == Span {
+      changes: [
+        "10.0 sensor a trusted agreed",
+        "10.0 sensor b trusted agreed",
+        "15.0 sensor a trusted disputed",
+        "15.0 sensor b trusted disputed",
+      ],
+      readings: List.filled(51, "a 352.1 agreed") + List.filled(9, "a 352.1 disputed"),
+    }
+
+    expect trial.summary() == ["a", "a trusted disputed", "b trusted disputed", "c stray outvoted"]
+  })
+}
+
+test "a sensor that has only jumped away doesn't bring a warning on a steady pair" {
+  with_broker(() => {
+    var trial = Trial(:depth)
+    _ = trial.play_until(2s, _ => [100, 100, 100])
+    expect trial.play_until(19s, _ => [100, 100, 130]) == Span {
+      changes: ["2.0 sensor c trusted outvoted", "4.0 sensor c stray outvoted"],
+      readings: List.filled(170, "a 100 agreed"),
+    }
+  })
+}
+
 // The simulated socket holds about 700 of these lines.
 test "a display that stops reading delays nobody, and is cut off without a gap" {
   with_broker(vessel.replace(`"linear"`, `"linear", "backlog": 128`), () => {
