@@ -1,6 +1,7 @@
 // Generated voyages, watched by a display that checks the stream against the rules in NOTES.md. It
 // knows only the lines that it's sent and what the sensors reported, and shares no rule with the
 // broker.
+import arrays
 import ./measurement { Measurement }
 import ./panel { Panel }
 import ./report { Report }
@@ -237,6 +238,33 @@ test "the rules hold on any voyage, and the broker always recovers" (legs: List<
     each((Behavior.quiet, "silent"), (:stuck, "frozen"), (:off_by_ninety, "stray"))
   voyage.turn([fault, :good, :good, :good])
   expect voyage.display.shown["a"].standing == standing and voyage.display.source is "b" | "c"
+}
+
+// A gyro is good for some rounds, and then sticks or dies.
+type Fate { good_for: Rounds, dies: Bool }
+
+test "while one gyro follows a turn, no stuck heading stays on a display without a warning" (
+  survivor: Gyro,
+  fates: [Fate?; 4],
+) {
+  var voyage = Voyage {}
+  for round in 0..24 {
+    behaviors: [Behavior; 4] = arrays.map(fates, fate => match fate {
+      some(Fate { good_for, dies }) if round >= good_for => if dies { :quiet } else { :stuck }
+      else => :good
+    })
+
+    var leg = Leg { rounds: 1, is_turning: true, behaviors }
+    leg.behaviors[Int(survivor)] = :good
+    voyage.sail(leg)
+  }
+
+  for name, heard in voyage.latest {
+    shown = voyage.display.shown[name]
+    if heard.degrees != voyage.course and shown.standing == "trusted" {
+      expect shown.verdict is "disputed" | "outvoted"
+    }
+  }
 }
 
 type Pause = Int where 1 <= it <= 300
