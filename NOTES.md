@@ -1,7 +1,6 @@
 # Notes
 
 ## Open questions
-- **Are two still sensors frozen when only a third moves?** They can't be told from two good sensors and a wild one, so the majority wins. If two freeze within `freeze_after_ms` of each other, the good one is found stray, and a stuck value is forwarded as `agreed`. The alternative is to mark all three as disputed.
 - **Does a stray sensor still vote?** Yes, so that a wrong source can be outvoted by sensors that have recovered. But with four sensors and one stray, a source that then goes wild is only disputed, and is still forwarded, though the other two agree. The alternative is to settle such a dispute among those that aren't stray.
 
 ## Rules that must always hold
@@ -21,7 +20,8 @@
 - An outvoted source keeps its place, with its readings withheld, until it's stray, silent or no longer outvoted. One that's slow or has died isn't stray for its last value, so that can take up to three of its intervals. Displays are never switched to an outvoted sensor.
 - A withheld reading is only forwarded once it's agreed, and never because the sensors that outvoted it have fallen out or gone silent.
 - Time spent outvoted adds up, and wears off at the same rate, so an occasional good reading doesn't save a sensor.
-- A sensor keeps moving if it changes by more than `movement` at least once in each `freeze_after_ms`. That's timed from its first change, so a jump, or a jump and a jump back, doesn't count. Nor does a stray sensor's movement. In a slower drift, a stuck sensor only shows up as stray or disputed.
+- A sensor keeps moving if it changes by more than `movement` at least once in each `freeze_after_ms`. That's timed from its first change, so a jump, or a jump and a jump back, doesn't count. A stray sensor's movement counts toward a warning, but not toward a freeze. In a slower drift, a stuck sensor only shows up as stray or disputed.
+- Two still sensors aren't frozen when only a third moves. The majority wins, with a warning, and the third is found stray even if it's the one that's right.
 - A still sensor is frozen when the only other keeps moving, even if that one is wild. The displays are switched to the one that moves, with a warning while the two disagree.
 - A frozen or stray sensor is still so when it comes back from a silence. If it was forgotten meanwhile, it serves a probation like any newcomer.
 - A stray sensor hasn't recovered just because the others go quiet. If it's the last one and has been repaired, give it a new name or restart the broker.

@@ -71,6 +71,7 @@ Every sensor that's neither silent nor frozen votes with its latest value, and g
 
 A *warning* shows a sensor as `disputed` in place of its verdict, on `sensor` and `reading` lines and in a late display's summary. It changes only that word, and every other rule goes by the verdict.
 - When there's just one voter, each frozen sensor that isn't silent and is further than the tolerance from it has a warning. While there's any such sensor, so has the voter.
+- The agreed sensors have a warning for as long as every one of them has repeated exactly one value for `freeze_after_ms` while one outvoted sensor, stray or not, kept moving and is moving still. They may have stuck together. The reports can't tell that from two steady sensors and a wild one, so those get this warning too.
 
 | Standing | Meaning |
 |-|-|
@@ -115,7 +116,7 @@ Only tested:
 - That each datagram reaches its measurement, that the timer reviews every measurement, and that displays are woken promptly.
 - The loop that serves a connection: sending the reply to `subscribe`, heartbeats, timeouts, and closing a display that's too slow. These run on a simulated network, with displays that join at generated points and during a switch, and on real sockets with 200 displays and 32 sensors.
 - That the sensor that's forgotten is the one that has been silent longest, and which of two equal ranks wins when neither is the source.
-- That the rules together find a fault and recover from it. Generated voyages are checked for that by an independent display, and so is that truthful sensors are never stray, whichever are late or die around a sudden change.
+- That the rules together find a fault and recover from it. Generated voyages are checked for that by an independent display, and so is that truthful sensors are never stray, whichever are late or die around a sudden change, and that no stuck heading stays without a warning while one gyro follows a turn.
 
 Neither proved nor tested: the `full` error, and a port that can't be opened or that fails.
 

@@ -50,13 +50,21 @@ pub fn Motion.is_left_behind(
   claim result
     == (2 * others.count(other => other.moved_past(self, measurement, now)) > others.size)
 
-  moving_past = others.count(other => {
-    run = other.current_run(measurement, now) else return false
-    overlap = min(@held_until, run.last_step) - max(@held_from, run.first_step)
-    overlap >= measurement.freeze_after()
-  })
+  others.count(other => other.leaves_behind(self, measurement, now)) > others.size / 2
+}
 
-  moving_past > others.size / 2
+// Whether this one is moving, and kept moving for `freeze_after` while `held` repeated its value.
+pub fn Motion.leaves_behind(
+  self,
+  held: Motion,
+  measurement: Measurement,
+  now: MonotonicTime,
+) -> Bool {
+  claim result == @moved_past(held, measurement, now)
+
+  run = @current_run(measurement, now) else return false
+  overlap = min(held.held_until, run.last_step) - max(held.held_from, run.first_step)
+  overlap >= measurement.freeze_after()
 }
 
 pub spec fn Motion.is_new(self, value: Value, now: MonotonicTime) -> Bool {

@@ -340,6 +340,48 @@ test "one restless sensor doesn't make two steady ones look frozen" {
   expect rig.standings() == [:trusted, :trusted, :trusted]
 }
 
+// Like `run`, but one more sensor swings between 50° and 60°.
+fn Rig.swing(edit self, time: Duration, values: [(Name, Value)], wild: Name) {
+  for round in 0..time / 100ms {
+    @run(100ms, values)
+    _ = @report(wild, if round % 2 == 0 { 50 } else { 60 })
+  }
+}
+
+fn Rig.shown(self) -> List<Verdict> { @panel.sensors.map(sensor => sensor.shown_verdict) }
+
+test "the warning on a still majority ends when the outvoted sensor stops moving" {
+  var rig = Rig {}
+  rig.swing(1200ms, [("a", 10), ("b", 10)], "c")
+  expect rig.shown() == [:disputed, :disputed, :outvoted]
+  rig.run(900ms, [("a", 10), ("b", 10), ("c", 60)])
+  expect rig.wait(99ms) == []
+  expect rig.wait(1ms) == [:status("a", :trusted, :agreed), :status("b", :trusted, :agreed)]
+}
+
+test "a warning doesn't start a probation again, or hold up the switch that ends it" {
+  var rig = Rig {}
+  rig.run(100ms, [("a", 10), ("b", 10)])
+  rig.swing(400ms, [("b", 10), ("d", 10)], "c")
+  rig.swing(1s, [("a", 10), ("b", 10), ("d", 10)], "c")
+  expect rig.standings()[0] == :probation and rig.shown()[0] == :disputed
+  rig.now += 100ms
+  expect rig.report("a", 10)
+    == [:status("a", :trusted, :disputed), :switch("b", "a"), :reading("a", 10, :disputed)]
+}
+
+test "a withheld reading is forwarded once it's agreed, even with a warning" {
+  var rig = Rig {}
+  rig.swing(1200ms, [("a", 10), ("b", 10), ("d", 10)], "c")
+  for name in ["e", "f", "g"] {
+    _ = rig.send(Report { ..rig.next_report(name, 60), interval: 1ms })
+  }
+
+  expect rig.report("a", 10) == [] and rig.shown()[0] == :outvoted
+  _ = rig.wait(10ms)
+  expect rig.report("b", 10) == [:reading("a", 10, :disputed)]
+}
+
 test "a stray sensor's movement doesn't count against the last good one" {
   var rig = three_gyros()
   rig.run(1s, [("a", 0), ("b", 0), ("c", 50)])

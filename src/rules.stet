@@ -204,12 +204,26 @@ spec fn is_frozen_dispute(
     and measurement.scale.distance(frozen.value, voter.value) > measurement.tolerance
 }
 
+// Whether one outvoted sensor has moved past every sensor that's agreed.
+spec fn has_stuck_majority(
+  measurement: Measurement,
+  sensors: [Sensor],
+  now: MonotonicTime,
+) -> Bool {
+  any mover in sensors {
+    mover.verdict is :outvoted and every held in sensors {
+      if held.verdict is :agreed { mover.motion.moved_past(held.motion, measurement, now) }
+    }
+  }
+}
+
 pub spec fn is_due_warning(
   measurement: Measurement,
   sensors: [Sensor],
   sensor: Sensor,
   now: MonotonicTime,
 ) -> Bool {
+  if sensor.verdict is :agreed { return has_stuck_majority(measurement, sensors, now) }
   sensor.verdict is :unchecked and any other in sensors {
     is_frozen_dispute(measurement, sensor, other, now)
       or is_frozen_dispute(measurement, other, sensor, now)

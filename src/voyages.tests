@@ -37,6 +37,7 @@ type Heard {
   interval: Duration,
   at: MonotonicTime,
   unchanged_since: MonotonicTime,
+  moving_since: MonotonicTime? = none,  // the first of its latest changes, with no pause of 300 ms
 }
 
 type Shown { standing: Text, verdict: Text }
@@ -109,17 +110,31 @@ fn Display.voters(self, latest: [Heard]) -> List<Heard> {
 }
 
 // The gyros that should be shown as disputed, whatever their verdicts are.
-fn Display.warned(self, latest: [Heard]) -> List<Heard> {
-  [voter] = @voters(latest)[..] else return []
-  frozen = latest.filter(
-    heard => @shown[heard.gyro.name].standing == "frozen" and not are_close(heard, voter)
-  )
-  if frozen.is_empty() { [] } else { frozen + [voter] }
+fn Display.warned(self, latest: [Heard], now: MonotonicTime) -> List<Heard> {
+  voters = @voters(latest)
+  if voters is [voter] {
+    frozen = latest.filter(
+      heard => @shown[heard.gyro.name].standing == "frozen" and not are_close(heard, voter)
+    )
+    return if frozen.is_empty() { [] } else { frozen + [voter] }
+  }
+
+  agreed = voters.filter(heard => expected_verdict(heard, voters) == "agreed")
+  outvoted = voters.filter(heard => expected_verdict(heard, voters) == "outvoted")
+  is_stuck = outvoted.any(mover => agreed.all(held => kept_moving(mover, held, now)))
+  if is_stuck { agreed } else { [] }
+}
+
+// Whether `mover` is still moving, and moved for 300 ms while `held` repeated its heading.
+fn kept_moving(mover: Heard, held: Heard, now: MonotonicTime) -> Bool {
+  began = mover.moving_since else return false
+  now - mover.unchanged_since < 300ms
+    and min(mover.unchanged_since, held.at) - max(began, held.unchanged_since) >= 300ms
 }
 
 fn Display.check(self, latest: [Heard], now: MonotonicTime) {
   voters = @voters(latest)
-  warned = @warned(latest)
+  warned = @warned(latest, now)
   reporting = latest.filter(heard => @shown[heard.gyro.name].standing != "silent")
   source = Gyro.from_name(@source)
   expect @source == "-" or @shown[@source].standing == "trusted"
@@ -154,7 +169,11 @@ fn Display.is_behind(self, latest: Map<Text, Heard>) -> Bool {
   heard.at >= @switched_at and not (@reading_at is some(at) and at >= heard.at)
 }
 
-fn Display.is_source_agreed(self) -> Bool { @shown.get(@source)?.verdict == "agreed" }
+// Whether the majority agrees with the source, whether or not it has a warning.
+fn Display.is_source_agreed(self, latest: Map<Text, Heard>) -> Bool {
+  heard = latest.get(@source) else return false
+  expected_verdict(heard, @voters(latest.values())) == "agreed"
+}
 
 type Voyage {
   panel: Panel = Panel(heading),
@@ -178,26 +197,31 @@ fn Voyage.report(edit self, gyro: Gyro, degrees: Int) {
     value: Number.units(degrees * 1_000_000),
   }
 
-  unchanged_since = if @latest.get(gyro.name) is some(last) and last.degrees == degrees {
-    last.unchanged_since
-  } else {
-    @now
+  var heard = Heard { gyro, degrees, interval, at: @now, unchanged_since: @now }
+  if @latest.get(gyro.name) is some(last) {
+    if last.degrees == degrees {
+      heard.unchanged_since = last.unchanged_since
+      heard.moving_since = last.moving_since
+    } else {
+      is_moving = @now - last.unchanged_since < 300ms
+      heard.moving_since = if is_moving { last.moving_since else @now } else { @now }
+    }
   }
 
-  @latest[gyro.name] = Heard { gyro, degrees, interval, at: @now, unchanged_since }
+  @latest[gyro.name] = heard
   was_behind = @display.is_behind(@latest)
   readings = @display.read_lines(@panel.receive(report, @now), @now)
   @display.check(@latest.values(), @now)
   if @display.source == gyro.name and @display.shown[gyro.name].verdict != "outvoted" {
     expect readings == ["{gyro.name} {degrees}"]
-  } else if was_behind and @display.switched_at < @now and @display.is_source_agreed() {
+  } else if was_behind and @display.switched_at < @now and @display.is_source_agreed(@latest) {
     expect readings == ["{@display.source} {@latest[@display.source].degrees}"]
   } else {
     expect readings.is_empty()
   }
 
   // A display is never left on an old reading while it's told that all is well.
-  if @display.is_behind(@latest) { expect not @display.is_source_agreed() }
+  if @display.is_behind(@latest) { expect not @display.is_source_agreed(@latest) }
 }
 
 fn Voyage.review(edit self) {

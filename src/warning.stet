@@ -10,11 +10,26 @@ pub fn find_all(measurement: Measurement, sensors: [Sensor], now: MonotonicTime)
     result[i] == is_due_warning(measurement, sensors, sensor, now)
   }
 
-  sensors.map(sensor => {
-    sensor.verdict is :unchecked and sensors.any(other => {
+  is_majority_stuck = sensors.any(sensor => outruns_majority(measurement, sensors, sensor, now))
+  sensors.map(sensor => match sensor.verdict {
+    :agreed => is_majority_stuck
+    :unchecked => sensors.any(other => {
       contradicts_lone_voter(measurement, sensor, other, now)
         or contradicts_lone_voter(measurement, other, sensor, now)
     })
+    :outvoted | :disputed => false
+  })
+}
+
+// Sensors that have stuck together look just like steady ones beside one that's wild.
+fn outruns_majority(
+  measurement: Measurement,
+  sensors: [Sensor],
+  sensor: Sensor,
+  now: MonotonicTime,
+) -> Bool {
+  sensor.verdict is :outvoted and sensors.all(other => {
+    other.verdict is not :agreed or sensor.motion.leaves_behind(other.motion, measurement, now)
   })
 }
 
