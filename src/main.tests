@@ -389,6 +389,43 @@ test "a sensor that has only jumped away doesn't bring a warning on a steady pai
   })
 }
 
+// The first `count` sensors report 100, but a reports 150 from 2 s. This ends at 6 s.
+fn first_is_stray(count: Size) -> Trial {
+  var trial = Trial(:depth)
+  _ = trial.play_until(2s, _ => List.filled(count, 100))
+  expect trial.play_until(6s, _ => List.filled_by(count, i => if i == 0 {
+    150
+  } else {
+    100
+  })).changes == ["2.0 sensor a trusted outvoted", "4.0 sensor a stray outvoted", "4.0 switch a b"]
+
+  trial
+}
+
+test "a stray fourth sensor doesn't stop two good ones from outvoting a wild source" {
+  with_broker(() => {
+    var trial = first_is_stray(4)
+    expect trial.play_until(12s, _ => [150, 50, 100, 100]) == Span {
+      changes: ["6.0 sensor b trusted outvoted", "8.0 sensor b stray outvoted", "8.0 switch b c"],
+      readings: List.filled(40, "c 100 agreed"),
+    }
+  })
+}
+
+test "all are disputed if those that aren't stray have no majority either" {
+  with_broker(() => {
+    var trial = first_is_stray(3)
+    expect trial.play_until(12s, _ => [150, 50, 100]) == Span {
+      changes: [
+        "6.0 sensor a stray disputed",
+        "6.0 sensor b trusted disputed",
+        "6.0 sensor c trusted disputed",
+      ],
+      readings: List.filled(60, "b 50 disputed"),
+    }
+  })
+}
+
 // The simulated socket holds about 700 of these lines.
 test "a display that stops reading delays nobody, and is cut off without a gap" {
   with_broker(vessel.replace(`"linear"`, `"linear", "backlog": 128`), () => {
