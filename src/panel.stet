@@ -9,7 +9,7 @@ import ./report { Report }
 import ./rules {
   Review, announced_status, has_due_freezes, has_due_probations, has_due_strays, has_due_verdicts,
   has_due_warnings, has_no_news, has_sensor, hides_no_dispute, is_acceptable, is_best,
-  is_due_switch, is_forgiven_fairly, is_held_to, is_mostly_accurate, is_set_aside_fairly,
+  is_due_switch, is_forgiven_fairly, is_held_to, is_mostly_accurate, is_outvoted_by_the_rest, is_set_aside_fairly,
   live_values, majority_prevails, most_moved_past, same_voters, tells_every_change, witnesses,
 }
 import ./sensor { Sensor }
@@ -157,6 +157,15 @@ pub fn Panel.receive(edit self, report: Report, now: MonotonicTime) -> List<Even
         if event is :reading(_, value, _) {
           not is_far_off(@measurement.scale, @measurement.tolerance, value, truth)
         }
+      }
+    }
+  }
+
+  // Rule 9: stray sensors can't get a reading past the majority of the rest.
+  claim if succeeds {
+    every event in result {
+      if event is :reading(_, value, _) {
+        not is_outvoted_by_the_rest(@measurement, @sensors, value, now)
       }
     }
   }

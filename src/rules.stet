@@ -7,7 +7,7 @@ import ./name { Name }
 import ./report { Report }
 import ./sensor { Sensor, Status }
 import ./value { Value }
-import ./vote { due_verdict, far_off_is_outvoted, is_accurate, is_far_off }
+import ./vote { any_has_backing, due_verdict, far_off_is_outvoted, has_backing, is_accurate, is_far_off }
 
 pub spec fn has_sensor(sensors: [Sensor], name: Name) -> Bool {
   any sensor in sensors { sensor.name == name }
@@ -62,6 +62,26 @@ pub spec fn is_due_switch(previous: Name?, next: Name?, sensors: [Sensor]) -> Bo
 // The latest values of the sensors that are neither silent nor frozen.
 pub spec fn live_values(sensors: [Sensor], now: MonotonicTime) -> [Value] {
   sensors.filter(sensor => sensor.is_live(now)).map(sensor => sensor.value)
+}
+
+// The same, without those that are stray.
+pub spec fn faultless_values(sensors: [Sensor], now: MonotonicTime) -> [Value] {
+  sensors.filter(sensor => sensor.is_faultless(now)).map(sensor => sensor.value)
+}
+
+// Rule 9: whether stray sensors are all that prevent a majority, and that of the rest contradicts
+// this value.
+pub spec fn is_outvoted_by_the_rest(
+  measurement: Measurement,
+  sensors: [Sensor],
+  value: Value,
+  now: MonotonicTime,
+) -> Bool {
+  rest = faultless_values(sensors, now)
+  not any_has_backing(measurement.scale, measurement.tolerance, live_values(sensors, now))
+    and rest.size >= 2
+    and any_has_backing(measurement.scale, measurement.tolerance, rest)
+    and not has_backing(measurement.scale, measurement.tolerance, rest, value)
 }
 
 // Whether each sensor has the verdict that a vote among the live ones gives it.

@@ -30,8 +30,12 @@ fn is_backed(scale: Scale, tolerance: Distance, values: [Value], value: Value) -
   values.count(other => scale.distance(value, other) <= tolerance) > values.size / 2
 }
 
-spec fn has_backing(scale: Scale, tolerance: Distance, values: [Value], value: Value) -> Bool {
+pub spec fn has_backing(scale: Scale, tolerance: Distance, values: [Value], value: Value) -> Bool {
   2 * values.count(other => scale.distance(value, other) <= tolerance) > values.size
+}
+
+pub spec fn any_has_backing(scale: Scale, tolerance: Distance, values: [Value]) -> Bool {
+  any value in values { has_backing(scale, tolerance, values, value) }
 }
 
 // README.md's table of verdicts.

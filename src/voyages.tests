@@ -264,6 +264,36 @@ test "the rules hold on any voyage, and the broker always recovers" (legs: List<
   expect voyage.display.shown["a"].standing == standing and voyage.display.source is "b" | "c"
 }
 
+type Offset = Int where 5 <= it <= 355
+
+test "two good gyros outvote a wild one, whatever a stray fourth says" (
+  broken: Gyro,
+  wild: Gyro,
+  wild_offset: Offset,
+  is_turning: Bool,
+) {
+  if wild == broken { return }
+  var voyage = Voyage {}
+  for round in 0..24 {
+    if is_turning { voyage.course = (voyage.course + 1) % 360 }
+    for gyro in Gyro.all {
+      voyage.now += 25ms
+      offset = if gyro == broken {
+        90
+      } else if gyro == wild and round >= 12 {
+        wild_offset
+      } else {
+        0
+      }
+
+      voyage.report(gyro, (voyage.course + offset) % 360)
+    }
+  }
+
+  expect voyage.display.shown[wild.name].standing == "stray"
+  expect voyage.latest[voyage.display.source].degrees == voyage.course
+}
+
 // A gyro is good for some rounds, and then sticks or dies.
 type Fate { good_for: Rounds, dies: Bool }
 
