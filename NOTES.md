@@ -1,7 +1,7 @@
 # Notes
 
 ## Open questions
-- **Does a stray sensor still vote?** Yes, so that a wrong source can be outvoted by sensors that have recovered. But with four sensors and one stray, a source that then goes wild is only disputed, and is still forwarded, though the other two agree. The alternative is to settle such a dispute among those that aren't stray.
+None.
 
 ## Rules that must always hold
 1. Every display sees the same source at the same point in the stream. None skips a line: one that can't keep up is disconnected.
@@ -12,6 +12,7 @@
 6. Two sensors that disagree, with no third, are both marked as disputed, and neither is set aside for it.
 7. A sensor isn't shown as `unchecked` while it's the only voter and a frozen sensor that's still reporting disagrees with it.
 8. A warning never changes which sensor the displays follow, or which readings they get.
+9. When stray sensors are all that prevent a majority, no reading that the majority of the rest contradicts is forwarded.
 
 ## Other rules
 - In a dispute, the better rank is forwarded, with `disputed` on every reading, since a marked reading is more use than a blank display.
@@ -19,6 +20,8 @@
 - A sensor may change its rank or its interval in any report. A report that's late is judged by the earlier promise.
 - An outvoted source keeps its place, with its readings withheld, until it's stray, silent or no longer outvoted. One that's slow or has died isn't stray for its last value, so that can take up to three of its intervals. Displays are never switched to an outvoted sensor.
 - A withheld reading is only forwarded once it's agreed, and never because the sensors that outvoted it have fallen out or gone silent.
+- A stray sensor still votes, so that a wrong source can be outvoted by sensors that have recovered. It's only left out of a recount.
+- A recount leaves out the sensors that were stray as the vote began. If the vote itself finds one stray or clears one, the verdicts follow at the next review, within about 20 ms. Meanwhile, a reading that rule 9 forbids is withheld, though its sensor isn't yet shown as outvoted.
 - Time spent outvoted adds up, and wears off at the same rate, so an occasional good reading doesn't save a sensor.
 - A sensor keeps moving if it changes by more than `movement` at least once in each `freeze_after_ms`. That's timed from its first change, so a jump, or a jump and a jump back, doesn't count. A stray sensor's movement counts toward a warning, but not toward a freeze. In a slower drift, a stuck sensor only shows up as stray or disputed.
 - Two still sensors aren't frozen when only a third moves. The majority wins, with a warning, and the third is found stray even if it's the one that's right.

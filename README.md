@@ -69,6 +69,8 @@ Every sensor that's neither silent nor frozen votes with its latest value, and g
 | `disputed` | No sensor has a majority, as when two disagree and there's no third |
 | `unchecked` | It's the only voter, or it doesn't vote |
 
+When no voter has a majority, there's a *recount* among the voters that aren't stray, if there are at least two. If one of those then has a majority, the recount gives every verdict: a voter, stray or not, is `agreed` if more than half of those counted are within the tolerance of it, and is otherwise `outvoted`. If the recount has no majority either, all are `disputed`.
+
 A *warning* shows a sensor as `disputed` in place of its verdict, on `sensor` and `reading` lines and in a late display's summary. It changes only that word, and every other rule goes by the verdict.
 - When there's just one voter, each frozen sensor that isn't silent and is further than the tolerance from it has a warning. While there's any such sensor, so has the voter.
 - The agreed sensors have a warning for as long as every one of them has repeated exactly one value for `freeze_after_ms` while one outvoted sensor, stray or not, kept moving and is moving still. They may have stuck together. The reports can't tell that from two steady sensors and a wild one, so those get this warning too.
@@ -94,9 +96,10 @@ Proved of the stream:
 
 Proved of the source and its readings:
 - A report is refused exactly when it's off the compass, is a repeat or overtaken, or is from a 33rd sensor while none is silent. A refusal changes nothing, and any other report becomes its sensor's latest.
-- After each report and review, every verdict is that of a vote among the live sensors' latest values, as in the table above. Headings are compared by the shorter turn, wherever north lies.
+- After each report and review, every verdict is that of a vote among the live sensors' latest values, or of its recount, as described above. A review's recount leaves out just the sensors that were stray when that review began. Headings are compared by the shorter turn, wherever north lies.
 - The source is trusted, and no trusted sensor with a better rank is passed over unless it's outvoted. A switch never leads to an outvoted sensor, and only leaves a trusted one for a better rank.
-- The source's reading is forwarded as it arrives, unless it's outvoted. Then it's forwarded at the first report that leaves it agreed, unless it has been replaced or the source has changed. Nothing else is forwarded, and nothing is changed or sent twice. The sensor is never silent, frozen or stray.
+- When stray sensors are all that prevent a majority, no reading that the majority of the rest contradicts is forwarded. That counts any sensor that the same report makes stray.
+- Apart from that, the source's reading is forwarded as it arrives, unless it's outvoted. One that's withheld is forwarded at the first report that leaves it agreed, unless it has been replaced or the source has changed. Nothing else is forwarded, and nothing is changed or sent twice. The sensor is never silent, frozen or stray.
 - While most live sensors are within half the tolerance of the truth, no forwarded reading is off by more than one and a half tolerances. That says nothing of a majority that's wrong.
 - If just two sensors are live and they disagree, both are disputed. A sensor only loses its trust by going silent, freezing or having been outvoted. So one of the two can still be found frozen, if it repeats its value while the other keeps moving.
 - After each report and review, a sensor is shown with its verdict, or as disputed exactly when it's due a warning, and a reading has the same word. No live sensor is shown as unchecked while one that isn't silent disagrees with it.
@@ -116,7 +119,7 @@ Only tested:
 - That each datagram reaches its measurement, that the timer reviews every measurement, and that displays are woken promptly.
 - The loop that serves a connection: sending the reply to `subscribe`, heartbeats, timeouts, and closing a display that's too slow. These run on a simulated network, with displays that join at generated points and during a switch, and on real sockets with 200 displays and 32 sensors.
 - That the sensor that's forgotten is the one that has been silent longest, and which of two equal ranks wins when neither is the source.
-- That the rules together find a fault and recover from it. Generated voyages are checked for that by an independent display, and so is that truthful sensors are never stray, whichever are late or die around a sudden change, and that no stuck heading stays without a warning while one gyro follows a turn.
+- That the rules together find a fault and recover from it. Generated voyages are checked for that by an independent display, and so is that truthful sensors are never stray, whichever are late or die around a sudden change, that no stuck heading stays without a warning while one gyro follows a turn, and that two good gyros outvote a wild one beside a stray fourth.
 
 Neither proved nor tested: the `full` error, and a port that can't be opened or that fails.
 

@@ -7,14 +7,15 @@ import ./measurement { Measurement }
 import ./name { Name }
 import ./report { Report }
 import ./rules {
-  Review, announced_status, has_due_freezes, has_due_probations, has_due_strays, has_due_verdicts,
-  has_due_warnings, has_no_news, has_sensor, hides_no_dispute, is_acceptable, is_best,
-  is_due_switch, is_forgiven_fairly, is_held_to, is_mostly_accurate, is_outvoted_by_the_rest, is_set_aside_fairly,
-  live_values, majority_prevails, most_moved_past, same_voters, tells_every_change, witnesses,
+  Review, announced_status, faultless_values, has_due_freezes, has_due_probations, has_due_strays,
+  has_due_verdicts, has_due_warnings, has_no_news, has_sensor, hides_no_dispute, is_acceptable,
+  is_best, is_due_switch, is_forgiven_fairly, is_held_to, is_mostly_accurate,
+  is_outvoted_by_the_rest, is_set_aside_fairly, live_values, majority_prevails, most_moved_past,
+  same_voters, tells_every_change, witnesses,
 }
 import ./sensor { Sensor }
 import ./value { Value }
-import ./vote { Verdict, Vote, due_verdict, is_far_off }
+import ./vote { Verdict, Vote, deciding_values, due_verdict, is_far_off }
 import ./warning
 
 pub const max_sensors = 32
@@ -170,10 +171,12 @@ pub fn Panel.receive(edit self, report: Report, now: MonotonicTime) -> List<Even
     }
   }
 
-  // The source's reading is forwarded at once, unless it's outvoted.
+  // The source's reading is forwarded at once, unless it's outvoted or rule 9 forbids it.
   claim if succeeds and @source == report.sensor {
     every sensor in @sensors {
-      if sensor.name == report.sensor and sensor.verdict is not :outvoted {
+      if sensor.name == report.sensor
+          and sensor.verdict is not :outvoted
+          and not is_outvoted_by_the_rest(@measurement, @sensors, sensor.value, now) {
         result.last() == :reading(report.sensor, report.value, sensor.shown_verdict)
       }
     }
@@ -186,9 +189,14 @@ pub fn Panel.receive(edit self, report: Report, now: MonotonicTime) -> List<Even
         and result.last() is not some(:reading(_, _, _)))
   }
 
-  // No report leaves the displays waiting for the reading of a source that's agreed.
+  // No report leaves the displays waiting for the reading of a source that's agreed, unless rule 9
+  // forbids it.
   claim if succeeds and @is_withholding {
-    every sensor in @sensors { @source != sensor.name or sensor.verdict is not :agreed }
+    every sensor in @sensors {
+      @source != sensor.name
+        or sensor.verdict is not :agreed
+        or is_outvoted_by_the_rest(@measurement, @sensors, sensor.value, now)
+    }
   }
 
   if @refusal(report, now) is some(refusal) { fail refusal }
@@ -208,10 +216,14 @@ pub fn Panel.receive(edit self, report: Report, now: MonotonicTime) -> List<Even
   events.append(changes)
   source = @sensors.first_where(sensor => @source == sensor.name) else return events
   is_own_report = source.name == report.sensor
-  if is_own_report { @is_withholding = source.verdict is :outvoted }
+  if not is_own_report and not @is_withholding { return events }
+
+  // That review may have changed who's stray, so that a recount would now outvote the source.
+  is_outvoted = source.verdict is :outvoted or @vote(now).verdict(source.value) is :outvoted
+  if is_own_report { @is_withholding = is_outvoted }
 
   // The first sensor to see a sudden change is outvoted until the others report it too.
-  is_confirmed = @is_withholding and source.verdict is :agreed
+  is_confirmed = @is_withholding and source.verdict is :agreed and not is_outvoted
   if is_confirmed or (is_own_report and not @is_withholding) {
     prove every truth: Value {
       if is_mostly_accurate(@measurement, @sensors, truth, now) {
@@ -386,6 +398,28 @@ fn Panel.is_left_behind(self, sensor: Sensor, now: MonotonicTime) -> Bool {
   sensor.motion.is_left_behind(@measurement, others, now)
 }
 
+// A stray sensor may help to make a majority, but it mustn't be all that prevents one.
+fn Panel.vote(self, now: MonotonicTime) -> Vote {
+  claim result.scale == @measurement.scale and result.tolerance == @measurement.tolerance
+  claim result.values == deciding_values(
+    @measurement.scale,
+    @measurement.tolerance,
+    live_values(@sensors, now),
+    faultless_values(@sensors, now),
+  )
+
+  values = @sensors.filter_map(sensor => if sensor.votes(now) { sensor.value } else { none })
+  prove values == live_values(@sensors, now)
+  vote = Vote(@measurement.scale, @measurement.tolerance, values)
+  if vote.has_majority { return vote }
+
+  rest = @sensors.filter_map(sensor => if sensor.is_witness(now) { sensor.value } else { none })
+  prove rest == faultless_values(@sensors, now)
+  if rest.size < 2 or rest == vote.values { return vote }
+  recount = Vote(@measurement.scale, @measurement.tolerance, rest)
+  if recount.has_majority { recount } else { vote }
+}
+
 // Holds a vote, gives each sensor its verdict and its standing, and returns those that have
 // changed.
 fn Panel.judge(edit self, now: MonotonicTime) -> List<Event> {
@@ -405,9 +439,7 @@ fn Panel.judge(edit self, now: MonotonicTime) -> List<Event> {
     and every i, sensor in @sensors { sensor.has_same_report((old @sensors)[i]) }
   claim every i, sensor in @sensors { sensor.is_frozen == (old @sensors)[i].is_frozen }
 
-  values = @sensors.filter_map(sensor => if sensor.votes(now) { sensor.value } else { none })
-  prove values == live_values(@sensors, now)
-  vote = Vote(@measurement.scale, @measurement.tolerance, values)
+  vote = @vote(now)
   has_trusted = @sensors.any(sensor => sensor.votes(now) and sensor.standing is :trusted)
   verdicts = @sensors.map(sensor => if sensor.votes(now) {
     vote.verdict(sensor.value)
@@ -420,12 +452,7 @@ fn Panel.judge(edit self, now: MonotonicTime) -> List<Event> {
     invariant every i in 0..at {
       @sensors[i].verdict
         == if @sensors[i].is_live(now) {
-          due_verdict(
-            @measurement.scale,
-            @measurement.tolerance,
-            live_values(old @sensors, now),
-            @sensors[i].value,
-          )
+          due_verdict(@measurement.scale, @measurement.tolerance, vote.values, @sensors[i].value)
         } else {
           :unchecked
         }
@@ -442,6 +469,10 @@ fn Panel.judge(edit self, now: MonotonicTime) -> List<Event> {
     }
 
     sensor.judge(@measurement, verdicts[at], has_trusted, majority_heard_at, now)
+  }
+
+  prove every name: Name {
+    announced_status(@sensors, name) == announced_status(old @sensors, name)
   }
 
   events = announce(@measurement, edit @sensors, now)

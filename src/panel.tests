@@ -241,6 +241,34 @@ test "a stray sensor isn't forgiven by a silence, or by outliving the others" {
   expect rig.standings() == [:stray, :silent, :silent] and rig.panel.source is none
 }
 
+// Each sensor reports once, in this order, and promises no other report for a minute.
+fn Rig.settle(edit self, values: [(Name, Value)]) {
+  for (sensor, value) in values {
+    _ = @send(Report { ..@next_report(sensor, value), interval: 1m })
+  }
+}
+
+test "a recount clears a stray sensor that most of the rest agree with" {
+  var rig = Rig {}
+  rig.run(1s, [("a", 10), ("b", 10), ("c", 10), ("d", 50), ("e", 90), ("f", 130), ("g", 10)])
+  rig.run(400ms, [("a", 10), ("b", 10), ("c", 10), ("d", 50), ("e", 90), ("f", 130)])
+  expect rig.standings() == [:trusted, :trusted, :trusted, :stray, :stray, :stray, :silent]
+  expect rig.report("c", 170) == [:status("c", :trusted, :outvoted)]
+  expect rig.report("d", 10) == [:status("d", :probation, :agreed)]
+}
+
+test "a reading is withheld if its own report leaves the rest with a majority against it" {
+  var rig = Rig {}
+  rig.run(1s, [("a", 10), ("b", 10), ("c", 12), ("d", 10), ("e", 10), ("f", 200)])
+  rig.settle([("a", 10), ("c", 12), ("d", 10), ("e", 10), ("f", 200), ("b", 50)])
+  _ = rig.wait(1s)
+  rig.settle([("e", 100), ("d", 14), ("b", 8)])
+
+  // a has b and c on its side. Once b is stray, c is backed by three of four, and a by only two.
+  expect rig.report("a", 10) == [:status("b", :stray, :outvoted)]
+  expect rig.wait(20ms) == [:status("a", :trusted, :outvoted)]
+}
+
 test "the last values of sensors that have died don't make the survivor stray" {
   var rig = Rig {}
   _ = rig.report("a", 10)

@@ -7,7 +7,10 @@ import ./name { Name }
 import ./report { Report }
 import ./sensor { Sensor, Status }
 import ./value { Value }
-import ./vote { any_has_backing, due_verdict, far_off_is_outvoted, has_backing, is_accurate, is_far_off }
+import ./vote {
+  any_has_backing, deciding_values, due_verdict, far_off_is_outvoted, has_backing, is_accurate,
+  is_far_off,
+}
 
 pub spec fn has_sensor(sensors: [Sensor], name: Name) -> Bool {
   any sensor in sensors { sensor.name == name }
@@ -84,21 +87,27 @@ pub spec fn is_outvoted_by_the_rest(
     and not has_backing(measurement.scale, measurement.tolerance, rest, value)
 }
 
-// Whether each sensor has the verdict that a vote among the live ones gives it.
+// The latest values of the live sensors that weren't stray as they went into the latest vote.
+pub spec fn recounted_values(sensors: [Sensor], now: MonotonicTime) -> [Value] {
+  sensors.filter(sensor => sensor.is_live(now) and not sensor.was_stray).map(sensor => sensor.value)
+}
+
+// Whether each sensor has the verdict that a vote among the live ones gives it, or else a recount.
 pub spec fn has_due_verdicts(
   measurement: Measurement,
   sensors: [Sensor],
   now: MonotonicTime,
 ) -> Bool {
+  counted = deciding_values(
+    measurement.scale,
+    measurement.tolerance,
+    live_values(sensors, now),
+    recounted_values(sensors, now),
+  )
   every sensor in sensors {
     sensor.verdict
       == if sensor.is_live(now) {
-        due_verdict(
-          measurement.scale,
-          measurement.tolerance,
-          live_values(sensors, now),
-          sensor.value,
-        )
+        due_verdict(measurement.scale, measurement.tolerance, counted, sensor.value)
       } else {
         :unchecked
       }
@@ -198,6 +207,15 @@ pub proof fn a_lone_pair_is_disputed(
   require is_lone_dispute(measurement, sensors, now)
 
   claim every sensor in sensors { not sensor.is_live(now) or sensor.verdict is :disputed }
+
+  recount_only_leaves_out(sensors, now)
+}
+
+proof fn recount_only_leaves_out(sensors: [Sensor], now: MonotonicTime) {
+  claim recounted_values(sensors, now) == live_values(sensors, now)
+    or recounted_values(sensors, now).size < live_values(sensors, now).size
+
+  if sensors.size > 0 { recount_only_leaves_out(sensors[..sensors.size - 1], now) }
 }
 
 pub spec fn is_lone_dispute(
@@ -282,10 +300,13 @@ pub spec fn hides_no_dispute(
 pub proof fn same_voters(before: [Sensor], after: [Sensor], now: MonotonicTime) {
   require before.size == after.size
   require every i, sensor in after {
-    sensor.value == before[i].value and sensor.is_live(now) == before[i].is_live(now)
+    sensor.value == before[i].value
+      and sensor.is_live(now) == before[i].is_live(now)
+      and sensor.was_stray == before[i].is_stray
   }
 
   claim live_values(before, now) == live_values(after, now)
+  claim faultless_values(before, now) == recounted_values(after, now)
 
   if after.size > 0 {
     same_voters(before[..after.size - 1], after[..after.size - 1], now)

@@ -33,6 +33,7 @@ pub type Sensor {
   // These outlast a silence, which would otherwise be a way to be forgiven.
   pub readonly is_frozen: Bool = false,
   pub readonly is_stray: Bool = false,
+  pub readonly was_stray: ProofOnly<Bool> = proof_only(false),  // as it went into the latest vote
 }
   claim @motion.value == @value and @motion.held_until == @heard_at
   claim @verdict_since <= @judged_at
@@ -85,7 +86,8 @@ pub fn Sensor.hear(edit self, measurement: Measurement, report: Report, now: Mon
 // outvoted once the good sensors had each had a fault.
 pub fn Sensor.votes(self, now: MonotonicTime) -> Bool { not @is_silent(now) and not @is_frozen }
 
-// Whether its movement counts against a sensor that holds still. A stray one's may be its fault.
+// Whether it's counted in a recount, and its movement counts against a sensor that holds still. A
+// stray one's may be its fault.
 pub fn Sensor.is_witness(self, now: MonotonicTime) -> Bool { @votes(now) and not @is_stray }
 
 pub fn Sensor.mark_frozen(edit self) { @is_frozen = true }
@@ -150,6 +152,7 @@ pub spec fn Sensor.is_weighed(
   }
 
   @judged_at == now
+    and @was_stray == before.is_stray
     and @verdict_since == (if @verdict == before.verdict { before.verdict_since } else { now })
     and @doubt == due_doubt
     and @is_stray
@@ -271,6 +274,7 @@ fn Sensor.weigh(
   if verdict != @verdict { @verdict_since = now }
   @verdict = verdict
   @judged_at = now
+  @was_stray = proof_only(@is_stray)
   if @is_stray and verdict is :agreed {
     @is_stray = false
     @doubt = 0s

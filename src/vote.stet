@@ -7,7 +7,12 @@ pub type Verdict =
   | disputed   // it isn't true of any
   | unchecked  // there's nothing to compare it with
 
-pub type Vote { scale: Scale, tolerance: Distance, values: List<Value>, has_majority: Bool }
+pub type Vote {
+  pub readonly scale: Scale,
+  pub readonly tolerance: Distance,
+  pub readonly values: List<Value>,  // those that are counted
+  pub readonly has_majority: Bool,
+}
   claim @has_majority == any value in @values { has_backing(@scale, @tolerance, @values, value) }
 
 pub fn Vote.new(scale: Scale, tolerance: Distance, take values: List<Value>) -> Vote {
@@ -15,7 +20,7 @@ pub fn Vote.new(scale: Scale, tolerance: Distance, take values: List<Value>) -> 
   Vote { scale, tolerance, values, has_majority }
 }
 
-// `value` is one of the vote's own.
+// `value` is a voter's, whether or not it's counted.
 pub fn Vote.verdict(self, value: Value) -> Verdict {
   claim result == due_verdict(@scale, @tolerance, @values, value)
 
@@ -36,6 +41,19 @@ pub spec fn has_backing(scale: Scale, tolerance: Distance, values: [Value], valu
 
 pub spec fn any_has_backing(scale: Scale, tolerance: Distance, values: [Value]) -> Bool {
   any value in values { has_backing(scale, tolerance, values, value) }
+}
+
+// The values whose count gives the verdicts. `rest` is `all` without those of stray sensors.
+pub spec fn deciding_values(
+  scale: Scale,
+  tolerance: Distance,
+  all: [Value],
+  rest: [Value],
+) -> [Value] {
+  is_recounted = not any_has_backing(scale, tolerance, all)
+    and rest.size >= 2
+    and any_has_backing(scale, tolerance, rest)
+  if is_recounted { rest } else { all }
 }
 
 // README.md's table of verdicts.
@@ -119,6 +137,7 @@ pub proof fn far_off_is_outvoted(
   require 2 * values.count(each => is_accurate(scale, tolerance, each, truth)) > values.size
 
   claim due_verdict(scale, tolerance, values, value) is :outvoted
+  claim any_has_backing(scale, tolerance, values)
 
   backing_follows_accuracy(scale, tolerance, values, value, truth)
   prove every each in values {

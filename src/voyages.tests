@@ -98,11 +98,20 @@ fn are_close(a: Heard, b: Heard) -> Bool {
   [-360, 0, 360].any(turn => (a.degrees + turn - b.degrees).abs() <= 2)
 }
 
-fn expected_verdict(heard: Heard, voters: [Heard]) -> Str {
-  backed = voters.filter(one => 2 * voters.count(other => are_close(one, other)) > voters.size)
+fn is_backed(heard: Heard, counted: [Heard]) -> Bool {
+  2 * counted.count(other => are_close(heard, other)) > counted.size
+}
+
+fn Display.expected_verdict(self, heard: Heard, voters: [Heard]) -> Text {
   if voters.size == 1 or not voters.has(heard) { return "unchecked" }
-  if backed.has(heard) { return "agreed" }
-  if backed.is_empty() { "disputed" } else { "outvoted" }
+  rest = voters.filter(voter => @shown[voter.gyro.name].standing != "stray")
+  for counted in [copy voters, rest] {
+    if counted.size >= 2 and counted.any(one => is_backed(one, counted)) {
+      return if is_backed(heard, counted) { "agreed" } else { "outvoted" }
+    }
+  }
+
+  "disputed"
 }
 
 fn Display.voters(self, latest: [Heard]) -> List<Heard> {
@@ -119,8 +128,8 @@ fn Display.warned(self, latest: [Heard], now: MonotonicTime) -> List<Heard> {
     return if frozen.is_empty() { [] } else { frozen + [voter] }
   }
 
-  agreed = voters.filter(heard => expected_verdict(heard, voters) == "agreed")
-  outvoted = voters.filter(heard => expected_verdict(heard, voters) == "outvoted")
+  agreed = voters.filter(heard => @expected_verdict(heard, voters) == "agreed")
+  outvoted = voters.filter(heard => @expected_verdict(heard, voters) == "outvoted")
   is_stuck = outvoted.any(mover => agreed.all(held => kept_moving(mover, held, now)))
   if is_stuck { agreed } else { [] }
 }
@@ -142,7 +151,7 @@ fn Display.check(self, latest: [Heard], now: MonotonicTime) {
     shown = @shown[heard.gyro.name]
     expect (shown.standing == "silent") == (now > heard.at + heard.interval * 3)
     expect shown.verdict
-      == if warned.has(heard) { "disputed" } else { expected_verdict(heard, voters) }
+      == if warned.has(heard) { "disputed" } else { @expected_verdict(heard, voters) }
     if voters.has(heard) and shown.verdict == "unchecked" {
       expect reporting.all(other => are_close(heard, other))
     }
@@ -153,7 +162,7 @@ fn Display.check(self, latest: [Heard], now: MonotonicTime) {
     outvoted_at = now - (@outvoted_unbroken.get(name) else 0s)
     is_confirmed = heard.at >= outvoted_at
       and voters.any(
-        other => other.at > outvoted_at and expected_verdict(other, voters) == "agreed"
+        other => other.at > outvoted_at and @expected_verdict(other, voters) == "agreed"
       )
     if now - outvoted_at >= 400ms and is_confirmed { expect shown.standing == "stray" }
     if shown.standing == "trusted" and shown.verdict != "outvoted" {
@@ -172,7 +181,7 @@ fn Display.is_behind(self, latest: Map<Text, Heard>) -> Bool {
 // Whether the majority agrees with the source, whether or not it has a warning.
 fn Display.is_source_agreed(self, latest: Map<Text, Heard>) -> Bool {
   heard = latest.get(@source) else return false
-  expected_verdict(heard, @voters(latest.values())) == "agreed"
+  @expected_verdict(heard, @voters(latest.values())) == "agreed"
 }
 
 type Voyage {
