@@ -15,7 +15,7 @@ In a third, play a minute of three gyros that fail in turn, or send one report y
     python3 demo/gyros.py
     echo 'heading gyro1 1 1000 1 359.5' > /dev/udp/127.0.0.1/7001
 
-There's no sign-in, so keep both ports on a network that you trust. The broker saves nothing. It stops on SIGTERM, and exits with 2 for a bad option or config.
+There's no sign-in, so keep both ports on a network that you trust. The broker saves nothing. It stops on SIGTERM, and exits with 2 for a bad option or config, and with 1 if it can't open a port.
 
 ## Config
 The file lists the measurements, as [demo/vessel.json](demo/vessel.json) does. Sensors needn't be listed.
@@ -118,10 +118,11 @@ Only tested:
 - Reading datagrams, commands and the config, and the wording of lines. The proofs share the functions that word them.
 - That each datagram reaches its measurement, that the timer reviews every measurement, and that displays are woken promptly.
 - The loop that serves a connection: sending the reply to `subscribe`, heartbeats, timeouts, and closing a display that's too slow. These run on a simulated network, with displays that join at generated points and during a switch, and on real sockets with 200 displays and 32 sensors.
+- That a broker that can't open either port says why and exits with 1.
 - That the sensor that's forgotten is the one that has been silent longest, and which of two equal ranks wins when neither is the source.
 - That the rules together find a fault and recover from it. Generated voyages are checked for that by an independent display, and so is that truthful sensors are never stray, whichever are late or die around a sudden change, that no stuck heading stays without a warning while one gyro follows a turn, and that two good gyros outvote a wild one beside a stray fourth.
 
-Neither proved nor tested: the `full` error, and a port that can't be opened or that fails.
+Neither proved nor tested: the `full` error, and a port that fails once it's open.
 
 ## Source files
 `panel` chooses one measurement's source, using `sensor`, `vote` and `motion`, and `warning` then says which sensors are shown as disputed. None of those does any I/O. `rules` has the terms of the claims about them. `stream` numbers the resulting events, and `channel` keeps a panel and its stream in step. `publishers` and `subscribers` serve the two ports, and share them through `state`.

@@ -560,6 +560,17 @@ test "a bad config stops the broker, with the reason" {
   })
 }
 
+test "a broker that can't open a port says why, and exits with 1" {
+  (sensors, subscribers) = each((8093, 8090), (8091, 8092))
+  with_broker(() => {
+    second = run_command(
+      "--config vessel.json --sensors 127.0.0.1:{sensors} --subscribers 127.0.0.1:{subscribers}"
+    )
+    expect second.exit_code == 1 and second.stdout == ""
+    expect second.stderr.contains("the address is already in use")
+  })
+}
+
 test "a shutdown doesn't wait for a display" {
   with_broker(() => {
     _ = send("bridge", "subscribe heading\n")
