@@ -119,10 +119,11 @@ Only tested:
 - That each datagram reaches its measurement, that the timer reviews every measurement, and that displays are woken promptly.
 - The loop that serves a connection: sending the reply to `subscribe`, heartbeats, timeouts, and closing a display that's too slow. These run on a simulated network, with displays that join at generated points and during a switch, and on real sockets with 200 displays and 32 sensors.
 - That a broker that can't open either port says why and exits with 1.
+- That a display that doesn't fit is told `error full` and closed, while the others go on. This runs on real sockets, with 128 open files.
 - That the sensor that's forgotten is the one that has been silent longest, and which of two equal ranks wins when neither is the source.
 - That the rules together find a fault and recover from it. Generated voyages are checked for that by an independent display, and so is that truthful sensors are never stray, whichever are late or die around a sudden change, that no stuck heading stays without a warning while one gyro follows a turn, and that two good gyros outvote a wild one beside a stray fourth.
 
-Neither proved nor tested: the `full` error, and a port that fails once it's open.
+Neither proved nor tested: a port that fails once it's open.
 
 ## Source files
 `panel` chooses one measurement's source, using `sensor`, `vote` and `motion`, and `warning` then says which sensors are shown as disputed. None of those does any I/O. `rules` has the terms of the claims about them. `stream` numbers the resulting events, and `channel` keeps a panel and its stream in step. `publishers` and `subscribers` serve the two ports, and share them through `state`.

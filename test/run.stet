@@ -1,4 +1,5 @@
-// Runs the built broker on real sockets, with the longest names, a full panel and many displays.
+// Runs the built broker on real sockets, with the longest names, a full panel and many displays,
+// and then with more displays than fit.
 // It starts in an empty folder, with the program's path in PROGRAM and a free port in PORT.
 import exec
 import io
@@ -9,6 +10,7 @@ import unix
 const measurement: Text = "m".repeat(64)
 const sensor_count = 32
 const batch_size = 50  // few enough datagrams for the system's buffer to hold
+const few_files = 128
 
 fn sensor(rank: Int) -> Text { "{rank}".pad_start(64, 's') }
 
@@ -20,9 +22,14 @@ fn report(socket: net.Socket, rank: Int, sequence: Int) {
 
 type Display { connection: net.Conn, received: Text = "" }
 
+fn Display.connect(port: net.Port) -> Display {
+  connection = net.connect("127.0.0.1", port)
+  connection.add("subscribe {measurement}\n")
+  Display { connection }
+}
+
 fn Display.new(port: net.Port) -> Display {
-  var display = Display { connection: net.connect("127.0.0.1", port) }
-  display.connection.add("subscribe {measurement}\n")
+  var display = Display.connect(port)
   display.read_past("following ")
   display
 }
@@ -72,11 +79,29 @@ fn a_stalled_display_is_cut_off(socket: net.Socket, port: net.Port) {
   if lines[..lines.size - 1] != pacer.stream()[..lines.size - 1] { panic("a line was skipped") }
 }
 
-fn main() {
+// With few open files allowed, the broker is soon full.
+fn a_display_that_doesnt_fit_is_told_why(socket: net.Socket, port: net.Port) {
+  var displays = List<Display>()
+  loop {
+    var display = Display.connect(port)
+    display.read_past("\n")
+    if not display.received.starts_with("following ") {
+      if display.received != "error full\n" { panic("a display wasn't told that it's full") }
+      if display.connection.next() is not none { panic("a display that doesn't fit stayed open") }
+      break
+    }
+
+    displays.push(display)
+    if displays.size > few_files { panic("the broker never filled up") }
+  }
+
+  if displays.is_empty() { panic("no display fitted") }
+  report(socket, 1, 7)
+  for edit display in displays { display.read_past("{sensor(1)} 7 unchecked\n") }
+}
+
+fn with_broker<E>(port: net.Port, limits: List<exec.ResourceLimit>, use: fn(net.Socket) fails E) {
   program = Env.get("PROGRAM") else panic("PROGRAM isn't set")
-  port = settings.port("PORT") else panic("PORT isn't set")
-  rules = `"scale": "linear", "tolerance": 1000000, "movement": 1000000`
-  io.save("config.json", "\{\"measurements\": [\{\"name\": \"{measurement}\", {rules}}]}")
   address = "127.0.0.1:{port}"
   command = exec.any_program(program, [
     "--config",
@@ -86,17 +111,29 @@ fn main() {
     "--subscribers",
     address,
   ])
-  :started(broker) = exec.start(command, exec.Start { output: :pipe, error: :inherit })
+  :started(broker) = exec.start(command, exec.Start { output: :pipe, error: :inherit, limits })
     else panic("the broker didn't start")
   if Exec.stream(broker, :output)?.next() is none { panic("the broker didn't start") }
 
   :ok(socket) = Udp.connect("127.0.0.1", port) else panic("there's no socket")
-  many_displays_get_one_stream(socket, port)
-  a_stalled_display_is_cut_off(socket, port)
+  use(socket)
 
   // On Windows, :term is a kill.
   stopped = exec.stop(broker, :term, 10s)
   if stopped is not :exited(0) and Process.system() is not :windows {
     panic("the broker didn't stop cleanly")
   }
+}
+
+fn main() {
+  port = settings.port("PORT") else panic("PORT isn't set")
+  rules = `"scale": "linear", "tolerance": 1000000, "movement": 1000000`
+  io.save("config.json", "\{\"measurements\": [\{\"name\": \"{measurement}\", {rules}}]}")
+  with_broker(port, [], socket => {
+    many_displays_get_one_stream(socket, port)
+    a_stalled_display_is_cut_off(socket, port)
+  })
+
+  limit = exec.ResourceLimit { resource: :files, soft: few_files, hard: few_files }
+  with_broker(port, [limit], socket => a_display_that_doesnt_fit_is_told_why(socket, port))
 }
