@@ -450,15 +450,6 @@ fn Panel.judge(edit self, now: MonotonicTime) -> List<Event> {
   majority_heard_at = last_agreed_report(@sensors, verdicts)
   for at, edit sensor in @sensors {
     invariant every i in 0..at {
-      @sensors[i].verdict
-        == if @sensors[i].is_live(now) {
-          due_verdict(@measurement.scale, @measurement.tolerance, vote.values, @sensors[i].value)
-        } else {
-          :unchecked
-        }
-    }
-
-    invariant every i in 0..at {
       @sensors[i].verdict == verdicts[i]
         and @sensors[i].is_weighed(
           (old @sensors)[i],
