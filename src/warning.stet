@@ -13,7 +13,7 @@ pub fn find_all(measurement: Measurement, sensors: [Sensor], now: MonotonicTime)
   is_majority_stuck = sensors.any(sensor => outruns_majority(measurement, sensors, sensor, now))
   sensors.map(sensor => match sensor.verdict {
     :agreed => is_majority_stuck
-    :unchecked => sensors.any(other => {
+    :unchecked => not sensor.is_silent(now) and sensors.any(other => {
       contradicts_lone_voter(measurement, sensor, other, now)
         or contradicts_lone_voter(measurement, other, sensor, now)
     })
