@@ -15,11 +15,11 @@ None.
 9. When stray sensors are all that prevent a majority, no reading that the majority of the rest contradicts is forwarded.
 
 ## Other rules
-- In a dispute, the better rank is forwarded, with `disputed` on every reading, since a marked reading is more use than a blank display.
+- When the voters have no majority, the best trusted rank is forwarded, with `disputed` on every reading, since a marked reading is more use than a blank display.
 - Between equal ranks the current source stays. If neither is the source, the one that was first heard wins.
 - A sensor may change its rank or its interval in any report. A report that's late is judged by the earlier promise.
 - An outvoted source keeps its place, with its readings withheld, until it's stray, silent or no longer outvoted. One that's slow or has died isn't stray for its last value, so that can take up to three of its intervals. Displays are never switched to an outvoted sensor.
-- A withheld reading is only forwarded once it's agreed, and never because the sensors that outvoted it have fallen out or gone silent.
+- A withheld reading is only forwarded once it's agreed, and never just because the sensors that outvoted it have fallen out or gone silent.
 - A stray sensor still votes, so that a wrong source can be outvoted by sensors that have recovered. It's only left out of a recount.
 - A recount leaves out the sensors that were stray as the vote began. If the vote itself finds one stray or clears one, the verdicts follow at the next review, within about 20 ms. Meanwhile, a reading that rule 9 forbids is withheld, though its sensor isn't yet shown as outvoted.
 - Time spent outvoted adds up, and wears off at the same rate, so an occasional good reading doesn't save a sensor.

@@ -91,7 +91,7 @@ The proofs hold for every input. They begin at a parsed report and its time, and
 Proved of the stream:
 - Each event has one line with the next position, and a line never changes afterward.
 - Each time that a display is served, it's sent exactly the lines after its position, and its position moves to the last of them. It's found too slow exactly when it's more than `backlog` lines behind.
-- A late display starts at its summary's position, and that summary has just the source, standings and verdicts that the stream's events up to there give an early display.
+- A late display starts at its summary's position, and that summary has just the source, standings, verdicts and warnings that the stream's events up to there give an early display.
 - In a whole stream, every reading comes from the source that was last announced.
 
 Proved of the source and its readings:
@@ -121,7 +121,7 @@ Only tested:
 - That a broker that can't open either port says why and exits with 1.
 - That a display that doesn't fit is told `error full` and closed, while the others go on. This runs on real sockets, with 128 open files.
 - That the sensor that's forgotten is the one that has been silent longest, and which of two equal ranks wins when neither is the source.
-- That the rules together find a fault and recover from it. Generated voyages are checked for that by an independent display, and so is that truthful sensors are never stray, whichever are late or die around a sudden change, that no stuck heading stays without a warning while one gyro follows a turn, and that two good gyros outvote a wild one beside a stray fourth.
+- That the rules together find a fault and recover from it. Generated voyages are checked for that by an independent display. They also show that truthful sensors are never stray, whichever are late or die around a sudden change, that no stuck heading stays without a warning while one gyro follows a turn, and that two good gyros outvote a wild one beside a stray fourth.
 
 Neither proved nor tested: a port that fails once it's open.
 

@@ -102,6 +102,7 @@ fn is_backed(heard: Heard, counted: [Heard]) -> Bool {
   2 * counted.count(other => are_close(heard, other)) > counted.size
 }
 
+// The broker recounts by who was stray before these lines, but with four gyros that's no different.
 fn Display.expected_verdict(self, heard: Heard, voters: [Heard]) -> Text {
   if voters.size == 1 or not voters.has(heard) { return "unchecked" }
   rest = voters.filter(voter => @shown[voter.gyro.name].standing != "stray")
