@@ -1,7 +1,6 @@
 // Generated voyages, watched by a display that checks the stream against the rules in NOTES.md. It
 // knows only the lines that it's sent and what the sensors reported, and shares no rule with the
 // broker.
-import arrays
 import ./measurement { Measurement }
 import ./panel { Panel }
 import ./report { Report }
@@ -313,13 +312,13 @@ test "while one gyro follows a turn, no stuck heading stays on a display without
 ) {
   var voyage = Voyage {}
   for round in 0..24 {
-    behaviors: [Behavior; 4] = arrays.map(fates, fate => match fate {
-      some(Fate { good_for, dies }) if round >= good_for => if dies { :quiet } else { :stuck }
-      else => :good
-    })
+    var leg = Leg { rounds: 1, is_turning: true, behaviors: [:good; 4] }
+    for index, gyro in Gyro.all {
+      if gyro != survivor and fates[index] is some(fate) and round >= fate.good_for {
+        leg.behaviors[index] = if fate.dies { :quiet } else { :stuck }
+      }
+    }
 
-    var leg = Leg { rounds: 1, is_turning: true, behaviors }
-    leg.behaviors[Int(survivor)] = :good
     voyage.sail(leg)
   }
 
