@@ -9,7 +9,7 @@ pub type Motion {
   pub readonly value: Value,
   pub readonly held_from: MonotonicTime,  // the first and last reports of exactly this value
   pub readonly held_until: MonotonicTime,
-  anchor: Value,     // the value after the last step
+  anchor: Value?,  // the value after the last step, or none if the next report counts as the first
   run: Run? = none,  // the latest. A sensor's first report isn't a step, so at first there's none.
 }
 
@@ -21,13 +21,27 @@ pub fn Motion.new(value: Value, now: MonotonicTime) -> Motion {
   Motion { value, held_from: now, held_until: now, anchor: value }
 }
 
+// Counts stillness and movement only from `now`, or if the sensor is silent, from its next report.
+pub fn Motion.restart(edit self, now: MonotonicTime, is_silent: Bool) {
+  claim @is_restarted(now, is_silent) and (@value, @held_until) == (old @value, old @held_until)
+
+  @held_from = now
+  @anchor = if is_silent { none } else { @value }
+  @run = none
+}
+
 pub fn Motion.observe(edit self, measurement: Measurement, value: Value, now: MonotonicTime) {
   claim @follows(old self, measurement, value, now)
+
+  anchor = @anchor else {
+    self = Motion(value, now)
+    return
+  }
 
   if measurement.scale.distance(value, @value) > 0 { @held_from = now }
   @held_until = now
   @value = value
-  if measurement.scale.distance(value, @anchor) > measurement.movement {
+  if measurement.scale.distance(value, anchor) > measurement.movement {
     @run = Run { first_step: @current_run(measurement, now)?.first_step else now, last_step: now }
     @anchor = value
   }
@@ -68,7 +82,11 @@ pub fn Motion.leaves_behind(
 }
 
 pub spec fn Motion.is_new(self, value: Value, now: MonotonicTime) -> Bool {
-  (@value, @anchor, @held_from, @held_until) == (value, value, now, now) and @run is none
+  (@value, @held_from, @held_until) == (value, now, now) and @anchor == value and @run is none
+}
+
+pub spec fn Motion.is_restarted(self, now: MonotonicTime, is_silent: Bool) -> Bool {
+  @held_from == now and @run is none and if is_silent { @anchor is none } else { @anchor == @value }
 }
 
 // Whether this is `before` with one more report.
@@ -79,8 +97,9 @@ pub spec fn Motion.follows(
   value: Value,
   now: MonotonicTime,
 ) -> Bool {
+  anchor = before.anchor else return @is_new(value, now)
   is_repeat = measurement.scale.distance(value, before.value) == 0
-  is_step = measurement.scale.distance(value, before.anchor) > measurement.movement
+  is_step = measurement.scale.distance(value, anchor) > measurement.movement
   first_step = if before.run is some(run)
       and now - run.last_step < Duration.from_ms(measurement.freeze_after_ms) {
     run.first_step
@@ -89,7 +108,7 @@ pub spec fn Motion.follows(
   }
 
   (@value, @held_from, @held_until) == (value, if is_repeat { before.held_from } else { now }, now)
-    and @anchor == (if is_step { value } else { before.anchor })
+    and @anchor == (if is_step { value } else { anchor })
     and @run == (if is_step { Run { first_step, last_step: now } } else { before.run })
 }
 

@@ -5,13 +5,14 @@ import ./event {
 }
 import ./measurement { Measurement }
 import ./name { Name }
+import ./orders { Order, UnknownSensor }
 import ./report { Report }
 import ./rules {
   Review, announced_status, faultless_values, has_due_freezes, has_due_probations, has_due_strays,
   has_due_verdicts, has_due_warnings, has_no_news, has_sensor, hides_no_dispute, is_acceptable,
-  is_best, is_due_switch, is_forgiven_fairly, is_held_to, is_mostly_accurate,
-  is_outvoted_by_the_rest, is_set_aside_fairly, live_values, majority_prevails, most_moved_past,
-  same_voters, tells_every_change, witnesses,
+  is_best, is_due_switch, is_excluded, is_for_known_sensor, is_obeyed, is_forgiven_fairly,
+  is_held_to, is_mostly_accurate, is_outvoted_by_the_rest, is_set_aside_fairly, live_values,
+  majority_prevails, most_moved_past, same_voters, tells_every_change, witnesses,
 }
 import ./sensor { Sensor }
 import ./value { Value }
@@ -93,7 +94,7 @@ pub fn Panel.receive(edit self, report: Report, now: MonotonicTime) -> List<Even
       if sensor.name == report.sensor {
         sensor.has_heard(report, now)
       } else {
-        any before in old @sensors { sensor.has_same_report(before) }
+        any before in old @sensors { sensor.has_same_input(before) }
       }
     }
   }
@@ -127,6 +128,16 @@ pub fn Panel.receive(edit self, report: Report, now: MonotonicTime) -> List<Even
   // A sensor is only forgotten while it's silent, to make room in a full panel.
   claim every before in old @sensors {
     has_sensor(@sensors, before.name) or (before.is_overdue(now) and @sensors.size == max_sensors)
+  }
+
+  // Rule 10: no report excludes a sensor, ends an exclusion or gets an excluded sensor forgotten.
+  // An excluded sensor's report brings no reading, not even another sensor's.
+  claim every name: Name {
+    is_excluded(@sensors, name) == is_excluded(old @sensors, name)
+  }
+
+  claim if succeeds and is_excluded(@sensors, report.sensor) {
+    every event in result { event is not :reading(_, _, _) }
   }
 
   // The only reading that's forwarded is the latest of a sensor that's fit to follow. It's this
@@ -190,8 +201,8 @@ pub fn Panel.receive(edit self, report: Report, now: MonotonicTime) -> List<Even
   }
 
   // No report leaves the displays waiting for the reading of a source that's agreed, unless rule 9
-  // forbids it.
-  claim if succeeds and @is_withholding {
+  // or 10 forbids it.
+  claim if succeeds and @is_withholding and not is_excluded(@sensors, report.sensor) {
     every sensor in @sensors {
       @source != sensor.name
         or sensor.verdict is not :agreed
@@ -216,7 +227,7 @@ pub fn Panel.receive(edit self, report: Report, now: MonotonicTime) -> List<Even
   events.append(changes)
   source = @sensors.first_where(sensor => @source == sensor.name) else return events
   is_own_report = source.name == report.sensor
-  if not is_own_report and not @is_withholding { return events }
+  if not is_own_report and (not @is_withholding or @excludes(report.sensor)) { return events }
 
   // That review may have changed who's stray, so that a recount would now outvote the source.
   is_outvoted = source.verdict is :outvoted or @vote(now).verdict(source.value) is :outvoted
@@ -240,13 +251,89 @@ pub fn Panel.receive(edit self, report: Report, now: MonotonicTime) -> List<Even
   events
 }
 
+pub fn Panel.excludes(self, name: Str) -> Bool {
+  @sensors.any(sensor => sensor.name == name and sensor.is_excluded)
+}
+
+// Carries out an operator's order, and returns what subscribers have to be told.
+pub fn Panel.obey(edit self, order: Order, now: MonotonicTime) -> List<Event> fails UnknownSensor {
+  claim succeeds == is_for_known_sensor(order, old @sensors)
+  claim if fails { identical(self, old self) }
+  claim if succeeds {
+    @sensors.size == old @sensors.size
+      and every i, sensor in @sensors { is_obeyed(order, (old @sensors)[i], sensor) }
+  }
+
+  // It takes effect at once, and the displays are told.
+  claim if succeeds {
+    is_announced(old @source, result) and source_shown(old @source, result) == @source
+  }
+
+  claim if succeeds {
+    tells_every_change(old @sensors, result, @sensors) and has_no_news(@sensors)
+  }
+
+  claim if succeeds { is_best(@source, @sensors) }
+  claim if succeeds { has_due_verdicts(@measurement, @sensors, now) }
+  claim if succeeds { has_due_warnings(@measurement, @sensors, now) }
+  claim if succeeds { hides_no_dispute(@measurement, @sensors, now) }
+  claim if succeeds {
+    every sensor in @sensors { sensor.shows_its_fault(now) }
+  }
+
+  // A restored sensor has a clean slate, and starts a whole probation unless it's silent.
+  claim if succeeds and order is :restore(name) {
+    every i, sensor in @sensors {
+      if sensor.name == name and (old @sensors)[i].is_excluded {
+        sensor.has_clean_slate(now)
+          and (sensor.is_overdue(now)
+            or (sensor.standing is :probation and sensor.probation_began == now))
+      }
+    }
+  }
+
+  // Rule 11: an order forwards no reading.
+  claim if succeeds {
+    every event in result { event is not :reading(_, _, _) }
+  }
+
+  index = match order {
+    :exclude(name) | :restore(name) => @index_of(name)
+  }
+
+  // The time until now is judged as it would have been without the order.
+  var events = @review(now)
+  was_agreed = @is_source_agreed()
+  match order {
+    :exclude(_) => @sensors[index].exclude()
+    :restore(_) => @sensors[index].restore(now)
+  }
+
+  changes = @review(now)
+  proof batches_join(old @source, events, changes)
+  events.append(changes)
+
+  // No sensor has confirmed a withheld reading that's agreed only because the voters have changed.
+  if @is_source_agreed() and not was_agreed { @is_withholding = false }
+  events
+}
+
+fn Panel.index_of(self, name: Str) -> Size fails UnknownSensor {
+  @sensors.find_where(sensor => sensor.name == name) else fail UnknownSensor {}
+}
+
+fn Panel.is_source_agreed(self) -> Bool {
+  @sensors.any(sensor => @source == sensor.name and sensor.verdict is :agreed)
+}
+
 fn Panel.refusal(self, report: Report, now: MonotonicTime) -> Refusal? {
   claim (result is none) == is_acceptable(@measurement, @sensors, report, now)
 
   if not @measurement.scale.allows(report.value) { return :out_of_range }
   if @sensors.first_where(sensor => sensor.name == report.sensor) is some(sensor) {
     if sensor.has_passed(report, now) { return :out_of_order }
-  } else if @sensors.size >= max_sensors and not @sensors.any(sensor => sensor.is_silent(now)) {
+  } else if @sensors.size >= max_sensors
+      and not @sensors.any(sensor => sensor.may_be_forgotten(now)) {
     return :too_many_sensors
   }
 
@@ -275,6 +362,7 @@ fn Panel.record(edit self, report: Report, now: MonotonicTime) -> Name? {
   claim every before in old @sensors {
     if result == before.name {
       before.is_overdue(now)
+        and not before.is_excluded
         and @sensors.size == max_sensors
         and not has_sensor(@sensors, before.name)
     } else {
@@ -318,7 +406,7 @@ fn Panel.admit(edit self, report: Report, now: MonotonicTime) -> Name? {
 
 // Without this, the names of replaced sensors would in time leave no room for a new one.
 fn forget_longest_silent(edit sensors: List<Sensor>, now: MonotonicTime) -> Name {
-  index = sensors.find_min_by(sensor => (not sensor.is_silent(now), sensor.heard_at))
+  index = sensors.find_min_by(sensor => (not sensor.may_be_forgotten(now), sensor.heard_at))
     else panic("the panel is full")
   sensors.remove(index).name
 }
@@ -341,7 +429,7 @@ pub fn Panel.review(edit self, now: MonotonicTime) -> List<Event> {
   claim hides_no_dispute(@measurement, @sensors, now)
   claim every sensor in @sensors { sensor.shows_its_fault(now) }
   claim @sensors.size == old @sensors.size
-    and every i, sensor in @sensors { sensor.has_same_report((old @sensors)[i]) }
+    and every i, sensor in @sensors { sensor.has_same_input((old @sensors)[i]) }
 
   claim has_due_freezes(@measurement, old @sensors, @sensors, now)
   claim has_due_strays(@measurement, old @sensors, @sensors, now)
@@ -436,7 +524,7 @@ fn Panel.judge(edit self, now: MonotonicTime) -> List<Event> {
   claim every sensor in @sensors { sensor.shows_its_fault(now) }
   claim @source == old @source
     and @sensors.size == old @sensors.size
-    and every i, sensor in @sensors { sensor.has_same_report((old @sensors)[i]) }
+    and every i, sensor in @sensors { sensor.has_same_input((old @sensors)[i]) }
   claim every i, sensor in @sensors { sensor.is_frozen == (old @sensors)[i].is_frozen }
 
   vote = @vote(now)

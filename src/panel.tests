@@ -1,3 +1,4 @@
+import ./motion { Motion }
 import ./sensor { Standing }
 
 const heading = Measurement {
@@ -466,4 +467,124 @@ test "a stray sensor that's forgotten and comes back can't return while it's out
   expect rig.panel.source == "b"
   rig.run(100ms, [("a", 0), ("b", 0), ("c", 0)])
   expect rig.panel.source == "a"
+}
+
+fn Rig.order(edit self, order: Order) -> List<Event> { @panel.obey(order, @now) }
+
+test "an order for an unknown sensor is refused" {
+  var rig = three_gyros()
+  expect rig.order(each(Order.exclude("z"), :restore("z"), :exclude("-"))) fails UnknownSensor {}
+}
+
+test "even the last sensor can be excluded, and stays so whether it reports or not" {
+  var rig = Rig {}
+  _ = rig.report("a", 10)
+  expect rig.order(:exclude("a")) == [:status("a", :excluded, :unchecked), :switch("a", none)]
+  expect rig.order(:exclude("a")) == [] and rig.report("a", 11) == []
+  expect rig.wait(1h) == [] and rig.report("a", 12) == []
+}
+
+test "an excluded sensor that was frozen causes no warning" {
+  var rig = Rig {}
+  rig.swing(1200ms, [("a", 10)], "b")
+  expect rig.standings() == [:frozen, :trusted] and rig.shown() == [:disputed, :disputed]
+  expect rig.order(:exclude("a"))
+    == [:status("a", :excluded, :unchecked), :status("b", :trusted, :unchecked)]
+}
+
+test "an excluded sensor isn't forgotten, though it has been quiet longest" {
+  var rig = Rig {}
+  _ = rig.report("a", 10)
+  _ = rig.order(:exclude("a"))
+  _ = rig.wait(1s)
+  for number in 1..max_sensors { _ = rig.report("b{number}", 10) }
+
+  expect rig.report("c", 10) fails :too_many_sensors
+  _ = rig.wait(1s)
+  expect rig.report("c", 10).has(:forgotten("b1"))
+}
+
+fn Rig.histories(self) -> List<(Duration, MonotonicTime, Motion)> {
+  @panel.sensors.map(sensor => (sensor.doubt, sensor.probation_began, sensor.motion))
+}
+
+test "restoring a sensor that has no fault changes nothing, even its probation or its doubt" {
+  var rig = three_gyros()
+  rig.run(400ms, [("a", 20), ("b", 0), ("c", 0), ("d", 0)])
+  before = rig.histories()
+  for name in ["a", "b", "d"] { expect rig.order(:restore(name)) == [] }
+
+  expect rig.histories() == before
+}
+
+test "a restored sensor that's still stuck is only frozen again after the whole time" {
+  var rig = Rig {}
+  rig.yaw(2s, held: ["a"], moving: ["b"])
+  expect rig.order(:restore("a"))
+    == [:status("a", :probation, :agreed), :status("b", :trusted, :agreed)]
+  rig.yaw(900ms, held: ["a"], moving: ["b"])
+  expect rig.standings() == [:probation, :trusted]
+  rig.run(100ms, [("b", 359.9), ("a", 0)])
+  expect rig.standings() == [:frozen, :trusted]
+}
+
+test "a sensor that's restored while it's silent starts afresh at its next report" {
+  var rig = Rig {}
+  rig.yaw(2s, held: ["a"], moving: ["b"])
+  rig.yaw(1s, held: [], moving: ["b"])
+  expect rig.order(:restore("a")) == []
+  rig.yaw(5s, held: [], moving: ["b"])
+  expect rig.report("a", 0).first() == :status("a", :probation, :agreed)
+}
+
+test "a restored sensor isn't stray again for a value from before the order" {
+  var rig = three_gyros()
+  rig.settle([("c", 50)])
+  rig.run(1s, [("a", 0), ("b", 0)])
+  expect rig.order(:restore("c")) == [:status("c", :probation, :outvoted)]
+  rig.run(1s, [("a", 0), ("b", 0)])
+  expect rig.standings() == [:trusted, :trusted, :probation]
+}
+
+test "excluding and restoring a trusted sensor costs it a whole probation" {
+  var rig = Rig {}
+  _ = rig.report("a", 10)
+  _ = rig.order(:exclude("a"))
+  expect rig.order(:restore("a")) == [:status("a", :probation, :unchecked)]
+  rig.run(900ms, [("a", 10)])
+  expect rig.panel.source is none
+  rig.run(100ms, [("a", 10)])
+  expect rig.panel.source == "a"
+}
+
+// The source's latest reading is withheld, with only b on its side against c, d and e.
+fn outvoted_pair() -> Rig {
+  var rig = Rig {}
+  rig.settle([("a", 10), ("b", 40), ("c", 10), ("d", 10), ("e", 10), ("a", 40)])
+  rig
+}
+
+test "excluding the sensors that outvoted a reading doesn't get it forwarded" {
+  var rig = outvoted_pair()
+  _ = rig.order(:exclude("c"))
+  expect rig.order(:exclude("d")).first() == :status("a", :trusted, :agreed)
+  expect rig.report("b", 40) == []
+  expect rig.report("a", 40) == [:reading("a", 40, :agreed)]
+}
+
+test "after an order, a withheld reading is still forwarded once a report confirms it" {
+  var rig = outvoted_pair()
+  _ = rig.order(:exclude("c"))
+  expect rig.report("d", 40).last() == :reading("a", 40, :agreed)
+}
+
+test "an excluded sensor's report doesn't release a withheld reading" {
+  var rig = outvoted_pair()
+  _ = rig.report("f", 40)
+  _ = rig.order(:exclude("f"))
+  rig.run(100ms, [("c", 10), ("d", 10), ("a", 40)])
+  rig.settle([("a", 40)])
+  expect rig.wait(301ms).first() == :status("a", :trusted, :agreed)
+  expect rig.report("f", 40) == []
+  expect rig.report("b", 40) == [:reading("a", 40, :agreed)]
 }

@@ -4,6 +4,7 @@ import ./event { Event, status_shown }
 import ./measurement { Measurement }
 import ./motion { Motion }
 import ./name { Name }
+import ./orders { Order }
 import ./report { Report }
 import ./sensor { Sensor, Status }
 import ./value { Value }
@@ -16,8 +17,12 @@ pub spec fn has_sensor(sensors: [Sensor], name: Name) -> Bool {
   any sensor in sensors { sensor.name == name }
 }
 
-// A report is taken unless it's off the compass, is a repeat, or is from a 33rd sensor while none
-// of the 32 is silent.
+pub spec fn is_excluded(sensors: [Sensor], name: Name) -> Bool {
+  any sensor in sensors { sensor.name == name and sensor.is_excluded }
+}
+
+// A report is taken unless it's off the compass, is a repeat, or is from a 33rd sensor while each
+// of the 32 is reporting or excluded.
 pub spec fn is_acceptable(
   measurement: Measurement,
   sensors: [Sensor],
@@ -31,8 +36,10 @@ pub spec fn is_acceptable(
       and not sensor.is_overdue(now)
   }
 
-  has_room = sensors.size < 32
-    or any sensor in sensors { sensor.name == report.sensor or sensor.is_overdue(now) }
+  has_room = sensors.size < 32 or any sensor in sensors {
+    sensor.name == report.sensor or (sensor.is_overdue(now) and not sensor.is_excluded)
+  }
+
   is_in_range and not is_repeat and has_room
 }
 
@@ -62,7 +69,7 @@ pub spec fn is_due_switch(previous: Name?, next: Name?, sensors: [Sensor]) -> Bo
     })
 }
 
-// The latest values of the sensors that are neither silent nor frozen.
+// The latest values of the sensors that aren't silent, frozen or excluded.
 pub spec fn live_values(sensors: [Sensor], now: MonotonicTime) -> [Value] {
   sensors.filter(sensor => sensor.is_live(now)).map(sensor => sensor.value)
 }
@@ -228,7 +235,7 @@ pub spec fn is_lone_dispute(
 }
 
 // A lone voter is one that's live and unchecked. It's in dispute with each frozen sensor that isn't
-// silent and is further than the tolerance from it.
+// silent or excluded, and is further than the tolerance from it.
 spec fn is_frozen_dispute(
   measurement: Measurement,
   frozen: Sensor,
@@ -239,6 +246,7 @@ spec fn is_frozen_dispute(
     and voter.verdict is :unchecked
     and frozen.is_frozen
     and not frozen.is_overdue(now)
+    and not frozen.is_excluded
     and measurement.scale.distance(frozen.value, voter.value) > measurement.tolerance
 }
 
@@ -280,8 +288,8 @@ pub spec fn has_due_warnings(
   }
 }
 
-// Rule 7: a live sensor isn't shown as unchecked while any that's still reporting disagrees with
-// it.
+// Rule 7: a live sensor isn't shown as unchecked while any that's still reporting, and isn't
+// excluded, disagrees with it.
 pub spec fn hides_no_dispute(
   measurement: Measurement,
   sensors: [Sensor],
@@ -291,6 +299,7 @@ pub spec fn hides_no_dispute(
     if sensor.is_live(now) and sensor.announced is some((_, :unchecked)) {
       every other in sensors {
         other.is_overdue(now)
+          or other.is_excluded
           or measurement.scale.distance(other.value, sensor.value) <= measurement.tolerance
       }
     }
@@ -349,8 +358,8 @@ pub spec fn is_set_aside_fairly(
 // The sensors just before and after they were judged.
 pub spec data Review { at: MonotonicTime, before: List<Sensor>, after: List<Sensor> }
 
-// Whether a sensor of `after` has to begin its probation again: it has a fault, or it's on
-// probation and is outvoted or in a dispute with a trusted sensor.
+// Whether a sensor of `after` has to begin its probation again: it's excluded or has a fault, or
+// it's on probation and is outvoted or in a dispute with a trusted sensor.
 pub spec fn Review.is_lapse(self, sensor: Sensor) -> Bool {
   has_trusted = any i, other in @before {
     other.standing is :trusted and @after.get(i) is some(judged) and judged.is_live(@at)
@@ -359,7 +368,7 @@ pub spec fn Review.is_lapse(self, sensor: Sensor) -> Bool {
   match sensor.standing {
     :trusted => false
     :probation => sensor.verdict is :outvoted or (sensor.verdict is :disputed and has_trusted)
-    :silent | :frozen | :stray => true
+    :silent | :frozen | :stray | :excluded => true
   }
 }
 
@@ -375,7 +384,7 @@ pub spec fn is_held_to(
     sensor.name != name or match sensor.standing {
       :trusted => sensor.heard_at - lapsed_at >= Duration.from_ms(measurement.probation_ms)
       :probation => sensor.probation_began >= lapsed_at
-      :silent | :frozen | :stray => true
+      :silent | :frozen | :stray | :excluded => true
     }
   }
 }
@@ -394,6 +403,22 @@ pub spec fn has_due_probations(
 
   before.size == after.size and every i, sensor in after {
     sensor.serves_probation(before[i], measurement, has_trusted, now)
+  }
+}
+
+pub spec fn is_for_known_sensor(order: Order, sensors: [Sensor]) -> Bool {
+  match order {
+    :exclude(name) | :restore(name) => any sensor in sensors { sensor.name == name }
+  }
+}
+
+// Whether an order leaves a sensor's latest report alone, and excludes it or ends that just if it
+// says so.
+pub spec fn is_obeyed(order: Order, before: Sensor, after: Sensor) -> Bool {
+  after.has_same_report(before) and match order {
+    :exclude(name) if name == before.name => after.is_excluded
+    :restore(name) if name == before.name => not after.can_be_restored()
+    else => after.has_same_input(before)
   }
 }
 

@@ -9,7 +9,7 @@ import ./vote { Verdict }
 // A sensor is silent once it has been quiet for more than this many of its promised intervals.
 const intervals_until_silent = 3
 
-pub type Standing = trusted | probation | silent | frozen | stray
+pub type Standing = trusted | probation | silent | frozen | stray | excluded
 
 pub type Status = (Standing, Verdict)
 
@@ -33,11 +33,13 @@ pub type Sensor {
   // These outlast a silence, which would otherwise be a way to be forgiven.
   pub readonly is_frozen: Bool = false,
   pub readonly is_stray: Bool = false,
+  pub readonly is_excluded: Bool = false,
   pub readonly was_stray: ProofOnly<Bool> = proof_only(false),  // as it went into the latest vote
 }
   claim @motion.value == @value and @motion.held_until == @heard_at
   claim @verdict_since <= @judged_at
-  claim every method except [hear] { @motion == old @motion }
+  claim every method except [hear, restore] { @motion == old @motion }
+  claim every method except [exclude, restore] { @is_excluded == old @is_excluded }
   claim every method except [judge] {
     @standing == old @standing and @probation_began == old @probation_began
   }
@@ -64,6 +66,15 @@ pub fn Sensor.is_silent(self, now: MonotonicTime) -> Bool {
   now - @heard_at > @interval * intervals_until_silent
 }
 
+// Whether it's reporting, and in service.
+pub fn Sensor.is_present(self, now: MonotonicTime) -> Bool {
+  not @is_silent(now) and not @is_excluded
+}
+
+pub fn Sensor.may_be_forgotten(self, now: MonotonicTime) -> Bool {
+  @is_silent(now) and not @is_excluded
+}
+
 // UDP can repeat a datagram, or deliver it after a later one. But a sensor that has restarted
 // counts from the beginning again, so any number will do after a silence.
 pub fn Sensor.has_passed(self, report: Report, now: MonotonicTime) -> Bool {
@@ -84,7 +95,7 @@ pub fn Sensor.hear(edit self, measurement: Measurement, report: Report, now: Mon
 
 // A sensor that's stray or on probation still votes. If it didn't, a wrong source could never be
 // outvoted once the good sensors had each had a fault.
-pub fn Sensor.votes(self, now: MonotonicTime) -> Bool { not @is_silent(now) and not @is_frozen }
+pub fn Sensor.votes(self, now: MonotonicTime) -> Bool { @is_present(now) and not @is_frozen }
 
 // Whether it's counted in a recount, and its movement counts against a sensor that holds still. A
 // stray one's may be its fault.
@@ -92,10 +103,33 @@ pub fn Sensor.is_witness(self, now: MonotonicTime) -> Bool { @votes(now) and not
 
 pub fn Sensor.mark_frozen(edit self) { @is_frozen = true }
 
+pub fn Sensor.exclude(edit self) { @is_excluded = true }
+
+// Its standing is left for the next review, which starts the probation as it does after any fault.
+pub fn Sensor.restore(edit self, now: MonotonicTime) {
+  claim @has_same_report(old self)
+  claim if (old self).can_be_restored() { @has_clean_slate(now) } else { identical(self, old self) }
+
+  if not (@is_excluded or @is_frozen or @is_stray) { return }
+  @is_excluded = false
+  @is_frozen = false
+  @is_stray = false
+  @motion.restart(now, @is_silent(now))
+  @verdict = :unchecked
+  @doubt = 0s
+}
+
+pub spec fn Sensor.can_be_restored(self) -> Bool { @is_excluded or @is_frozen or @is_stray }
+
+// Whether no earlier fault, stillness, movement or time outvoted is held against it.
+pub spec fn Sensor.has_clean_slate(self, now: MonotonicTime) -> Bool {
+  not @can_be_restored() and @motion.is_restarted(now, @is_overdue(now)) and @doubt == 0s
+}
+
 pub spec fn Sensor.is_overdue(self, now: MonotonicTime) -> Bool { now - @heard_at > @interval * 3 }
 
 pub spec fn Sensor.is_live(self, now: MonotonicTime) -> Bool {
-  not @is_overdue(now) and not @is_frozen
+  not @is_overdue(now) and not @is_frozen and not @is_excluded
 }
 
 pub spec fn Sensor.has_heard(self, report: Report, now: MonotonicTime) -> Bool {
@@ -113,14 +147,18 @@ pub spec fn Sensor.follows(
   @motion.follows(before.motion, measurement, @value, now)
     and @is_frozen == (before.is_frozen and measurement.scale.distance(@value, before.value) == 0)
     and (@probation_began, @verdict_since) == (before.probation_began, before.verdict_since)
-    and (@standing, @verdict, @doubt, @is_stray)
-      == (before.standing, before.verdict, before.doubt, before.is_stray)
+    and (@standing, @verdict, @doubt, @is_stray, @is_excluded)
+      == (before.standing, before.verdict, before.doubt, before.is_stray, before.is_excluded)
 }
 
 pub spec fn Sensor.has_same_report(self, other: Sensor) -> Bool {
-  (@name, @rank, @interval, @sequence, @motion)
-      == (other.name, other.rank, other.interval, other.sequence, other.motion)
-    and (@value, @heard_at) == (other.value, other.heard_at)
+  (@name, @rank, @interval, @sequence, @value, @heard_at)
+    == (other.name, other.rank, other.interval, other.sequence, other.value, other.heard_at)
+}
+
+// Whether they're alike in all that reports and orders set, apart from faults.
+pub spec fn Sensor.has_same_input(self, other: Sensor) -> Bool {
+  @has_same_report(other) and @motion == other.motion and @is_excluded == other.is_excluded
 }
 
 // Whether they differ only in what displays are told.
@@ -186,10 +224,11 @@ pub spec fn Sensor.serves_probation(
     and @standing == if has_served { :trusted } else { :probation }
 }
 
-// Whether its standing names its gravest fault, if it has one.
+// Whether its standing names its exclusion or else its gravest fault, if it has one.
 pub spec fn Sensor.shows_its_fault(self, now: MonotonicTime) -> Bool {
-  (@standing is :silent) == @is_overdue(now)
-    and (@standing is :frozen) == (not @is_overdue(now) and @is_frozen)
+  (@standing is :excluded) == @is_excluded
+    and (@standing is :silent) == (not @is_excluded and @is_overdue(now))
+    and (@standing is :frozen) == (not @is_excluded and not @is_overdue(now) and @is_frozen)
     and (@standing is :stray) == (@is_live(now) and @is_stray)
 }
 
@@ -293,6 +332,7 @@ fn Sensor.is_outvoted_afresh(self, majority_heard_at: MonotonicTime?) -> Bool {
 }
 
 fn Sensor.fault(self, now: MonotonicTime) -> Standing? {
+  if @is_excluded { return :excluded }
   if @is_silent(now) { return :silent }
   if @is_frozen { return :frozen }
   if @is_stray { :stray } else { none }

@@ -13,7 +13,7 @@ pub fn find_all(measurement: Measurement, sensors: [Sensor], now: MonotonicTime)
   is_majority_stuck = sensors.any(sensor => outruns_majority(measurement, sensors, sensor, now))
   sensors.map(sensor => match sensor.verdict {
     :agreed => is_majority_stuck
-    :unchecked => not sensor.is_silent(now) and sensors.any(other => {
+    :unchecked => sensor.is_present(now) and sensors.any(other => {
       contradicts_lone_voter(measurement, sensor, other, now)
         or contradicts_lone_voter(measurement, other, sensor, now)
     })
@@ -41,7 +41,7 @@ fn contradicts_lone_voter(
   now: MonotonicTime,
 ) -> Bool {
   sensor.is_frozen
-    and not sensor.is_silent(now)
+    and sensor.is_present(now)
     and voter.verdict is :unchecked
     and voter.votes(now)
     and measurement.scale.distance(sensor.value, voter.value) > measurement.tolerance

@@ -1,0 +1,6 @@
+// What the operator can tell the broker to do with a measurement's sensors.
+
+// A sensor is named by the operator's own word, which may be no sensor's name.
+pub type Order = exclude(sensor: Text) | restore(sensor: Text)
+
+pub data UnknownSensor {}
