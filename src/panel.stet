@@ -25,6 +25,7 @@ pub type Panel {
   pub readonly measurement: Measurement,
   pub readonly sensors: List<Sensor> = [],  // in the order that they were first heard
   pub readonly source: Name? = none,
+  pub readonly preferred: Name? = none,  // it needn't be among the sensors
   is_withholding: Bool = false,  // whether the source's latest reading was outvoted, and is unsent
   first_heard_at: MonotonicTime? = none,
   reviewed_at: MonotonicTime = MonotonicTime.distant_past(),
@@ -54,6 +55,8 @@ pub type Panel {
     @measurement == old @measurement and (old @reviews).is_prefix_of(@reviews)
   }
 
+  claim every method except [obey] { @preferred == old @preferred }
+
 pub table Refusal  | reason: Literal {
   out_of_range     | "a compass value has to be from 0 to 360"
   out_of_order     | "its sequence number is no higher than the sensor's last"
@@ -75,7 +78,7 @@ pub fn Panel.receive(edit self, report: Report, now: MonotonicTime) -> List<Even
     tells_every_change(old @sensors, result, @sensors) and has_no_news(@sensors)
   }
 
-  claim if succeeds { is_best(@source, @sensors) }
+  claim if succeeds { is_best(@source, @sensors, @preferred) }
   claim if succeeds { has_due_verdicts(@measurement, @sensors, now) }
   claim if succeeds { has_due_warnings(@measurement, @sensors, now) }
   claim if succeeds { hides_no_dispute(@measurement, @sensors, now) }
@@ -264,6 +267,10 @@ pub fn Panel.obey(edit self, order: Order, now: MonotonicTime) -> List<Event> fa
       and every i, sensor in @sensors { is_obeyed(order, (old @sensors)[i], sensor) }
   }
 
+  claim if succeeds {
+    if order is :prefer(name) { @preferred == name } else { @preferred == old @preferred }
+  }
+
   // It takes effect at once, and the displays are told.
   claim if succeeds {
     is_announced(old @source, result) and source_shown(old @source, result) == @source
@@ -273,7 +280,7 @@ pub fn Panel.obey(edit self, order: Order, now: MonotonicTime) -> List<Event> fa
     tells_every_change(old @sensors, result, @sensors) and has_no_news(@sensors)
   }
 
-  claim if succeeds { is_best(@source, @sensors) }
+  claim if succeeds { is_best(@source, @sensors, @preferred) }
   claim if succeeds { has_due_verdicts(@measurement, @sensors, now) }
   claim if succeeds { has_due_warnings(@measurement, @sensors, now) }
   claim if succeeds { hides_no_dispute(@measurement, @sensors, now) }
@@ -297,16 +304,17 @@ pub fn Panel.obey(edit self, order: Order, now: MonotonicTime) -> List<Event> fa
     every event in result { event is not :reading(_, _, _) }
   }
 
-  index = match order {
-    :exclude(name) | :restore(name) => @index_of(name)
+  if order.sensor() is some(name) and not @sensors.any(sensor => sensor.name == name) {
+    fail UnknownSensor {}
   }
 
   // The time until now is judged as it would have been without the order.
   var events = @review(now)
   was_agreed = @is_source_agreed()
   match order {
-    :exclude(_) => @sensors[index].exclude()
-    :restore(_) => @sensors[index].restore(now)
+    :exclude(name) => @sensors[@index_of(name)].exclude()
+    :restore(name) => @sensors[@index_of(name)].restore(now)
+    :prefer(name) => @preferred = name.map(known => @sensors[@index_of(known)].name)
   }
 
   changes = @review(now)
@@ -318,8 +326,8 @@ pub fn Panel.obey(edit self, order: Order, now: MonotonicTime) -> List<Event> fa
   events
 }
 
-fn Panel.index_of(self, name: Str) -> Size fails UnknownSensor {
-  @sensors.find_where(sensor => sensor.name == name) else fail UnknownSensor {}
+fn Panel.index_of(self, name: Str) -> Size {
+  @sensors.find_where(sensor => sensor.name == name) else panic("the sensor is known")
 }
 
 fn Panel.is_source_agreed(self) -> Bool {
@@ -423,7 +431,8 @@ pub fn Panel.review(edit self, now: MonotonicTime) -> List<Event> {
   claim every event in result { event is not :reading(_, _, _) }
   claim has_switch(result) == (@source != old @source)
   claim @is_withholding == (old @is_withholding and @source == old @source)
-  claim is_best(@source, @sensors) and is_due_switch(old @source, @source, @sensors)
+  claim is_best(@source, @sensors, @preferred)
+    and is_due_switch(old @source, @source, @sensors, @preferred)
   claim has_due_verdicts(@measurement, @sensors, now)
   claim has_due_warnings(@measurement, @sensors, now)
   claim hides_no_dispute(@measurement, @sensors, now)
@@ -454,7 +463,7 @@ pub fn Panel.review(edit self, now: MonotonicTime) -> List<Event> {
   var events = @judge(now)
   proof statuses_keep_the_source(@source, events)
   prove tells_every_change(old @sensors, events, @sensors)
-  best = choose_source(@sensors, @source)
+  best = choose_source(@sensors, @source, @preferred)
   if best != @source {
     events.push(:switch(@source, best))
     @source = best
@@ -616,17 +625,18 @@ pub fn status_of(sensor: Sensor) -> Event {
 
 // So that displays don't switch for nothing, the current source stays between equal ranks, and
 // while it's outvoted but not yet stray.
-fn choose_source(sensors: [Sensor], current: Name?) -> Name? {
+fn choose_source(sensors: [Sensor], current: Name?, preferred: Name?) -> Name? {
   proved require every i, a in sensors {
     every j, b in sensors { i == j or a.name != b.name }
   }
 
-  claim is_best(result, sensors) and is_due_switch(current, result, sensors)
+  claim is_best(result, sensors, preferred) and is_due_switch(current, result, sensors, preferred)
 
   candidates = sensors.filter(sensor => {
     sensor.standing is :trusted and (sensor.verdict is not :outvoted or current == sensor.name)
   })
 
-  best = try candidates.min_by(sensor => (sensor.rank, current != sensor.name))
+  best =
+    try candidates.min_by(sensor => (preferred != sensor.name, sensor.rank, current != sensor.name))
   best.name
 }

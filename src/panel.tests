@@ -473,7 +473,9 @@ fn Rig.order(edit self, order: Order) -> List<Event> { @panel.obey(order, @now) 
 
 test "an order for an unknown sensor is refused" {
   var rig = three_gyros()
-  expect rig.order(each(Order.exclude("z"), :restore("z"), :exclude("-"))) fails UnknownSensor {}
+  expect rig.order(
+    each(Order.exclude("z"), :restore("z"), :prefer("z"), :exclude("-"))
+  ) fails UnknownSensor {}
 }
 
 test "even the last sensor can be excluded, and stays so whether it reports or not" {
@@ -587,4 +589,44 @@ test "an excluded sensor's report doesn't release a withheld reading" {
   expect rig.wait(301ms).first() == :status("a", :trusted, :agreed)
   expect rig.report("f", 40) == []
   expect rig.report("b", 40) == [:reading("a", 40, :agreed)]
+}
+
+test "a preferred sensor ranks first until that's replaced or ended" {
+  var rig = three_gyros()
+  expect rig.order(:prefer("c")) == [:switch("a", "c")] and rig.order(:prefer("c")) == []
+  expect rig.report("a", 0) == [] and rig.report("c", 0) == [:reading("c", 0, :agreed)]
+  expect rig.order(:prefer("b")) == [:switch("c", "b")]
+  expect rig.order(:prefer(none)) == [:switch("b", "a")] and rig.order(:prefer(none)) == []
+}
+
+test "a preference doesn't switch displays to an outvoted sensor, or forward its readings" {
+  var rig = three_gyros()
+  _ = rig.report("c", 20)
+  expect rig.order(:prefer("c")) == []
+  expect rig.report("c", 0)
+    == [:status("c", :trusted, :agreed), :switch("a", "c"), :reading("c", 0, :agreed)]
+  expect rig.report("c", 20) == [:status("c", :trusted, :outvoted)]
+}
+
+test "a preference waits while its sensor is excluded, and for the probation after that" {
+  var rig = three_gyros()
+  _ = rig.order(:exclude("c"))
+  expect rig.order(:prefer("c")) == []
+  _ = rig.order(:restore("c"))
+  rig.run(900ms, [("a", 0), ("b", 0), ("c", 0)])
+  expect rig.panel.source == "a"
+  rig.run(100ms, [("a", 0), ("b", 0), ("c", 0)])
+  expect rig.panel.source == "c"
+}
+
+test "a preference outlasts its sensor's being forgotten" {
+  var rig = three_gyros()
+  _ = rig.order(:prefer("c"))
+  rig.run(1s, [("a", 0), ("b", 0)])
+  for number in 0..max_sensors - 2 { _ = rig.report("d{number}", 0) }
+
+  expect rig.order(:prefer("c")) fails UnknownSensor {}
+  rig.run(1s, [("a", 0), ("b", 0)])
+  rig.run(1100ms, [("a", 0), ("b", 0), ("c", 0)])
+  expect rig.panel.source == "c"
 }

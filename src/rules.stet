@@ -43,29 +43,41 @@ pub spec fn is_acceptable(
   is_in_range and not is_repeat and has_room
 }
 
+// A preferred sensor is ahead of 1, the best rank that a sensor can report.
+spec fn due_rank(sensor: Sensor, preferred: Name?) -> Int {
+  if preferred == sensor.name { 0 } else { sensor.rank }
+}
+
 // The source is trusted, and no trusted sensor is passed over for a worse rank, or for no source at
 // all, unless it's outvoted.
-pub spec fn is_best(source: Name?, sensors: [Sensor]) -> Bool {
+pub spec fn is_best(source: Name?, sensors: [Sensor], preferred: Name?) -> Bool {
   if source is none {
     return every other in sensors { other.standing is not :trusted or other.verdict is :outvoted }
   }
 
   any sensor in sensors {
     source == sensor.name and sensor.standing is :trusted and every other in sensors {
-      other.standing is not :trusted or other.verdict is :outvoted or sensor.rank <= other.rank
+      other.standing is not :trusted
+        or other.verdict is :outvoted
+        or due_rank(sensor, preferred) <= due_rank(other, preferred)
     }
   }
 }
 
 // Displays are never switched to an outvoted sensor, and only leave a trusted one for a better
 // rank.
-pub spec fn is_due_switch(previous: Name?, next: Name?, sensors: [Sensor]) -> Bool {
+pub spec fn is_due_switch(
+  previous: Name?,
+  next: Name?,
+  sensors: [Sensor],
+  preferred: Name?,
+) -> Bool {
   previous == next
     or (every sensor in sensors {
       (next != sensor.name or sensor.verdict is not :outvoted)
-        and (previous != sensor.name
-          or sensor.standing is not :trusted
-          or any better in sensors { next == better.name and better.rank < sensor.rank })
+        and (previous != sensor.name or sensor.standing is not :trusted or any better in sensors {
+          next == better.name and due_rank(better, preferred) < due_rank(sensor, preferred)
+        })
     })
 }
 
@@ -408,7 +420,10 @@ pub spec fn has_due_probations(
 
 pub spec fn is_for_known_sensor(order: Order, sensors: [Sensor]) -> Bool {
   match order {
-    :exclude(name) | :restore(name) => any sensor in sensors { sensor.name == name }
+    :exclude(name) | :restore(name) | :prefer(some(name)) => any sensor in sensors {
+      sensor.name == name
+    }
+    :prefer(none) => true
   }
 }
 
