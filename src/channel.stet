@@ -5,6 +5,7 @@ import tasks
 import ./event { Event, batches_join, is_announced, source_shown, status_shown, statuses_join }
 import ./measurement { Measurement }
 import ./name { Name }
+import ./orders { Orders }
 import ./panel { Panel, Refusal, status_of }
 import ./report { Report }
 import ./rules { announced_status, has_no_news, tells_every_change }
@@ -29,8 +30,12 @@ pub type Channel { pub readonly panel: Panel, pub readonly stream: Stream }
 // Lines for a subscriber, and the position in the stream that they bring it to.
 pub data Update { lines: Text, position: Int }
 
-pub fn Channel.new(measurement: Measurement) -> Channel {
-  Channel { panel: Panel(measurement), stream: Stream(measurement.name, measurement.backlog) }
+// The stream begins with a line for each sensor that `orders` excludes.
+pub fn Channel.new(measurement: Measurement, orders: Orders = Orders {}) -> Channel {
+  var panel = Panel(measurement, orders), stream = Stream(measurement.name, measurement.backlog)
+  for event in panel.review(MonotonicTime.distant_past()) { stream.add(event) }
+
+  Channel { panel, stream }
 }
 
 pub fn Channel.visit_tables(edit self, edit visitor: Visitor) { @stream.visit_tables(edit visitor) }

@@ -1,7 +1,15 @@
 // What the operator can tell the broker to do with a measurement's sensors.
+import json { Json }
+import ./name { Name }
+import ./panel { max_sensors }
 
 // A sensor is named by the operator's own word, which may be no sensor's name.
 pub type Order = exclude(sensor: Text) | restore(sensor: Text) | prefer(sensor: Text?)
+
+// What a measurement's orders leave in force, which outlasts a restart.
+pub data Orders is Json { excluded: Excluded = Set(), preferred: Name? = none }
+
+type Excluded = Set<Name> where it.size <= max_sensors
 
 pub data UnknownSensor {}
 

@@ -5,7 +5,7 @@ import ./event {
 }
 import ./measurement { Measurement }
 import ./name { Name }
-import ./orders { Order, UnknownSensor }
+import ./orders { Order, Orders, UnknownSensor }
 import ./report { Report }
 import ./rules {
   Review, announced_status, faultless_values, has_due_freezes, has_due_probations, has_due_strays,
@@ -23,11 +23,11 @@ pub const max_sensors = 32
 
 pub type Panel {
   pub readonly measurement: Measurement,
-  pub readonly sensors: List<Sensor> = [],  // in the order that they were first heard
+  pub readonly sensors: List<Sensor> = [],  // in the order that they became known
   pub readonly source: Name? = none,
   pub readonly preferred: Name? = none,  // it needn't be among the sensors
   is_withholding: Bool = false,  // whether the source's latest reading was outvoted, and is unsent
-  first_heard_at: MonotonicTime? = none,
+  first_heard_at: MonotonicTime? = none,  // of a sensor that wasn't excluded
   reviewed_at: MonotonicTime = MonotonicTime.distant_past(),
   reviews: ProofOnly<List<Review>> = proof_only([]),  // every one so far
 }
@@ -36,7 +36,7 @@ pub type Panel {
     every j, b in @sensors { i == j or a.name != b.name }
   }
 
-  claim @sensors.size <= max_sensors and @sensors.is_empty() == (@first_heard_at is none)
+  claim @sensors.size <= max_sensors
 
   // All were judged together, and any that's stray was set aside.
   claim every sensor in @sensors {
@@ -63,7 +63,27 @@ pub table Refusal  | reason: Literal {
   too_many_sensors | "the measurement has too many sensors that are reporting"
 }
 
-pub fn Panel.new(measurement: Measurement) -> Panel { Panel { measurement } }
+// The excluded sensors are announced by the first review.
+pub fn Panel.new(measurement: Measurement, orders: Orders = Orders {}) -> Panel {
+  claim result.preferred == orders.preferred and result.source is none
+  claim result.first_heard_at is none
+  claim every name: Name {
+    is_excluded(result.sensors, name) == orders.excluded.has(name)
+  }
+
+  claim every sensor in result.sensors { sensor.is_excluded and sensor.announced is none }
+
+  sensors = orders.excluded.keys().map(name => Sensor.excluded_from_start(name))
+  Panel { measurement, sensors, preferred: orders.preferred }
+}
+
+pub fn Panel.orders(self) -> Orders {
+  claim result.preferred == @preferred
+  claim every name: Name { result.excluded.has(name) == is_excluded(@sensors, name) }
+
+  names = @sensors.filter(sensor => sensor.is_excluded).map(sensor => sensor.name)
+  Orders { excluded: Set.of(names), preferred: @preferred }
+}
 
 // Takes a sensor's report, and returns what subscribers have to be told.
 pub fn Panel.receive(edit self, report: Report, now: MonotonicTime) -> List<Event> fails Refusal {
@@ -114,7 +134,15 @@ pub fn Panel.receive(edit self, report: Report, now: MonotonicTime) -> List<Even
   }
 
   // A newcomer is trusted at once only within a probation of the first report, and if there's room.
-  claim if succeeds { @first_heard_at == (old @first_heard_at else now) }
+  // An excluded sensor's report doesn't count as the first, or it could cost another its trust.
+  claim if succeeds {
+    if is_excluded(@sensors, report.sensor) {
+      @first_heard_at == old @first_heard_at
+    } else {
+      @first_heard_at == (old @first_heard_at else now)
+    }
+  }
+
   claim if succeeds and not has_sensor(old @sensors, report.sensor) and report.interval > 0s {
     is_early = now - (old @first_heard_at else now) < Duration.from_ms(@measurement.probation_ms)
     every sensor in @sensors {
@@ -384,7 +412,12 @@ fn Panel.record(edit self, report: Report, now: MonotonicTime) -> Name? {
     }
   }
 
-  claim @first_heard_at == (old @first_heard_at else now)
+  claim if is_excluded(old @sensors, report.sensor) {
+    @first_heard_at == old @first_heard_at
+  } else {
+    @first_heard_at == (old @first_heard_at else now)
+  }
+
   claim if not has_sensor(old @sensors, report.sensor) {
     is_early = now - (old @first_heard_at else now) < Duration.from_ms(@measurement.probation_ms)
     @sensors.last() == Sensor(report, now, is_trusted: is_early and old @sensors.size < max_sensors)
@@ -393,6 +426,7 @@ fn Panel.record(edit self, report: Report, now: MonotonicTime) -> Name? {
   edit sensor =
     @sensors.first_where(sensor => sensor.name == report.sensor) else return @admit(report, now)
   sensor.hear(@measurement, report, now)
+  if not sensor.is_excluded { @first_heard_at = @first_heard_at else now }
   none
 }
 
@@ -636,7 +670,10 @@ fn choose_source(sensors: [Sensor], current: Name?, preferred: Name?) -> Name? {
     sensor.standing is :trusted and (sensor.verdict is not :outvoted or current == sensor.name)
   })
 
-  best =
-    try candidates.min_by(sensor => (preferred != sensor.name, sensor.rank, current != sensor.name))
+  best = try candidates.min_by(sensor => {
+    first_heard_at = sensor.first_heard_at else MonotonicTime.distant_future()
+    (preferred != sensor.name, sensor.rank, current != sensor.name, first_heard_at)
+  })
+
   best.name
 }

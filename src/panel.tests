@@ -630,3 +630,45 @@ test "a preference outlasts its sensor's being forgotten" {
   rig.run(1100ms, [("a", 0), ("b", 0), ("c", 0)])
   expect rig.panel.source == "c"
 }
+
+// A panel that starts with a excluded.
+fn restarted() -> Rig {
+  var rig = Rig { panel: Panel(heading, Orders { excluded: Set.of(["a"]) }) }
+  expect rig.wait(0s) == [:status("a", :excluded, :unchecked)]
+  rig
+}
+
+test "a sensor that's restored before it's heard is silent, and then serves a probation" {
+  var rig = restarted()
+  expect rig.order(:restore("a")) == [:status("a", :silent, :unchecked)]
+  expect rig.report("a", 10) == [:status("a", :probation, :unchecked)]
+  expect rig.report("b", 10).last() == :reading("b", 10, :agreed)
+}
+
+test "an excluded sensor's early reports don't cost the first good one a probation" {
+  var rig = restarted()
+  rig.run(5s, [("a", 50)])
+  expect rig.report("b", 10).last() == :reading("b", 10, :unchecked)
+}
+
+test "between equal ranks, a sensor that was known first still loses to one that was heard first" {
+  var rig = restarted()
+  _ = rig.order(:restore("a"))
+  for _ in 0..13 {
+    for name in ["c", "b", "a"] {
+      rig.now += 30ms
+      _ = rig.send(Report { ..rig.next_report(name, 10), rank: 1 })
+    }
+  }
+
+  expect rig.standings() == [:trusted, :trusted, :trusted]
+  expect rig.order(:exclude("c")).last() == :switch("c", "b")
+}
+
+test "a panel's orders are those that it started with, as later ones have changed them" {
+  var rig = restarted()
+  rig.run(100ms, [("b", 10), ("c", 10)])
+  for order in [Order.exclude("b"), :prefer("c"), :restore("a")] { _ = rig.order(order) }
+
+  expect rig.panel.orders() == Orders { excluded: Set.of(["b"]), preferred: "c" }
+}

@@ -15,6 +15,10 @@ pub type Status = (Standing, Verdict)
 
 pub type Sensor {
   pub readonly name: Name,
+
+  // This is none for a sensor that's known only from a saved exclusion. Until it's heard, it's
+  // silent, and the fields that come from a report mean nothing.
+  pub readonly first_heard_at: MonotonicTime?,
   pub readonly rank: Rank,
   pub readonly value: Value,
   pub readonly standing: Standing,
@@ -49,6 +53,7 @@ pub fn Sensor.new(report: Report, now: MonotonicTime, is_trusted: Bool) -> Senso
 
   Sensor {
     name: report.sensor,
+    first_heard_at: now,
     rank: report.rank,
     value: report.value,
     standing: if is_trusted { :trusted } else { :probation },
@@ -62,8 +67,27 @@ pub fn Sensor.new(report: Report, now: MonotonicTime, is_trusted: Bool) -> Senso
   }
 }
 
+pub fn Sensor.excluded_from_start(name: Name) -> Sensor {
+  start = MonotonicTime.distant_past()
+  Sensor {
+    name,
+    first_heard_at: none,
+    rank: 1,
+    value: 0,
+    standing: :excluded,
+    verdict_since: start,
+    heard_at: start,
+    motion: Motion(0, start),
+    interval: 0s,
+    sequence: 0,
+    probation_began: start,
+    judged_at: start,
+    is_excluded: true,
+  }
+}
+
 pub fn Sensor.is_silent(self, now: MonotonicTime) -> Bool {
-  now - @heard_at > @interval * intervals_until_silent
+  @first_heard_at is none or now - @heard_at > @interval * intervals_until_silent
 }
 
 // Whether it's reporting, and in service.
@@ -88,6 +112,7 @@ pub fn Sensor.hear(edit self, measurement: Measurement, report: Report, now: Mon
   @motion.observe(measurement, report.value, now)
   @rank = report.rank
   @value = report.value
+  @first_heard_at = @first_heard_at else now
   @heard_at = now
   @interval = report.interval
   @sequence = report.sequence
@@ -126,7 +151,9 @@ pub spec fn Sensor.has_clean_slate(self, now: MonotonicTime) -> Bool {
   not @can_be_restored() and @motion.is_restarted(now, @is_overdue(now)) and @doubt == 0s
 }
 
-pub spec fn Sensor.is_overdue(self, now: MonotonicTime) -> Bool { now - @heard_at > @interval * 3 }
+pub spec fn Sensor.is_overdue(self, now: MonotonicTime) -> Bool {
+  @first_heard_at is none or now - @heard_at > @interval * 3
+}
 
 pub spec fn Sensor.is_live(self, now: MonotonicTime) -> Bool {
   not @is_overdue(now) and not @is_frozen and not @is_excluded
@@ -134,7 +161,8 @@ pub spec fn Sensor.is_live(self, now: MonotonicTime) -> Bool {
 
 pub spec fn Sensor.has_heard(self, report: Report, now: MonotonicTime) -> Bool {
   (@name, @rank, @interval, @sequence, @value, @heard_at)
-    == (report.sensor, report.rank, report.interval, report.sequence, report.value, now)
+      == (report.sensor, report.rank, report.interval, report.sequence, report.value, now)
+    and @first_heard_at is not none
 }
 
 // Whether this is `before` with its latest value added. Only a new value ends a freeze.
@@ -153,7 +181,8 @@ pub spec fn Sensor.follows(
 
 pub spec fn Sensor.has_same_report(self, other: Sensor) -> Bool {
   (@name, @rank, @interval, @sequence, @value, @heard_at)
-    == (other.name, other.rank, other.interval, other.sequence, other.value, other.heard_at)
+      == (other.name, other.rank, other.interval, other.sequence, other.value, other.heard_at)
+    and @first_heard_at == other.first_heard_at
 }
 
 // Whether they're alike in all that reports and orders set, apart from faults.
