@@ -1,0 +1,93 @@
+// What the tests of the whole server share.
+import net
+import tasks
+import server/scenarios { write_bytes }
+
+pub const vessel: [u8] = embed "../demo/vessel.json"
+
+pub const addresses = "--sensors 127.0.0.1:8091 --subscribers 127.0.0.1:8090"
+
+pub fn publish(datagram: Str) { _ = write_bytes("sensors", datagram, 1ms) }
+
+// Sends text on a display's connection, and returns the lines that arrive, apart from heartbeats.
+pub fn send(display: Str, text: Str) -> List<Text> { lines_of(write_bytes(display, text, 100ms)) }
+
+pub fn lines_of(reply: scenarios.Reply) -> List<Text> {
+  text = reply.bytes().utf8_lossy()
+  text.lines().filter(line => line != "heartbeat").map(line => "{line}")
+}
+
+pub fn receive(display: Str) -> List<Text> { send(display, "") }
+
+pub type Topic = heading | depth
+
+// The sensors a, b, c and d have the ranks 1 to 4, and report in that order every 100 ms from time
+// 0, while a display watches. It has sockets of its own, since a scene's steps take too long.
+pub data Trial { topic: Topic, sensors: net.Socket, display: net.Conn, round: Int = 0 }
+
+// The display's lines without their measurement and position. Each change begins with its time.
+pub data Span { changes: List<Text> = [], readings: List<Text> = [] }
+
+pub fn Trial.new(topic: Topic) -> Trial {
+  :ok(sensors) = Udp.connect("127.0.0.1", 8091) else panic("there's no socket")
+  display = subscribe(topic)
+  _ = lines_during(100ms, display)
+  Trial { topic, sensors, display }
+}
+
+fn subscribe(topic: Topic) -> net.Conn {
+  display = net.connect("127.0.0.1", 8090)
+  display.add("subscribe {topic.name}\n")
+  display
+}
+
+// Each line that arrives, apart from heartbeats, as its first word and what follows its position.
+pub fn lines_during(time: Duration, display: net.Conn) -> List<(Text, Text)> {
+  var text = ""
+  tasks.limit_waits(time, () => {
+    while display.next() is some(bytes) { text.add(bytes.utf8_lossy()) }
+  }) catch e {
+    expect e.cause is :timed_out
+  }
+
+  text.lines().filter(line => line != "heartbeat").map(line => {
+    words = line.words().list()
+    ("{words[0]}", words[3..].join(" "))
+  })
+}
+
+// `values` gives each sensor's value for a round's number, or none if it says nothing.
+pub fn Trial.play_until(edit self, end: Duration, values: fn(Int) -> List<F64?>) -> Span {
+  var span = Span {}
+  while @round < end / 100ms {
+    for index, value in values(@round) {
+      number = value else continue
+      report = "{@topic.name} {"abcd"[index..index + 1]} {index + 1} 100 {@round} {number}"
+      expect Udp.write(@sensors, report) is :sent
+    }
+
+    for (kind, rest) in lines_during(100ms, @display) {
+      if kind == "reading" {
+        span.readings.push(rest)
+      } else {
+        span.changes.push("{@round / 10}.{@round % 10} {kind} {rest}")
+      }
+    }
+
+    @round += 1
+  }
+
+  span
+}
+
+// The source and the sensors, as a display that joins now is told of them.
+pub fn Trial.summary(self) -> List<Text> {
+  lines_during(100ms, subscribe(@topic)).map(line => line.1)
+}
+
+pub fn leaping(round: Int) -> F64 {
+  if round % 2 == 0 { 140 } else { 120 }
+}
+
+// A turn from 350° that gains 0.1° in each round.
+pub fn turning(round: Int) -> F64 { F64((3500 + round) % 3600) / 10 }
