@@ -31,7 +31,7 @@ pub type Channel { pub readonly panel: Panel, pub readonly stream: Stream }
 pub data Update { lines: Text, position: Int }
 
 // The stream begins with a line for each sensor that `orders` excludes.
-pub fn Channel.new(measurement: Measurement, orders: Orders = Orders {}) -> Channel {
+pub fn Channel.new(measurement: Measurement, orders: Orders) -> Channel {
   var panel = Panel(measurement, orders), stream = Stream(measurement.name, measurement.backlog)
   for event in panel.review(MonotonicTime.distant_past()) { stream.add(event) }
 

@@ -1,8 +1,11 @@
-// The state that publishers and subscribers share.
+// The state that publishers, subscribers and operators share.
 import shared_state { SharedState, Table, Tx, Visitor }
 import ./channel { Channel, Update, news }
 import ./measurement { Measurement }
+import ./orders { Orders }
+import ./orders_file { Book }
 import ./report { Report }
+import ./showing
 import ./stream { TooFarBehind }
 
 pub shared port Shared = SharedState<State>
@@ -27,9 +30,11 @@ fn State.visit_tables(edit self, edit visitor: Visitor) {
   @channels.visit_with_rows(edit visitor, Channel.visit_tables)
 }
 
-pub fn new(measurements: [Measurement]) -> SharedState<State> {
+pub fn new(measurements: [Measurement], book: Book) -> SharedState<State> {
   var state = State {}
-  for each in measurements { state.channels.put(each.name, Channel(each)) }
+  for each in measurements {
+    state.channels.put(each.name, Channel(each, book.orders.get(each.name) else Orders {}))
+  }
 
   shared_state.new(state, State.visit_tables)
 }
@@ -56,6 +61,11 @@ pub fn State.summary(self, name: Str) -> Update? {
   }
 
   (try @channels.get(name)).summary()
+}
+
+pub fn State.show(self, name: Str, now: MonotonicTime) -> Text fails UnknownMeasurement {
+  channel = @channels.get(name) else fail UnknownMeasurement {}
+  showing.lines(channel.panel, now)
 }
 
 pub fn State.position(self, name: Str) -> Int { @channels.at(name).stream.position }

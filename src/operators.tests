@@ -1,0 +1,138 @@
+// These tests run the real main, with a control port, on a simulated network, disk and clock.
+import server/scenarios {
+  checkpoint, connect_to, read_file, run_command, send_sigterm, wait, write_bytes,
+}
+import ./main
+import ./scenes { addresses, publish, send, vessel }
+
+with scenarios
+
+const orders_file = "state/orders.json"
+const control = "--control 127.0.0.1:8092 --orders {orders_file}"
+
+fn with_control(orders: Str? = none, scenario: fn()) {
+  scenarios.run(
+    main.main,
+    settings: "--config vessel.json {addresses} {control}".words().list(),
+    files: [
+      ("vessel.json", vessel),
+      (if orders is none { "state/other" } else { orders_file }, (orders else "").bytes),
+    ],
+    () => {
+      scenarios.udp_connect_to("sensors", 8091)
+      connect_to("operator", 8092)
+      scenario()
+    },
+  )
+}
+
+fn command(line: Str) -> List<Text> { send("operator", "{line}\n") }
+
+// The reply to `show`, without the ages.
+fn show(measurement: Str) -> List<Text> {
+  command("show {measurement}").map(line => {
+    if line.starts_with("latest ") { "{line.cut_last(' ').0}" } else { "{line}" }
+  })
+}
+
+test "show lists the sensors by the bytes of their names, with their latest accepted reports" {
+  with_control(() => {
+    expect command("show heading") == ["showing heading - - 0"]
+    expect command("show speed") == ["error unknown-measurement"]
+    publish("heading b 2 9000 1 10.50")
+    publish("heading a9 3 9000 1 11")
+    publish("heading a10 4 9000 1 50")
+    publish("heading Z 5 10 1 0.000001")
+    publish("heading b 7 9000 1 12")
+    wait(100ms)
+    expect show("heading") == [
+      "showing heading b - 4",
+      "latest Z silent unchecked 5 0.000001",
+      "latest a10 trusted outvoted 4 50",
+      "latest a9 trusted agreed 3 11",
+      "latest b trusted agreed 2 10.5",
+    ]
+  })
+}
+
+test "a saved exclusion is known from the start, to show and to displays" {
+  with_control(`{"orders": {"depth": {"excluded": ["a"], "preferred": "c"}}}`, () => {
+    expect command("show depth") == ["showing depth - c 1", "latest a excluded unchecked - - -"]
+    expect send("bridge", "subscribe depth\n")
+      == ["following depth 1 -", "sensor depth 1 a excluded unchecked"]
+  })
+}
+
+test "an operator's line that isn't a command closes the connection" {
+  line = each("", "show", "show depth a", "subscribe depth", "POST / HTTP/1.1", "x".repeat(300))
+  with_control(() => {
+    reply = write_bytes("operator", "{line}\nshow depth\n", 1s)
+    expect reply.bytes() == "error bad-command\n" and reply.is_closed()
+  })
+}
+
+test "an idle operator stays connected, and doesn't hold up a shutdown" {
+  with_control(() => {
+    _ = command("show depth")
+    wait(2m)
+    expect command("show depth") == ["showing depth - - 0"]
+    since = checkpoint()
+    send_sigterm()
+    expect since.exit_codes() == [0] and checkpoint().at - since.at < 1000
+  })
+}
+
+test "--control and --orders only go together, and the orders need a folder" {
+  options = each(
+    "--control 127.0.0.1:8092",
+    "--orders orders.json",
+    "--control 127.0.0.1:8092 --orders missing/orders.json",
+    "--control 127.0.0.1:8092 --orders missing/",
+    "--control 127.0.0.1:8092 --orders vessel.json/orders.json",
+    "--control 127.0.0.1:8092 --orders state",
+  )
+  scenarios.run(
+    main.main,
+    autostart: false,
+    files: [("vessel.json", vessel), ("state/other", "")],
+    () => {
+      broker = run_command("--config vessel.json {addresses} {options}")
+      expect broker.exit_code == 2 and broker.stdout == "" and broker.stderr.contains("--orders")
+    },
+  )
+}
+
+test "an orders file that can't be understood stops the broker, and is left alone" {
+  crowd = List.filled_by(33, number => "\"s{number}\"").join(", ")
+  orders = each(
+    "not orders",
+    "",
+    `{}`,
+    `{"orders": {"depth": {"exclude": ["a"]}}}`,
+    `{"orders": {"depth": {"excluded": ["-"]}}}`,
+    `{"orders": {"depth": {"excluded": ["a"]}, "depth": {}}}`,
+    "\{\"orders\": \{\"depth\": \{\"excluded\": [{crowd}]}}}",
+  )
+  scenarios.run(
+    main.main,
+    autostart: false,
+    files: [("vessel.json", vessel), (orders_file, orders)],
+    () => {
+      broker = run_command("--config vessel.json {addresses} {control}")
+      expect broker.exit_code == 2 and broker.stdout == "" and broker.stderr.contains("--orders")
+      expect read_file(orders_file) == orders
+    },
+  )
+}
+
+test "a broker that can't open its control port, or another beside it, exits with 1" {
+  (subscribers, operators) = each((8094, 8092), (8090, 8094))
+  with_control(() => {
+    second = run_command(
+      "--config vessel.json --sensors 127.0.0.1:8093 --subscribers 127.0.0.1:{subscribers} "
+        + "--control 127.0.0.1:{operators} --orders {orders_file}"
+    )
+    expect second.exit_code == 1 and second.stdout == ""
+    expect second.stderr.contains("the address is already in use")
+  })
+}
