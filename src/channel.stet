@@ -5,7 +5,7 @@ import tasks
 import ./event { Event, batches_join, is_announced, source_shown, status_shown, statuses_join }
 import ./measurement { Measurement }
 import ./name { Name }
-import ./orders { Orders }
+import ./orders { Order, Orders, UnknownSensor }
 import ./panel { Panel, Refusal, status_of }
 import ./report { Report }
 import ./rules { announced_status, has_no_news, tells_every_change }
@@ -46,6 +46,16 @@ pub fn Channel.receive(edit self, edit tx: Tx, report: Report, now: MonotonicTim
   }
 
   events = @panel.receive(report, now)
+  proof histories_join(@stream.events, old @panel.sensors, events, @panel.sensors)
+  publish(edit @stream, edit tx, events)
+}
+
+pub fn Channel.obey(edit self, edit tx: Tx, order: Order, now: MonotonicTime) fails UnknownSensor {
+  claim if succeeds {
+    any Panel.obey(_, _, _) returned events { @stream.events == old @stream.events + events }
+  }
+
+  events = @panel.obey(order, now)
   proof histories_join(@stream.events, old @panel.sensors, events, @panel.sensors)
   publish(edit @stream, edit tx, events)
 }

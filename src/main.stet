@@ -8,6 +8,7 @@ import net
 import serving
 import tasks
 import server/listener
+import ./desk { Desk }
 import ./measurement
 import ./operators
 import ./orders_file { Book }
@@ -35,9 +36,13 @@ fn main() {
   _serving = serving.begin()
   socket = net.listen_udp(options.sensors.host, options.sensors.port)
   with Shared = state.new(measurements, book) {
-    if options.control is some(address) {
+    if options.control is some(address) and options.orders is some(file) {
+      desk = Desk { file: file.path(), at_start: book }
       control = net.listen(address.host, address.port)
-      _ = tasks.all(() => forward(socket, options.subscribers), () => operators.serve(control))
+      _ = tasks.all(
+        () => forward(socket, options.subscribers),
+        () => operators.serve(control, desk),
+      )
     } else {
       forward(socket, options.subscribers)
     }

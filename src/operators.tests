@@ -1,9 +1,10 @@
 // These tests run the real main, with a control port, on a simulated network, disk and clock.
 import server/scenarios {
-  checkpoint, connect_to, read_file, run_command, send_sigterm, wait, write_bytes,
+  checkpoint, close, connect_to, kill, read_file, run_command, send_sigterm, set_disk_fault, start,
+  wait, write_bytes, write_file,
 }
 import ./main
-import ./scenes { addresses, publish, send, vessel }
+import ./scenes { addresses, lines_of, publish, receive, send, vessel }
 
 with scenarios
 
@@ -64,7 +65,17 @@ test "a saved exclusion is known from the start, to show and to displays" {
 }
 
 test "an operator's line that isn't a command closes the connection" {
-  line = each("", "show", "show depth a", "subscribe depth", "POST / HTTP/1.1", "x".repeat(300))
+  line = each(
+    "",
+    "show",
+    "show depth a",
+    "exclude depth",
+    "restore depth a b",
+    "prefer depth",
+    "subscribe depth",
+    "POST / HTTP/1.1",
+    "x".repeat(300),
+  )
   with_control(() => {
     reply = write_bytes("operator", "{line}\nshow depth\n", 1s)
     expect reply.bytes() == "error bad-command\n" and reply.is_closed()
@@ -134,5 +145,88 @@ test "a broker that can't open its control port, or another beside it, exits wit
     )
     expect second.exit_code == 1 and second.stdout == ""
     expect second.stderr.contains("the address is already in use")
+  })
+}
+
+// The sensors promise a long interval, and report once.
+fn report_once(measurement: Str, sensors: [Str]) {
+  for index, sensor in sensors { publish("{measurement} {sensor} {index + 1} 60000 1 100") }
+}
+
+fn restart() {
+  kill()
+  start([])
+  close("operator")
+  connect_to("operator", 8092)
+}
+
+test "orders outlast a kill, and the source is then never the excluded sensor" {
+  with_control(() => {
+    report_once("depth", ["a", "b", "c"])
+    expect command("exclude depth a\nprefer depth c") == ["ok", "ok"]
+    restart()
+    expect command("show depth") == ["showing depth - c 1", "latest a excluded unchecked - - -"]
+    expect send("bridge", "subscribe depth\n")
+      == ["following depth 1 -", "sensor depth 1 a excluded unchecked"]
+    report_once("depth", ["a", "b", "c"])
+    expect receive("bridge").filter(line => line.starts_with("switch "))
+      == ["switch depth 3 - b", "switch depth 7 b c"]
+    expect show("depth")[1] == "latest a excluded unchecked 1 100"
+  })
+}
+
+test "a sensor that's restored after a restart, before it's heard, is silent and then on probation" {
+  with_control(() => {
+    report_once("depth", ["a", "b", "c"])
+    expect command("exclude depth a\nprefer depth c") == ["ok", "ok"]
+    restart()
+    expect command("restore depth a\nshow depth")
+      == ["ok", "showing depth - c 1", "latest a silent unchecked - - -"]
+    report_once("depth", ["a", "b", "c"])
+    expect show("depth") == [
+      "showing depth c c 3",
+      "latest a probation agreed 1 100",
+      "latest b trusted agreed 2 100",
+      "latest c trusted agreed 3 100",
+    ]
+
+    expect command("prefer depth -") == ["ok"]
+    restart()
+    expect command("show depth") == ["showing depth - - 0"]
+  })
+}
+
+test "failures get their replies in turn, and change nothing" {
+  with_control(() => {
+    report_once("depth", ["a"])
+    _ = send("bridge", "subscribe depth\n")
+    expect command("show speed\nexclude speed a\nprefer speed -")
+      == List.filled(3, "error unknown-measurement")
+    expect command(
+      "exclude depth z\nrestore depth z\nprefer depth z\nexclude heading a\nexclude depth -"
+    ) == List.filled(5, "error unknown-sensor")
+    expect command("show heading") == ["showing heading - - 0"]
+
+    set_disk_fault(:full)
+    expect command("exclude depth a\nprefer depth a") == List.filled(2, "error not-saved")
+    expect show("depth") == ["showing depth a - 1", "latest a trusted unchecked 1 100"]
+    expect receive("bridge") == [] and read_file(orders_file) is none
+
+    reply = write_bytes("bridge", "exclude depth a\n", 1s)
+    expect lines_of(reply) == ["error bad-command"] and reply.is_closed()
+  })
+}
+
+test "orders for a measurement that the config doesn't list are kept until it does again" {
+  with_control(() => {
+    report_once("tension", ["a", "b"])
+    expect command("exclude tension a\nprefer tension b") == ["ok", "ok"]
+    write_file("vessel.json", vessel.replace("tension", "speed"))
+    restart()
+    report_once("depth", ["a"])
+    expect command("restore tension a\nexclude depth a") == ["error unknown-measurement", "ok"]
+    write_file("vessel.json", vessel)
+    restart()
+    expect command("show tension") == ["showing tension - b 1", "latest a excluded unchecked - - -"]
   })
 }

@@ -2,7 +2,7 @@
 import shared_state { SharedState, Table, Tx, Visitor }
 import ./channel { Channel, Update, news }
 import ./measurement { Measurement }
-import ./orders { Orders }
+import ./orders { Order }
 import ./orders_file { Book }
 import ./report { Report }
 import ./showing
@@ -33,7 +33,7 @@ fn State.visit_tables(edit self, edit visitor: Visitor) {
 pub fn new(measurements: [Measurement], book: Book) -> SharedState<State> {
   var state = State {}
   for each in measurements {
-    state.channels.put(each.name, Channel(each, book.orders.get(each.name) else Orders {}))
+    state.channels.put(each.name, Channel(each, book.of(each.name)))
   }
 
   shared_state.new(state, State.visit_tables)
@@ -42,6 +42,30 @@ pub fn new(measurements: [Measurement], book: Book) -> SharedState<State> {
 pub fn State.receive(edit self, edit tx: Tx, report: Report, now: MonotonicTime) {
   edit channel = @channels.get_to_edit(report.measurement) else fail UnknownMeasurement {}
   channel.receive(edit tx, report, now)
+}
+
+pub fn State.obey(edit self, edit tx: Tx, name: Str, order: Order, now: MonotonicTime) {
+  edit channel = @channels.get_to_edit(name) else fail UnknownMeasurement {}
+  channel.obey(edit tx, order, now)
+}
+
+// Returns the orders that are in force, and those that will be after this one. Measurements that
+// the config doesn't list keep those in `at_start`.
+pub fn State.books_around(
+  self,
+  at_start: Book,
+  name: Str,
+  order: Order,
+  now: MonotonicTime,
+) -> (Book, Book) {
+  var trial = copy (@channels.get(name) else fail UnknownMeasurement {}).panel
+  _ = trial.obey(order, now)
+
+  var before = copy at_start
+  @channels.each((_, channel) => before.set(channel.panel.measurement.name, channel.panel.orders()))
+  var after = copy before
+  after.set(trial.measurement.name, trial.orders())
+  (before, after)
 }
 
 pub fn State.review(edit self, edit tx: Tx, now: MonotonicTime) {

@@ -1,0 +1,49 @@
+// Carries out the operators' orders one at a time, and saves each before it takes effect.
+import semaphore { Semaphore }
+import shared_state
+import ./orders { Order }
+import ./orders_file { Book }
+import ./state { Shared, State }
+
+// It's held from working out what to save until the order has taken effect, so that the file and
+// the panels get the orders in the same sequence.
+pub shared port Turn = Semaphore
+
+// `at_start` is kept for the measurements that the config doesn't list.
+pub data Desk { file: Path, at_start: Book }
+
+pub data NotSaved {}
+
+pub fn Desk.carry_out(self, measurement: Str, order: Order) {
+  // A shutdown mustn't stop it between the file and the panel.
+  semaphore.with_permit(Turn, () => as_cleanup(() => @save_and_obey(measurement, order)))
+}
+
+fn Desk.save_and_obey(self, measurement: Str, order: Order) {
+  (before, after) = shared_state.read(
+    Shared,
+    state => state.books_around(@at_start, measurement, order, Clock.monotonic()),
+  )
+
+  // The operator can end a freeze, or being stray, even while the disk is broken.
+  if order is :restore(_) and after == before { return obey(measurement, order) }
+
+  orders_file.save(@file, after) catch e {
+    Log.line("couldn't save an order: {e}")
+    orders_file.put_back(@file, before)
+    fail NotSaved {}
+  }
+
+  // Its sensor may have been forgotten during the save.
+  obey(measurement, order) catch e {
+    orders_file.put_back(@file, before)
+    fail e
+  }
+}
+
+fn obey(measurement: Str, order: Order) {
+  shared_state.change(
+    Shared,
+    (state, tx) => state.obey(edit tx, measurement, order, Clock.monotonic()),
+  )
+}
