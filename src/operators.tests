@@ -1,10 +1,13 @@
 // These tests run the real main, with a control port, on a simulated network, disk and clock.
+import net
 import server/scenarios {
   checkpoint, close, connect_to, kill, read_file, run_command, send_sigterm, set_disk_fault, start,
   wait, write_bytes, write_file,
 }
 import ./main
-import ./scenes { addresses, lines_of, publish, receive, send, vessel }
+import ./scenes {
+  Span, Trial, addresses, leaping, lines_of, publish, receive, send, turning, vessel,
+}
 
 with scenarios
 
@@ -228,5 +231,173 @@ test "orders for a measurement that the config doesn't list are kept until it do
     write_file("vessel.json", vessel)
     restart()
     expect command("show tension") == ["showing tension - b 1", "latest a excluded unchecked - - -"]
+  })
+}
+
+// Gives a command between two of a Trial's rounds, and returns the reply as soon as it comes.
+fn ask(line: Str) -> List<Text> {
+  operator = net.connect("127.0.0.1", 8092)
+  operator.add("{line}\n")
+  reply = operator.next() else panic("there's no reply")
+  reply.utf8_lossy().lines().map(each => "{each}")
+}
+
+test "a best sensor that drifts is excluded, watched and restored" {
+  with_control(() => {
+    var trial = Trial(:depth)
+    _ = trial.play_until(2s, _ => [100, 100])
+    _ = trial.play_until(3s, _ => [110, 100])
+    expect ask("show depth") == [
+      "showing depth a - 2",
+      "latest a trusted disputed 1 110 100",
+      "latest b trusted disputed 2 100 100",
+    ]
+
+    _ = trial.play_until(4s, _ => [110, 100])
+    expect ask("exclude depth a") == ["ok"]
+    expect trial.play_until(7s, round => [if round < 60 { 110 } else { 100 }, 100]) == Span {
+      changes: [
+        "4.0 sensor a excluded unchecked",
+        "4.0 sensor b trusted unchecked",
+        "4.0 switch a b",
+      ],
+      readings: List.filled(30, "b 100 unchecked"),
+    }
+
+    expect ask("show depth")[1] == "latest a excluded unchecked 1 100 100"
+    _ = trial.play_until(8s, _ => [100, 100])
+    expect ask("restore depth a") == ["ok"]
+    expect trial.play_until(19s, _ => [100, 100]).changes == [
+      "8.0 sensor a probation agreed",
+      "8.0 sensor b trusted agreed",
+      "18.0 sensor a trusted agreed",
+      "18.0 switch b a",
+    ]
+  })
+}
+
+test "a preference waits through a silence and a probation, and lasts until it's ended" {
+  with_control(() => {
+    var trial = Trial(:depth)
+    _ = trial.play_until(4s, round => [if round < 20 { 100 } else { 110 }, 100])
+    expect ask("prefer depth b") == ["ok"]
+    expect trial.play_until(6s, _ => [110, 100])
+      == Span { changes: ["4.0 switch a b"], readings: List.filled(20, "b 100 disputed") }
+    expect trial.play_until(7s, _ => [110, none]).changes
+      == ["6.2 sensor a trusted unchecked", "6.2 sensor b silent unchecked", "6.2 switch b a"]
+    expect ask("show depth")[0] == "showing depth a b 2"
+    expect trial.play_until(19s, _ => [100, 100]).changes == [
+      "7.0 sensor a trusted agreed",
+      "7.0 sensor b probation agreed",
+      "17.0 sensor b trusted agreed",
+      "17.0 switch a b",
+    ]
+
+    expect ask("prefer depth -") == ["ok"]
+    expect trial.play_until(20s, _ => [100, 100]).changes == ["19.0 switch b a"]
+  })
+}
+
+test "a stuck pair is excluded, and the stray gyro that was right is restored" {
+  with_control(() => {
+    var trial = Trial(:heading)
+    _ = trial.play_until(2s, round => List.filled(3, turning(round)))
+    expect trial
+      .play_until(8s, round => [352, 352, turning(round)]).changes
+      .has("6.1 sensor c stray outvoted")
+    expect ask("show heading") == [
+      "showing heading a - 3",
+      "latest a trusted disputed 1 352 100",
+      "latest b trusted disputed 2 352 100",
+      "latest c stray outvoted 3 357.9 100",
+    ]
+
+    expect ask("exclude heading a") == ["ok"]
+    expect trial.play_until(9s, round => [352, 352, turning(round)]) == Span {
+      changes: ["8.0 sensor a excluded unchecked", "8.0 sensor c stray disputed", "8.0 switch a b"],
+      readings: List.filled(10, "b 352 disputed"),
+    }
+
+    expect ask("exclude heading b") == ["ok"]
+    expect trial.play_until(10s, round => [352, 352, turning(round)]) == Span {
+      changes: [
+        "9.0 sensor b excluded unchecked",
+        "9.0 sensor c stray unchecked",
+        "9.0 switch b -",
+      ],
+    }
+
+    expect ask("restore heading c") == ["ok"]
+    expect trial.play_until(20.2s, round => [352, 352, turning(round)]) == Span {
+      changes: [
+        "10.0 sensor c probation unchecked",
+        "20.0 sensor c trusted unchecked",
+        "20.0 switch - c",
+      ],
+      readings: ["c 10 unchecked", "c 10.1 unchecked"],
+    }
+  })
+}
+
+test "preferring and restoring an outvoted sensor doesn't make it the source" {
+  with_control(() => {
+    var trial = Trial(:depth)
+    _ = trial.play_until(3s, round => [100, 100, if round < 20 { 100 } else { 130 }])
+    expect ask("prefer depth c") == ["ok"]
+
+    // That save has delayed the later rounds by some milliseconds, so 4 s falls in this one.
+    expect trial.play_until(5s, _ => [100, 100, 130]) == Span {
+      changes: ["3.9 sensor c stray outvoted"],
+      readings: List.filled(20, "a 100 agreed"),
+    }
+
+    expect ask("restore depth a") == ["ok"] and ask("restore depth c") == ["ok"]
+    expect trial.play_until(8s, _ => [100, 100, 130]) == Span {
+      changes: ["5.0 sensor c probation outvoted", "7.0 sensor c stray outvoted"],
+      readings: List.filled(30, "a 100 agreed"),
+    }
+  })
+}
+
+test "a wild sensor freezes nobody while it's excluded, and its movement then counts afresh" {
+  with_control(() => {
+    var trial = Trial(:depth)
+    _ = trial.play_until(3s, round => [100, if round < 20 { 100 } else { leaping(round) }])
+    expect ask("exclude depth b") == ["ok"]
+    expect trial.play_until(10s, round => [100, leaping(round)]).changes
+      == ["3.0 sensor a trusted unchecked", "3.0 sensor b excluded unchecked"]
+    expect ask("restore depth b") == ["ok"]
+    expect trial.play_until(16s, round => [100, leaping(round)]).changes == [
+      "10.0 sensor a trusted disputed",
+      "10.0 sensor b probation disputed",
+      "15.0 sensor a frozen disputed",
+      "15.0 switch a -",
+    ]
+  })
+}
+
+// The sensors a, and s1 to s31, of which only s1 is ever silent, 3 s from now.
+fn fill_panel() {
+  publish("depth a 1 100 1 100")
+  for number in 1..32 {
+    publish("depth s{number} 2 {if number == 1 { 1000 } else { 60_000 }} 1 100")
+  }
+}
+
+test "a quiet excluded sensor keeps its place, and a silent one makes room for a 33rd" {
+  with_control(() => {
+    fill_panel()
+    expect command("exclude depth a") == ["ok"]
+    _ = send("bridge", "subscribe depth\n")
+    wait(1s)
+    publish("depth late 2 60000 1 100")
+    expect receive("bridge") == []
+    wait(3s)
+    publish("depth late 2 60000 2 100")
+    expect receive("bridge").has("forgotten depth 41 s1")
+    sensors = show("depth")
+    expect sensors.size == 33
+      and sensors[1..3]
+        == ["latest a excluded unchecked 1 100", "latest late probation agreed 2 100"]
   })
 }
