@@ -1,8 +1,9 @@
 // These tests run the real main, with a control port, on a simulated network, disk and clock.
 import net
+import tasks
 import server/scenarios {
-  checkpoint, close, connect_to, kill, read_file, run_command, send_sigterm, set_disk_fault, start,
-  wait, write_bytes, write_file,
+  checkpoint, close, connect_to, kill, power_loss, read_file, run_command, send_sigterm,
+  set_disk_fault, start, wait, write_bytes, write_file,
 }
 import ./main
 import ./scenes {
@@ -399,5 +400,120 @@ test "a quiet excluded sensor keeps its place, and a silent one makes room for a
     expect sensors.size == 33
       and sensors[1..3]
         == ["latest a excluded unchecked 1 100", "latest late probation agreed 2 100"]
+  })
+}
+
+// The preference and the excluded sensors, which are all of `show` that should outlast a restart.
+fn orders_shown(measurement: Str) -> List<Text> {
+  lines = show(measurement)
+  excluded =
+    lines.filter(line => line.contains(" excluded ")).map(line => "{line.words().list()[1]}")
+  ["{lines[0].words().list()[3]}"] + excluded
+}
+
+// Gives a command on a connection of its own, and returns the reply, or "" if none comes.
+fn command_from(operator: Str, line: Str) -> Text {
+  connect_to(operator, 8092)
+  write_bytes(operator, "{line}\n", 20s).bytes().utf8_lossy()
+}
+
+test "operators who give orders at once lose none, and the file agrees with the broker" {
+  with_control(() => {
+    for measurement in ["depth", "heading"] { report_once(measurement, ["a", "b", "c"]) }
+
+    orders = [
+      "exclude depth a", "exclude depth b", "restore depth b", "prefer depth b", "prefer depth c",
+      "exclude heading c",
+    ]
+    replies =
+      simulate(only: [], () => tasks.map_index(6, i => command_from("operator-{i}", orders[i])))
+    expect replies == List.filled(6, "ok\n")
+    depth = orders_shown("depth")
+    expect depth is ["b" | "c", "a"] | ["b" | "c", "a", "b"]
+    restart()
+    expect orders_shown("depth") == depth and orders_shown("heading") == ["-", "c"]
+  })
+}
+
+test "whatever fails, an exclusion that's answered ok lasts, and one that's refused has no effect" {
+  with_control(() => {
+    report_once("depth", ["a", "b", "c"])
+    expect command("exclude depth a") == ["ok"]
+    reply = simulate(() => command_from("other", "exclude depth b"))
+    restart()
+    saved = orders_shown("depth")
+    expect match reply {
+      "ok\n" => saved == ["-", "a", "b"]
+      "" => saved is ["-", "a"] | ["-", "a", "b"]
+      else => saved == ["-", "a"]
+    }
+  })
+}
+
+test "an order that's answered ok outlasts a power cut" {
+  with_control(() => {
+    report_once("depth", ["a"])
+    expect ask("exclude depth a") == ["ok"]
+    power_loss()
+    start([])
+    expect ask("show depth") == ["showing depth - - 1", "latest a excluded unchecked - - -"]
+  })
+}
+
+test "a restore that isn't saved doesn't take effect at a restart, whichever sync failed" {
+  with_control(() => {
+    report_once("depth", ["a"])
+    expect command("exclude depth a") == ["ok"]
+    set_disk_fault(:error_after(each(0, 1)))
+    expect command("restore depth a") == ["error not-saved"]
+    expect orders_shown("depth") == ["-", "a"]
+    set_disk_fault(:ok)
+    restart()
+    expect orders_shown("depth") == ["-", "a"]
+  })
+}
+
+test "a stray sensor can be restored while the disk is full" {
+  with_control(() => {
+    var trial = Trial(:depth)
+    _ = trial.play_until(3s, _ => [100, 100, 130])
+    set_disk_fault(:full)
+    expect ask("exclude depth c") == ["error not-saved"] and ask("restore depth c") == ["ok"]
+    expect trial.play_until(4s, _ => [100, 100, 130]).changes == ["3.0 sensor c probation outvoted"]
+  })
+}
+
+test "an exclusion whose sensor is forgotten during the save is refused, and isn't left in the file" {
+  with_control(() => {
+    fill_panel()
+    wait(400ms)
+    (reply, _) = tasks.all(
+      () => command("exclude depth a"),
+      () => {
+        wait(3ms)
+        publish("depth late 2 60000 1 100")
+      },
+    )
+
+    expect reply == ["error unknown-sensor"]
+    restart()
+    expect orders_shown("depth") == ["-"]
+  })
+}
+
+test "an operator who stops reading holds up no display, and no other operator" {
+  with_control(() => {
+    fill_panel()
+    stalled = net.connect("127.0.0.1", 8092)
+    stalled.add("show depth\nprefer depth s2\n".repeat(200))
+    wait(10s)
+    _ = send("bridge", "subscribe depth\n")
+    expect command("prefer depth s3") == ["ok"]
+    publish("depth s3 2 60000 2 100")
+    expect receive("bridge").map(line => "{line.words().list()[0]}") == ["switch", "reading"]
+
+    // Its later orders are still waiting behind the replies that it hasn't read.
+    wait(10s)
+    expect orders_shown("depth") == ["s3"]
   })
 }
