@@ -40,7 +40,8 @@ pub type Panel {
 
   // All were judged together, and any that's stray was set aside.
   claim every sensor in @sensors {
-    sensor.heard_at <= sensor.judged_at == @reviewed_at
+    sensor.judged_at == @reviewed_at
+      and (sensor.heard_at <= @reviewed_at or sensor.is_excluded)
       and (sensor.standing is not :trusted or not sensor.is_stray)
   }
 
@@ -89,6 +90,55 @@ pub fn Panel.orders(self) -> Orders {
 pub fn Panel.receive(edit self, report: Report, now: MonotonicTime) -> List<Event> fails Refusal {
   claim succeeds == is_acceptable(@measurement, old @sensors, report, now)
   claim if fails { identical(self, old self) }
+  claim if succeeds {
+    is_announced(old @source, result) and source_shown(old @source, result) == @source
+  }
+
+  claim if succeeds and has_no_news(old @sensors) {
+    tells_every_change(old @sensors, result, @sensors) and has_no_news(@sensors)
+  }
+
+  // Rule 10: no report excludes a sensor, ends an exclusion or gets an excluded sensor forgotten.
+  claim every name: Name {
+    is_excluded(@sensors, name) == is_excluded(old @sensors, name)
+  }
+
+  // An excluded sensor's report becomes its latest, and changes nothing else.
+  claim if succeeds and is_excluded(old @sensors, report.sensor) {
+    result.is_empty()
+      and identical(self, Panel { ..old self, sensors: @sensors })
+      and @sensors.size == old @sensors.size
+      and every i, sensor in @sensors {
+        if sensor.name == report.sensor {
+          sensor.has_heard(report, now)
+        } else {
+          identical(sensor, (old @sensors)[i])
+        }
+      }
+  }
+
+  claim if succeeds and not is_excluded(old @sensors, report.sensor) {
+    Panel.consider.calls.size == 1
+      and any Panel.consider(_, given, at) returned events {
+        given == report and at == now and result == events
+      }
+  }
+
+  index = @sensors.find_where(sensor => sensor.name == report.sensor and sensor.is_excluded)
+    else return @consider(report, now)
+
+  // It mustn't even bring a review, since when those come can decide another sensor's standing.
+  if @refusal(report, now) is some(refusal) { fail refusal }
+  @sensors[index].hear(@measurement, report, now)
+  []
+}
+
+// Takes the report of a sensor that isn't excluded.
+fn Panel.consider(edit self, report: Report, now: MonotonicTime) -> List<Event> fails Refusal {
+  proved require not is_excluded(@sensors, report.sensor)
+
+  claim succeeds == is_acceptable(@measurement, old @sensors, report, now)
+  claim if fails { identical(self, old self) }
 
   claim if succeeds {
     is_announced(old @source, result) and source_shown(old @source, result) == @source
@@ -134,15 +184,7 @@ pub fn Panel.receive(edit self, report: Report, now: MonotonicTime) -> List<Even
   }
 
   // A newcomer is trusted at once only within a probation of the first report, and if there's room.
-  // An excluded sensor's report doesn't count as the first, or it could cost another its trust.
-  claim if succeeds {
-    if is_excluded(@sensors, report.sensor) {
-      @first_heard_at == old @first_heard_at
-    } else {
-      @first_heard_at == (old @first_heard_at else now)
-    }
-  }
-
+  claim if succeeds { @first_heard_at == (old @first_heard_at else now) }
   claim if succeeds and not has_sensor(old @sensors, report.sensor) and report.interval > 0s {
     is_early = now - (old @first_heard_at else now) < Duration.from_ms(@measurement.probation_ms)
     every sensor in @sensors {
@@ -161,14 +203,8 @@ pub fn Panel.receive(edit self, report: Report, now: MonotonicTime) -> List<Even
     has_sensor(@sensors, before.name) or (before.is_overdue(now) and @sensors.size == max_sensors)
   }
 
-  // Rule 10: no report excludes a sensor, ends an exclusion or gets an excluded sensor forgotten.
-  // An excluded sensor's report brings no reading, not even another sensor's.
   claim every name: Name {
     is_excluded(@sensors, name) == is_excluded(old @sensors, name)
-  }
-
-  claim if succeeds and is_excluded(@sensors, report.sensor) {
-    every event in result { event is not :reading(_, _, _) }
   }
 
   // The only reading that's forwarded is the latest of a sensor that's fit to follow. It's this
@@ -232,8 +268,8 @@ pub fn Panel.receive(edit self, report: Report, now: MonotonicTime) -> List<Even
   }
 
   // No report leaves the displays waiting for the reading of a source that's agreed, unless rule 9
-  // or 10 forbids it.
-  claim if succeeds and @is_withholding and not is_excluded(@sensors, report.sensor) {
+  // forbids it.
+  claim if succeeds and @is_withholding {
     every sensor in @sensors {
       @source != sensor.name
         or sensor.verdict is not :agreed
@@ -258,7 +294,7 @@ pub fn Panel.receive(edit self, report: Report, now: MonotonicTime) -> List<Even
   events.append(changes)
   source = @sensors.first_where(sensor => @source == sensor.name) else return events
   is_own_report = source.name == report.sensor
-  if not is_own_report and (not @is_withholding or @excludes(report.sensor)) { return events }
+  if not is_own_report and not @is_withholding { return events }
 
   // That review may have changed who's stray, so that a recount would now outvote the source.
   is_outvoted = source.verdict is :outvoted or @vote(now).verdict(source.value) is :outvoted
@@ -282,12 +318,10 @@ pub fn Panel.receive(edit self, report: Report, now: MonotonicTime) -> List<Even
   events
 }
 
-pub fn Panel.excludes(self, name: Str) -> Bool {
-  @sensors.any(sensor => sensor.name == name and sensor.is_excluded)
-}
-
 // Carries out an operator's order, and returns what subscribers have to be told.
 pub fn Panel.obey(edit self, order: Order, now: MonotonicTime) -> List<Event> fails UnknownSensor {
+  require @sensors.all(sensor => sensor.heard_at <= now)
+
   claim succeeds == is_for_known_sensor(order, old @sensors)
   claim if fails { identical(self, old self) }
   claim if succeeds {
@@ -412,12 +446,7 @@ fn Panel.record(edit self, report: Report, now: MonotonicTime) -> Name? {
     }
   }
 
-  claim if is_excluded(old @sensors, report.sensor) {
-    @first_heard_at == old @first_heard_at
-  } else {
-    @first_heard_at == (old @first_heard_at else now)
-  }
-
+  claim @first_heard_at == (old @first_heard_at else now)
   claim if not has_sensor(old @sensors, report.sensor) {
     is_early = now - (old @first_heard_at else now) < Duration.from_ms(@measurement.probation_ms)
     @sensors.last() == Sensor(report, now, is_trusted: is_early and old @sensors.size < max_sensors)
@@ -426,7 +455,7 @@ fn Panel.record(edit self, report: Report, now: MonotonicTime) -> Name? {
   edit sensor =
     @sensors.first_where(sensor => sensor.name == report.sensor) else return @admit(report, now)
   sensor.hear(@measurement, report, now)
-  if not sensor.is_excluded { @first_heard_at = @first_heard_at else now }
+  @first_heard_at = @first_heard_at else now
   none
 }
 

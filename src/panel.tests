@@ -672,3 +672,17 @@ test "a panel's orders are those that it started with, as later ones have change
 
   expect rig.panel.orders() == Orders { excluded: Set.of(["b"]), preferred: "c" }
 }
+
+test "an excluded sensor's report doesn't have the others judged any sooner" {
+  var rig = three_gyros()
+  _ = rig.order(:exclude("c"))
+  rig.now += 1s
+  expect rig.report("c", 0) == [] and rig.standings() == [:trusted, :trusted, :excluded]
+}
+
+test "an excluded sensor's report is refused like any other" {
+  var rig = three_gyros()
+  _ = rig.order(:exclude("c"))
+  expect rig.report("c", 361) fails :out_of_range
+  expect rig.send(Report { ..rig.next_report("c", 0), sequence: 1 }) fails :out_of_order
+}

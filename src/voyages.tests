@@ -1,7 +1,8 @@
 // Generated voyages, watched by a display that checks the stream against the rules in NOTES.md. It
-// knows only the lines that it's sent and what the sensors reported, and shares no rule with the
-// broker.
+// knows only the lines that it's sent, what the sensors reported and what the operator ordered, and
+// shares no rule with the broker.
 import ./measurement { Measurement }
+import ./orders { Order }
 import ./panel { Panel }
 import ./report { Report }
 import ./event { Event }
@@ -37,11 +38,13 @@ type Heard {
   at: MonotonicTime,
   unchanged_since: MonotonicTime,
   moving_since: MonotonicTime? = none,  // the first of its latest changes, with no pause of 300 ms
+  starts_afresh: Bool = false,          // it has been restored while it was silent
 }
 
 type Shown { standing: Text, verdict: Text }
 
 type Display {
+  lines: List<Text> = [],
   source: Text = "-",
   shown: Map<Text, Shown> = Map(),
   last_aside_at: Map<Text, MonotonicTime> = Map(),
@@ -50,13 +53,19 @@ type Display {
   reading_at: MonotonicTime? = none,  // when it last got a reading
   outvoted_in_all: Map<Text, Duration> = Map(),
   outvoted_unbroken: Map<Text, Duration> = Map(),
+  excluded: Set<Text> = Set(),
+  preferred: Gyro? = none,
+}
+
+fn Display.rank(self, gyro: Gyro) -> Int {
+  if @preferred == gyro { 0 } else { gyro.rank }
 }
 
 // Reads some lines, and returns the readings among them.
 fn Display.read_lines(edit self, events: [Event], now: MonotonicTime) -> List<Text> {
   var readings = List<Text>()
   for name, shown in @shown {
-    if shown.standing is "silent" | "frozen" | "stray" { @last_aside_at[name] = now }
+    if shown.standing is "silent" | "frozen" | "stray" | "excluded" { @last_aside_at[name] = now }
     if shown.verdict == "outvoted" {
       @outvoted_in_all.get_or_insert(name, 0s) += now - @read_at
       @outvoted_unbroken.get_or_insert(name, 0s) += now - @read_at
@@ -66,9 +75,10 @@ fn Display.read_lines(edit self, events: [Event], now: MonotonicTime) -> List<Te
   @read_at = now
   for event in events {
     line = event.line("heading", 1)
+    @lines.push(line)
     match line.words().list() {
       ["sensor", _, _, name, standing, verdict] => {
-        if standing is "silent" | "frozen" | "stray" { @last_aside_at[name] = now }
+        if standing is "silent" | "frozen" | "stray" | "excluded" { @last_aside_at[name] = now }
         if standing == "trusted" and @last_aside_at.get(name) is some(aside_at) {
           expect now - aside_at >= 500ms
         }
@@ -115,7 +125,7 @@ fn Display.expected_verdict(self, heard: Heard, voters: [Heard]) -> Text {
 }
 
 fn Display.voters(self, latest: [Heard]) -> List<Heard> {
-  latest.filter(heard => @shown[heard.gyro.name].standing is not "silent" | "frozen")
+  latest.filter(heard => @shown[heard.gyro.name].standing is not "silent" | "frozen" | "excluded")
 }
 
 // The gyros that should be shown as disputed, whatever their verdicts are.
@@ -144,12 +154,14 @@ fn kept_moving(mover: Heard, held: Heard, now: MonotonicTime) -> Bool {
 fn Display.check(self, latest: [Heard], now: MonotonicTime) {
   voters = @voters(latest)
   warned = @warned(latest, now)
-  reporting = latest.filter(heard => @shown[heard.gyro.name].standing != "silent")
+  reporting = latest.filter(heard => @shown[heard.gyro.name].standing is not "silent" | "excluded")
   source = Gyro.from_name(@source)
   expect @source == "-" or @shown[@source].standing == "trusted"
   for heard in latest {
     shown = @shown[heard.gyro.name]
-    expect (shown.standing == "silent") == (now > heard.at + heard.interval * 3)
+    is_excluded = @excluded.has(heard.gyro.name)
+    expect (shown.standing == "excluded") == is_excluded
+    expect (shown.standing == "silent") == (not is_excluded and now > heard.at + heard.interval * 3)
     expect shown.verdict
       == if warned.has(heard) { "disputed" } else { @expected_verdict(heard, voters) }
     if voters.has(heard) and shown.verdict == "unchecked" {
@@ -166,7 +178,7 @@ fn Display.check(self, latest: [Heard], now: MonotonicTime) {
       )
     if now - outvoted_at >= 400ms and is_confirmed { expect shown.standing == "stray" }
     if shown.standing == "trusted" and shown.verdict != "outvoted" {
-      expect source is some(gyro) and gyro.rank <= heard.gyro.rank
+      expect source is some(gyro) and @rank(gyro) <= @rank(heard.gyro)
     }
   }
 }
@@ -207,7 +219,7 @@ fn Voyage.report(edit self, gyro: Gyro, degrees: Int) {
   }
 
   var heard = Heard { gyro, degrees, interval, at: @now, unchanged_since: @now }
-  if @latest.get(gyro.name) is some(last) {
+  if @latest.get(gyro.name) is some(last) and not last.starts_afresh {
     if last.degrees == degrees {
       heard.unchanged_since = last.unchanged_since
       heard.moving_since = last.moving_since
@@ -218,6 +230,11 @@ fn Voyage.report(edit self, gyro: Gyro, degrees: Int) {
   }
 
   @latest[gyro.name] = heard
+  if @display.excluded.has(gyro.name) {
+    expect @panel.receive(report, @now) == []
+    return @review()
+  }
+
   was_behind = @display.is_behind(@latest)
   readings = @display.read_lines(@panel.receive(report, @now), @now)
   @display.check(@latest.values(), @now)
@@ -236,6 +253,53 @@ fn Voyage.report(edit self, gyro: Gyro, degrees: Int) {
 fn Voyage.review(edit self) {
   expect @display.read_lines(@panel.review(@now), @now).is_empty()
   @display.check(@latest.values(), @now)
+}
+
+type Command = exclude(Gyro) | restore(Gyro) | prefer(Gyro) | prefer_none
+
+// A gyro that hasn't been heard is unknown, so an order for it has to be refused.
+fn Voyage.give(edit self, command: Command) {
+  order: Order = match command {
+    :exclude(gyro) => :exclude(gyro.name)
+    :restore(gyro) => :restore(gyro.name)
+    :prefer(gyro) => :prefer(gyro.name)
+    :prefer_none => :prefer(none)
+  }
+
+  if order.sensor() is some(name) and not @latest.has(name) {
+    expect @panel.obey(order, @now) fails _
+    return
+  }
+
+  @now += 1ms  // The display goes by the time to tell whether a report came before a switch.
+  @review()
+  was_agreed = @display.is_source_agreed(@latest)
+  match command {
+    :exclude(gyro) => _ = @display.excluded.add(gyro.name)
+    :restore(gyro) => @forgive(gyro)
+    :prefer(gyro) => @display.preferred = gyro
+    :prefer_none => @display.preferred = none
+  }
+
+  expect @display.read_lines(@panel.obey(order, @now), @now).is_empty()
+  @display.check(@latest.values(), @now)
+
+  // A withheld reading that the order has made agreed mustn't ever come.
+  if @display.is_source_agreed(@latest) and not was_agreed { @display.reading_at = @now }
+}
+
+fn Voyage.forgive(edit self, gyro: Gyro) {
+  // No line says whether a silent gyro is also frozen or stray, so this has to look.
+  has_fault =
+    @panel.sensors.any(sensor => sensor.name == gyro.name and (sensor.is_frozen or sensor.is_stray))
+  if not @display.excluded.swap_remove(gyro.name) and not has_fault { return }
+
+  edit heard = @latest[gyro.name]
+  heard.unchanged_since = @now
+  heard.moving_since = none
+  heard.starts_afresh = @now > heard.at + heard.interval * 3
+  @display.outvoted_in_all[gyro.name] = 0s
+  @display.outvoted_unbroken[gyro.name] = 0s
 }
 
 fn Voyage.sail(edit self, leg: Leg) {
@@ -271,6 +335,60 @@ test "the rules hold on any voyage, and the broker always recovers" (legs: List<
     each((Behavior.quiet, "silent"), (:stuck, "frozen"), (:off_by_ninety, "stray"))
   voyage.turn([fault, :good, :good, :good])
   expect voyage.display.shown["a"].standing == standing and voyage.display.source is "b" | "c"
+}
+
+test "the rules hold whatever the operator orders, and the orders can always be undone" (
+  legs: List<(Leg, List<Command>)>,
+) {
+  var voyage = Voyage {}
+  for (leg, commands) in legs {
+    voyage.sail(leg)
+    for command in commands { voyage.give(command) }
+  }
+
+  voyage.give(:prefer_none)
+  for gyro in Gyro.all { voyage.give(:restore(gyro)) }
+
+  voyage.turn([:good; 4])
+  expect voyage.display.source == "a"
+  expect voyage.display.shown.all((_, shown) => shown.standing == "trusted")
+}
+
+fn expect_no_effect(before: [Leg], excluded: Gyro, after: [Leg]) {
+  var voyage = Voyage {}
+  voyage.report(excluded, 10)
+  for leg in before { voyage.sail(leg) }
+
+  voyage.give(:exclude(excluded))
+  var without = copy voyage
+  for leg in after {
+    var quieter = leg
+    quieter.behaviors[Int(excluded)] = :quiet
+    voyage.sail(leg)
+    without.sail(quieter)
+  }
+
+  expect voyage.display.lines == without.display.lines
+}
+
+test "displays get the same lines whatever an excluded gyro reports, or if it reports nothing" (
+  before: List<Leg>,
+  excluded: Gyro,
+  after: List<Leg>,
+) {
+  expect_no_effect(before, excluded, after)
+}
+
+test "an excluded gyro's report doesn't get another found frozen" {
+  legs: List<Leg> = [
+    Leg { rounds: 1, is_turning: false, behaviors: [:good; 4] },
+    Leg { rounds: 1, is_turning: true, behaviors: [:good; 4] },
+    Leg { rounds: 1, is_turning: false, behaviors: [:off_by_two, :quiet, :good, :good] },
+    Leg { rounds: 3, is_turning: true, behaviors: [:stuck, :stuck, :quiet, :off_by_two] },
+    Leg { rounds: 3, is_turning: false, behaviors: [:stuck, :quiet, :stuck, :off_by_two] },
+    Leg { rounds: 1, is_turning: false, behaviors: [:off_by_two, :stuck, :good, :good] },
+  ]
+  expect_no_effect([], :c, legs)
 }
 
 type Offset = Int where 5 <= it <= 355
