@@ -1,16 +1,18 @@
 // Runs the built broker on real sockets, with the longest names, a full panel and many displays,
-// and then with more displays than fit.
+// then with more displays than fit, and then with many operators, a kill and a lost folder.
 // It starts in an empty folder, with the program's path in PROGRAM and a free port in PORT.
 import exec
 import io
 import net
 import settings
+import tasks
 import unix
 
 const measurement: Text = "m".repeat(64)
 const sensor_count = 32
 const batch_size = 50  // few enough datagrams for the system's buffer to hold
 const few_files = 128
+const orders_file = "state/orders.json"
 
 fn sensor(rank: Int) -> Text { "{rank}".pad_start(64, 's') }
 
@@ -100,23 +102,77 @@ fn a_display_that_doesnt_fit_is_told_why(socket: net.Socket, port: net.Port) {
   for edit display in displays { display.read_past("{sensor(1)} 7 unchecked\n") }
 }
 
-fn with_broker<E>(port: net.Port, limits: List<exec.ResourceLimit>, use: fn(net.Socket) fails E) {
+fn control_port(port: net.Port) -> net.Port { port + 1 }
+
+fn ask(port: net.Port, command: Str, last_words: Str = "\n") -> Text {
+  var operator = Display { connection: net.connect("127.0.0.1", control_port(port)) }
+  operator.connection.add("{command}\n")
+  operator.read_past(last_words)
+  operator.received
+}
+
+fn expect_reply(port: net.Port, command: Str, wanted: Str) {
+  if ask(port, command, wanted) != wanted { panic("an operator got the wrong reply") }
+}
+
+// This ends as soon as the last order is answered, for the broker to be killed.
+fn many_operators_exclude_every_sensor(socket: net.Socket, port: net.Port) {
+  var display = Display(port)
+  for rank in 1..=sensor_count { report(socket, rank, 0) }
+
+  display.read_past("{sensor(sensor_count)} trusted")
+  stalled = net.connect("127.0.0.1", control_port(port))
+  stalled.add("show {measurement}\n".repeat(500))
+  publish(socket, edit display, 1, 1000)
+  tasks.each_index(sensor_count, index => {
+    expect_reply(port, "exclude {measurement} {sensor(index + 1)}", "ok\n")
+  })
+
+  expect_reply(port, "prefer {measurement} {sensor(2)}", "ok\n")
+}
+
+fn orders_are_still_in_force(port: net.Port) {
+  names = List.filled_by(sensor_count, index => sensor(index + 1)).sorted()
+  shown = "showing {measurement} - {sensor(2)} {sensor_count}\n"
+    + names.map(name => "latest {name} excluded unchecked - - -\n").join("")
+  expect_reply(port, "show {measurement}", shown)
+
+  io.rename("state", "moved")
+  io.save("state", "")
+  expect_reply(port, "restore {measurement} {sensor(1)}", "error not-saved\n")
+  expect_reply(port, "show {measurement}", shown)
+}
+
+type Setup {
+  limits: List<exec.ResourceLimit> = [],
+  has_control: Bool = false,
+  is_killed: Bool = false,
+}
+
+fn with_broker<E>(port: net.Port, setup: Setup, use: fn(net.Socket) fails E) {
   program = Env.get("PROGRAM") else panic("PROGRAM isn't set")
   address = "127.0.0.1:{port}"
-  command = exec.any_program(program, [
-    "--config",
-    "config.json",
-    "--sensors",
-    address,
-    "--subscribers",
-    address,
-  ])
-  :started(broker) = exec.start(command, exec.Start { output: :pipe, error: :inherit, limits })
-    else panic("the broker didn't start")
+  var options = "--config config.json --sensors {address} --subscribers {address}"
+  if setup.has_control {
+    options.add(" --control 127.0.0.1:{control_port(port)} --orders {orders_file}")
+  }
+
+  command = exec.any_program(program, options.words().map(word => "{word}"))
+  :started(broker) = exec.start(command, exec.Start {
+    output: :pipe,
+    error: :inherit,
+    limits: setup.limits,
+  }) else panic("the broker didn't start")
+
   if Exec.stream(broker, :output)?.next() is none { panic("the broker didn't start") }
 
   :ok(socket) = Udp.connect("127.0.0.1", port) else panic("there's no socket")
   use(socket)
+
+  if setup.is_killed {
+    _ = exec.stop(broker, :kill, 10s)
+    return
+  }
 
   // On Windows, :term is a kill.
   stopped = exec.stop(broker, :term, 10s)
@@ -129,11 +185,23 @@ fn main() {
   port = settings.port("PORT") else panic("PORT isn't set")
   rules = `"scale": "linear", "tolerance": 1000000, "movement": 1000000`
   io.save("config.json", "\{\"measurements\": [\{\"name\": \"{measurement}\", {rules}}]}")
-  with_broker(port, [], socket => {
+  with_broker(port, Setup {}, socket => {
     many_displays_get_one_stream(socket, port)
     a_stalled_display_is_cut_off(socket, port)
   })
 
   limit = exec.ResourceLimit { resource: :files, soft: few_files, hard: few_files }
-  with_broker(port, [limit], socket => a_display_that_doesnt_fit_is_told_why(socket, port))
+  with_broker(
+    port,
+    Setup { limits: [limit] },
+    socket => a_display_that_doesnt_fit_is_told_why(socket, port),
+  )
+
+  io.make_folders("state")
+  with_broker(
+    port,
+    Setup { has_control: true, is_killed: true },
+    socket => many_operators_exclude_every_sensor(socket, port),
+  )
+  with_broker(port, Setup { has_control: true }, _ => orders_are_still_in_force(port))
 }
