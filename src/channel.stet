@@ -8,7 +8,9 @@ import ./name { Name }
 import ./orders { Order, Orders, UnknownSensor }
 import ./panel { Panel, Refusal, status_of }
 import ./report { Report }
-import ./rules { announced_status, has_no_news, tells_every_change }
+import ./rules {
+  announced_status, has_no_news, is_excluded, keeps_excluded_out, tells_every_change,
+}
 import ./sensor { Sensor, Standing }
 import ./stream { Stream }
 import ./vote { Verdict }
@@ -24,6 +26,14 @@ pub type Channel { pub readonly panel: Panel, pub readonly stream: Stream }
   claim source_shown(none, @stream.events) == @panel.source
   claim tells_every_change([], @stream.events, @panel.sensors) and has_no_news(@panel.sensors)
 
+  // Rule 10.
+  claim keeps_excluded_out(@panel.source, @panel.sensors)
+  claim every method except [obey] {
+    every name: Name {
+      is_excluded(@panel.sensors, name) == is_excluded(old @panel.sensors, name)
+    }
+  }
+
   claim @stream.measurement == @panel.measurement.name
   claim every method { @stream.extends(old @stream) }
 
@@ -32,8 +42,18 @@ pub data Update { lines: Text, position: Int }
 
 // The stream begins with a line for each sensor that `orders` excludes.
 pub fn Channel.new(measurement: Measurement, orders: Orders) -> Channel {
+  claim result.panel.measurement == measurement and result.panel.preferred == orders.preferred
+  claim every name: Name {
+    is_excluded(result.panel.sensors, name) == orders.excluded.has(name)
+  }
+
   var panel = Panel(measurement, orders), stream = Stream(measurement.name, measurement.backlog)
-  for event in panel.review(MonotonicTime.distant_past()) { stream.add(event) }
+  events = panel.review(MonotonicTime.distant_past())
+  for at, event in events {
+    invariant stream.events == events[..at]
+
+    stream.add(event)
+  }
 
   Channel { panel, stream }
 }

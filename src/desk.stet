@@ -20,6 +20,15 @@ pub fn Desk.carry_out(self, measurement: Str, order: Order) {
 }
 
 fn Desk.save_and_obey(self, measurement: Str, order: Order) {
+  // An order takes effect only once it's saved, unless it's a restore that changes nothing saved.
+  claim before obey(_, _) {
+    last State.books_around returned books
+      and ((order is :restore(_) and books.1 == books.0)
+        or any orders_file.save(_, book, durable) returned _ { durable and book == books.1 })
+  }
+
+  claim if succeeds { obey(measurement, order) returned _ }
+
   (before, after) = shared_state.read(
     Shared,
     state => state.books_around(@at_start, measurement, order, Clock.monotonic()),

@@ -10,9 +10,9 @@ import ./report { Report }
 import ./rules {
   Review, announced_status, faultless_values, has_due_freezes, has_due_probations, has_due_strays,
   has_due_verdicts, has_due_warnings, has_no_news, has_sensor, hides_no_dispute, is_acceptable,
-  is_best, is_due_switch, is_excluded, is_for_known_sensor, is_obeyed, is_forgiven_fairly,
-  is_held_to, is_mostly_accurate, is_outvoted_by_the_rest, is_set_aside_fairly, live_values,
-  majority_prevails, most_moved_past, same_voters, tells_every_change, witnesses,
+  is_best, is_due_switch, is_excluded, is_for_known_sensor, keeps_excluded_out, is_obeyed,
+  is_forgiven_fairly, is_held_to, is_mostly_accurate, is_outvoted_by_the_rest, is_set_aside_fairly,
+  live_values, majority_prevails, most_moved_past, same_voters, tells_every_change, witnesses,
 }
 import ./sensor { Sensor }
 import ./value { Value }
@@ -29,7 +29,8 @@ pub type Panel {
   is_withholding: Bool = false,  // whether the source's latest reading was outvoted, and is unsent
   first_heard_at: MonotonicTime? = none,  // of a sensor that wasn't excluded
   reviewed_at: MonotonicTime = MonotonicTime.distant_past(),
-  reviews: ProofOnly<List<Review>> = proof_only([]),  // every one so far
+  watched_at: MonotonicTime = MonotonicTime.distant_past(),  // the latest excluded sensor's report
+  reviews: ProofOnly<List<Review>> = proof_only([]),         // every one so far
 }
   // No two sensors have the same name.
   claim every i, a in @sensors {
@@ -41,7 +42,7 @@ pub type Panel {
   // All were judged together, and any that's stray was set aside.
   claim every sensor in @sensors {
     sensor.judged_at == @reviewed_at
-      and (sensor.heard_at <= @reviewed_at or sensor.is_excluded)
+      and sensor.heard_at <= max(@reviewed_at, @watched_at)
       and (sensor.standing is not :trusted or not sensor.is_stray)
   }
 
@@ -56,7 +57,8 @@ pub type Panel {
     @measurement == old @measurement and (old @reviews).is_prefix_of(@reviews)
   }
 
-  claim every method except [obey] { @preferred == old @preferred }
+  claim every method except [receive] { @watched_at == old @watched_at }
+  claim every method except [obey, apply] { @preferred == old @preferred }
 
 pub table Refusal  | reason: Literal {
   out_of_range     | "a compass value has to be from 0 to 360"
@@ -88,6 +90,8 @@ pub fn Panel.orders(self) -> Orders {
 
 // Takes a sensor's report, and returns what subscribers have to be told.
 pub fn Panel.receive(edit self, report: Report, now: MonotonicTime) -> List<Event> fails Refusal {
+  require now >= max(@reviewed_at, @watched_at)
+
   claim succeeds == is_acceptable(@measurement, old @sensors, report, now)
   claim if fails { identical(self, old self) }
   claim if succeeds {
@@ -103,10 +107,12 @@ pub fn Panel.receive(edit self, report: Report, now: MonotonicTime) -> List<Even
     is_excluded(@sensors, name) == is_excluded(old @sensors, name)
   }
 
+  claim if keeps_excluded_out(old @source, old @sensors) { keeps_excluded_out(@source, @sensors) }
+
   // An excluded sensor's report becomes its latest, and changes nothing else.
   claim if succeeds and is_excluded(old @sensors, report.sensor) {
     result.is_empty()
-      and identical(self, Panel { ..old self, sensors: @sensors })
+      and identical(self, Panel { ..old self, sensors: @sensors, watched_at: now })
       and @sensors.size == old @sensors.size
       and every i, sensor in @sensors {
         if sensor.name == report.sensor {
@@ -130,6 +136,7 @@ pub fn Panel.receive(edit self, report: Report, now: MonotonicTime) -> List<Even
   // It mustn't even bring a review, since when those come can decide another sensor's standing.
   if @refusal(report, now) is some(refusal) { fail refusal }
   @sensors[index].hear(@measurement, report, now)
+  @watched_at = now
   []
 }
 
@@ -148,7 +155,10 @@ fn Panel.consider(edit self, report: Report, now: MonotonicTime) -> List<Event> 
     tells_every_change(old @sensors, result, @sensors) and has_no_news(@sensors)
   }
 
-  claim if succeeds { is_best(@source, @sensors, @preferred) }
+  claim if succeeds {
+    is_best(@source, @sensors, @preferred) and keeps_excluded_out(@source, @sensors)
+  }
+
   claim if succeeds { has_due_verdicts(@measurement, @sensors, now) }
   claim if succeeds { has_due_warnings(@measurement, @sensors, now) }
   claim if succeeds { hides_no_dispute(@measurement, @sensors, now) }
@@ -320,17 +330,10 @@ fn Panel.consider(edit self, report: Report, now: MonotonicTime) -> List<Event> 
 
 // Carries out an operator's order, and returns what subscribers have to be told.
 pub fn Panel.obey(edit self, order: Order, now: MonotonicTime) -> List<Event> fails UnknownSensor {
-  require @sensors.all(sensor => sensor.heard_at <= now)
-
   claim succeeds == is_for_known_sensor(order, old @sensors)
   claim if fails { identical(self, old self) }
   claim if succeeds {
-    @sensors.size == old @sensors.size
-      and every i, sensor in @sensors { is_obeyed(order, (old @sensors)[i], sensor) }
-  }
-
-  claim if succeeds {
-    if order is :prefer(name) { @preferred == name } else { @preferred == old @preferred }
+    is_obeyed(order, old @sensors, old @preferred, @sensors, @preferred)
   }
 
   // It takes effect at once, and the displays are told.
@@ -342,24 +345,13 @@ pub fn Panel.obey(edit self, order: Order, now: MonotonicTime) -> List<Event> fa
     tells_every_change(old @sensors, result, @sensors) and has_no_news(@sensors)
   }
 
-  claim if succeeds { is_best(@source, @sensors, @preferred) }
+  claim if succeeds {
+    is_best(@source, @sensors, @preferred) and keeps_excluded_out(@source, @sensors)
+  }
+
   claim if succeeds { has_due_verdicts(@measurement, @sensors, now) }
   claim if succeeds { has_due_warnings(@measurement, @sensors, now) }
   claim if succeeds { hides_no_dispute(@measurement, @sensors, now) }
-  claim if succeeds {
-    every sensor in @sensors { sensor.shows_its_fault(now) }
-  }
-
-  // A restored sensor has a clean slate, and starts a whole probation unless it's silent.
-  claim if succeeds and order is :restore(name) {
-    every i, sensor in @sensors {
-      if sensor.name == name and (old @sensors)[i].is_excluded {
-        sensor.has_clean_slate(now)
-          and (sensor.is_overdue(now)
-            or (sensor.standing is :probation and sensor.probation_began == now))
-      }
-    }
-  }
 
   // Rule 11: an order forwards no reading.
   claim if succeeds {
@@ -372,6 +364,55 @@ pub fn Panel.obey(edit self, order: Order, now: MonotonicTime) -> List<Event> fa
 
   // The time until now is judged as it would have been without the order.
   var events = @review(now)
+  changes = @apply(order, now)
+  proof batches_join(old @source, events, changes)
+  prove every name: Name {
+    status_shown(name, announced_status(old @sensors, name), events + changes)
+      == announced_status(@sensors, name)
+  } by {
+    statuses_join(name, announced_status(old @sensors, name), events, changes)
+  }
+
+  events.append(changes)
+  events
+}
+
+// Carries out an order just after a review.
+fn Panel.apply(edit self, order: Order, now: MonotonicTime) -> List<Event> {
+  proved require now == @reviewed_at >= @watched_at and is_for_known_sensor(order, @sensors)
+  proved require every sensor in @sensors { sensor.shows_its_fault(now) }
+
+  claim is_obeyed(order, old @sensors, old @preferred, @sensors, @preferred)
+  claim is_announced(old @source, result) and source_shown(old @source, result) == @source
+  claim tells_every_change(old @sensors, result, @sensors) and has_no_news(@sensors)
+  claim every event in result { event is not :reading(_, _, _) }
+  claim is_best(@source, @sensors, @preferred) and keeps_excluded_out(@source, @sensors)
+  claim is_due_switch(old @source, @source, @sensors, @preferred)
+  claim has_due_verdicts(@measurement, @sensors, now)
+  claim has_due_warnings(@measurement, @sensors, now)
+  claim hides_no_dispute(@measurement, @sensors, now)
+
+  // A restored sensor has a clean slate, and starts a whole probation unless it's silent.
+  claim every i, before in old @sensors {
+    if order is :restore(name) and before.name == name and before.can_be_restored() {
+      @sensors[i].has_clean_slate(now)
+        and if before.is_overdue(now) {
+          @sensors[i].standing is :silent
+        } else {
+          @sensors[i].standing is :probation and @sensors[i].probation_began == now
+        }
+    }
+  }
+
+  // Rule 11: an order never leaves a withheld reading any nearer to being forwarded.
+  claim if @is_withholding {
+    old @is_withholding and @source == old @source and every i, sensor in @sensors {
+      if @source == sensor.name and sensor.verdict is :agreed {
+        (old @sensors)[i].verdict is :agreed
+      }
+    }
+  }
+
   was_agreed = @is_source_agreed()
   match order {
     :exclude(name) => @sensors[@index_of(name)].exclude()
@@ -379,9 +420,11 @@ pub fn Panel.obey(edit self, order: Order, now: MonotonicTime) -> List<Event> fa
     :prefer(name) => @preferred = name.map(known => @sensors[@index_of(known)].name)
   }
 
-  changes = @review(now)
-  proof batches_join(old @source, events, changes)
-  events.append(changes)
+  prove every name: Name {
+    announced_status(@sensors, name) == announced_status(old @sensors, name)
+  }
+
+  events = @review(now)
 
   // No sensor has confirmed a withheld reading that's agreed only because the voters have changed.
   if @is_source_agreed() and not was_agreed { @is_withholding = false }
@@ -412,10 +455,15 @@ fn Panel.refusal(self, report: Report, now: MonotonicTime) -> Refusal? {
 
 // Makes the report its sensor's latest, and returns the name of any sensor that had to make room.
 fn Panel.record(edit self, report: Report, now: MonotonicTime) -> Name? {
-  proved require now == @reviewed_at and is_acceptable(@measurement, @sensors, report, now)
+  proved require now == @reviewed_at >= @watched_at
+    and is_acceptable(@measurement, @sensors, report, now)
 
   claim @source == old @source and @is_withholding == old @is_withholding and @reviewed_at == now
   claim has_sensor(@sensors, report.sensor)
+  claim every name: Name {
+    is_excluded(@sensors, name) == is_excluded(old @sensors, name)
+  }
+
   claim every name: Name {
     announced_status(@sensors, name)
       == if result == name { none } else { announced_status(old @sensors, name) }
@@ -484,9 +532,14 @@ fn forget_longest_silent(edit sensors: List<Sensor>, now: MonotonicTime) -> Name
 
 // Judges every sensor as of `now`, chooses the source, and returns what has changed.
 pub fn Panel.review(edit self, now: MonotonicTime) -> List<Event> {
-  require now >= @reviewed_at
+  require now >= max(@reviewed_at, @watched_at)
 
-  claim @reviewed_at == now and @first_heard_at == old @first_heard_at
+  claim @reviewed_at == now >= @watched_at and @first_heard_at == old @first_heard_at
+  claim keeps_excluded_out(@source, @sensors)
+  claim every name: Name {
+    is_excluded(@sensors, name) == is_excluded(old @sensors, name)
+  }
+
   claim @reviews.last() is some(review) and review.at == now and review.after == @sensors
   claim has_due_probations(@measurement, old @sensors, @sensors, now)
   claim is_announced(old @source, result) and source_shown(old @source, result) == @source

@@ -427,13 +427,32 @@ pub spec fn is_for_known_sensor(order: Order, sensors: [Sensor]) -> Bool {
   }
 }
 
-// Whether an order leaves a sensor's latest report alone, and excludes it or ends that just if it
-// says so.
-pub spec fn is_obeyed(order: Order, before: Sensor, after: Sensor) -> Bool {
-  after.has_same_report(before) and match order {
-    :exclude(name) if name == before.name => after.is_excluded
-    :restore(name) if name == before.name => not after.can_be_restored()
-    else => after.has_same_input(before)
+// Whether an order has set just the exclusion or the preference that it names, and has left every
+// sensor's latest report alone.
+pub spec fn is_obeyed(
+  order: Order,
+  before: [Sensor],
+  preferred_before: Name?,
+  after: [Sensor],
+  preferred: Name?,
+) -> Bool {
+  (if order is :prefer(name) { preferred == name } else { preferred == preferred_before })
+    and before.size == after.size
+    and every i, sensor in after {
+      sensor.has_same_report(before[i]) and match order {
+        :exclude(name) if name == sensor.name => sensor.is_excluded
+        :restore(name) if name == sensor.name => not sensor.is_excluded
+        else => sensor.has_same_input(before[i])
+      }
+    }
+}
+
+// Rule 10: an excluded sensor isn't the source, and is shown as excluded and unchecked.
+pub spec fn keeps_excluded_out(source: Name?, sensors: [Sensor]) -> Bool {
+  every sensor in sensors {
+    if sensor.is_excluded {
+      source != sensor.name and sensor.announced == (:excluded, :unchecked)
+    }
   }
 }
 
