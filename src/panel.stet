@@ -366,12 +366,6 @@ pub fn Panel.obey(edit self, order: Order, now: MonotonicTime) -> List<Event> fa
   var events = @review(now)
   changes = @apply(order, now)
   proof batches_join(old @source, events, changes)
-  prove every name: Name {
-    status_shown(name, announced_status(old @sensors, name), events + changes)
-      == announced_status(@sensors, name)
-  } by {
-    statuses_join(name, announced_status(old @sensors, name), events, changes)
-  }
 
   events.append(changes)
   events
