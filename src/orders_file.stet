@@ -6,7 +6,9 @@ import ./name { Name }
 import ./orders { Orders }
 
 // The orders of each measurement that has any, whether or not the config lists it.
-pub data Book is Json { orders: Map<Name, Orders> }
+pub data Book { orders: Map<Name, Orders> }
+
+pub Book is Json { is_saved = true }
 
 pub fn Book.new() -> Book { Book { orders: Map() } }
 
