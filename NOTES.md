@@ -32,7 +32,7 @@ None.
 - A stray sensor hasn't recovered just because the others go quiet. If it's the last one and has been repaired, `restore` it.
 - Sensors that are heard within one probation of a measurement's first report are trusted at once, and later ones serve a probation. An excluded sensor's report doesn't count as the first. Only exclusions and preferences are saved, so a restart forgives everything else, even the probation of a sensor that has just been restored.
 - A restored sensor's stillness and movement are counted from when its probation starts: at the order, or if it's silent, at its next report.
-- A probation isn't cut short when no other sensor is left. The displays are told that there's no source until it has been served.
+- A probation isn't cut short when no other sensor is left, or by a preference. The displays are told that there's no source until it has been served.
 - Silence is judged by when the broker reads a datagram, so a gap that silences every sensor at once still costs each a probation.
 - A probation ends at one of the sensor's own reports, and never while it's saying nothing.
 - After a switch, displays get the new source's next report, and not its last one.

@@ -15,7 +15,7 @@ In a third, play a minute of three gyros that fail in turn, or send one report y
     python3 demo/gyros.py
     echo 'heading gyro1 1 1000 1 359.5' > /dev/udp/127.0.0.1/7001
 
-There's no sign-in, so keep both ports on a network that you trust. The broker saves nothing. It stops on SIGTERM, and exits with 2 for a bad option or config, and with 1 if it can't open a port.
+There's no sign-in, so keep every port on a network that you trust. The broker saves nothing but an operator's [orders](#giving-orders). It stops on SIGTERM, and exits with 2 for a bad option, config or orders file, and with 1 if it can't open a port.
 
 ## Config
 The file lists the measurements, as [demo/vessel.json](demo/vessel.json) does. Sensors needn't be listed.
@@ -59,8 +59,54 @@ A display sends `subscribe MEASUREMENT` for each one that it wants, and keeps it
 
 After the reply, each of a measurement's lines has the next position, and is the same for every display.
 
+## Giving orders
+With `--control HOST:PORT` and `--orders FILE`, which only go together, operators can connect over TCP, several at once. Each command is a line, and gets its reply in turn. Displays can't give them.
+
+| Command | Effect |
+|-|-|
+| `exclude MEASUREMENT SENSOR` | Takes the sensor out of service, even if it's the last. It's shown as `excluded unchecked`, doesn't vote, freezes nobody and causes no warning. Its reports are still taken, for `show`. It keeps its place among the 32, and is never forgotten |
+| `restore MEASUREMENT SENSOR` | Ends an exclusion, a freeze and being stray. The sensor's earlier stillness, movement and time outvoted no longer count. It votes at once and starts a whole probation, or if it's silent, does so at its next report. For a sensor that has none of those three, nothing changes |
+| `prefer MEASUREMENT SENSOR` | Ranks the sensor ahead of all others, in place of any earlier preference. Every other rule for choosing the source still applies, so the preference waits while the sensor is set aside, excluded or forgotten |
+| `prefer MEASUREMENT -` | Ends the preference |
+| `show MEASUREMENT` | Gives the lines below, as of one moment |
+
+All but `show` are *orders*, and are answered `ok`, even if they change nothing. Displays get the effect at once, as `sensor` and `switch` lines.
+
+    showing MEASUREMENT SOURCE PREFERRED COUNT
+    latest SENSOR STANDING VERDICT RANK VALUE AGE_MS
+
+There's a `latest` line for each of the COUNT known sensors, sorted by the bytes of its name. The standing and verdict are those that displays are shown, and the rest is from its latest accepted report. `-` means none.
+
+A failure changes nothing. It's `error unknown-measurement`, `error unknown-sensor` for a name that `show` doesn't list, or `error not-saved`, whose reason is logged. Any other line gets `error bad-command`, and the connection is closed. Operators and displays share the process's open files, so fewer displays fit beside a control port, and an operator who doesn't fit gets `error full`.
+
+Exclusions and preferences are saved in the orders file before `ok` is sent, and survive a restart, which forgives everything else. An excluded sensor is then known from the start. The file is JSON, such as `{"orders":{"depth":{"excluded":["a"],"preferred":"c"}}}`, and is read at the start, so only edit it while the broker is stopped. A missing file means no orders, but its folder has to exist. Orders for a measurement that the config no longer lists are kept for when it does again.
+
+### An example: two gyros stick together
+Start the broker with a control port, and in a second terminal play three gyros in a turn:
+
+    out/main --config demo/vessel.json --sensors 127.0.0.1:7001 --subscribers 127.0.0.1:7002 \
+      --control 127.0.0.1:7003 --orders orders.json
+    python3 demo/stuck_pair.py
+
+a and b stick at 352° after 2 s, and outvote c, which follows the turn and is stray at 6.1 s. From 7.2 s the displays' 352° is marked `disputed`. In a third terminal (bash), be the operator:
+
+    exec 3<>/dev/tcp/127.0.0.1/7003; cat <&3 &
+    echo show heading >&3
+
+    showing heading a - 3
+    latest a trusted disputed 1 352 50
+    latest b trusted disputed 2 352 50
+    latest c stray outvoted 3 357.9 50
+
+You know that the vessel is turning, and another `show` has only c moving. So:
+1. `echo exclude heading a >&3`. The source is now b, which is `trusted disputed`, and c is `stray disputed`.
+2. `echo exclude heading b >&3`. There's no source. c is `stray unchecked`, and would stay so, with no majority left to agree with.
+3. `echo restore heading c >&3`. c is `probation unchecked`. Ten seconds later it's trusted, and the displays follow it.
+
+Exclude the pair before you restore c, or they'll make it stray again. Once a and b are repaired, check their values with `show`, and `restore` each. They stay excluded until then, even across a restart, so delete orders.json to play this again.
+
 ## How sensors are judged
-Every sensor that's neither silent nor frozen votes with its latest value, and gets a verdict:
+Every sensor that isn't silent, frozen or excluded votes with its latest value, and gets a verdict:
 
 | Verdict | Meaning |
 |-|-|
@@ -72,21 +118,22 @@ Every sensor that's neither silent nor frozen votes with its latest value, and g
 When no voter has a majority, there's a *recount* among the voters that aren't stray, if there are at least two. If one of those then has a majority, the recount gives every verdict: a voter, stray or not, is `agreed` if more than half of those counted are within the tolerance of it, and is otherwise `outvoted`. If the recount has no majority either, all are `disputed`.
 
 A *warning* shows a sensor as `disputed` in place of its verdict, on `sensor` and `reading` lines and in a late display's summary. It changes only that word, and every other rule goes by the verdict.
-- When there's just one voter, each frozen sensor that isn't silent and is further than the tolerance from it has a warning. While there's any such sensor, so has the voter.
+- When there's just one voter, each frozen sensor that isn't silent or excluded and is further than the tolerance from it has a warning. While there's any such sensor, so has the voter.
 - The agreed sensors have a warning for as long as every one of them has repeated exactly one value for `freeze_after_ms` while one outvoted sensor, stray or not, kept moving and is moving still. They may have stuck together. The reports can't tell that from two steady sensors and a wild one, so those get this warning too.
 
 | Standing | Meaning |
 |-|-|
 | `silent` | It has been quiet for more than three of its intervals. Its next report ends that |
-| `frozen` | It repeated exactly one value for `freeze_after_ms`, while most of the others kept moving. A new value ends that |
-| `stray` | It was outvoted for `stray_after_ms`, and it and the majority have each reported since they began to differ. Agreeing with a majority ends that |
-| `probation` | Its fault has ended, or it joined late. A fault, being outvoted or a dispute with a trusted sensor starts the time again |
+| `frozen` | It repeated exactly one value for `freeze_after_ms`, while most of the others kept moving. A new value ends that, and so does `restore` |
+| `stray` | It was outvoted for `stray_after_ms`, and it and the majority have each reported since they began to differ. Agreeing with a majority ends that, and so does `restore` |
+| `excluded` | The operator has taken it out of service. This is shown in place of any other standing |
+| `probation` | Its fault has ended, it has been restored, or it joined late. A fault, being outvoted or a dispute with a trusted sensor starts the time again |
 | `trusted` | It may be the source |
 
-The source is the trusted sensor with the best rank. NOTES.md has the finer rules.
+The source is the trusted sensor with the best rank, and a preferred sensor ranks first. NOTES.md has the finer rules.
 
 ## What's proved, and what's tested
-The proofs hold for every input. They begin at a parsed report and its time, and end at the text that's handed to a display's connection. A sensor is *live* if it's neither silent nor frozen, and a *review* is the judging of a measurement's sensors that's done before and after each accepted report, and on a timer.
+The proofs hold for every input. They begin at a parsed report or order and its time, and end at the text that's handed to a display's connection. A sensor is *live* if it isn't silent, frozen or excluded, and a *review* is the judging of a measurement's sensors that's done before and after each order and accepted report, and on a timer. An excluded sensor's report brings no review, and what's said of the state after a report leaves those out.
 
 Proved of the stream:
 - Each event has one line with the next position, and a line never changes afterward.
@@ -95,22 +142,29 @@ Proved of the stream:
 - In a whole stream, every reading comes from the source that was last announced.
 
 Proved of the source and its readings:
-- A report is refused exactly when it's off the compass, is a repeat or overtaken, or is from a 33rd sensor while none is silent. A refusal changes nothing, and any other report becomes its sensor's latest.
-- After each report and review, every verdict is that of a vote among the live sensors' latest values, or of its recount, as described above. A review's recount leaves out just the sensors that were stray when that review began. Headings are compared by the shorter turn, wherever north lies.
-- The source is trusted, and no trusted sensor with a better rank is passed over unless it's outvoted. A switch never leads to an outvoted sensor, and only leaves a trusted one for a better rank.
+- A report is refused exactly when it's off the compass, is a repeat or overtaken, or is from a 33rd sensor while each of the 32 is reporting or excluded. A refusal changes nothing, and any other report becomes its sensor's latest.
+- After each report, order and review, every verdict is that of a vote among the live sensors' latest values, or of its recount, as described above. A review's recount leaves out just the sensors that were stray when that review began. Headings are compared by the shorter turn, wherever north lies.
+- The source is trusted, and no trusted sensor with a better rank is passed over unless it's outvoted. A preferred sensor counts as having the best. A switch never leads to an outvoted sensor, and only leaves a trusted one for a better rank.
 - When stray sensors are all that prevent a majority, no reading that the majority of the rest contradicts is forwarded. That counts any sensor that the same report makes stray.
-- Apart from that, the source's reading is forwarded as it arrives, unless it's outvoted. One that's withheld is forwarded at the first report that leaves it agreed, unless it has been replaced or the source has changed. Nothing else is forwarded, and nothing is changed or sent twice. The sensor is never silent, frozen or stray.
+- Apart from that, the source's reading is forwarded as it arrives, unless it's outvoted. One that's withheld is forwarded at the first report that leaves it agreed, unless it has been replaced, the source has changed or an order has dropped it. Nothing else is forwarded, and nothing is changed or sent twice. The sensor is never silent, frozen, stray or excluded.
 - While most live sensors are within half the tolerance of the truth, no forwarded reading is off by more than one and a half tolerances. That says nothing of a majority that's wrong.
-- If just two sensors are live and they disagree, both are disputed. A sensor only loses its trust by going silent, freezing or having been outvoted. So one of the two can still be found frozen, if it repeats its value while the other keeps moving.
-- After each report and review, a sensor is shown with its verdict, or as disputed exactly when it's due a warning, and a reading has the same word. No live sensor is shown as unchecked while one that isn't silent disagrees with it.
+- If just two sensors are live and they disagree, both are disputed. A sensor only loses its trust by going silent, freezing, having been outvoted or being excluded. So one of the two can still be found frozen, if it repeats its value while the other keeps moving.
+- After each report, order and review, a sensor is shown with its verdict, or as disputed exactly when it's due a warning, and a reading has the same word. No live sensor is shown as unchecked while one that isn't silent or excluded disagrees with it.
 - Giving a warning changes nothing else about a sensor, and all that's proved here of the source, readings and standings goes by the verdicts alone.
 
 Proved of setting a sensor aside and taking it back:
-- It's silent exactly when it has been quiet for more than three intervals, and a late report can't hide that.
-- A review finds it frozen exactly when most of the other live sensors that aren't stray are moving, and kept moving for `freeze_after_ms` while it repeated one value. A new value ends that, and nothing else does unless the sensor is forgotten. One other sensor's first three reports are never enough to freeze it.
-- A review finds it stray exactly when it's outvoted, its time outvoted less what has worn off has reached `stray_after_ms`, and both it and an agreed sensor have reported since it last became outvoted. It stays so until it's agreed or forgotten.
-- A trusted sensor has reported at least a whole probation after every review that found it silent, frozen or stray, or on probation and either outvoted or in dispute with a trusted sensor. That holds even if it was forgotten in between. Nothing else starts the time again, and one that has served it is trusted.
-- A newcomer is trusted at once only within a probation of the first report, and only if the measurement has room. A sensor is only forgotten while it's silent, to make room.
+- Unless it's excluded, it's silent exactly when it has been quiet for more than three intervals or hasn't been heard, and a late report can't hide that.
+- A review finds it frozen exactly when most of the other live sensors that aren't stray are moving, and kept moving for `freeze_after_ms` while it repeated one value. A new value ends that, and nothing else does unless the sensor is forgotten or restored. One other sensor's first three reports are never enough to freeze it.
+- A review finds it stray exactly when it's outvoted, its time outvoted less what has worn off has reached `stray_after_ms`, and both it and an agreed sensor have reported since it last became outvoted. It stays so until it's agreed, forgotten or restored.
+- A trusted sensor has reported at least a whole probation after every review that found it silent, frozen, stray or excluded, or on probation and either outvoted or in dispute with a trusted sensor. That holds even if it was forgotten in between. Nothing else starts the time again, and one that has served it is trusted.
+- A newcomer is trusted at once only within a probation of the first report from a sensor in service, and only if the measurement has room. A sensor is only forgotten while it's silent, to make room.
+
+Proved of orders:
+- A measurement refuses an order exactly when it names a sensor that isn't known, and that changes nothing. Otherwise it sets just the exclusion or the preference that it names, and the stream gets every change.
+- An excluded sensor is never the source, is shown as `excluded unchecked` and is never forgotten. Only `restore` ends that. Its report becomes its latest, changes no other sensor and brings no line.
+- Restoring a sensor that's excluded, frozen or stray clears those, with its stillness, movement and time outvoted, and leaves it silent or at the start of a probation. The rule above on a whole probation holds through any orders.
+- An order forwards no reading, and a withheld one that it makes agreed is dropped.
+- An order takes effect only after the orders that were worked out for it have been saved, unless it's a `restore` that leaves them as they were. A measurement starts with just the exclusions and the preference that it's given. That the file carries the right orders from the one to the other is only tested.
 
 Checked at run time, with a panic: that a measurement's clock doesn't go backward, and that a display's position is within its stream.
 
@@ -118,12 +172,15 @@ Only tested:
 - Reading datagrams, commands and the config, and the wording of lines. The proofs share the functions that word them.
 - That each datagram reaches its measurement, that the timer reviews every measurement, and that displays are woken promptly.
 - The loop that serves a connection: sending the reply to `subscribe`, heartbeats, timeouts, and closing a display that's too slow. These run on a simulated network, with displays that join at generated points and during a switch, and on real sockets with 200 displays and 32 sensors.
-- That a broker that can't open either port says why and exits with 1.
+- The control port: reading commands, the replies and `show`, several operators at once, and one who stalls.
+- That orders survive a restart, and that one that's refused isn't left in the file. These run with simulated kills, power cuts and disk faults, and the built broker is killed with 32 sensors excluded. Also that a bad orders file stops the broker.
+- That an order drops a withheld reading only if it makes it agreed.
+- That a broker that can't open a port says why and exits with 1.
 - That a display that doesn't fit is told `error full` and closed, while the others go on. This runs on real sockets, with 128 open files.
 - That the sensor that's forgotten is the one that has been silent longest, and which of two equal ranks wins when neither is the source.
-- That the rules together find a fault and recover from it. Generated voyages are checked for that by an independent display. They also show that truthful sensors are never stray, whichever are late or die around a sudden change, that no stuck heading stays without a warning while one gyro follows a turn, and that two good gyros outvote a wild one beside a stray fourth.
+- That the rules together find a fault and recover from it. Generated voyages are checked for that by an independent display, with and without orders. They also show that truthful sensors are never stray, whichever are late or die around a sudden change, that no stuck heading stays without a warning while one gyro follows a turn, and that two good gyros outvote a wild one beside a stray fourth.
 
 Neither proved nor tested: a port that fails once it's open.
 
 ## Source files
-`panel` chooses one measurement's source, using `sensor`, `vote` and `motion`, and `warning` then says which sensors are shown as disputed. None of those does any I/O. `rules` has the terms of the claims about them. `stream` numbers the resulting events, and `channel` keeps a panel and its stream in step. `publishers` and `subscribers` serve the two ports, and share them through `state`.
+`panel` chooses one measurement's source, using `sensor`, `vote` and `motion`, and `warning` then says which sensors are shown as disputed. None of those does any I/O. `rules` has the terms of the claims about them. `stream` numbers the resulting events, and `channel` keeps a panel and its stream in step. `publishers`, `subscribers` and `operators` serve the three ports, and share them through `state`. `orders` says what an order is, `desk` carries one out and has `orders_file` save it, and `showing` words the reply to `show`.

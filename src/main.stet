@@ -1,5 +1,5 @@
-// broker --config FILE --sensors HOST:PORT --subscribers HOST:PORT [--control HOST:PORT --orders
-// FILE]
+// broker --config FILE --sensors HOST:PORT --subscribers HOST:PORT
+//     [--control HOST:PORT --orders FILE]
 //
 // Takes readings from redundant sensors, and forwards those of the one that it trusts.
 
