@@ -338,6 +338,10 @@ pub fn Panel.obey(edit self, order: Order, now: MonotonicTime) -> List<Event> fa
 
   // It takes effect at once, and the displays are told.
   claim if succeeds {
+    Panel.apply.calls.size == 1 and Panel.apply(_, order, now) returned _
+  }
+
+  claim if succeeds {
     is_announced(old @source, result) and source_shown(old @source, result) == @source
   }
 
