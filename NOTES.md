@@ -15,8 +15,12 @@ None.
 9. When stray sensors are all that prevent a majority, no reading that the majority of the rest contradicts is forwarded.
 10. Once `exclude` is answered `ok`, that sensor isn't the source and its reports affect no other sensor until it's restored, even if the broker is killed and started again.
 11. No order makes a sensor trusted sooner than a whole probation, or gets an outvoted reading forwarded.
+12. Every value that a display or an operator gets has been corrected exactly once, by its own sensor's offset.
+13. A sensor with no offset has its values taken just as it reports them, so a config without offsets changes no answer.
 
 ## Other rules
+- A corrected heading is only brought round north if it would be below 0 or above 360, and is then less than 360. So 359 with an offset of 1 is 360, 360 with an offset of 0 stays 360, and 360 with an offset of 360 is 0.
+- A value is rounded to six places, and has to be in its range, before its offset is added. A datagram that's out of range once corrected is only logged as that if there's no other reason to ignore it.
 - When the voters have no majority, the best trusted rank is forwarded, with `disputed` on every reading, since a marked reading is more use than a blank display.
 - Between equal ranks the current source stays. If neither is the source, the one that was first heard wins.
 - A sensor may change its rank or its interval in any report. A report that's late is judged by the earlier promise.
