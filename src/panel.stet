@@ -123,56 +123,31 @@ pub fn Panel.receive(edit self, report: Report, now: MonotonicTime) -> List<Even
       }
   }
 
-  claim if succeeds and not is_excluded(old @sensors, report.sensor) {
-    Panel.consider.calls.size == 1
-      and any Panel.consider(_, given, at) returned events {
-        given == report and at == now and result == events
-      }
-  }
-
-  index = @sensors.find_where(sensor => sensor.name == report.sensor and sensor.is_excluded)
-    else return @consider(report, now)
-
-  // It mustn't even bring a review, since when those come can decide another sensor's standing.
-  if @refusal(report, now) is some(refusal) { fail refusal }
-  @sensors[index].hear(@measurement, report, now)
-  @watched_at = now
-  []
-}
-
-// Takes the report of a sensor that isn't excluded.
-fn Panel.consider(edit self, report: Report, now: MonotonicTime) -> List<Event> fails Refusal {
-  proved require not is_excluded(@sensors, report.sensor)
-
-  claim succeeds == is_acceptable(@measurement, old @sensors, report, now)
-  claim if fails { identical(self, old self) }
-
-  claim if succeeds {
-    is_announced(old @source, result) and source_shown(old @source, result) == @source
-  }
-
-  claim if succeeds {
+  // A report from any other sensor is judged.
+  spec is_in_service = not is_excluded(old @sensors, report.sensor)
+  claim if is_in_service { @watched_at == old @watched_at }
+  claim if succeeds and is_in_service {
     tells_every_change(old @sensors, result, @sensors) and has_no_news(@sensors)
   }
 
-  claim if succeeds {
+  claim if succeeds and is_in_service {
     is_best(@source, @sensors, @preferred) and keeps_excluded_out(@source, @sensors)
   }
 
-  claim if succeeds { has_due_verdicts(@measurement, @sensors, now) }
-  claim if succeeds { has_due_warnings(@measurement, @sensors, now) }
-  claim if succeeds { hides_no_dispute(@measurement, @sensors, now) }
-  claim if succeeds {
+  claim if succeeds and is_in_service { has_due_verdicts(@measurement, @sensors, now) }
+  claim if succeeds and is_in_service { has_due_warnings(@measurement, @sensors, now) }
+  claim if succeeds and is_in_service { hides_no_dispute(@measurement, @sensors, now) }
+  claim if succeeds and is_in_service {
     @reviews.last() is some(review) and review.at == now and review.after == @sensors
   }
 
-  claim if succeeds {
+  claim if succeeds and is_in_service {
     every sensor in @sensors { sensor.shows_its_fault(now) }
   }
 
   // The report becomes its sensor's latest, and no other sensor's latest changes.
-  claim if succeeds { has_sensor(@sensors, report.sensor) }
-  claim if succeeds {
+  claim if succeeds and is_in_service { has_sensor(@sensors, report.sensor) }
+  claim if succeeds and is_in_service {
     every sensor in @sensors {
       if sensor.name == report.sensor {
         sensor.has_heard(report, now)
@@ -182,7 +157,7 @@ fn Panel.consider(edit self, report: Report, now: MonotonicTime) -> List<Event> 
     }
   }
 
-  claim if succeeds {
+  claim if succeeds and is_in_service {
     every before in old @sensors {
       every sensor in @sensors {
         if sensor.name == before.name {
@@ -194,7 +169,7 @@ fn Panel.consider(edit self, report: Report, now: MonotonicTime) -> List<Event> 
   }
 
   // A newcomer is trusted at once only within a probation of the first report, and if there's room.
-  claim if succeeds { @first_heard_at == (old @first_heard_at else now) }
+  claim if succeeds and is_in_service { @first_heard_at == (old @first_heard_at else now) }
   claim if succeeds and not has_sensor(old @sensors, report.sensor) and report.interval > 0s {
     is_early = now - (old @first_heard_at else now) < Duration.from_ms(@measurement.probation_ms)
     every sensor in @sensors {
@@ -213,13 +188,9 @@ fn Panel.consider(edit self, report: Report, now: MonotonicTime) -> List<Event> 
     has_sensor(@sensors, before.name) or (before.is_overdue(now) and @sensors.size == max_sensors)
   }
 
-  claim every name: Name {
-    is_excluded(@sensors, name) == is_excluded(old @sensors, name)
-  }
-
   // The only reading that's forwarded is the latest of a sensor that's fit to follow. It's this
   // report's, or else one that was withheld and is now agreed.
-  claim if succeeds {
+  claim if succeeds and is_in_service {
     every i, event in result {
       if event is :reading(name, value, verdict) {
         i == result.size - 1
@@ -241,7 +212,7 @@ fn Panel.consider(edit self, report: Report, now: MonotonicTime) -> List<Event> 
 
   // While most live sensors are accurate, no reading is far off, whatever the rest report.
   claim every truth: Value {
-    if succeeds and is_mostly_accurate(@measurement, @sensors, truth, now) {
+    if succeeds and is_in_service and is_mostly_accurate(@measurement, @sensors, truth, now) {
       every event in result {
         if event is :reading(_, value, _) {
           not is_far_off(@measurement.scale, @measurement.tolerance, value, truth)
@@ -251,7 +222,7 @@ fn Panel.consider(edit self, report: Report, now: MonotonicTime) -> List<Event> 
   }
 
   // Rule 9: stray sensors can't get a reading past the majority of the rest.
-  claim if succeeds {
+  claim if succeeds and is_in_service {
     every event in result {
       if event is :reading(_, value, _) {
         not is_outvoted_by_the_rest(@measurement, @sensors, value, now)
@@ -260,7 +231,7 @@ fn Panel.consider(edit self, report: Report, now: MonotonicTime) -> List<Event> 
   }
 
   // The source's reading is forwarded at once, unless it's outvoted or rule 9 forbids it.
-  claim if succeeds and @source == report.sensor {
+  claim if succeeds and is_in_service and @source == report.sensor {
     every sensor in @sensors {
       if sensor.name == report.sensor
           and sensor.verdict is not :outvoted
@@ -271,7 +242,7 @@ fn Panel.consider(edit self, report: Report, now: MonotonicTime) -> List<Event> 
   }
 
   // One that's outvoted is withheld until it's forwarded, replaced, or the source changes.
-  claim if succeeds {
+  claim if succeeds and is_in_service {
     @is_withholding
       == ((@source == report.sensor or (old @is_withholding and not has_switch(result)))
         and result.last() is not some(:reading(_, _, _)))
@@ -279,7 +250,7 @@ fn Panel.consider(edit self, report: Report, now: MonotonicTime) -> List<Event> 
 
   // No report leaves the displays waiting for the reading of a source that's agreed, unless rule 9
   // forbids it.
-  claim if succeeds and @is_withholding {
+  claim if succeeds and is_in_service and @is_withholding {
     every sensor in @sensors {
       @source != sensor.name
         or sensor.verdict is not :agreed
@@ -289,10 +260,35 @@ fn Panel.consider(edit self, report: Report, now: MonotonicTime) -> List<Event> 
 
   if @refusal(report, now) is some(refusal) { fail refusal }
 
+  // An excluded sensor's report mustn't even bring a review, since when those come can decide
+  // another sensor's standing.
+  excluded_at = @sensors.find_where(sensor => sensor.name == report.sensor and sensor.is_excluded)
+  if excluded_at is some(at) {
+    prove not is_in_service and has_sensor(@sensors, report.sensor)
+    @sensors[at].hear(@measurement, report, now)
+    @watched_at = now
+    return []
+  }
+
+  prove is_in_service
+
   // A late report mustn't hide the silence before it, even if no timer has noticed that yet.
   var events = @review(now)
+  prove has_sensor(@sensors, report.sensor) == has_sensor(old @sensors, report.sensor)
   if @record(report, now) is some(name) { events.push(:forgotten(name)) }
+  spec recorded = @sensors
   changes = @review(now)
+
+  // A newcomer is the last sensor, and has no fault yet.
+  prove if not has_sensor(old @sensors, report.sensor) and report.interval > 0s {
+    last = @sensors.size - 1
+    last >= 0
+      and @sensors[last].name == report.sensor
+      and @sensors[last].is_faultless(now)
+      and @sensors[last].standing == recorded[last].standing
+      and (@sensors[last].standing is :trusted or @sensors[last].probation_began == now)
+  }
+
   proof batches_join(old @source, events, changes)
   prove every name: Name {
     status_shown(name, announced_status(old @sensors, name), events + changes)
