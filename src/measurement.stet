@@ -2,7 +2,7 @@
 import json { Json }
 import settings
 import ./name { Name }
-import ./value { Distance, Scale }
+import ./value { Distance, Scale, Value }
 
 type Milliseconds = Int where 1 <= it <= 86_400_000
 
@@ -18,6 +18,15 @@ pub data Measurement is Json {
   stray_after_ms: Milliseconds = 2000,
   probation_ms: Milliseconds = 10_000,
   backlog: Backlog = 4096,  // how many lines a subscriber may fall behind
+
+  // What's added to each sensor's values. It's frozen because each report copies its measurement.
+  offsets: Frozen<Map<Name, Value>> = Frozen.of(Map()),
+}
+
+// Returns none if the sensor's offset takes the value out of range.
+pub fn Measurement.corrected(self, sensor: Str, value: Value) -> Value? {
+  offset = @offsets.get(sensor) else return value
+  @scale.shift(value, offset)
 }
 
 pub fn Measurement.freeze_after(self) -> Duration { Duration.from_ms(@freeze_after_ms) }

@@ -64,6 +64,7 @@ pub table Refusal  | reason: Literal {
   out_of_range     | "a compass value has to be from 0 to 360"
   out_of_order     | "its sequence number is no higher than the sensor's last"
   too_many_sensors | "the measurement has too many sensors that are reporting"
+  offset_too_far   | "its sensor's offset takes the value beyond 1000000000 or -1000000000"
 }
 
 // The excluded sensors are announced by the first review.
@@ -259,13 +260,17 @@ pub fn Panel.receive(edit self, report: Report, now: MonotonicTime) -> List<Even
   }
 
   if @refusal(report, now) is some(refusal) { fail refusal }
+  corrected = Report {
+    ..report,
+    value: @measurement.corrected(report.sensor, report.value) else fail Refusal.offset_too_far,
+  }
 
   // An excluded sensor's report mustn't even bring a review, since when those come can decide
   // another sensor's standing.
   excluded_at = @sensors.find_where(sensor => sensor.name == report.sensor and sensor.is_excluded)
   if excluded_at is some(at) {
     prove not is_in_service and has_sensor(@sensors, report.sensor)
-    @sensors[at].hear(@measurement, report, now)
+    @sensors[at].hear(@measurement, corrected, now)
     @watched_at = now
     return []
   }
@@ -275,7 +280,7 @@ pub fn Panel.receive(edit self, report: Report, now: MonotonicTime) -> List<Even
   // A late report mustn't hide the silence before it, even if no timer has noticed that yet.
   var events = @review(now)
   prove has_sensor(@sensors, report.sensor) == has_sensor(old @sensors, report.sensor)
-  if @record(report, now) is some(name) { events.push(:forgotten(name)) }
+  if @record(corrected, now) is some(name) { events.push(:forgotten(name)) }
   spec recorded = @sensors
   changes = @review(now)
 

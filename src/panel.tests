@@ -1,20 +1,22 @@
 import ./motion { Motion }
 import ./sensor { Standing }
 
-const heading = Measurement {
-  name: "heading",
-  scale: :compass,
-  tolerance: 2,
-  movement: 0.05,
-  freeze_after_ms: 1000,
-  stray_after_ms: 500,
-  probation_ms: 1000,
+fn heading() -> Measurement {
+  Measurement {
+    name: "heading",
+    scale: :compass,
+    tolerance: 2,
+    movement: 0.05,
+    freeze_after_ms: 1000,
+    stray_after_ms: 500,
+    probation_ms: 1000,
+  }
 }
 
 // A panel and a clock. The sensors a, b, c and so on have the ranks 1, 2, 3, and promise a report
 // every 100 ms, unless a test says otherwise.
 type Rig {
-  panel: Panel = Panel(heading),
+  panel: Panel = Panel(heading()),
   now: MonotonicTime = MonotonicTime.distant_past(),
   sequence: u64 = 0,
 }
@@ -633,7 +635,7 @@ test "a preference outlasts its sensor's being forgotten" {
 
 // A panel that starts with a excluded.
 fn restarted() -> Rig {
-  var rig = Rig { panel: Panel(heading, Orders { excluded: Set.of(["a"]) }) }
+  var rig = Rig { panel: Panel(heading(), Orders { excluded: Set.of(["a"]) }) }
   expect rig.wait(0s) == [:status("a", :excluded, :unchecked)]
   rig
 }
@@ -685,4 +687,28 @@ test "an excluded sensor's report is refused like any other" {
   _ = rig.order(:exclude("c"))
   expect rig.report("c", 361) fails :out_of_range
   expect rig.send(Report { ..rig.next_report("c", 0), sequence: 1 }) fails :out_of_order
+}
+
+fn mounted(offsets: [(Name, Value)]) -> Rig {
+  Rig { panel: Panel(Measurement { ..heading(), offsets: Frozen.of(Map.of_pairs(offsets)) }) }
+}
+
+test "each sensor is judged with its own offset, and one with none as it reports" {
+  var rig = mounted([("a", 10), ("b", -10)])
+  expect rig.report("a", 350.5).last() == :reading("a", 0.5, :unchecked)
+  expect rig.report("b", 9.5) == [:status("a", :trusted, :agreed), :status("b", :trusted, :agreed)]
+  expect rig.report("c", 360) == [:status("c", :trusted, :agreed)]
+  expect rig.panel.sensors.map(sensor => sensor.value) == [0.5, 359.5, 360]
+}
+
+test "a withheld reading is corrected once, and not by the offset of the sensor that releases it" {
+  var rig = mounted([("a", 10), ("b", -20)])
+  rig.run(100ms, [("a", 90), ("b", 120), ("c", 100)])
+  expect rig.report("a", 140) == [:status("a", :trusted, :outvoted)]
+  expect rig.report("b", 170).last() == :reading("a", 150, :agreed)
+}
+
+test "an offset doesn't bring a heading that's off the compass onto it" {
+  var rig = mounted([("a", each(90, -90))])
+  expect rig.report("a", each(-1, 361)) fails :out_of_range
 }

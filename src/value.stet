@@ -24,6 +24,14 @@ pub fn Scale.allows(self, value: Value) -> Bool {
   }
 }
 
+// Adds an offset to a value. A heading that passes north goes on round the compass, but any other
+// value is none if the sum is out of range.
+pub fn Scale.shift(self, value: Value, offset: Value) -> Value? {
+  sum = value.units + offset.units
+  has_passed_north = self is :compass and not 0 <= sum <= full_turn.units
+  Value.of(Number.units(if has_passed_north { sum.floor_mod(full_turn.units) } else { sum }))
+}
+
 pub fn Scale.distance(self, a: Value, b: Value) -> Distance {
   // On a compass, it's the smaller of the turn to starboard and the turn to port.
   claim if self is :compass {

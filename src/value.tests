@@ -22,3 +22,24 @@ test "a value is a finite number, rounded to six places" {
 }
 
 test "no digit of a value is lost" (value: Value) { expect parse(value.text()) == value }
+
+test "an offset takes a heading on round the compass, however large it is" {
+  expect Scale.compass.shift(359, 2.5) == 1.5 and Scale.compass.shift(1, -2.5) == 358.5
+  expect Scale.compass.shift(0, -0.000001) == 359.999999
+  expect Scale.compass.shift(360, 0.000001) == 0.000001
+  expect Scale.compass.shift(360, 1_000_000_000) == 280
+  expect Scale.compass.shift(0, -1_000_000_000) == 80
+}
+
+test "a heading that's still on the compass after its offset is just the sum" {
+  expect Scale.compass.shift(359, 1) == 360 and Scale.compass.shift(1, -1) == 0
+  expect Scale.compass.shift(360, 0) == 360 and Scale.compass.shift(360, 360) == 0
+}
+
+test "an offset is added exactly to any other value, within the range" {
+  expect Scale.linear.shift(0.1, 0.2) == 0.3 and Scale.linear.shift(1, -400) == -399
+  expect Scale.linear.shift(999_999_999.999998, 0.000001) == 999_999_999.999999
+  expect Scale.linear.shift(0, -1_000_000_000) == -1_000_000_000
+  expect Scale.linear.shift(1_000_000_000, 0.000001) is none
+  expect Scale.linear.shift(-0.000001, -1_000_000_000) is none
+}

@@ -8,14 +8,16 @@ import ./report { Report }
 import ./event { Event }
 import ./value { Number, Value }
 
-const heading = Measurement {
-  name: "heading",
-  scale: :compass,
-  tolerance: 2,
-  movement: 0.5,
-  freeze_after_ms: 300,
-  stray_after_ms: 400,
-  probation_ms: 500,
+fn heading() -> Measurement {
+  Measurement {
+    name: "heading",
+    scale: :compass,
+    tolerance: 2,
+    movement: 0.5,
+    freeze_after_ms: 300,
+    stray_after_ms: 400,
+    probation_ms: 500,
+  }
 }
 
 table Gyro | rank: Int | interval: Duration {
@@ -197,7 +199,7 @@ fn Display.is_source_agreed(self, latest: Map<Text, Heard>) -> Bool {
 }
 
 type Voyage {
-  panel: Panel = Panel(heading),
+  panel: Panel = Panel(heading()),
   display: Display = Display {},
   latest: Map<Text, Heard> = Map(),
   now: MonotonicTime = MonotonicTime.distant_past(),
