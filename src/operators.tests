@@ -7,38 +7,11 @@ import server/scenarios {
 }
 import ./main
 import ./scenes {
-  Span, Trial, addresses, leaping, lines_of, publish, receive, send, turning, vessel,
+  Span, Trial, addresses, ask, command, control, leaping, lines_of, orders_file, publish, receive,
+  restart, send, show, turning, vessel, with_control,
 }
 
 with scenarios
-
-const orders_file = "state/orders.json"
-const control = "--control 127.0.0.1:8092 --orders {orders_file}"
-
-fn with_control(orders: Str? = none, scenario: fn()) {
-  scenarios.run(
-    main.main,
-    settings: "--config vessel.json {addresses} {control}".words().list(),
-    files: [
-      ("vessel.json", vessel),
-      (if orders is none { "state/other" } else { orders_file }, (orders else "").bytes),
-    ],
-    () => {
-      scenarios.udp_connect_to("sensors", 8091)
-      connect_to("operator", 8092)
-      scenario()
-    },
-  )
-}
-
-fn command(line: Str) -> List<Text> { send("operator", "{line}\n") }
-
-// The reply to `show`, without the ages.
-fn show(measurement: Str) -> List<Text> {
-  command("show {measurement}").map(line => {
-    if line.starts_with("latest ") { "{line.cut_last(' ').0}" } else { "{line}" }
-  })
-}
 
 test "show lists the sensors by the bytes of their names, with their latest accepted reports" {
   with_control(() => {
@@ -157,13 +130,6 @@ fn report_once(measurement: Str, sensors: [Str]) {
   for index, sensor in sensors { publish("{measurement} {sensor} {index + 1} 60000 1 100") }
 }
 
-fn restart() {
-  kill()
-  start([])
-  close("operator")
-  connect_to("operator", 8092)
-}
-
 test "orders outlast a kill, and the source is then never the excluded sensor" {
   with_control(() => {
     report_once("depth", ["a", "b", "c"])
@@ -233,14 +199,6 @@ test "orders for a measurement that the config doesn't list are kept until it do
     restart()
     expect command("show tension") == ["showing tension - b 1", "latest a excluded unchecked - - -"]
   })
-}
-
-// Gives a command between two of a Trial's rounds, and returns the reply as soon as it comes.
-fn ask(line: Str) -> List<Text> {
-  operator = net.connect("127.0.0.1", 8092)
-  operator.add("{line}\n")
-  reply = operator.next() else panic("there's no reply")
-  reply.utf8_lossy().lines().map(each => "{each}")
 }
 
 test "a best sensor that drifts is excluded, watched and restored" {

@@ -1,7 +1,8 @@
 // What the tests of the whole server share.
 import net
 import tasks
-import server/scenarios { write_bytes }
+import server/scenarios { close, connect_to, kill, start, write_bytes }
+import ./main
 
 pub const vessel: [u8] = embed "../demo/vessel.json"
 
@@ -18,6 +19,49 @@ pub fn lines_of(reply: scenarios.Reply) -> List<Text> {
 }
 
 pub fn receive(display: Str) -> List<Text> { send(display, "") }
+
+pub const orders_file = "state/orders.json"
+pub const control = "--control 127.0.0.1:8092 --orders {orders_file}"
+
+pub fn with_control(orders: Str? = none, config: [u8] = vessel, scenario: fn()) {
+  scenarios.run(
+    main.main,
+    settings: "--config vessel.json {addresses} {control}".words().list(),
+    files: [
+      ("vessel.json", config),
+      (if orders is none { "state/other" } else { orders_file }, (orders else "").bytes),
+    ],
+    () => {
+      scenarios.udp_connect_to("sensors", 8091)
+      connect_to("operator", 8092)
+      scenario()
+    },
+  )
+}
+
+pub fn command(line: Str) -> List<Text> { send("operator", "{line}\n") }
+
+// The reply to `show`, without the ages.
+pub fn show(measurement: Str) -> List<Text> {
+  command("show {measurement}").map(line => {
+    if line.starts_with("latest ") { "{line.cut_last(' ').0}" } else { "{line}" }
+  })
+}
+
+pub fn restart() {
+  kill()
+  start([])
+  close("operator")
+  connect_to("operator", 8092)
+}
+
+// Gives a command between two of a Trial's rounds, and returns the reply as soon as it comes.
+pub fn ask(line: Str) -> List<Text> {
+  operator = net.connect("127.0.0.1", 8092)
+  operator.add("{line}\n")
+  reply = operator.next() else panic("there's no reply")
+  reply.utf8_lossy().lines().map(each => "{each}")
+}
 
 pub type Topic = heading | depth
 
