@@ -9,7 +9,7 @@ import ./orders { Order, Orders, UnknownSensor }
 import ./panel { Panel, Refusal, status_of }
 import ./report { Report }
 import ./rules {
-  announced_status, has_no_news, is_excluded, keeps_excluded_out, tells_every_change,
+  announced_status, has_no_news, is_excluded, is_latest, keeps_excluded_out, tells_every_change,
 }
 import ./sensor { Sensor, Standing }
 import ./stream { Stream }
@@ -36,13 +36,15 @@ pub type Channel { pub readonly panel: Panel, pub readonly stream: Stream }
 
   claim @stream.measurement == @panel.measurement.name
   claim every method { @stream.extends(old @stream) }
+  claim every method { identical(@panel.measurement, old @panel.measurement) }
 
 // Lines for a subscriber, and the position in the stream that they bring it to.
 pub data Update { lines: Text, position: Int }
 
 // The stream begins with a line for each sensor that `orders` excludes.
 pub fn Channel.new(measurement: Measurement, orders: Orders) -> Channel {
-  claim result.panel.measurement == measurement and result.panel.preferred == orders.preferred
+  claim identical(result.panel.measurement, measurement)
+    and result.panel.preferred == orders.preferred
   claim every name: Name {
     is_excluded(result.panel.sensors, name) == orders.excluded.has(name)
   }
@@ -63,6 +65,12 @@ pub fn Channel.visit_tables(edit self, edit visitor: Visitor) { @stream.visit_ta
 pub fn Channel.receive(edit self, edit tx: Tx, report: Report, now: MonotonicTime) fails Refusal {
   claim if succeeds {
     any Panel.receive(_, _, _) returned events { @stream.events == old @stream.events + events }
+  }
+
+  // Rule 12: the panel gets the report once, as it came, and keeps its corrected value.
+  claim Panel.receive.calls.size == 1 and Panel.receive(_, report, now) called
+  claim if succeeds {
+    any sensor in @panel.sensors { is_latest(@panel.measurement, sensor, report, now) }
   }
 
   events = @panel.receive(report, now)

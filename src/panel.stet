@@ -9,10 +9,11 @@ import ./orders { Order, Orders, UnknownSensor }
 import ./report { Report }
 import ./rules {
   Review, announced_status, faultless_values, has_due_freezes, has_due_probations, has_due_strays,
-  has_due_verdicts, has_due_warnings, has_no_news, has_sensor, hides_no_dispute, is_acceptable,
-  is_best, is_due_switch, is_excluded, is_for_known_sensor, keeps_excluded_out, is_obeyed,
-  is_forgiven_fairly, is_held_to, is_mostly_accurate, is_outvoted_by_the_rest, is_set_aside_fairly,
-  live_values, majority_prevails, most_moved_past, same_voters, tells_every_change, witnesses,
+  has_due_verdicts, has_due_warnings, has_no_news, has_place, has_sensor, hides_no_dispute,
+  is_acceptable, is_best, is_corrected, is_due_switch, is_excluded, is_for_known_sensor,
+  keeps_excluded_out, is_obeyed, is_forgiven_fairly, is_held_to, is_latest, is_mostly_accurate,
+  is_outvoted_by_the_rest, is_set_aside_fairly, live_values, majority_prevails, most_moved_past,
+  same_voters, tells_every_change, witnesses,
 }
 import ./sensor { Sensor }
 import ./value { Value }
@@ -54,7 +55,7 @@ pub type Panel {
   }
 
   claim every method {
-    @measurement == old @measurement and (old @reviews).is_prefix_of(@reviews)
+    identical(@measurement, old @measurement) and (old @reviews).is_prefix_of(@reviews)
   }
 
   claim every method except [receive] { @watched_at == old @watched_at }
@@ -110,14 +111,14 @@ pub fn Panel.receive(edit self, report: Report, now: MonotonicTime) -> List<Even
 
   claim if keeps_excluded_out(old @source, old @sensors) { keeps_excluded_out(@source, @sensors) }
 
-  // An excluded sensor's report becomes its latest, and changes nothing else.
+  // An excluded sensor's report is corrected and becomes its latest, and changes nothing else.
   claim if succeeds and is_excluded(old @sensors, report.sensor) {
     result.is_empty()
       and identical(self, Panel { ..old self, sensors: @sensors, watched_at: now })
       and @sensors.size == old @sensors.size
       and every i, sensor in @sensors {
         if sensor.name == report.sensor {
-          sensor.has_heard(report, now)
+          is_latest(@measurement, sensor, report, now)
         } else {
           identical(sensor, (old @sensors)[i])
         }
@@ -146,12 +147,12 @@ pub fn Panel.receive(edit self, report: Report, now: MonotonicTime) -> List<Even
     every sensor in @sensors { sensor.shows_its_fault(now) }
   }
 
-  // The report becomes its sensor's latest, and no other sensor's latest changes.
+  // Rule 12: the corrected report becomes its sensor's latest, and no other's latest changes.
   claim if succeeds and is_in_service { has_sensor(@sensors, report.sensor) }
   claim if succeeds and is_in_service {
     every sensor in @sensors {
       if sensor.name == report.sensor {
-        sensor.has_heard(report, now)
+        is_latest(@measurement, sensor, report, now)
       } else {
         any before in old @sensors { sensor.has_same_input(before) }
       }
@@ -237,7 +238,7 @@ pub fn Panel.receive(edit self, report: Report, now: MonotonicTime) -> List<Even
       if sensor.name == report.sensor
           and sensor.verdict is not :outvoted
           and not is_outvoted_by_the_rest(@measurement, @sensors, sensor.value, now) {
-        result.last() == :reading(report.sensor, report.value, sensor.shown_verdict)
+        result.last() == :reading(report.sensor, sensor.value, sensor.shown_verdict)
       }
     }
   }
@@ -264,6 +265,8 @@ pub fn Panel.receive(edit self, report: Report, now: MonotonicTime) -> List<Even
     ..report,
     value: @measurement.corrected(report.sensor, report.value) else fail Refusal.offset_too_far,
   }
+
+  prove is_corrected(@measurement, report, corrected.value)
 
   // An excluded sensor's report mustn't even bring a review, since when those come can decide
   // another sensor's standing.
@@ -304,6 +307,13 @@ pub fn Panel.receive(edit self, report: Report, now: MonotonicTime) -> List<Even
 
   events.append(changes)
   source = @sensors.first_where(sensor => @source == sensor.name) else return events
+
+  // The source is fit to follow, and any withheld reading is its own.
+  prove every sensor in @sensors { @source != sensor.name or identical(sensor, source) }
+  prove source.standing is :trusted and source.is_faultless(now)
+  prove source.verdict is :outvoted or source.shown_verdict is not :outvoted
+  prove if @is_withholding { old @is_withholding and old @source == source.name }
+
   is_own_report = source.name == report.sensor
   if not is_own_report and not @is_withholding { return events }
 
@@ -439,7 +449,9 @@ fn Panel.is_source_agreed(self) -> Bool {
 }
 
 fn Panel.refusal(self, report: Report, now: MonotonicTime) -> Refusal? {
-  claim (result is none) == is_acceptable(@measurement, @sensors, report, now)
+  claim (result is none)
+    == ((@measurement.scale is :linear or 0 <= report.value <= 360)
+      and has_place(@sensors, report, now))
 
   if not @measurement.scale.allows(report.value) { return :out_of_range }
   if @sensors.first_where(sensor => sensor.name == report.sensor) is some(sensor) {
@@ -452,10 +464,10 @@ fn Panel.refusal(self, report: Report, now: MonotonicTime) -> Refusal? {
   none
 }
 
-// Makes the report its sensor's latest, and returns the name of any sensor that had to make room.
+// Makes a corrected report its sensor's latest, and returns the name of any sensor that had to make
+// room.
 fn Panel.record(edit self, report: Report, now: MonotonicTime) -> Name? {
-  proved require now == @reviewed_at >= @watched_at
-    and is_acceptable(@measurement, @sensors, report, now)
+  proved require now == @reviewed_at >= @watched_at and has_place(@sensors, report, now)
 
   claim @source == old @source and @is_withholding == old @is_withholding and @reviewed_at == now
   claim has_sensor(@sensors, report.sensor)

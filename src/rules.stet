@@ -21,15 +21,49 @@ pub spec fn is_excluded(sensors: [Sensor], name: Name) -> Bool {
   any sensor in sensors { sensor.name == name and sensor.is_excluded }
 }
 
-// A report is taken unless it's off the compass, is a repeat, or is from a 33rd sensor while each
-// of the 32 is reporting or excluded.
+// The reported value and its own sensor's offset, added up in millionths.
+spec fn offset_sum(measurement: Measurement, report: Report) -> Int {
+  report.value.units + (measurement.offsets.get(report.sensor)?.units else 0)
+}
+
+// Rule 12: whether `value` is the report's, corrected once. Only a heading that would be off the
+// compass differs from the sum, and then by whole turns.
+pub spec fn is_corrected(measurement: Measurement, report: Report, value: Value) -> Bool {
+  sum = offset_sum(measurement, report)
+  if measurement.scale is :linear or 0 <= sum <= 360_000_000 { return value.units == sum }
+  0 <= value < 360 and (sum - value.units).floor_mod(360_000_000) == 0
+}
+
+// Whether the sensor's latest is this report, with its value corrected.
+pub spec fn is_latest(
+  measurement: Measurement,
+  sensor: Sensor,
+  report: Report,
+  now: MonotonicTime,
+) -> Bool {
+  is_corrected(measurement, report, sensor.value)
+    and sensor.has_heard(Report { ..report, value: sensor.value }, now)
+}
+
+// A report is taken unless it's off the compass, is beyond the linear range once it's corrected, or
+// has no place.
 pub spec fn is_acceptable(
   measurement: Measurement,
   sensors: [Sensor],
   report: Report,
   now: MonotonicTime,
 ) -> Bool {
-  is_in_range = measurement.scale is :linear or 0 <= report.value <= 360
+  is_in_range = match measurement.scale {
+    :compass => 0 <= report.value <= 360
+    :linear => -1_000_000_000_000_000 <= offset_sum(measurement, report) <= 1_000_000_000_000_000
+  }
+
+  is_in_range and has_place(sensors, report, now)
+}
+
+// Whether a report is neither a repeat, nor from a 33rd sensor while each of the 32 is reporting or
+// excluded.
+pub spec fn has_place(sensors: [Sensor], report: Report, now: MonotonicTime) -> Bool {
   is_repeat = any sensor in sensors {
     sensor.name == report.sensor
       and report.sequence <= sensor.sequence
@@ -40,7 +74,40 @@ pub spec fn is_acceptable(
     sensor.name == report.sensor or (sensor.is_overdue(now) and not sensor.is_excluded)
   }
 
-  is_in_range and not is_repeat and has_room
+  not is_repeat and has_room
+}
+
+// Rule 13: a sensor with no offset has its value taken as it is, and no report refused for one.
+pub proof fn no_offset_changes_nothing(
+  measurement: Measurement,
+  sensors: [Sensor],
+  report: Report,
+  value: Value,
+  now: MonotonicTime,
+) {
+  require not measurement.offsets.has(report.sensor)
+  require measurement.scale is :linear or 0 <= report.value <= 360
+
+  claim is_corrected(measurement, report, value) == (value == report.value)
+  claim is_acceptable(measurement, sensors, report, now) == has_place(sensors, report, now)
+}
+
+// A sensor that's off by just what its offset takes away is judged to be right, even across north,
+// and no offset leaves a heading off the compass.
+pub proof fn the_right_offset_gives_the_truth(
+  measurement: Measurement,
+  report: Report,
+  value: Value,
+  truth: Value,
+  turns: Int,
+) {
+  require is_corrected(measurement, report, value)
+  require measurement.scale is :compass or turns == 0
+  require measurement.offsets.get(report.sensor) is some(offset)
+    and report.value.units == truth.units - offset.units + turns * 360_000_000
+
+  claim measurement.scale.distance(value, truth) == 0
+  claim measurement.scale is :linear or 0 <= value <= 360
 }
 
 // A preferred sensor is ahead of 1, the best rank that a sensor can report.
