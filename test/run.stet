@@ -1,5 +1,6 @@
 // Runs the built broker on real sockets, with the longest names, a full panel and many displays,
-// then with more displays than fit, and then with many operators, a kill and a lost folder.
+// then with more displays than fit, then with many operators, a kill and a lost folder, and then
+// with many offsets.
 // It starts in an empty folder, with the program's path in PROGRAM and a free port in PORT.
 import exec
 import io
@@ -143,6 +144,33 @@ fn orders_are_still_in_force(port: net.Port) {
   expect_reply(port, "show {measurement}", shown)
 }
 
+// Each sensor's offset is its rank, and each reports the sequence number.
+fn every_sensor_gets_its_own_offset(socket: net.Socket, port: net.Port) {
+  var display = Display(port)
+  for sequence in 0..100 {
+    for rank in reverse 1..sensor_count + 1 { report(socket, rank, sequence) }
+
+    display.read_past(reading(sequence + 1))
+  }
+
+  // The sensor of rank 9 is the last by name.
+  shown = ask(port, "show {measurement}", "{sensor(9)} trusted agreed 9 108 ")
+  for rank in 1..=sensor_count {
+    if not shown.contains("{sensor(rank)} trusted agreed {rank} {99 + rank} ") {
+      panic("a sensor's value wasn't corrected by its own offset")
+    }
+  }
+}
+
+fn save_config(offset_count: Size) {
+  offsets = List.filled_by(offset_count, index => "\"{sensor(index + 1)}\": {index + 1}").join(", ")
+  rules = `"scale": "linear", "tolerance": 1000000, "movement": 1000000`
+  io.save(
+    "config.json",
+    "\{\"measurements\": [\{\"name\": \"{measurement}\", {rules}, \"offsets\": \{{offsets}}}]}",
+  )
+}
+
 type Setup {
   limits: List<exec.ResourceLimit> = [],
   has_control: Bool = false,
@@ -183,8 +211,7 @@ fn with_broker<E>(port: net.Port, setup: Setup, use: fn(net.Socket) fails E) {
 
 fn main() {
   port = settings.port("PORT") else panic("PORT isn't set")
-  rules = `"scale": "linear", "tolerance": 1000000, "movement": 1000000`
-  io.save("config.json", "\{\"measurements\": [\{\"name\": \"{measurement}\", {rules}}]}")
+  save_config(offset_count: 0)
   with_broker(port, Setup {}, socket => {
     many_displays_get_one_stream(socket, port)
     a_stalled_display_is_cut_off(socket, port)
@@ -204,4 +231,13 @@ fn main() {
     socket => many_operators_exclude_every_sensor(socket, port),
   )
   with_broker(port, Setup { has_control: true }, _ => orders_are_still_in_force(port))
+
+  io.remove("state")
+  io.make_folders("state")
+  save_config(offset_count: 100_000)
+  with_broker(
+    port,
+    Setup { has_control: true },
+    socket => every_sensor_gets_its_own_offset(socket, port),
+  )
 }
