@@ -30,6 +30,22 @@ The file lists the measurements, as [demo/vessel.json](demo/vessel.json) does. S
 | `stray_after_ms` | How long a sensor may be outvoted. Set it above the longest interval | 2000 |
 | `probation_ms` | How long a recovered sensor has to behave | 10000 |
 | `backlog` | How many lines a display may fall behind, from 128 to 16384 | 4096 |
+| `offsets` | What to add to each named sensor's values, as described below | `{}` |
+
+### Correcting a sensor for how it's mounted
+A sensor's offset is *added* to each value that it reports for that measurement. So give **the true value minus what the sensor reports**: negative for a sensor that reads high, and positive for one that reads low. Here gyro2 reports 92.5° and gyro3 89.6° when the heading is 90°, and the sounder is mounted 4.2 m lower than the point that depths are measured from, so it reports 95.8 for 100:
+
+    {"measurements": [
+      {"name": "heading", "scale": "compass", "tolerance": 2, "movement": 0.2,
+       "offsets": {"gyro2": -2.5, "gyro3": 0.4}},
+      {"name": "depth", "scale": "linear", "tolerance": 1.5, "movement": 0.2,
+       "offsets": {"sounder": 4.2}}
+    ]}
+
+- The corrected value is the one that's judged, forwarded and given by `show`, also while the sensor is excluded. A heading goes on round north, so 359 with an offset of 2.5 is 1.5.
+- An offset has six places at most, and is within ±1,000,000,000. A bad offset or name stops the broker, with its line in the file. Offsets are read at the start, so restart the broker to change one.
+- A sensor that isn't listed isn't corrected. Listing one doesn't make it known, and a misspelled name has no effect, so check the values with `show`.
+- A sensor with a wrong offset is judged like any other that's wrong.
 
 ## Publishing
 A report is one datagram:
@@ -38,7 +54,7 @@ A report is one datagram:
 
 - `RANK` is from 1, the best, to 1,000,000. `INTERVAL_MS`, from 1 to 600,000, is how soon the sensor promises to report again.
 - `SEQUENCE` goes up with each report, so that a repeated or overtaken datagram is ignored. It may start again once the sensor is silent.
-- `VALUE` is within ±1,000,000,000, and is rounded to six places.
+- `VALUE` is within ±1,000,000,000, or from 0 to 360 on a compass, and is rounded to six places. That's before any offset is added, and a linear value has to be within ±1,000,000,000 afterward too.
 
 On a network that drops datagrams, have each sensor promise a longer interval than it really reports at. A gap of more than three promised intervals makes it silent, and costs it a probation. If every sensor promises 100 ms, an outage of half a second leaves the displays with no source for `probation_ms`.
 
@@ -133,7 +149,7 @@ A *warning* shows a sensor as `disputed` in place of its verdict, on `sensor` an
 The source is the trusted sensor with the best rank, and a preferred sensor ranks first. NOTES.md has the finer rules.
 
 ## What's proved, and what's tested
-The proofs hold for every input. They begin at a parsed report or order and its time, and end at the text that's handed to a display's connection. A sensor is *live* if it isn't silent, frozen or excluded, and a *review* is the judging of a measurement's sensors that's done before and after each order and accepted report, and on a timer. An excluded sensor's report brings no review, and what's said of the state after a report leaves those out.
+The proofs hold for every input. They begin at a parsed report or order and its time, and end at the text that's handed to a display's connection. A sensor is *live* if it isn't silent, frozen or excluded, and a *review* is the judging of a measurement's sensors that's done before and after each order and accepted report, and on a timer. An excluded sensor's report brings no review, and what's said of the state after a report leaves those out. It's proved of the whole step in which a measurement takes the report. A sensor's *value* is the corrected one.
 
 Proved of the stream:
 - Each event has one line with the next position, and a line never changes afterward.
@@ -142,15 +158,20 @@ Proved of the stream:
 - In a whole stream, every reading comes from the source that was last announced.
 
 Proved of the source and its readings:
-- A report is refused exactly when it's off the compass, is a repeat or overtaken, or is from a 33rd sensor while each of the 32 is reporting or excluded. A refusal changes nothing, and any other report becomes its sensor's latest.
+- A report is refused exactly when it's off the compass as it was sent, is linear and beyond ±1,000,000,000 once it's corrected, is a repeat or overtaken, or is from a 33rd sensor while each of the 32 is reporting or excluded. A refusal changes nothing, and any other report is corrected and becomes its sensor's latest.
 - After each report, order and review, every verdict is that of a vote among the live sensors' latest values, or of its recount, as described above. A review's recount leaves out just the sensors that were stray when that review began. Headings are compared by the shorter turn, wherever north lies.
 - The source is trusted, and no trusted sensor with a better rank is passed over unless it's outvoted. A preferred sensor counts as having the best. A switch never leads to an outvoted sensor, and only leaves a trusted one for a better rank.
 - When stray sensors are all that prevent a majority, no reading that the majority of the rest contradicts is forwarded. That counts any sensor that the same report makes stray.
-- Apart from that, the source's reading is forwarded as it arrives, unless it's outvoted. One that's withheld is forwarded at the first report that leaves it agreed, unless it has been replaced, the source has changed or an order has dropped it. Nothing else is forwarded, and nothing is changed or sent twice. The sensor is never silent, frozen, stray or excluded.
+- Apart from that, the source's reading is forwarded as it arrives, unless it's outvoted. One that's withheld is forwarded at the first report that leaves it agreed, unless it has been replaced, the source has changed or an order has dropped it. Nothing else is forwarded, and nothing is sent twice or changed after it's corrected. The sensor is never silent, frozen, stray or excluded.
 - While most live sensors are within half the tolerance of the truth, no forwarded reading is off by more than one and a half tolerances. That says nothing of a majority that's wrong.
 - If just two sensors are live and they disagree, both are disputed. A sensor only loses its trust by going silent, freezing, having been outvoted or being excluded. So one of the two can still be found frozen, if it repeats its value while the other keeps moving.
 - After each report, order and review, a sensor is shown with its verdict, or as disputed exactly when it's due a warning, and a reading has the same word. No live sensor is shown as unchecked while one that isn't silent or excluded disagrees with it.
 - Giving a warning changes nothing else about a sensor, and all that's proved here of the source, readings and standings goes by the verdicts alone.
+
+Proved of offsets:
+- A report that's taken leaves its sensor, excluded or not, with exactly the reported value plus that sensor's own offset. A heading that would be off the compass is brought back onto it by whole turns. No review, order or other sensor's report changes that value, and each reading is its sensor's value. That `show` prints it is only tested.
+- A sensor with no offset keeps just the value that it reports, and none of its reports is refused because of an offset.
+- A sensor that's off by just what its offset takes away is at no distance from the truth, even across north.
 
 Proved of setting a sensor aside and taking it back:
 - Unless it's excluded, it's silent exactly when it has been quiet for more than three intervals or hasn't been heard, and a late report can't hide that.
@@ -170,6 +191,7 @@ Checked at run time, with a panic: that a measurement's clock doesn't go backwar
 
 Only tested:
 - Reading datagrams, commands and the config, and the wording of lines. The proofs share the functions that word them.
+- That the config's offsets reach their measurement. Generated offsets and values are followed from the file and the datagram to a display and to `show`, and the built broker is run with 32 sensors and 100,000 offsets.
 - That each datagram reaches its measurement, that the timer reviews every measurement, and that displays are woken promptly.
 - The loop that serves a connection: sending the reply to `subscribe`, heartbeats, timeouts, and closing a display that's too slow. These run on a simulated network, with displays that join at generated points and during a switch, and on real sockets with 200 displays and 32 sensors.
 - The control port: reading commands, the replies and `show`, several operators at once, and one who stalls.
@@ -183,4 +205,4 @@ Only tested:
 Neither proved nor tested: a port that fails once it's open.
 
 ## Source files
-`panel` chooses one measurement's source, using `sensor`, `vote` and `motion`, and `warning` then says which sensors are shown as disputed. None of those does any I/O. `rules` has the terms of the claims about them. `stream` numbers the resulting events, and `channel` keeps a panel and its stream in step. `publishers`, `subscribers` and `operators` serve the three ports, and share them through `state`. `orders` says what an order is, `desk` carries one out and has `orders_file` save it, and `showing` words the reply to `show`.
+`panel` corrects one measurement's reports by the offsets in `measurement` and chooses its source, using `sensor`, `vote` and `motion`, and `warning` then says which sensors are shown as disputed. None of those does any I/O. `rules` has the terms of the claims about them. `stream` numbers the resulting events, and `channel` keeps a panel and its stream in step. `publishers`, `subscribers` and `operators` serve the three ports, and share them through `state`. `orders` says what an order is, `desk` carries one out and has `orders_file` save it, and `showing` words the reply to `show`.
