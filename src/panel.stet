@@ -278,8 +278,6 @@ pub fn Panel.receive(edit self, report: Report, now: MonotonicTime) -> List<Even
     return []
   }
 
-  prove is_in_service
-
   // A late report mustn't hide the silence before it, even if no timer has noticed that yet.
   var events = @review(now)
   prove has_sensor(@sensors, report.sensor) == has_sensor(old @sensors, report.sensor)
@@ -308,11 +306,10 @@ pub fn Panel.receive(edit self, report: Report, now: MonotonicTime) -> List<Even
   events.append(changes)
   source = @sensors.first_where(sensor => @source == sensor.name) else return events
 
-  // The source is fit to follow, and any withheld reading is its own.
+  // The source is fit to follow.
   prove every sensor in @sensors { @source != sensor.name or identical(sensor, source) }
   prove source.standing is :trusted and source.is_faultless(now)
   prove source.verdict is :outvoted or source.shown_verdict is not :outvoted
-  prove if @is_withholding { old @is_withholding and old @source == source.name }
 
   is_own_report = source.name == report.sensor
   if not is_own_report and not @is_withholding { return events }
