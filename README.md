@@ -149,22 +149,29 @@ A *warning* shows a sensor as `disputed` in place of its verdict, on `sensor` an
 The source is the trusted sensor with the best rank, and a preferred sensor ranks first. NOTES.md has the finer rules.
 
 ## What's proved, and what's tested
-The proofs hold for every input. They begin at a parsed report or order and its time, and end at the text that's handed to a display's connection. A sensor is *live* if it isn't silent, frozen or excluded, and a *review* is the judging of a measurement's sensors that's done before and after each order and accepted report, and on a timer. An excluded sensor's report brings no review, and what's said of the state after a report leaves those out. It's proved of the whole step in which a measurement takes the report. A sensor's *value* is the corrected one.
+The proofs hold for every input, within one run of the broker. They begin when a measurement is handed a report or an order, and end at the text that's handed to a display's connection. In what follows:
+- A sensor's *value* is its latest one, corrected by its offset.
+- A sensor is *live* if it isn't silent, frozen or excluded. So one that has died is live, with its last value, until three of its intervals have passed.
+- A *review* judges a measurement's sensors and chooses its source. There's one on a timer, and one before and after each order and accepted report.
+- An excluded sensor's report brings no review, so "after each report" leaves those out.
+
+What's said of a report or an order is proved of the whole step in which a measurement takes it, except in a sentence marked †. Such a sentence is proved of the step's main parts, such as its reviews. That the rest of the step doesn't undo it is only tested.
 
 Proved of the stream:
 - Each event has one line with the next position, and a line never changes afterward.
-- Each time that a display is served, it's sent exactly the lines after its position, and its position moves to the last of them. It's found too slow exactly when it's more than `backlog` lines behind.
-- A late display starts at its summary's position, and that summary has just the source, standings, verdicts and warnings that the stream's events up to there give an early display.
+- Each time that a display is served, it's sent exactly the lines after its position, and its position moves to the last of them. It's found too slow exactly when more than `backlog` lines are waiting to be handed to its connection. Lines that the network is holding for it don't count, so a slow display can be thousands of lines further behind.
+- A display that joins late is told just the source, standings, verdicts and warnings that an early one shows at that position, and reads on from there.
 - In a whole stream, every reading comes from the source that was last announced.
 
 Proved of the source and its readings:
-- A report is refused exactly when it's off the compass as it was sent, is linear and beyond ±1,000,000,000 once it's corrected, is a repeat or overtaken, or is from a 33rd sensor while each of the 32 is reporting or excluded. A refusal changes nothing, and any other report is corrected and becomes its sensor's latest.
+- A report is refused exactly when it's off the compass as it was sent, is linear and beyond ±1,000,000,000 once it's corrected, is a repeat or overtaken while its sensor isn't silent, or is from a 33rd sensor while each of the 32 is reporting or excluded. A refusal changes nothing, and any other report is corrected and becomes its sensor's latest.
 - After each report, order and review, every verdict is that of a vote among the live sensors' latest values, or of its recount, as described above. A review's recount leaves out just the sensors that were stray when that review began. Headings are compared by the shorter turn, wherever north lies.
-- The source is trusted, and no trusted sensor with a better rank is passed over unless it's outvoted. A preferred sensor counts as having the best. A switch never leads to an outvoted sensor, and only leaves a trusted one for a better rank.
+- The source is trusted, and no trusted sensor with a better rank is passed over unless it's outvoted. A preferred sensor counts as having the best. A switch never leads to an outvoted sensor, and only leaves a trusted one for a better rank.†
 - When stray sensors are all that prevent a majority, no reading that the majority of the rest contradicts is forwarded. That counts any sensor that the same report makes stray.
-- Apart from that, the source's reading is forwarded as it arrives, unless it's outvoted. One that's withheld is forwarded at the first report that leaves it agreed, unless it has been replaced, the source has changed or an order has dropped it. Nothing else is forwarded, and nothing is sent twice or changed after it's corrected. The sensor is never silent, frozen, stray or excluded.
-- While most live sensors are within half the tolerance of the truth, no forwarded reading is off by more than one and a half tolerances. That says nothing of a majority that's wrong.
-- If just two sensors are live and they disagree, both are disputed. A sensor only loses its trust by going silent, freezing, having been outvoted or being excluded. So one of the two can still be found frozen, if it repeats its value while the other keeps moving.
+- Apart from that, the source's reading is forwarded as it arrives, unless it's outvoted. No reading comes from a sensor that's silent, frozen, stray or excluded.
+- A withheld reading is forwarded at the first report after which it's agreed, even if that's only because other sensors have gone silent. It's dropped instead if the source reports again or changes, or if an order makes it agreed.† Nothing else is forwarded, and no reading is forwarded twice.†
+- While the values of more than half of the live sensors are within half the tolerance of the truth, no forwarded reading is off by more than one and a half tolerances. That says nothing of a majority that's wrong.
+- If just two sensors are live and they disagree, both are disputed. A sensor only loses its trust by going silent, freezing, having been outvoted or being excluded.† So one of the two can still be found frozen, if it repeats its value while the other keeps moving.
 - After each report, order and review, a sensor is shown with its verdict, or as disputed exactly when it's due a warning, and a reading has the same word. No live sensor is shown as unchecked while one that isn't silent or excluded disagrees with it.
 - Giving a warning changes nothing else about a sensor, and all that's proved here of the source, readings and standings goes by the verdicts alone.
 
@@ -175,24 +182,24 @@ Proved of offsets:
 
 Proved of setting a sensor aside and taking it back:
 - Unless it's excluded, it's silent exactly when it has been quiet for more than three intervals or hasn't been heard, and a late report can't hide that.
-- A review finds it frozen exactly when most of the other live sensors that aren't stray are moving, and kept moving for `freeze_after_ms` while it repeated one value. A new value ends that, and nothing else does unless the sensor is forgotten or restored. One other sensor's first three reports are never enough to freeze it.
-- A review finds it stray exactly when it's outvoted, its time outvoted less what has worn off has reached `stray_after_ms`, and both it and an agreed sensor have reported since it last became outvoted. It stays so until it's agreed, forgotten or restored.
-- A trusted sensor has reported at least a whole probation after every review that found it silent, frozen, stray or excluded, or on probation and either outvoted or in dispute with a trusted sensor. That holds even if it was forgotten in between. Nothing else starts the time again, and one that has served it is trusted.
+- A review finds it frozen exactly when most of the other live sensors that aren't stray are moving, and kept moving for `freeze_after_ms` while it repeated one value. The same value before and after a silence counts as repeated throughout. A new value ends a freeze, and nothing else does unless the sensor is forgotten or restored.† One other sensor's first three reports are never enough to freeze it.
+- A review finds an outvoted sensor stray exactly when two things hold. Its time outvoted, less what has worn off, has reached `stray_after_ms`. And both it and an agreed sensor have reported since it last became outvoted. It stays stray until it's agreed, forgotten or restored.†
+- After a lapse, a sensor isn't trusted until it reports at least a whole probation later, even if it was forgotten in between. A *lapse* is a review that finds it silent, frozen, stray or excluded. During a probation, so is one that finds it outvoted, or in dispute with a trusted sensor. Only a lapse starts the time again, and a sensor that has served it is trusted.†
 - A newcomer is trusted at once only within a probation of the first report from a sensor in service, and only if the measurement has room. A sensor is only forgotten while it's silent, to make room.
 
 Proved of orders:
 - A measurement refuses an order exactly when it names a sensor that isn't known, and that changes nothing. Otherwise it sets just the exclusion or the preference that it names, and the stream gets every change.
 - An excluded sensor is never the source, is shown as `excluded unchecked` and is never forgotten. Only `restore` ends that. Its report becomes its latest, changes no other sensor and brings no line.
-- Restoring a sensor that's excluded, frozen or stray clears those, with its stillness, movement and time outvoted, and leaves it silent or at the start of a probation. The rule above on a whole probation holds through any orders.
-- An order forwards no reading, and a withheld one that it makes agreed is dropped.
-- An order takes effect only after the orders that were worked out for it have been saved, unless it's a `restore` that leaves them as they were. A measurement starts with just the exclusions and the preference that it's given. That the file carries the right orders from the one to the other is only tested.
+- Restoring a sensor that's excluded, frozen or stray clears those, with its stillness, movement and time outvoted, and leaves it silent or at the start of a probation.† The rule above on a whole probation holds through any orders.
+- An order forwards no reading.
+- An order takes effect only after a save of the orders file has succeeded, unless it's a `restore` with nothing to save. A measurement starts with just the exclusions and the preference that it's given. That the right orders are written to the file, and read back at a restart, is only tested.
 
 Checked at run time, with a panic: that a measurement's clock doesn't go backward, and that a display's position is within its stream.
 
 Only tested:
 - Reading datagrams, commands and the config, and the wording of lines. The proofs share the functions that word them.
 - That the config's offsets reach their measurement. Generated offsets and values are followed from the file and the datagram to a display and to `show`, and the built broker is run with 32 sensors and 100,000 offsets.
-- That each datagram reaches its measurement, that the timer reviews every measurement, and that displays are woken promptly.
+- That each datagram and order reaches its measurement, that the timer reviews every measurement, and that displays are woken promptly.
 - The loop that serves a connection: sending the reply to `subscribe`, heartbeats, timeouts, and closing a display that's too slow. These run on a simulated network, with displays that join at generated points and during a switch, and on real sockets with 200 displays and 32 sensors.
 - The control port: reading commands, the replies and `show`, several operators at once, and one who stalls.
 - That orders survive a restart, and that one that's refused isn't left in the file. These run with simulated kills, power cuts and disk faults, and the built broker is killed with 32 sensors excluded. Also that a bad orders file stops the broker.
