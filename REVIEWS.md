@@ -39,3 +39,42 @@ README.md or NOTES.md allows each of these, but each could hurt. I saw them all.
 - **A network outage of half a second leaves no source for 10 s,** if every sensor promises 100 ms.
 - **A restart trusts a stray sensor again.** One that read 90 for 50 was the source at once, and its first reading was forwarded as `unchecked`.
 - **A flood on one measurement silences the others.** 190,000 depth reports a second left heading with no source.
+
+## 2027-01-07, a second look (3b3e1a2)
+The code is as it was for the review above, so I left its findings alone. I looked at what happens when the set of voters changes, and at slow disks and crowded ports, on the built broker. These went right:
+- Commands that were cut short, overlong, ended in CRLF or paused halfway for 70 s, HTTP on both TCP ports, and control characters in a logged datagram.
+- 5,000 displays, 20 displays of 1,000 measurements each, 50 callers flooding either TCP port, 32 sensors at 100 reports a second, and a burst of 250 reports with a `backlog` of 128.
+- Orders with both TCP ports full and 128 open files, with each `fsync` taking 2 s, and with a SIGTERM during the save.
+
+### Bugs, worst first
+Each uses the demo's config. Sensors a, b and c have ranks 1 to 3, and report in that order every 100 ms with an interval of 100, unless it says otherwise.
+
+**5. Four lost datagrams get two good, steady sensors frozen, and the displays follow the faulty third.**
+- Input: a and b report a depth of 50. So does c, except for one 90 every 3 s from 1.5 s. b's four reports from 10 s to 10.3 s are lost.
+- Right: b is silent and then serves a probation, and a stays the source, as it does when nothing is lost. NOTES.md says that "two still sensors aren't frozen when only a third moves". README.md's `frozen` needs most of the others to have kept moving for 5 s, and for all of that time but an instant, only one of a's two others was moving.
+- Seen: at 10.2 s, b's silence brought `a frozen` and `switch depth 122 a c`, and b was frozen too when it came back at 10.4 s. Each of c's spikes was then forwarded, as `reading depth 130 c 90 disputed`, though both other sensors said 50. They were still frozen at 30 s. If c instead alternates between 50 and 50.3, they're frozen in the same way, with no warning.
+
+**6. A stray sensor's movement freezes the last good sensor, as soon as the stray one agrees with it once.**
+- Input: a always reports a depth of 50, and so does b until it dies at 6 s. c reports 50 until 1 s, and then 110, gaining 1 each time, so it's stray at 3 s. At 12 s c is repaired, and reports 50 from then on.
+- Right: a stays the source while c serves a probation, as it does if c's wrong value is a constant 100. NOTES.md says that a stray sensor's movement counts "not toward a freeze", and c has only moved for 2 s while it wasn't stray.
+- Seen: at 12 s, `a frozen` and `switch depth 136 a -`. The displays had no source for 10 s while both sensors said 50, and a was still frozen at 30 s. It's worse if c reports 50 just that once and goes on climbing: it became the source at 22 s, with `reading depth 141 c 320 disputed`.
+
+**7. One order on a slow disk leaves other measurements with no source for 10 s.**
+- Input: the disk takes 400 ms over a rename, as a busy card or a network folder may. I ran the broker under `strace -f --seccomp-bpf -e trace=rename,renameat,renameat2 -e inject=rename,renameat,renameat2:delay_enter=400000`. a, b and c report a heading of 50 without a gap. a has reported a depth, and at 1 s an operator sends `exclude depth a`.
+- Right: only the `ok` is late, as it is when `fsync` is slow. The gyros kept their promises, and the order was for depth. NOTES.md allows that a gap in reading datagrams costs a probation, but this gap is the broker's own.
+- Seen: at 1.4 s all three gyros were silent, with `switch heading 20 a -`, and there was no heading until 11.5 s. Slow opening of files silenced them too.
+
+**8. One good reading a second can save a source that's wrong nine times in ten.**
+- Input: b and c report a depth of 50 on each second, with an interval of 1000. a reports 50 on each second, just before them. From 1 s, its other nine reports in each second are 90.
+- Right: a is stray at about 3.4 s, as it is if its good reading comes on the half second. NOTES.md says that "an occasional good reading doesn't save a sensor".
+- Seen: after 60 s, 53 of them outvoted, a was still trusted and the source. No 90 was forwarded, and it takes sensors that are in step, so the harm is small.
+
+### For the owner to decide
+The documents allow each of these, or don't say, but each could hurt. I saw them all.
+- **The warning on a stuck pair ends 5 s after the turn does.** a and b stuck at 12°, and c followed the vessel to 40°. From then on the displays got `12 agreed`, which is 28° wrong, with c shown as stray.
+- **After an outage, there may be no source for as long as the value keeps stepping.** Three truthful depth sensors saw a step of 5 every 2 s, and took turns to see it first. That did no harm until an outage of half a second. Then each step started two of the probations again, and there was no source in the 55 s that I watched.
+- **After an outage, a dispute is won by whichever sensor comes back first.** a (50) was the source, in dispute with b (90). b came back 100 ms sooner and became the source. a was still on probation at 40 s, and `prefer depth a` got `ok` and had no effect.
+- **Two bad samples are enough to freeze the only other sensor.** a and b reported 50, but b gave one 90 at 1 s and one at 6 s. a was frozen at 6.1 s and stayed so, and b became the source.
+- **A source that reboots quickly blanks the displays.** a promised 5 s, and was back in 2 s with a lower sequence number. Its reports were ignored while it stayed the source, so no reading came for 15 s, though b and c were reporting.
+- **A script that doesn't wait for its replies loses orders.** Three `exclude` lines sent by `printf … > /dev/tcp/…` excluded only the first two sensors, and nothing was logged.
+- **Two brokers that are given one orders file erase each other's orders.** Each answered `ok` to an exclusion, for different measurements. The file kept only the later one, and after a restart the other sensor was the source.
