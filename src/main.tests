@@ -342,6 +342,24 @@ test "all are disputed if those that aren't stray have no majority either" {
   })
 }
 
+test "repairing a stray sensor doesn't freeze the last good one" {
+  with_broker(() => {
+    var trial = Trial(:depth)
+    _ = trial.play_until(1s, _ => [50, 50, 50])
+    expect trial.play_until(6s, round => [50, 50, F64(100 + round)]).changes
+      == ["1.0 sensor c trusted outvoted", "3.0 sensor c stray outvoted"]
+    _ = trial.play_until(12s, round => [50, none, F64(100 + round)])
+    expect trial.play_until(30s, _ => [50, none, 50]) == Span {
+      changes: [
+        "12.0 sensor a trusted agreed",
+        "12.0 sensor c probation agreed",
+        "22.0 sensor c trusted agreed",
+      ],
+      readings: ["a 50 disputed"] + List.filled(179, "a 50 agreed"),
+    }
+  })
+}
+
 // The simulated socket holds about 700 of these lines.
 test "a display that stops reading delays nobody, and is cut off without a gap" {
   with_broker(vessel.replace(`"linear"`, `"linear", "backlog": 128`), () => {
