@@ -424,6 +424,28 @@ test "a stray sensor's movement doesn't count against the last good one" {
   expect rig.standings() == [:trusted, :silent, :stray]
 }
 
+// Rounds of 100 ms between two of a sensor's steps, which are few enough that it keeps moving.
+type Gap = Int where 1 <= it <= 9
+
+test "only the steps that a sensor takes once it's no longer stray can freeze another" (
+  while_stray: List<Gap>,
+  afterward: List<Gap>,
+) {
+  var rig = three_gyros()
+  rig.run(1s, [("a", 0), ("b", 0), ("c", 50)])
+  for index, gap in while_stray {
+    rig.run(100ms * gap, [("a", 0), ("c", if index % 2 == 0 { 60 } else { 50 })])
+  }
+
+  rig.run(400ms, [("a", 0), ("c", 70)])
+  expect rig.standings() == [:trusted, :silent, :stray]
+  rig.run(300ms, [("a", 0), ("c", 0)])
+  for index, gap in afterward {
+    rig.run(100ms * gap, [("a", 0), ("c", if index % 2 == 0 { 1 } else { 0 })])
+    expect (rig.standings()[0] == :frozen) == (afterward[..index].sum() >= 10)
+  }
+}
+
 test "sensors that have frozen one after another can't outvote the last" {
   var rig = three_gyros()
   rig.yaw(2s, held: ["a"], moving: ["b", "c"])
