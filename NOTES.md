@@ -29,7 +29,7 @@ None.
 - A stray sensor still votes, so that a wrong source can be outvoted by sensors that have recovered. It's only left out of a recount.
 - A recount leaves out the sensors that were stray as the vote began. If the vote itself finds one stray or clears one, the verdicts follow at the next review, within about 20 ms. Meanwhile, a reading that rule 9 forbids is withheld, though its sensor isn't yet shown as outvoted.
 - Time spent outvoted adds up, and wears off at the same rate, so an occasional good reading doesn't save a sensor.
-- A sensor keeps moving if it changes by more than `movement` at least once in each `freeze_after_ms`. That's timed from its first change, so a jump, or a jump and a jump back, doesn't count. A stray sensor's movement counts toward a warning, but not toward a freeze. In a slower drift, a stuck sensor only shows up as stray or disputed.
+- A sensor keeps moving if it changes by more than `movement` at least once in each `freeze_after_ms`. That's timed from its first change, so a jump, or a jump and a jump back, doesn't count. A stray sensor's movement counts toward a warning, but never toward a freeze, even once it has recovered. That includes the jump that brings it back. In a slower drift, a stuck sensor only shows up as stray or disputed.
 - Two still sensors aren't frozen when only a third moves. The majority wins, with a warning, and the third is found stray even if it's the one that's right.
 - A still sensor is frozen when the only other keeps moving, even if that one is wild. The displays are switched to the one that moves, with a warning while the two disagree.
 - A frozen or stray sensor is still so when it comes back from a silence. If it was forgotten meanwhile, it serves a probation like any newcomer.

@@ -11,9 +11,33 @@ pub type Motion {
   pub readonly held_until: MonotonicTime,
   anchor: Value?,  // the value after the last step, or none if the next report counts as the first
   run: Run? = none,  // the latest. A sensor's first report isn't a step, so at first there's none.
+
+  // The same, of just the steps that can freeze another sensor. Any step can bring a warning.
+  counted_run: Run? = none,
 }
 
 type Run { first_step: MonotonicTime, last_step: MonotonicTime }
+
+fn Run.is_current(self, measurement: Measurement, now: MonotonicTime) -> Bool {
+  now - @last_step < measurement.freeze_after()
+}
+
+// How long it lasted while `held` repeated its value, which is negative if they were apart.
+fn Run.overlap(self, held: Motion) -> Duration {
+  min(held.held_until, @last_step) - max(held.held_from, @first_step)
+}
+
+fn Run.outlasts(self, held: Motion, measurement: Measurement, now: MonotonicTime) -> Bool {
+  @is_current(measurement, now) and @overlap(held) >= measurement.freeze_after()
+}
+
+fn with_step(latest: Run?, measurement: Measurement, now: MonotonicTime) -> Run {
+  if latest is some(run) and run.is_current(measurement, now) {
+    Run { ..run, last_step: now }
+  } else {
+    Run { first_step: now, last_step: now }
+  }
+}
 
 pub fn Motion.new(value: Value, now: MonotonicTime) -> Motion {
   claim result.is_new(value, now)
@@ -28,10 +52,18 @@ pub fn Motion.restart(edit self, now: MonotonicTime, is_silent: Bool) {
   @held_from = now
   @anchor = if is_silent { none } else { @value }
   @run = none
+  @counted_run = none
 }
 
-pub fn Motion.observe(edit self, measurement: Measurement, value: Value, now: MonotonicTime) {
-  claim @follows(old self, measurement, value, now)
+// `counts` says whether this report may help to freeze another sensor.
+pub fn Motion.observe(
+  edit self,
+  measurement: Measurement,
+  value: Value,
+  counts: Bool,
+  now: MonotonicTime,
+) {
+  claim @follows(old self, measurement, value, counts, now)
 
   anchor = @anchor else {
     self = Motion(value, now)
@@ -42,15 +74,10 @@ pub fn Motion.observe(edit self, measurement: Measurement, value: Value, now: Mo
   @held_until = now
   @value = value
   if measurement.scale.distance(value, anchor) > measurement.movement {
-    @run = Run { first_step: @current_run(measurement, now)?.first_step else now, last_step: now }
+    @run = with_step(@run, measurement, now)
+    if counts { @counted_run = with_step(@counted_run, measurement, now) }
     @anchor = value
   }
-}
-
-// Returns none if the sensor isn't moving.
-fn Motion.current_run(self, measurement: Measurement, now: MonotonicTime) -> Run? {
-  run = try @run
-  if now - run.last_step < measurement.freeze_after() { run } else { none }
 }
 
 // Whether more than half of the others are moving, and kept moving for `freeze_after` while this
@@ -62,9 +89,10 @@ pub fn Motion.is_left_behind(
   now: MonotonicTime,
 ) -> Bool {
   claim result
-    == (2 * others.count(other => other.moved_past(self, measurement, now)) > others.size)
+    == (2 * others.count(other => other.counts_against(self, measurement, now)) > others.size)
 
-  others.count(other => other.leaves_behind(self, measurement, now)) > others.size / 2
+  others.count(other => other.counted_run is some(run) and run.outlasts(self, measurement, now))
+    > others.size / 2
 }
 
 // Whether this one is moving, and kept moving for `freeze_after` while `held` repeated its value.
@@ -76,18 +104,20 @@ pub fn Motion.leaves_behind(
 ) -> Bool {
   claim result == @moved_past(held, measurement, now)
 
-  run = @current_run(measurement, now) else return false
-  overlap = min(held.held_until, run.last_step) - max(held.held_from, run.first_step)
-  overlap >= measurement.freeze_after()
+  @run is some(run) and run.outlasts(held, measurement, now)
 }
 
 pub spec fn Motion.is_new(self, value: Value, now: MonotonicTime) -> Bool {
-  (@value, @held_from, @held_until) == (value, now, now) and @anchor == value and @run is none
+  (@value, @held_from, @held_until) == (value, now, now) and @anchor == value and @has_no_run()
 }
 
 pub spec fn Motion.is_restarted(self, now: MonotonicTime, is_silent: Bool) -> Bool {
-  @held_from == now and @run is none and if is_silent { @anchor is none } else { @anchor == @value }
+  @held_from == now
+    and @has_no_run()
+    and if is_silent { @anchor is none } else { @anchor == @value }
 }
+
+spec fn Motion.has_no_run(self) -> Bool { @run is none and @counted_run is none }
 
 // Whether this is `before` with one more report.
 pub spec fn Motion.follows(
@@ -95,21 +125,28 @@ pub spec fn Motion.follows(
   before: Motion,
   measurement: Measurement,
   value: Value,
+  counts: Bool,
   now: MonotonicTime,
 ) -> Bool {
   anchor = before.anchor else return @is_new(value, now)
   is_repeat = measurement.scale.distance(value, before.value) == 0
   is_step = measurement.scale.distance(value, anchor) > measurement.movement
-  first_step = if before.run is some(run)
+  (@value, @held_from, @held_until) == (value, if is_repeat { before.held_from } else { now }, now)
+    and @anchor == (if is_step { value } else { anchor })
+    and @run == due_run(before.run, is_step, measurement, now)
+    and @counted_run == due_run(before.counted_run, is_step and counts, measurement, now)
+}
+
+spec fn due_run(before: Run?, is_step: Bool, measurement: Measurement, now: MonotonicTime) -> Run? {
+  if not is_step { return before }
+  first_step = if before is some(run)
       and now - run.last_step < Duration.from_ms(measurement.freeze_after_ms) {
     run.first_step
   } else {
     now
   }
 
-  (@value, @held_from, @held_until) == (value, if is_repeat { before.held_from } else { now }, now)
-    and @anchor == (if is_step { value } else { anchor })
-    and @run == (if is_step { Run { first_step, last_step: now } } else { before.run })
+  Run { first_step, last_step: now }
 }
 
 // Whether it's still moving, and its run lasted for `freeze_after_ms` of the time that `held` was
@@ -120,8 +157,27 @@ pub spec fn Motion.moved_past(
   measurement: Measurement,
   now: MonotonicTime,
 ) -> Bool {
+  has_passed(@run, held, measurement, now)
+}
+
+// The same, by just the steps that count toward a freeze.
+pub spec fn Motion.counts_against(
+  self,
+  held: Motion,
+  measurement: Measurement,
+  now: MonotonicTime,
+) -> Bool {
+  has_passed(@counted_run, held, measurement, now)
+}
+
+spec fn has_passed(
+  latest: Run?,
+  held: Motion,
+  measurement: Measurement,
+  now: MonotonicTime,
+) -> Bool {
   limit = Duration.from_ms(measurement.freeze_after_ms)
-  run = @run else return false
+  run = latest else return false
   now - run.last_step < limit
     and held.held_until - held.held_from >= limit
     and held.held_until - run.first_step >= limit
@@ -135,12 +191,13 @@ pub fn two_jumps_freeze_nobody(
   held: Motion,
   values: [Value; 3],
   times: [MonotonicTime; 3],
+  counts: [Bool; 3],
   now: MonotonicTime,
 ) -> Bool {
   claim result
 
   var jumpy = Motion(values[0], times[0])
-  jumpy.observe(measurement, values[1], times[1])
-  jumpy.observe(measurement, values[2], times[2])
+  jumpy.observe(measurement, values[1], counts[1], times[1])
+  jumpy.observe(measurement, values[2], counts[2], times[2])
   not held.is_left_behind(measurement, [jumpy], now)
 }

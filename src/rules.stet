@@ -214,7 +214,7 @@ pub spec fn most_moved_past(
   now: MonotonicTime,
 ) -> Bool {
   others = witnesses(sensors, sensor, now)
-  2 * others.count(other => other.moved_past(sensor.motion, measurement, now)) > others.size
+  2 * others.count(other => other.counts_against(sensor.motion, measurement, now)) > others.size
 }
 
 // Whether the frozen sensors are those that already were, and those that most of their witnesses

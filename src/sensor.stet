@@ -109,7 +109,8 @@ pub fn Sensor.hear(edit self, measurement: Measurement, report: Report, now: Mon
   claim @follows(old self, measurement, now)
 
   if measurement.scale.distance(report.value, @value) > 0 { @is_frozen = false }
-  @motion.observe(measurement, report.value, now)
+  counts = not (@is_frozen or @is_stray or @is_excluded)
+  @motion.observe(measurement, report.value, counts, now)
   @rank = report.rank
   @value = report.value
   @first_heard_at = @first_heard_at else now
@@ -165,14 +166,16 @@ pub spec fn Sensor.has_heard(self, report: Report, now: MonotonicTime) -> Bool {
     and @first_heard_at is not none
 }
 
-// Whether this is `before` with its latest value added. Only a new value ends a freeze.
+// Whether this is `before` with its latest value added. Only a new value ends a freeze, and a
+// report that's made while it's stray, frozen or excluded never helps to freeze another sensor.
 pub spec fn Sensor.follows(
   self,
   before: Sensor,
   measurement: Measurement,
   now: MonotonicTime,
 ) -> Bool {
-  @motion.follows(before.motion, measurement, @value, now)
+  counts = not before.is_stray and not before.is_excluded and not @is_frozen
+  @motion.follows(before.motion, measurement, @value, counts, now)
     and @is_frozen == (before.is_frozen and measurement.scale.distance(@value, before.value) == 0)
     and (@probation_began, @verdict_since) == (before.probation_began, before.verdict_since)
     and (@standing, @verdict, @doubt, @is_stray, @is_excluded)
