@@ -342,6 +342,66 @@ test "all are disputed if those that aren't stray have no majority either" {
   })
 }
 
+fn wobbling(round: Int) -> F64 {
+  if round % 2 == 0 { 50 } else { 50.3 }
+}
+
+// The changes of standing and of source, without the verdicts.
+fn Span.standings(self) -> List<Text> {
+  var latest = Map<Text, Text>()
+  @changes.filter_map(change => {
+    [time, "sensor", name, standing, _] = change.words().list()[..] else return change
+    is_new = standing != (latest.get(name) else "trusted")
+    latest[name] = standing
+    if is_new { "{time} {name} {standing}" } else { none }
+  })
+}
+
+test "four lost datagrams don't freeze two steady sensors beside a restless third" {
+  is_spiking = each(true, false)
+  with_broker(() => {
+    var trial = Trial(:depth)
+    span = trial.play_until(30s, round => [
+      50,
+      if 100 <= round < 104 { none } else { 50 },
+      if not is_spiking { wobbling(round) } else if round % 30 == 15 { 90 } else { 50 },
+    ])
+
+    expect span.standings()
+      == ["0.0 switch - a", "10.2 b silent", "10.4 b probation", "20.4 b trusted"]
+    expect span.readings.size == 300 and span.readings.all(each => each.starts_with("a 50 "))
+  })
+}
+
+test "a freeze is timed from when the other steady sensor drops out" {
+  with_broker(() => {
+    var trial = Trial(:depth)
+    span =
+      trial.play_until(20s, round => [50, if round < 100 { 50 } else { none }, wobbling(round)])
+    expect span.standings()
+      == ["0.0 switch - a", "10.2 b silent", "15.3 a frozen", "15.3 switch a c"]
+  })
+}
+
+// A turn from 100° that gains 0.03° in each round, and so takes a step in every seventh.
+fn creeping(round: Int) -> F64 { F64(10_000 + 3 * round) / 100 }
+
+test "a stuck gyro is frozen no later if one of two that are moving drops out" {
+  comes_back = each(true, false)
+  with_broker(() => {
+    var trial = Trial(:heading)
+    span = trial.play_until(8s, round => [
+      100,
+      if round >= 30 and (round < 34 or not comes_back) { none } else { creeping(round) },
+      creeping(round),
+    ])
+
+    var expected: List<Text> = ["0.0 switch - a", "3.2 b silent", "6.3 a frozen", "6.3 switch a c"]
+    if comes_back { expected.insert(2, "3.4 b probation") }
+    expect span.standings() == expected
+  })
+}
+
 test "repairing a stray sensor doesn't freeze the last good one" {
   with_broker(() => {
     var trial = Trial(:depth)
