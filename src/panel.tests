@@ -371,6 +371,17 @@ test "one restless sensor doesn't make two steady ones look frozen" {
   expect rig.standings() == [:trusted, :trusted, :trusted]
 }
 
+test "no short outage freezes a truthful pair beside a restless third, whenever the heading jumped" {
+  (jump_at, lost_rounds) = (each(0..30), each(3..=8))
+  var rig = three_gyros()
+  for round in 0..40 {
+    heading: Value = if round < jump_at { 0 } else { 0.5 }
+    rig.run(100ms, [("a", heading), ("c", if round % 2 == 0 { 0.1 } else { 359.9 })])
+    if not (20 <= round < 20 + lost_rounds) { _ = rig.report("b", heading) }
+    expect not rig.standings().has(:frozen) and rig.panel.source == "a"
+  }
+}
+
 // Like `run`, but one more sensor swings between 50° and 60°.
 fn Rig.swing(edit self, time: Duration, values: [(Name, Value)], wild: Name) {
   for round in 0..time / 100ms {

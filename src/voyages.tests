@@ -57,6 +57,28 @@ type Display {
   outvoted_unbroken: Map<Text, Duration> = Map(),
   excluded: Set<Text> = Set(),
   preferred: Gyro? = none,
+  past: List<Snapshot> = [],
+}
+
+// The gyros that were shown as trusted or on probation, from `at` until the next snapshot.
+type Snapshot { at: MonotonicTime, counted: List<Heard> }
+
+fn Snapshot.were_most_moving(self, beside: Gyro) -> Bool {
+  others = @counted.filter(heard => heard.gyro != beside)
+  moving =
+    others.count(heard => heard.moving_since is not none and @at - heard.unchanged_since < 300ms)
+  2 * moving > others.size
+}
+
+// Whether it held its heading through 300 ms in which most of those that then counted were moving.
+fn Display.was_left_behind(self, held: Heard) -> Bool {
+  var began: MonotonicTime? = none
+  for snapshot in @past {
+    if began is some(at) and snapshot.at - max(at, held.unchanged_since) >= 300ms { return true }
+    began = if snapshot.were_most_moving(held.gyro) { began else snapshot.at } else { none }
+  }
+
+  false
 }
 
 fn Display.rank(self, gyro: Gyro) -> Int {
@@ -153,7 +175,10 @@ fn kept_moving(mover: Heard, held: Heard, now: MonotonicTime) -> Bool {
     and min(mover.unchanged_since, held.at) - max(began, held.unchanged_since) >= 300ms
 }
 
-fn Display.check(self, latest: [Heard], now: MonotonicTime) {
+fn Display.check(edit self, latest: [Heard], now: MonotonicTime) {
+  counted = latest.filter(heard => @shown[heard.gyro.name].standing is "trusted" | "probation")
+  @past.push(Snapshot { at: now, counted })
+
   voters = @voters(latest)
   warned = @warned(latest, now)
   reporting = latest.filter(heard => @shown[heard.gyro.name].standing is not "silent" | "excluded")
@@ -171,7 +196,10 @@ fn Display.check(self, latest: [Heard], now: MonotonicTime) {
     }
 
     name = heard.gyro.name
-    if shown.standing == "frozen" { expect heard.at - heard.unchanged_since >= 300ms }
+    if shown.standing == "frozen" {
+      expect heard.at - heard.unchanged_since >= 300ms and @was_left_behind(heard)
+    }
+
     if shown.standing == "stray" { expect @outvoted_in_all[name] >= 400ms }
     outvoted_at = now - (@outvoted_unbroken.get(name) else 0s)
     is_confirmed = heard.at >= outvoted_at
