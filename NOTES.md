@@ -17,6 +17,7 @@ None.
 11. No order makes a sensor trusted sooner than a whole probation, or gets an outvoted reading forwarded.
 12. Every value that a display or an operator gets has been corrected exactly once, by its own sensor's offset.
 13. A sensor with no offset has its values taken just as it reports them, so a config without offsets changes no answer.
+14. A sensor is only frozen for time in which most of the others that then counted were moving. A sensor counts while it isn't silent, frozen, stray or excluded.
 
 ## Other rules
 - A corrected heading is only brought round north if it would be below 0 or above 360, and is then less than 360. So 359 with an offset of 1 is 360, 360 with an offset of 0 stays 360, and 360 with an offset of 360 is 0.
@@ -30,8 +31,10 @@ None.
 - A recount leaves out the sensors that were stray as the vote began. If the vote itself finds one stray or clears one, the verdicts follow at the next review, within about 20 ms. Meanwhile, a reading that rule 9 forbids is withheld, though its sensor isn't yet shown as outvoted.
 - Time spent outvoted adds up, and wears off at the same rate, so an occasional good reading doesn't save a sensor.
 - A sensor keeps moving if it changes by more than `movement` at least once in each `freeze_after_ms`. That's timed from its first change, so a jump, or a jump and a jump back, doesn't count. A stray sensor's movement counts toward a warning, but never toward a freeze, even once it has recovered. That includes the jump that brings it back. In a slower drift, a stuck sensor only shows up as stray or disputed.
+- The time toward a freeze starts again whenever half or fewer of the others that count are moving, or none counts. So if a majority of movers only comes about because a sensor drops out or begins to count, the time starts then. If it was there before and after, the time goes on.
+- A sensor that drops out within `freeze_after_ms` of a change may have stopped moving. So it still counts against another's freeze, until the time since its last report that counted, and the time for which it kept moving while the other was still, add up to `freeze_after_ms`.
 - Two still sensors aren't frozen when only a third moves. The majority wins, with a warning, and the third is found stray even if it's the one that's right.
-- A still sensor is frozen when the only other keeps moving, even if that one is wild. The displays are switched to the one that moves, with a warning while the two disagree.
+- A still sensor is frozen when the only other that counts keeps moving for `freeze_after_ms`, even if that one is wild. The displays are switched to the one that moves, with a warning while the two disagree.
 - A frozen or stray sensor is still so when it comes back from a silence. If it was forgotten meanwhile, it serves a probation like any newcomer.
 - A stray sensor hasn't recovered just because the others go quiet. If it's the last one and has been repaired, `restore` it.
 - Sensors that are heard within one probation of a measurement's first report are trusted at once, and later ones serve a probation. An excluded sensor's report doesn't count as the first. Only exclusions and preferences are saved, so a restart forgives everything else, even the probation of a sensor that has just been restored.

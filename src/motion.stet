@@ -14,6 +14,7 @@ pub type Motion {
 
   // The same, of just the steps that can freeze another sensor. Any step can bring a warning.
   counted_run: Run? = none,
+  counted_until: MonotonicTime,  // the latest report that could have been such a step
 }
 
 type Run { first_step: MonotonicTime, last_step: MonotonicTime }
@@ -22,13 +23,19 @@ fn Run.is_current(self, measurement: Measurement, now: MonotonicTime) -> Bool {
   now - @last_step < measurement.freeze_after()
 }
 
-// How long it lasted while `held` repeated its value, which is negative if they were apart.
-fn Run.overlap(self, held: Motion) -> Duration {
-  min(held.held_until, @last_step) - max(held.held_from, @first_step)
+// How long it lasted between these times, which is negative if it was outside them.
+fn Run.overlap(self, from: MonotonicTime, until: MonotonicTime) -> Duration {
+  min(until, @last_step) - max(from, @first_step)
 }
 
-fn Run.outlasts(self, held: Motion, measurement: Measurement, now: MonotonicTime) -> Bool {
-  @is_current(measurement, now) and @overlap(held) >= measurement.freeze_after()
+fn Run.outlasts(
+  self,
+  from: MonotonicTime,
+  until: MonotonicTime,
+  measurement: Measurement,
+  now: MonotonicTime,
+) -> Bool {
+  @is_current(measurement, now) and @overlap(from, until) >= measurement.freeze_after()
 }
 
 fn with_step(latest: Run?, measurement: Measurement, now: MonotonicTime) -> Run {
@@ -42,7 +49,7 @@ fn with_step(latest: Run?, measurement: Measurement, now: MonotonicTime) -> Run 
 pub fn Motion.new(value: Value, now: MonotonicTime) -> Motion {
   claim result.is_new(value, now)
 
-  Motion { value, held_from: now, held_until: now, anchor: value }
+  Motion { value, held_from: now, held_until: now, anchor: value, counted_until: now }
 }
 
 // Counts stillness and movement only from `now`, or if the sensor is silent, from its next report.
@@ -73,6 +80,7 @@ pub fn Motion.observe(
   if measurement.scale.distance(value, @value) > 0 { @held_from = now }
   @held_until = now
   @value = value
+  if counts { @counted_until = now }
   if measurement.scale.distance(value, anchor) > measurement.movement {
     @run = with_step(@run, measurement, now)
     if counts { @counted_run = with_step(@counted_run, measurement, now) }
@@ -80,19 +88,58 @@ pub fn Motion.observe(
   }
 }
 
-// Whether more than half of the others are moving, and kept moving for `freeze_after` while this
-// one repeated its value.
+// Whether more than half of these are moving, by the steps that count.
+pub fn are_most_moving(measurement: Measurement, motions: [Motion], now: MonotonicTime) -> Bool {
+  claim result
+    == (2 * motions.count(each => each.has_counted_step(measurement, now)) > motions.size)
+
+  motions.count(each => each.counted_run is some(run) and run.is_current(measurement, now))
+    > motions.size / 2
+}
+
+// Whether more than half of the `witnesses` are moving, and kept moving for `freeze_after` while
+// this one repeated its value. One of them has to have done so after `outpaced_since`.
 pub fn Motion.is_left_behind(
   self,
   measurement: Measurement,
-  others: [Motion],
+  outpaced_since: MonotonicTime,
+  witnesses: [Motion],
+  dropouts: [Motion],
   now: MonotonicTime,
 ) -> Bool {
-  claim result
-    == (2 * others.count(other => other.counts_against(self, measurement, now)) > others.size)
+  claim result == @is_due_freeze(measurement, outpaced_since, witnesses, dropouts, now)
 
-  others.count(other => other.counted_run is some(run) and run.outlasts(self, measurement, now))
-    > others.size / 2
+  movers = witnesses.count(other => other.outlasts(self, @held_from, measurement, now))
+  in_doubt = dropouts.count(other => other.may_have_stopped(self, measurement, now))
+  movers > (witnesses.size + in_doubt) / 2
+    and witnesses.any(
+      other => other.outlasts(self, max(@held_from, outpaced_since), measurement, now)
+    )
+}
+
+fn Motion.outlasts(
+  self,
+  held: Motion,
+  from: MonotonicTime,
+  measurement: Measurement,
+  now: MonotonicTime,
+) -> Bool {
+  @counted_run is some(run) and run.outlasts(from, held.held_until, measurement, now)
+}
+
+// A sensor is taken to be moving for a while after a step, even if that was a single jump. If it
+// drops out then, no later step can confirm it. So it still counts against a freeze, until the time
+// for which it did keep moving and the time since it dropped out add up to `freeze_after`.
+fn Motion.may_have_stopped(
+  self,
+  held: Motion,
+  measurement: Measurement,
+  now: MonotonicTime,
+) -> Bool {
+  run = @counted_run else return false
+  moved_for = max(run.overlap(held.held_from, held.held_until), 0s)
+  run.is_current(measurement, @counted_until)
+    and moved_for + (now - @counted_until) < measurement.freeze_after()
 }
 
 // Whether this one is moving, and kept moving for `freeze_after` while `held` repeated its value.
@@ -104,7 +151,7 @@ pub fn Motion.leaves_behind(
 ) -> Bool {
   claim result == @moved_past(held, measurement, now)
 
-  @run is some(run) and run.outlasts(held, measurement, now)
+  @run is some(run) and run.outlasts(held.held_from, held.held_until, measurement, now)
 }
 
 pub spec fn Motion.is_new(self, value: Value, now: MonotonicTime) -> Bool {
@@ -135,6 +182,7 @@ pub spec fn Motion.follows(
     and @anchor == (if is_step { value } else { anchor })
     and @run == due_run(before.run, is_step, measurement, now)
     and @counted_run == due_run(before.counted_run, is_step and counts, measurement, now)
+    and @counted_until == (if counts { now } else { before.counted_until })
 }
 
 spec fn due_run(before: Run?, is_step: Bool, measurement: Measurement, now: MonotonicTime) -> Run? {
@@ -157,32 +205,67 @@ pub spec fn Motion.moved_past(
   measurement: Measurement,
   now: MonotonicTime,
 ) -> Bool {
-  has_passed(@run, held, measurement, now)
+  has_passed(@run, held, held.held_from, measurement, now)
 }
 
-// The same, by just the steps that count toward a freeze.
+// The same, by just the steps that count toward a freeze, and just the time after `from`.
 pub spec fn Motion.counts_against(
   self,
   held: Motion,
+  from: MonotonicTime,
   measurement: Measurement,
   now: MonotonicTime,
 ) -> Bool {
-  has_passed(@counted_run, held, measurement, now)
+  has_passed(@counted_run, held, max(from, held.held_from), measurement, now)
 }
 
 spec fn has_passed(
   latest: Run?,
   held: Motion,
+  from: MonotonicTime,
   measurement: Measurement,
   now: MonotonicTime,
 ) -> Bool {
   limit = Duration.from_ms(measurement.freeze_after_ms)
   run = latest else return false
   now - run.last_step < limit
-    and held.held_until - held.held_from >= limit
+    and held.held_until - from >= limit
     and held.held_until - run.first_step >= limit
-    and run.last_step - held.held_from >= limit
+    and run.last_step - from >= limit
     and run.last_step - run.first_step >= limit
+}
+
+// Whether it took a step that counts in the `freeze_after_ms` before `at`.
+pub spec fn Motion.has_counted_step(self, measurement: Measurement, at: MonotonicTime) -> Bool {
+  @counted_run is some(run) and at - run.last_step < Duration.from_ms(measurement.freeze_after_ms)
+}
+
+// Whether it was moving when it dropped out, and its time away and its movement beside `held` don't
+// yet add up to `freeze_after_ms`.
+spec fn Motion.is_in_doubt(
+  self,
+  held: Motion,
+  measurement: Measurement,
+  now: MonotonicTime,
+) -> Bool {
+  run = @counted_run else return false
+  owed = Duration.from_ms(measurement.freeze_after_ms) - (now - @counted_until)
+  @has_counted_step(measurement, @counted_until)
+    and owed > 0s
+    and min(held.held_until, run.last_step) - max(held.held_from, run.first_step) < owed
+}
+
+pub spec fn Motion.is_due_freeze(
+  self,
+  measurement: Measurement,
+  outpaced_since: MonotonicTime,
+  witnesses: [Motion],
+  dropouts: [Motion],
+  now: MonotonicTime,
+) -> Bool {
+  2 * witnesses.count(other => other.counts_against(self, @held_from, measurement, now))
+      > witnesses.size + dropouts.count(other => other.is_in_doubt(self, measurement, now))
+    and any other in witnesses { other.counts_against(self, outpaced_since, measurement, now) }
 }
 
 // Whenever they come, a sensor's first three reports can't make another look frozen.
@@ -192,6 +275,8 @@ pub fn two_jumps_freeze_nobody(
   values: [Value; 3],
   times: [MonotonicTime; 3],
   counts: [Bool; 3],
+  outpaced_since: MonotonicTime,
+  dropouts: [Motion],
   now: MonotonicTime,
 ) -> Bool {
   claim result
@@ -199,5 +284,5 @@ pub fn two_jumps_freeze_nobody(
   var jumpy = Motion(values[0], times[0])
   jumpy.observe(measurement, values[1], counts[1], times[1])
   jumpy.observe(measurement, values[2], counts[2], times[2])
-  not held.is_left_behind(measurement, [jumpy], now)
+  not held.is_left_behind(measurement, outpaced_since, [jumpy], dropouts, now)
 }

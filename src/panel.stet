@@ -4,16 +4,17 @@ import ./event {
   statuses_keep_the_source,
 }
 import ./measurement { Measurement }
+import ./motion { Motion, are_most_moving }
 import ./name { Name }
 import ./orders { Order, Orders, UnknownSensor }
 import ./report { Report }
 import ./rules {
-  Review, announced_status, faultless_values, has_due_freezes, has_due_probations, has_due_strays,
-  has_due_verdicts, has_due_warnings, has_no_news, has_place, has_sensor, hides_no_dispute,
-  is_acceptable, is_best, is_corrected, is_due_switch, is_excluded, is_for_known_sensor,
-  keeps_excluded_out, is_obeyed, is_forgiven_fairly, is_held_to, is_latest, is_mostly_accurate,
-  is_outvoted_by_the_rest, is_set_aside_fairly, live_values, majority_prevails, most_moved_past,
-  same_voters, tells_every_change, witnesses,
+  Review, announced_status, dropouts, faultless_values, has_due_freezes, has_due_pacing,
+  has_due_probations, has_due_strays, has_due_verdicts, has_due_warnings, has_no_news, has_place,
+  has_sensor, hides_no_dispute, is_acceptable, is_best, is_corrected, is_due_switch, is_excluded,
+  is_for_known_sensor, keeps_excluded_out, is_obeyed, is_forgiven_fairly, is_held_to, is_latest,
+  is_mostly_accurate, is_outvoted_by_the_rest, is_set_aside_fairly, live_values, majority_prevails,
+  most_moved_past, same_voters, tells_every_change, witnesses,
 }
 import ./sensor { Sensor }
 import ./value { Value }
@@ -565,6 +566,7 @@ pub fn Panel.review(edit self, now: MonotonicTime) -> List<Event> {
     and every i, sensor in @sensors { sensor.has_same_input((old @sensors)[i]) }
 
   claim has_due_freezes(@measurement, old @sensors, @sensors, now)
+  claim has_due_pacing(@measurement, old @sensors, @sensors, now)
   claim has_due_strays(@measurement, old @sensors, @sensors, now)
 
   // Rule 6: a trusted sensor that's live keeps its trust, unless it was and still is outvoted.
@@ -576,10 +578,13 @@ pub fn Panel.review(edit self, now: MonotonicTime) -> List<Event> {
     }
   }
 
-  // No sensor is found frozen before it has repeated its value for `freeze_after_ms`.
+  // Rule 14: no sensor is found frozen before it has repeated its value for `freeze_after_ms`, all
+  // of it while it was outpaced.
   claim every i, sensor in @sensors {
     if sensor.is_frozen and not (old @sensors)[i].is_frozen {
       sensor.heard_at - sensor.motion.held_from >= Duration.from_ms(@measurement.freeze_after_ms)
+        and (old @sensors)[i].outpaced_since is some(since)
+        and sensor.heard_at - since >= Duration.from_ms(@measurement.freeze_after_ms)
     }
   }
 
@@ -609,14 +614,45 @@ fn Panel.mark_frozen(edit self, now: MonotonicTime) {
 fn Panel.is_left_behind(self, sensor: Sensor, now: MonotonicTime) -> Bool {
   claim result == most_moved_past(@measurement, @sensors, sensor, now)
 
-  others = @sensors.filter_map(other => if other.name != sensor.name and other.is_witness(now) {
+  since = sensor.outpaced_since else return false
+
+  // This is only to save work, since a sensor is seldom still for long while the others move.
+  if sensor.heard_at - sensor.motion.held_from < @measurement.freeze_after() { return false }
+
+  absent = @sensors.filter_map(other => if other.name != sensor.name and not other.is_witness(now) {
     other.motion
   } else {
     none
   })
 
-  prove others == witnesses(@sensors, sensor, now)
-  sensor.motion.is_left_behind(@measurement, others, now)
+  prove absent == dropouts(@sensors, sensor, now)
+  sensor.motion.is_left_behind(
+    @measurement,
+    since,
+    witnesses_of(@sensors, sensor, now),
+    absent,
+    now,
+  )
+}
+
+fn witnesses_of(sensors: [Sensor], sensor: Sensor, now: MonotonicTime) -> List<Motion> {
+  claim result == witnesses(sensors, sensor, now)
+
+  sensors.filter_map(other => if other.name != sensor.name and other.is_witness(now) {
+    other.motion
+  } else {
+    none
+  })
+}
+
+// This comes after the judging, since those that count then do so until the next review.
+fn mark_outpaced(measurement: Measurement, edit sensors: List<Sensor>, now: MonotonicTime) {
+  claim has_due_pacing(measurement, old sensors, sensors, now)
+  claim every i, sensor in sensors { sensor.is_paced_like((old sensors)[i]) }
+
+  is_outpaced =
+    sensors.map(sensor => are_most_moving(measurement, witnesses_of(sensors, sensor, now), now))
+  for index, edit sensor in sensors { sensor.mark_outpaced(is_outpaced[index], now) }
 }
 
 // A stray sensor may help to make a majority, but it mustn't be all that prevents one.
@@ -649,6 +685,7 @@ fn Panel.judge(edit self, now: MonotonicTime) -> List<Event> {
   claim @reviewed_at == now and @first_heard_at == old @first_heard_at
   claim @reviews.last() is some(review) and review.at == now and review.after == @sensors
   claim has_due_probations(@measurement, old @sensors, @sensors, now)
+  claim has_due_pacing(@measurement, old @sensors, @sensors, now)
   claim has_due_strays(@measurement, old @sensors, @sensors, now)
   claim tells_every_change(old @sensors, result, @sensors) and has_no_news(@sensors)
   claim every event in result { event is :status(_, _, _) }
@@ -687,6 +724,7 @@ fn Panel.judge(edit self, now: MonotonicTime) -> List<Event> {
     announced_status(@sensors, name) == announced_status(old @sensors, name)
   }
 
+  mark_outpaced(@measurement, edit @sensors, now)
   events = announce(@measurement, edit @sensors, now)
   @reviewed_at = now
   @reviews = proof_only(@reviews + [Review { at: now, before: old @sensors, after: @sensors }])

@@ -207,14 +207,55 @@ pub spec fn witnesses(sensors: [Sensor], sensor: Sensor, now: MonotonicTime) -> 
     .map(other => other.motion)
 }
 
-pub spec fn most_moved_past(
+// The motions of the other sensors that are silent, frozen, stray or excluded.
+pub spec fn dropouts(sensors: [Sensor], sensor: Sensor, now: MonotonicTime) -> [Motion] {
+  sensors
+    .filter(other => other.name != sensor.name and not other.is_faultless(now))
+    .map(other => other.motion)
+}
+
+pub spec fn most_are_moving(
   measurement: Measurement,
   sensors: [Sensor],
   sensor: Sensor,
   now: MonotonicTime,
 ) -> Bool {
   others = witnesses(sensors, sensor, now)
-  2 * others.count(other => other.counts_against(sensor.motion, measurement, now)) > others.size
+  2 * others.count(other => other.has_counted_step(measurement, now)) > others.size
+}
+
+// Rule 14: a sensor's time toward a freeze starts again at every review that doesn't leave most of
+// its witnesses moving.
+pub spec fn has_due_pacing(
+  measurement: Measurement,
+  before: [Sensor],
+  after: [Sensor],
+  now: MonotonicTime,
+) -> Bool {
+  before.size == after.size and every i, sensor in after {
+    sensor.outpaced_since
+      == if most_are_moving(measurement, after, sensor, now) {
+        before[i].outpaced_since else now
+      } else {
+        none
+      }
+  }
+}
+
+pub spec fn most_moved_past(
+  measurement: Measurement,
+  sensors: [Sensor],
+  sensor: Sensor,
+  now: MonotonicTime,
+) -> Bool {
+  since = sensor.outpaced_since else return false
+  sensor.motion.is_due_freeze(
+    measurement,
+    since,
+    witnesses(sensors, sensor, now),
+    dropouts(sensors, sensor, now),
+    now,
+  )
 }
 
 // Whether the frozen sensors are those that already were, and those that most of their witnesses

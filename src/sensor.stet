@@ -27,6 +27,9 @@ pub type Sensor {
   pub readonly shown_verdict: Verdict = :unchecked,  // only for displays, since it may be a warning
   pub readonly heard_at: MonotonicTime,
   pub readonly motion: Motion,
+
+  // Since when most of the other sensors that counted at each review have been moving.
+  pub readonly outpaced_since: MonotonicTime? = none,
   interval: Duration,
   pub readonly sequence: u64,
   pub readonly probation_began: MonotonicTime,
@@ -43,6 +46,7 @@ pub type Sensor {
   claim @motion.value == @value and @motion.held_until == @heard_at
   claim @verdict_since <= @judged_at
   claim every method except [hear, restore] { @motion == old @motion }
+  claim every method except [mark_outpaced] { @outpaced_since == old @outpaced_since }
   claim every method except [exclude, restore] { @is_excluded == old @is_excluded }
   claim every method except [judge] {
     @standing == old @standing and @probation_began == old @probation_began
@@ -129,6 +133,10 @@ pub fn Sensor.is_witness(self, now: MonotonicTime) -> Bool { @votes(now) and not
 
 pub fn Sensor.mark_frozen(edit self) { @is_frozen = true }
 
+pub fn Sensor.mark_outpaced(edit self, is_outpaced: Bool, now: MonotonicTime) {
+  @outpaced_since = if is_outpaced { @outpaced_since else now } else { none }
+}
+
 pub fn Sensor.exclude(edit self) { @is_excluded = true }
 
 // Its standing is left for the next review, which starts the probation as it does after any fault.
@@ -196,6 +204,11 @@ pub spec fn Sensor.has_same_input(self, other: Sensor) -> Bool {
 // Whether they differ only in what displays are told.
 pub spec fn Sensor.is_judged_like(self, other: Sensor) -> Bool {
   identical(self, Sensor { ..other, shown_verdict: @shown_verdict, announced: @announced })
+}
+
+// Whether they differ only in since when they've been outpaced.
+pub spec fn Sensor.is_paced_like(self, other: Sensor) -> Bool {
+  identical(self, Sensor { ..other, outpaced_since: @outpaced_since })
 }
 
 pub spec fn Sensor.is_faultless(self, now: MonotonicTime) -> Bool {
