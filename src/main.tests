@@ -420,6 +420,51 @@ test "repairing a stray sensor doesn't freeze the last good one" {
   })
 }
 
+// A depth that gains 5 every 2 s. The sensors take turns to see a step one round early.
+fn steps_seen(round: Int) -> List<F64?> {
+  List.filled_by(3, sensor => {
+    is_early = round % 20 == 19 and round / 20 % 3 == sensor
+    F64(50 + 5 * (round / 20) + (if is_early { 5 } else { 0 }))
+  })
+}
+
+test "after an outage, truthful sensors come back though each is outvoted at some steps" {
+  with_broker(() => {
+    var trial = Trial(:depth)
+    _ = trial.play_until(10s, round => steps_seen(round))
+    expect trial.play_until(10.5s, _ => []).standings().last()?.ends_with(" -") == true
+    expect trial.play_until(20.5s, round => steps_seen(round)).standings()
+      == ["10.5 a probation", "10.5 b probation", "10.5 c probation"]
+    _ = trial.play_until(21s, round => steps_seen(round))
+    expect trial.summary() == ["a", "a trusted agreed", "b trusted agreed", "c trusted agreed"]
+    expect trial.play_until(40s, round => steps_seen(round)).standings() == []
+  })
+}
+
+test "a sensor that's often outvoted stays on probation once another is trusted" {
+  with_broker(() => {
+    var trial = Trial(:depth)
+    span = trial.play_until(40s, round => {
+      depth = 50 + F64(round % 2) / 10
+      is_wrong = round >= 110 and round % 10 < 3
+      if 100 <= round < 105 {
+        []
+      } else {
+        [if is_wrong { 90 } else { depth }, depth, depth]
+      }
+    })
+
+    expect span.standings().last_items(6) == [
+      "10.5 a probation",
+      "10.5 b probation",
+      "10.5 c probation",
+      "20.5 b trusted",
+      "20.5 switch - b",
+      "20.5 c trusted",
+    ]
+  })
+}
+
 // The simulated socket holds about 700 of these lines.
 test "a display that stops reading delays nobody, and is cut off without a gap" {
   with_broker(vessel.replace(`"linear"`, `"linear", "backlog": 128`), () => {
