@@ -236,6 +236,34 @@ test "two that come back in dispute with each other still give a source" {
   expect rig.report("a", 90) == [:reading("a", 90, :disputed)]
 }
 
+// Which of the three gyros is far off in a round.
+type Miss = Int where 0 <= it <= 2
+
+test "while none is trusted, a probation ends at the first good report after it's served" (
+  misses: List<Miss?>,
+) {
+  names: List<Name> = ["a", "b", "c"]
+  var rig = three_gyros(), served = [0s; 3]
+  _ = rig.wait(1s)
+  for miss in misses + misses + List<Miss?>.filled(11, none) {
+    for index, name in names {
+      if miss == index { continue }
+      _ = rig.report(name, 0)
+      expect (rig.panel.source == name) == (served[index] >= 1s)
+      if rig.panel.source is not none { return }
+    }
+
+    if miss is some(index) { _ = rig.report(names[index], 90) }
+    _ = rig.wait(100ms)
+    expect rig.panel.source is none
+    for index, standing in rig.standings() {
+      if standing is :stray { served[index] = 0s } else if miss != index { served[index] += 100ms }
+    }
+  }
+
+  panic("no probation ended")
+}
+
 test "a stray sensor isn't forgiven by a silence, or by outliving the others" {
   var rig = three_gyros()
   rig.run(1s, [("a", 20), ("b", 0), ("c", 0)])

@@ -50,6 +50,7 @@ type Display {
   source: Text = "-",
   shown: Map<Text, Shown> = Map(),
   last_aside_at: Map<Text, MonotonicTime> = Map(),
+  served: Map<Text, Duration> = Map(),  // on probation and not outvoted, since it was last aside
   read_at: MonotonicTime = MonotonicTime.distant_past(),
   switched_at: MonotonicTime = MonotonicTime.distant_past(),
   reading_at: MonotonicTime? = none,  // when it last got a reading
@@ -90,6 +91,12 @@ fn Display.read_lines(edit self, events: [Event], now: MonotonicTime) -> List<Te
   var readings = List<Text>()
   for name, shown in @shown {
     if shown.standing is "silent" | "frozen" | "stray" | "excluded" { @last_aside_at[name] = now }
+    if shown.standing != "probation" {
+      @served[name] = 0s
+    } else if shown.verdict != "outvoted" {
+      @served.get_or_insert(name, 0s) += now - @read_at
+    }
+
     if shown.verdict == "outvoted" {
       @outvoted_in_all.get_or_insert(name, 0s) += now - @read_at
       @outvoted_unbroken.get_or_insert(name, 0s) += now - @read_at
@@ -105,6 +112,10 @@ fn Display.read_lines(edit self, events: [Event], now: MonotonicTime) -> List<Te
         if standing is "silent" | "frozen" | "stray" | "excluded" { @last_aside_at[name] = now }
         if standing == "trusted" and @last_aside_at.get(name) is some(aside_at) {
           expect now - aside_at >= 500ms
+        }
+
+        if standing == "trusted" and @shown.get(name)?.standing == "probation" {
+          expect @served[name] >= 500ms and verdict != "outvoted"
         }
 
         if verdict != "outvoted" { @outvoted_unbroken[name] = 0s }
