@@ -7,7 +7,7 @@ None.
 1. Every display sees the same source at the same point in the stream. None skips a line: one that can't keep up is disconnected.
 2. A display is told of a switch before it gets the new source's first reading.
 3. Displays only get readings from the best trusted sensor, with a preferred one ranking first: never from one that's silent, frozen, stray or excluded, and never a reading that the majority contradicts.
-4. A sensor that was set aside doesn't come back until it has behaved for a whole probation.
+4. A sensor that was set aside doesn't come back until it has behaved for a whole probation, in which time spent outvoted never counts.
 5. Headings are compared the short way round, so 359° and 1° are 2° apart.
 6. Two sensors that disagree, with no third, are both marked as disputed, and neither is set aside for it. An excluded sensor counts for nothing here or in rule 7.
 7. A sensor isn't shown as `unchecked` while it's the only voter and a frozen sensor that's still reporting disagrees with it.
@@ -41,7 +41,8 @@ None.
 - A restored sensor's stillness and movement are counted from when its probation starts: at the order, or if it's silent, at its next report.
 - A probation isn't cut short when no other sensor is left, or by a preference. The displays are told that there's no source until it has been served.
 - Silence is judged by when the broker reads a datagram, so a gap that silences every sensor at once still costs each a probation.
-- A probation ends at one of the sensor's own reports, and never while it's saying nothing.
+- While no sensor of the measurement is trusted, being outvoted stops a probation's clock, which then goes on from where it was. Once one is trusted, it starts the time again. Every other lapse always does, including being found stray.
+- A probation ends at one of the sensor's own reports, and never while it's saying nothing or is outvoted.
 - After a switch, displays get the new source's next report, and not its last one.
 - A 33rd sensor is ignored while none of the 32 is shown as silent, which an excluded one never is. One that takes a forgotten sensor's place serves a probation. A sensor that was restored before it was heard counts as silent longest.
 - Orders are carried out one at a time, and each takes effect once it's saved. If its sensor is forgotten meanwhile, the reply is `error unknown-sensor`. One that gets no reply, because the broker stopped, may or may not have been saved.

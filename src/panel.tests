@@ -264,6 +264,18 @@ test "while none is trusted, a probation ends at the first good report after it'
   panic("no probation ended")
 }
 
+test "a probation that's been served still waits for a report that isn't outvoted" {
+  var rig = three_gyros()
+  _ = rig.wait(1s)
+  rig.settle([("a", 0), ("b", 0), ("c", 0)])
+  _ = rig.wait(2s)
+  rig.settle([("a", 90)])
+  expect rig.standings() == [:probation, :probation, :probation]
+  rig.now += 100ms
+  rig.settle([("b", 90)])
+  expect rig.standings() == [:probation, :trusted, :probation]
+}
+
 test "a stray sensor isn't forgiven by a silence, or by outliving the others" {
   var rig = three_gyros()
   rig.run(1s, [("a", 20), ("b", 0), ("c", 0)])

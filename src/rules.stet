@@ -479,7 +479,7 @@ pub spec fn is_set_aside_fairly(
 pub spec data Review { at: MonotonicTime, before: List<Sensor>, after: List<Sensor> }
 
 // Whether a sensor of `after` has to begin its probation again: it's excluded or has a fault, or
-// it's on probation and is outvoted or in a dispute with a trusted sensor.
+// it's on probation and is outvoted or disputed while a sensor is trusted.
 pub spec fn Review.is_lapse(self, sensor: Sensor) -> Bool {
   has_trusted = any i, other in @before {
     other.standing is :trusted and @after.get(i) is some(judged) and judged.is_live(@at)
@@ -487,7 +487,7 @@ pub spec fn Review.is_lapse(self, sensor: Sensor) -> Bool {
 
   match sensor.standing {
     :trusted => false
-    :probation => sensor.verdict is :outvoted or (sensor.verdict is :disputed and has_trusted)
+    :probation => has_trusted and sensor.verdict is :outvoted | :disputed
     :silent | :frozen | :stray | :excluded => true
   }
 }
@@ -510,7 +510,7 @@ pub spec fn is_held_to(
 }
 
 // Whether each faultless sensor has kept its trust, or else is trusted just if it has served a
-// probation, which only a lapse starts again.
+// probation, which only a lapse starts again, and which stands still while it's outvoted.
 pub spec fn has_due_probations(
   measurement: Measurement,
   before: [Sensor],

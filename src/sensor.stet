@@ -32,7 +32,7 @@ pub type Sensor {
   pub readonly outpaced_since: MonotonicTime? = none,
   interval: Duration,
   pub readonly sequence: u64,
-  pub readonly probation_began: MonotonicTime,
+  pub readonly probation_began: MonotonicTime,  // put later by the time outvoted since then
   pub readonly judged_at: MonotonicTime,
   pub readonly announced: Status? = none,  // what displays were last told
   pub readonly doubt: Duration = 0s,       // grows while it's outvoted, and shrinks while it isn't
@@ -259,14 +259,16 @@ pub spec fn Sensor.serves_probation(
   if not @is_faultless(now) { return true }
   if before.standing is :trusted { return @standing is :trusted }
   if before.standing is not :probation
-      or @verdict is :outvoted
-      or (@verdict is :disputed and has_trusted) {
+      or (has_trusted and (before.verdict is :outvoted or @verdict is :outvoted | :disputed)) {
     return @standing is :probation and @probation_began == now
   }
 
-  has_served = @heard_at - before.probation_began >= Duration.from_ms(measurement.probation_ms)
-  @probation_began == before.probation_began
-    and @standing == if has_served { :trusted } else { :probation }
+  outvoted_for = if before.verdict is :outvoted { now - before.judged_at } else { 0s }
+  is_over = now - @probation_began >= Duration.from_ms(measurement.probation_ms)
+    and @heard_at == now
+    and @verdict is not :outvoted
+  @probation_began == before.probation_began + outvoted_for
+    and @standing == if is_over { :trusted } else { :probation }
 }
 
 // Whether its standing names its exclusion or else its gravest fault, if it has one.
@@ -304,31 +306,43 @@ pub fn Sensor.judge(
   )
   claim @serves_probation(old self, measurement, has_trusted, now)
 
-  // The only way back is through a probation, which any fault or outvoted value starts again.
+  // The only way back is through a probation, which any fault starts again, and so does an outvoted
+  // value once a sensor is trusted.
   claim if old @standing is not :trusted and @standing is :trusted {
     old @standing is :probation
       and verdict is not :outvoted
-      and @heard_at - old @probation_began >= Duration.from_ms(measurement.probation_ms)
+      and @heard_at - @probation_began >= Duration.from_ms(measurement.probation_ms)
   }
 
-  claim if @standing is :probation and (old @standing is not :probation or verdict is :outvoted) {
+  claim if @standing is :probation
+      and (old @standing is not :probation or (verdict is :outvoted and has_trusted)) {
     @probation_began == now
   }
 
-  claim @probation_began == old @probation_began or @probation_began == now
+  claim @probation_began >= old @probation_began or @probation_began == now
 
-  // One that has served it, and that the majority agrees with, does come back.
+  // Rule 4: time spent outvoted never counts.
+  claim if old @standing is :probation and old @verdict is :outvoted and @is_faultless(now) {
+    @probation_began == now or @probation_began == old @probation_began + (now - old @judged_at)
+  }
+
+  // One that has served it does come back, at a report that the majority agrees with.
   claim if old @standing is :probation
+      and old @verdict is not :outvoted
       and @is_faultless(now)
       and verdict is :agreed
-      and @heard_at - old @probation_began >= Duration.from_ms(measurement.probation_ms) {
+      and @heard_at == now
+      and now - old @probation_began >= Duration.from_ms(measurement.probation_ms) {
     @standing is :trusted
   }
 
+  was_outvoted = @verdict is :outvoted
+  elapsed = now - @judged_at
   @weigh(verdict, measurement.stray_after(), majority_heard_at, now)
 
-  // A dispute doesn't say who's wrong, but it's no time to take over from a trusted sensor.
-  is_contradicted = verdict is :outvoted or (verdict is :disputed and has_trusted)
+  // A dispute doesn't say who's wrong, but it's no time to take over from a trusted sensor. With
+  // none trusted, good sensors that see each change at different times still have to get back.
+  is_contradicted = has_trusted and (was_outvoted or verdict is :outvoted | :disputed)
   if @fault(now) is some(fault) {
     @standing = fault
   } else if @standing is :trusted {
@@ -336,9 +350,12 @@ pub fn Sensor.judge(
   } else if @standing is not :probation or is_contradicted {
     @standing = :probation
     @probation_began = now
-  } else if @heard_at - @probation_began >= measurement.probation() {
+  } else {
+    if was_outvoted { @probation_began += elapsed }
+
     // It takes a report to end a probation, or a slow sensor could serve one by saying nothing.
-    @standing = :trusted
+    has_served = @heard_at == now and now - @probation_began >= measurement.probation()
+    if has_served and verdict is not :outvoted { @standing = :trusted }
   }
 }
 
