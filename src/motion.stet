@@ -112,9 +112,7 @@ pub fn Motion.is_left_behind(
   movers = witnesses.count(other => other.outlasts(self, @held_from, measurement, now))
   in_doubt = dropouts.count(other => other.may_have_stopped(self, measurement, now))
   movers > (witnesses.size + in_doubt) / 2
-    and witnesses.any(
-      other => other.outlasts(self, max(@held_from, outpaced_since), measurement, now)
-    )
+    and witnesses.any(other => other.outlasts(self, outpaced_since, measurement, now))
 }
 
 fn Motion.outlasts(
@@ -124,7 +122,10 @@ fn Motion.outlasts(
   measurement: Measurement,
   now: MonotonicTime,
 ) -> Bool {
-  @counted_run is some(run) and run.outlasts(from, held.held_until, measurement, now)
+  claim result == @counts_against(held, from, measurement, now)
+
+  @counted_run is some(run)
+    and run.outlasts(max(from, held.held_from), held.held_until, measurement, now)
 }
 
 // A sensor is taken to be moving for a while after a step, even if that was a single jump. If it
@@ -136,10 +137,12 @@ fn Motion.may_have_stopped(
   measurement: Measurement,
   now: MonotonicTime,
 ) -> Bool {
+  claim result == @is_in_doubt(held, measurement, now)
+
   run = @counted_run else return false
   moved_for = max(run.overlap(held.held_from, held.held_until), 0s)
   run.is_current(measurement, @counted_until)
-    and moved_for + (now - @counted_until) < measurement.freeze_after()
+    and moved_for < measurement.freeze_after() - (now - @counted_until)
 }
 
 // Whether this one is moving, and kept moving for `freeze_after` while `held` repeated its value.

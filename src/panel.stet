@@ -14,7 +14,7 @@ import ./rules {
   has_sensor, hides_no_dispute, is_acceptable, is_best, is_corrected, is_due_switch, is_excluded,
   is_for_known_sensor, keeps_excluded_out, is_obeyed, is_forgiven_fairly, is_held_to, is_latest,
   is_mostly_accurate, is_outvoted_by_the_rest, is_set_aside_fairly, live_values, majority_prevails,
-  most_moved_past, same_voters, tells_every_change, witnesses,
+  most_moved_past, most_are_moving, same_voters, same_witnesses, tells_every_change, witnesses,
 }
 import ./sensor { Sensor }
 import ./value { Value }
@@ -282,9 +282,47 @@ pub fn Panel.receive(edit self, report: Report, now: MonotonicTime) -> List<Even
   // A late report mustn't hide the silence before it, even if no timer has noticed that yet.
   var events = @review(now)
   prove has_sensor(@sensors, report.sensor) == has_sensor(old @sensors, report.sensor)
+  spec reviewed = @sensors
+  prove every i, before in old @sensors {
+    reviewed[i].name == before.name
+      and reviewed[i].value == before.value
+      and is_forgiven_fairly(@measurement, before, reviewed[i], now)
+      and reviewed[i].is_overdue(now) == before.is_overdue(now)
+  }
+
+  prove every i, before in old @sensors {
+    if before.standing is :trusted
+        and before.verdict is not :outvoted
+        and before.is_live(now)
+        and not most_moved_past(@measurement, old @sensors, before, now) {
+      reviewed[i].standing is :trusted
+        and (reviewed[i].verdict is not :outvoted or reviewed[i].verdict_since == now)
+    }
+  }
+
   if @record(corrected, now) is some(name) { events.push(:forgotten(name)) }
   spec recorded = @sensors
   changes = @review(now)
+  prove every i, sensor in @sensors {
+    if recorded[i].standing is :trusted
+        and (recorded[i].verdict is not :outvoted or recorded[i].verdict_since == now) {
+      sensor.standing is :trusted or not sensor.is_live(now)
+    }
+  }
+
+  prove every before in old @sensors {
+    every sensor in @sensors {
+      if sensor.name == before.name {
+        is_set_aside_fairly(@measurement, old @sensors, before, sensor, now)
+      }
+    }
+  }
+
+  prove every before in old @sensors {
+    every sensor in @sensors {
+      if sensor.name == before.name { is_forgiven_fairly(@measurement, before, sensor, now) }
+    }
+  }
 
   // A newcomer is the last sensor, and has no fault yet.
   prove if not has_sensor(old @sensors, report.sensor) and report.interval > 0s {
@@ -652,7 +690,24 @@ fn mark_outpaced(measurement: Measurement, edit sensors: List<Sensor>, now: Mono
 
   is_outpaced =
     sensors.map(sensor => are_most_moving(measurement, witnesses_of(sensors, sensor, now), now))
-  for index, edit sensor in sensors { sensor.mark_outpaced(is_outpaced[index], now) }
+  prove every i, sensor in sensors {
+    is_outpaced[i] == most_are_moving(measurement, sensors, sensor, now)
+  }
+
+  for index, edit sensor in sensors {
+    invariant every i in 0..index {
+      sensors[i].outpaced_since
+        == if is_outpaced[i] { (old sensors)[i].outpaced_since else now } else { none }
+    }
+
+    sensor.mark_outpaced(is_outpaced[index], now)
+  }
+
+  prove every i, sensor in sensors {
+    is_outpaced[i] == most_are_moving(measurement, sensors, sensor, now)
+  } by {
+    same_witnesses(old sensors, sensors, (old sensors)[i], sensor, now)
+  }
 }
 
 // A stray sensor may help to make a majority, but it mustn't be all that prevents one.
@@ -720,12 +775,19 @@ fn Panel.judge(edit self, now: MonotonicTime) -> List<Event> {
     sensor.judge(@measurement, verdicts[at], has_trusted, majority_heard_at, now)
   }
 
+  mark_outpaced(@measurement, edit @sensors, now)
   prove every name: Name {
     announced_status(@sensors, name) == announced_status(old @sensors, name)
   }
 
-  mark_outpaced(@measurement, edit @sensors, now)
+  spec paced = @sensors
   events = announce(@measurement, edit @sensors, now)
+  prove every i, sensor in @sensors {
+    witnesses(paced, paced[i], now) == witnesses(@sensors, sensor, now)
+  } by {
+    same_witnesses(paced, @sensors, paced[i], sensor, now)
+  }
+
   @reviewed_at = now
   @reviews = proof_only(@reviews + [Review { at: now, before: old @sensors, after: @sensors }])
   proof same_voters(old @sensors, @sensors, now)

@@ -232,6 +232,7 @@ pub spec fn has_due_pacing(
   after: [Sensor],
   now: MonotonicTime,
 ) -> Bool {
+  opaque
   before.size == after.size and every i, sensor in after {
     sensor.outpaced_since
       == if most_are_moving(measurement, after, sensor, now) {
@@ -248,6 +249,7 @@ pub spec fn most_moved_past(
   sensor: Sensor,
   now: MonotonicTime,
 ) -> Bool {
+  opaque
   since = sensor.outpaced_since else return false
   sensor.motion.is_due_freeze(
     measurement,
@@ -439,6 +441,27 @@ pub proof fn same_voters(before: [Sensor], after: [Sensor], now: MonotonicTime) 
 
   if after.size > 0 {
     same_voters(before[..after.size - 1], after[..after.size - 1], now)
+  }
+}
+
+pub proof fn same_witnesses(
+  before: [Sensor],
+  after: [Sensor],
+  sensor: Sensor,
+  later: Sensor,
+  now: MonotonicTime,
+) {
+  require before.size == after.size and sensor.name == later.name
+  require every i, other in after {
+    other.name == before[i].name
+      and other.motion == before[i].motion
+      and other.is_faultless(now) == before[i].is_faultless(now)
+  }
+
+  claim witnesses(before, sensor, now) == witnesses(after, later, now)
+
+  if after.size > 0 {
+    same_witnesses(before[..after.size - 1], after[..after.size - 1], sensor, later, now)
   }
 }
 
