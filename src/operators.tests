@@ -475,3 +475,41 @@ test "an operator who stops reading holds up no display, and no other operator" 
     expect orders_shown("depth") == ["s3"]
   })
 }
+
+// Three gyros report a heading of 50 from time 0, and an order for depth is given at 1 s.
+fn order_during_headings() -> (Trial, net.Conn) {
+  report_once("depth", ["a"])
+  var trial = Trial(:heading)
+  _ = trial.play_until(1s, _ => [50, 50, 50])
+  set_disk_fault(:stalled("state"))
+  operator = net.connect("127.0.0.1", 8092)
+  operator.add("exclude depth a\n")
+  (trial, operator)
+}
+
+fn next_reply(operator: net.Conn) -> Text {
+  (operator.next() else panic("there's no reply")).utf8_lossy()
+}
+
+test "an order on a slow disk costs another measurement no sensor and no reading" {
+  with_control(() => {
+    var (trial, operator) = order_during_headings()
+    expect trial.play_until(1.4s, _ => [50, 50, 50])
+      == Span { readings: List.filled(4, "a 50 agreed") }
+    set_disk_fault(:ok)
+    expect trial.play_until(3s, _ => [50, 50, 50])
+      == Span { readings: List.filled(16, "a 50 agreed") }
+    expect next_reply(operator) == "ok\n" and orders_shown("depth") == ["-", "a"]
+  })
+}
+
+test "a gyro that dies while an order is being saved is still replaced" {
+  with_control(() => {
+    var (trial, operator) = order_during_headings()
+    expect trial.play_until(1.4s, _ => [none, 50, 50]).changes
+      == ["1.2 sensor a silent unchecked", "1.2 switch a b"]
+    set_disk_fault(:ok)
+    expect trial.play_until(3s, _ => [none, 50, 50]).changes == []
+    expect next_reply(operator) == "ok\n"
+  })
+}
