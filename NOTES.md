@@ -18,6 +18,7 @@ None.
 12. Every value that a display or an operator gets has been corrected exactly once, by its own sensor's offset.
 13. A sensor with no offset has its values taken just as it reports them, so a config without offsets changes no answer.
 14. A sensor is only frozen for time in which most of the others that then counted were moving. A sensor counts while it isn't silent, frozen, stray or excluded.
+15. Saving an order never gets a sensor that keeps its promises set aside, however long it takes and whether or not it succeeds.
 
 ## Other rules
 - A corrected heading is only brought round north if it would be below 0 or above 360, and is then less than 360. So 359 with an offset of 1 is 360, 360 with an offset of 0 stays 360, and 360 with an offset of 360 is 0.
