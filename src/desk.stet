@@ -1,6 +1,7 @@
 // Carries out the operators' orders one at a time, and saves each before it takes effect.
 import semaphore { Semaphore }
 import shared_state
+import ./clerk
 import ./orders { Order }
 import ./orders_file { Book }
 import ./state { Shared, State }
@@ -10,7 +11,7 @@ import ./state { Shared, State }
 pub shared port Turn = Semaphore
 
 // `at_start` is kept for the measurements that the config doesn't list.
-pub data Desk { file: Path, at_start: Book }
+pub data Desk { at_start: Book }
 
 pub data NotSaved {}
 
@@ -24,7 +25,7 @@ fn Desk.save_and_obey(self, measurement: Str, order: Order) {
   claim before obey(_, _) {
     last State.books_around returned books
       and ((order is :restore(_) and books.1 == books.0)
-        or any orders_file.save(_, book, durable) returned _ { durable and book == books.1 })
+        or any clerk.save(book) returned true { book == books.1 })
   }
 
   claim if succeeds { obey(measurement, order) returned _ }
@@ -37,15 +38,14 @@ fn Desk.save_and_obey(self, measurement: Str, order: Order) {
   // The operator can end a freeze, or being stray, even while the disk is broken.
   if order is :restore(_) and after == before { return obey(measurement, order) }
 
-  orders_file.save(@file, after) catch e {
-    Log.line("couldn't save an order: {e}")
-    orders_file.put_back(@file, before)
+  if not clerk.save(after) {
+    clerk.put_back(before)
     fail NotSaved {}
   }
 
   // Its sensor may have been forgotten during the save.
   obey(measurement, order) catch e {
-    orders_file.put_back(@file, before)
+    clerk.put_back(before)
     fail e
   }
 }

@@ -8,6 +8,8 @@ import net
 import serving
 import tasks
 import server/listener
+import server/mailbox
+import ./clerk { Clerk }
 import ./desk { Desk }
 import ./measurement
 import ./operators
@@ -37,12 +39,19 @@ fn main() {
   socket = net.listen_udp(options.sensors.host, options.sensors.port)
   with Shared = state.new(measurements, book) {
     if options.control is some(address) and options.orders is some(file) {
-      desk = Desk { file: file.path(), at_start: book }
+      path = file.path()
       control = net.listen(address.host, address.port)
-      _ = tasks.all(
-        () => forward(socket, options.subscribers),
-        () => operators.serve(control, desk),
-      )
+      with Clerk = mailbox.new() {
+        tasks.cancel_when(
+          () => clerk.serve(path),
+          () => {
+            _ = tasks.all(
+              () => forward(socket, options.subscribers),
+              () => operators.serve(control, Desk { at_start: book }),
+            )
+          },
+        )
+      }
     } else {
       forward(socket, options.subscribers)
     }

@@ -513,3 +513,35 @@ test "a gyro that dies while an order is being saved is still replaced" {
     expect next_reply(operator) == "ok\n"
   })
 }
+
+test "however long several orders take, and though they fail, a probation goes on meanwhile" {
+  (fault, reply) = each((scenarios.DiskFault.slow(1s), "ok\n"), (:error, "error not-saved\n"))
+  with_control(() => {
+    var (trial, operator) = order_during_headings()
+    other = net.connect("127.0.0.1", 8092)
+    other.add("prefer depth a\n")
+    _ = trial.play_until(1.4s, _ => [50, none, 50])
+    expect trial.play_until(9s, _ => [50, 50, 50]).changes == ["1.4 sensor b probation agreed"]
+    expect ask("show depth")[0] == "showing depth a - 1"
+    set_disk_fault(fault)
+    expect trial.play_until(15s, _ => [50, 50, 50]) == Span {
+      changes: ["11.4 sensor b trusted agreed"],
+      readings: List.filled(60, "a 50 agreed"),
+    }
+
+    expect next_reply(operator) == reply and next_reply(other) == reply
+  })
+}
+
+test "a shutdown waits for an order that's being saved, however long that takes" {
+  with_control(() => {
+    report_once("depth", ["a"])
+    set_disk_fault(:slow(6s))
+    operator = net.connect("127.0.0.1", 8092)
+    operator.add("exclude depth a\n")
+    wait(100ms)
+    since = checkpoint()
+    send_sigterm()
+    expect since.exit_codes() == [0] and next_reply(operator) == "ok\n"
+  })
+}

@@ -71,7 +71,7 @@ fn main() {
   io.save("config.json", config)
   options = "--config config.json --sensors 127.0.0.1:{port} --subscribers 127.0.0.1:{port} "
     + "--control 127.0.0.1:{port + 1} --orders orders.json"
-  for (calls, delay) in [("/^rename", 2s), ("openat2", 500ms)] {
+  for (calls, delay) in [("/^rename", 2s), ("/^open", 400ms)] {
     command = strace(calls, delay, ["{program}"] + options.words().map(word => "{word}"))
     :started(broker) = exec.start(command, exec.Start { output: :pipe, error: :inherit })
       else panic("the broker didn't start")
