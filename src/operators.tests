@@ -1,4 +1,6 @@
 // These tests run the real main, with a control port, on a simulated network, disk and clock.
+import file_details
+import io
 import net
 import tasks
 import server/scenarios {
@@ -111,6 +113,57 @@ test "an orders file that can't be understood stops the broker, and is left alon
       expect read_file(orders_file) == orders
     },
   )
+}
+
+const excluding_a = `{"orders":{"depth":{"excluded":["a"]}}}`
+
+// The broker isn't started, and its orders are to be in o.json.
+fn with_orders_on_a_disk(scenario: fn()) {
+  scenarios.run(
+    main.main,
+    autostart: false,
+    settings: linked_options.words().list(),
+    files: [("vessel.json", vessel), ("disk/o.json", excluding_a)],
+    scenario,
+  )
+}
+
+const linked_options = "--config vessel.json {addresses} --control 127.0.0.1:8092 --orders o.json"
+
+fn link(at: Path, target: Path) {
+  scenarios.main_host().run_function(() => file_details.make_symlink(target, at) catch _ {
+    panic("the link wasn't made")
+  })
+}
+
+fn move(from: Path, to: Path) {
+  scenarios.main_host().run_function(() => io.rename(from, to) catch _ { panic("it wasn't moved") })
+}
+
+// Starts the broker just to see how depth stands.
+fn depth_at_start() -> List<Text> {
+  start([])
+  lines = ask("show depth")
+  kill()
+  lines
+}
+
+fn expect_refusal() {
+  broker = scenarios.start_command(linked_options)
+  expect broker.wait_for_exit(1s) == 2
+  expect broker.stdout() == "" and broker.stderr().contains("--orders")
+}
+
+test "an orders file that's a link into a missing folder stops the broker" {
+  with_orders_on_a_disk(() => {
+    expect depth_at_start() == ["showing depth - - 0"]
+    link("o.json", "disk/o.json")
+    expect depth_at_start() == ["showing depth - - 1", "latest a excluded unchecked - - -"]
+    move("disk", "unmounted")
+    expect_refusal()
+    move("unmounted", "disk")
+    expect depth_at_start() == ["showing depth - - 1", "latest a excluded unchecked - - -"]
+  })
 }
 
 test "a broker that can't open its control port, or another beside it, exits with 1" {
