@@ -166,6 +166,24 @@ test "an orders file that's a link into a missing folder stops the broker" {
   })
 }
 
+test "however a link reaches the orders, and however they're lost, the broker won't start without" {
+  route: List<(Path, Path)> = each(
+    [("o.json", "disk/o.json")],
+    [("o.json", "/here/disk/o.json")],
+    [("o.json", "next.json"), ("next.json", "disk/o.json")],
+    [("o.json", "mounted/o.json"), ("mounted", "disk")],
+  )
+  leaves_mount_point = each(false, true)
+  with_orders_on_a_disk(() => {
+    for (at, target) in route { link(at, target) }
+
+    expect depth_at_start() == ["showing depth - - 1", "latest a excluded unchecked - - -"]
+    move("disk", "unmounted")
+    if leaves_mount_point { write_file("disk/other", "") }
+    expect_refusal()
+  })
+}
+
 test "a broker that can't open its control port, or another beside it, exits with 1" {
   (subscribers, operators) = each((8094, 8092), (8090, 8094))
   with_control(() => {
