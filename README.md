@@ -95,7 +95,7 @@ There's a `latest` line for each of the COUNT known sensors, sorted by the bytes
 
 A failure changes nothing. It's `error unknown-measurement`, `error unknown-sensor` for a name that `show` doesn't list, or `error not-saved`, whose reason is logged. Any other line gets `error bad-command`, and the connection is closed. Operators and displays share the process's open files, so fewer displays fit beside a control port, and an operator who doesn't fit gets `error full`.
 
-Exclusions and preferences are saved in the orders file before `ok` is sent, and survive a restart, which forgives everything else. An excluded sensor is then known from the start. The file is JSON, such as `{"orders":{"depth":{"excluded":["a"],"preferred":"c"}}}`, and is read at the start, so only edit it while the broker is stopped. A missing file means no orders, but its folder has to exist. Orders for a measurement that the config no longer lists are kept for when it does again.
+Exclusions and preferences are saved in the orders file before `ok` is sent, and survive a restart, which forgives everything else. An excluded sensor is then known from the start. The file is JSON, such as `{"orders":{"depth":{"excluded":["a"],"preferred":"c"}}}`, and is read at the start, so only edit it while the broker is stopped. A missing file means no orders, but its folder has to exist. A link to the file is followed. One that leads nowhere stops the broker, whether the file or its folder is missing, since either may be a disk that isn't mounted. So before you first use a link, create the file with `{"orders":{}}`. Orders for a measurement that the config no longer lists are kept for when it does again.
 
 ### An example: two gyros stick together
 Start the broker with a control port, and in a second terminal play three gyros in a turn:

@@ -18,14 +18,22 @@ pub fn Book.set(edit self, measurement: Name, orders: Orders) {
   if orders == Orders {} { @orders.swap_remove(measurement) } else { @orders[measurement] = orders }
 }
 
+// The file may be on a disk that isn't mounted, so this mustn't be taken to mean no orders.
+data BrokenLink { file: Text }
+
+BrokenLink is Shown {
+  fn text(self) -> LogLine { "{@file} is a link to a file that doesn't exist" }
+}
+
 pub fn load(file: Path) -> Book fails settings.Invalid {
   read_book(file) catch e { fail settings.invalid("--orders", "{e}") }
 }
 
 fn read_book(file: Path) -> Book {
   contents = io.read(file) catch e {
-    if e.reason is :missing and not is_folder_missing(file) { return Book() }
-    fail e
+    if e.reason is not :missing or is_folder_missing(file) { fail e }
+    if io.stat_no_follow(file) is not none { fail BrokenLink { file: file.display() } }
+    return Book()
   }
 
   json.decode_strict<Book>(contents)
