@@ -88,13 +88,11 @@ pub fn Motion.observe(
   }
 }
 
-// Whether more than half of these are moving, by the steps that count.
-pub fn are_most_moving(measurement: Measurement, motions: [Motion], now: MonotonicTime) -> Bool {
-  claim result
-    == (2 * motions.count(each => each.has_counted_step(measurement, now)) > motions.size)
+// This goes by just the steps that count toward a freeze.
+pub fn Motion.is_moving(self, measurement: Measurement, now: MonotonicTime) -> Bool {
+  claim result == @has_counted_step(measurement, now)
 
-  motions.count(each => each.counted_run is some(run) and run.is_current(measurement, now))
-    > motions.size / 2
+  @counted_run is some(run) and run.is_current(measurement, now)
 }
 
 // Whether more than half of the `witnesses` are moving, and kept moving for `freeze_after` while

@@ -4,7 +4,6 @@ import ./event {
   statuses_keep_the_source,
 }
 import ./measurement { Measurement }
-import ./motion { Motion, are_most_moving }
 import ./name { Name }
 import ./orders { Order, Orders, UnknownSensor }
 import ./report { Report }
@@ -657,41 +656,38 @@ fn Panel.is_left_behind(self, sensor: Sensor, now: MonotonicTime) -> Bool {
   // This is only to save work, since a sensor is seldom still for long while the others move.
   if sensor.heard_at - sensor.motion.held_from < @measurement.freeze_after() { return false }
 
+  present = @sensors.filter_map(other => if other.name != sensor.name and other.is_witness(now) {
+    other.motion
+  } else {
+    none
+  })
+
   absent = @sensors.filter_map(other => if other.name != sensor.name and not other.is_witness(now) {
     other.motion
   } else {
     none
   })
 
-  prove absent == dropouts(@sensors, sensor, now)
-  sensor.motion.is_left_behind(
-    @measurement,
-    since,
-    witnesses_of(@sensors, sensor, now),
-    absent,
-    now,
-  )
-}
-
-fn witnesses_of(sensors: [Sensor], sensor: Sensor, now: MonotonicTime) -> List<Motion> {
-  claim result == witnesses(sensors, sensor, now)
-
-  sensors.filter_map(other => if other.name != sensor.name and other.is_witness(now) {
-    other.motion
-  } else {
-    none
-  })
+  prove present == witnesses(@sensors, sensor, now) and absent == dropouts(@sensors, sensor, now)
+  sensor.motion.is_left_behind(@measurement, since, present, absent, now)
 }
 
 // This comes after the judging, since those that count then do so until the next review.
 fn mark_outpaced(measurement: Measurement, edit sensors: List<Sensor>, now: MonotonicTime) {
+  proved require every i, a in sensors {
+    every j, b in sensors { i == j or a.name != b.name }
+  }
+
   claim has_due_pacing(measurement, old sensors, sensors, now)
   claim every i, sensor in sensors { sensor.is_paced_like((old sensors)[i]) }
 
-  is_outpaced =
-    sensors.map(sensor => are_most_moving(measurement, witnesses_of(sensors, sensor, now), now))
+  // How many more witnesses are moving than aren't. Each sensor then leaves itself out of that.
+  lead = sensors.sum(sensor => pace(measurement, sensor, now))
+  is_outpaced = sensors.map(sensor => lead - pace(measurement, sensor, now) > 0)
   prove every i, sensor in sensors {
     is_outpaced[i] == most_are_moving(measurement, sensors, sensor, now)
+  } by {
+    paces_add_up(measurement, sensors, sensor, now)
   }
 
   for index, edit sensor in sensors {
@@ -707,6 +703,34 @@ fn mark_outpaced(measurement: Measurement, edit sensors: List<Sensor>, now: Mono
     is_outpaced[i] == most_are_moving(measurement, sensors, sensor, now)
   } by {
     same_witnesses(old sensors, sensors, (old sensors)[i], sensor, now)
+  }
+}
+
+// 1 for a witness that's moving, and -1 for one that isn't.
+fn pace(measurement: Measurement, sensor: Sensor, now: MonotonicTime) -> Int {
+  if not sensor.is_witness(now) { return 0 }
+  if sensor.motion.is_moving(measurement, now) { 1 } else { -1 }
+}
+
+proof fn paces_add_up(
+  measurement: Measurement,
+  sensors: [Sensor],
+  sensor: Sensor,
+  now: MonotonicTime,
+) {
+  require every i, a in sensors {
+    every j, b in sensors { i == j or a.name != b.name }
+  }
+
+  require every other in sensors { other.name != sensor.name or identical(other, sensor) }
+
+  spec others = witnesses(sensors, sensor, now)
+  claim 2 * others.count(other => other.has_counted_step(measurement, now)) - others.size
+    == sensors.sum(each => pace(measurement, each, now))
+      - if has_sensor(sensors, sensor.name) { pace(measurement, sensor, now) } else { 0 }
+
+  if sensors.size > 0 {
+    paces_add_up(measurement, sensors[..sensors.size - 1], sensor, now)
   }
 }
 
