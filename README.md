@@ -29,7 +29,7 @@ The file lists the measurements, as [demo/vessel.json](demo/vessel.json) does. S
 | `freeze_after_ms` | How long a sensor may hold still while the others move. Set it above the longest interval | 5000 |
 | `stray_after_ms` | How long a sensor may be outvoted. Set it above the longest interval | 2000 |
 | `probation_ms` | How long a recovered sensor has to behave | 10000 |
-| `backlog` | How many lines a display may fall behind, from 128 to 16384 | 4096 |
+| `backlog` | How many lines may wait in the broker for a display, from 128 to 16384. The network holds more, so a slow display can be thousands of lines behind, with no warning, before it's cut off | 4096 |
 | `offsets` | What to add to each named sensor's values, as described below | `{}` |
 
 ### Correcting a sensor for how it's mounted
@@ -76,7 +76,7 @@ A display sends `subscribe MEASUREMENT` for each one that it wants, and keeps it
 After the reply, each of a measurement's lines has the next position, and is the same for every display.
 
 ## Giving orders
-With `--control HOST:PORT` and `--orders FILE`, which only go together, operators can connect over TCP, several at once. Each command is a line, and gets its reply in turn. Displays can't give them.
+With `--control HOST:PORT` and `--orders FILE`, which only go together, operators can connect over TCP, several at once. Each command is a line, and gets its reply in turn. Wait for the replies, since commands may be dropped once their connection is closed. Displays can't give them.
 
 | Command | Effect |
 |-|-|
@@ -95,7 +95,7 @@ There's a `latest` line for each of the COUNT known sensors, sorted by the bytes
 
 A failure changes nothing. It's `error unknown-measurement`, `error unknown-sensor` for a name that `show` doesn't list, or `error not-saved`, whose reason is logged. Any other line gets `error bad-command`, and the connection is closed. Operators and displays share the process's open files, so fewer displays fit beside a control port, and an operator who doesn't fit gets `error full`.
 
-Exclusions and preferences are saved in the orders file before `ok` is sent, and survive a restart, which forgives everything else. An excluded sensor is then known from the start. The file is JSON, such as `{"orders":{"depth":{"excluded":["a"],"preferred":"c"}}}`, and is read at the start, so only edit it while the broker is stopped. A missing file means no orders, but its folder has to exist. A link to the file is followed. One that leads nowhere stops the broker, whether the file or its folder is missing, since either may be a disk that isn't mounted. So before you first use a link, create the file with `{"orders":{}}`. Orders for a measurement that the config no longer lists are kept for when it does again.
+Exclusions and preferences are saved in the orders file before `ok` is sent, and survive a restart, which forgives everything else. A slow disk only delays orders, and sensors are judged and forwarded as usual meanwhile. An excluded sensor is then known from the start. The file is JSON, such as `{"orders":{"depth":{"excluded":["a"],"preferred":"c"}}}`, and is read at the start, so only edit it while the broker is stopped, and give each broker its own. A missing file means no orders, but its folder has to exist. A link to the file is followed. One that leads nowhere stops the broker, whether the file or its folder is missing, since either may be a disk that isn't mounted. So before you first use a link, create the file with `{"orders":{}}`. Orders for a measurement that the config no longer lists are kept for when it does again.
 
 ### An example: two gyros stick together
 Start the broker with a control port, and in a second terminal play three gyros in a turn:
@@ -127,7 +127,7 @@ Every sensor that isn't silent, frozen or excluded votes with its latest value, 
 | Verdict | Meaning |
 |-|-|
 | `agreed` | More than half of the voters, counting itself, are within the tolerance of it |
-| `outvoted` | It has no such majority, but another sensor has. Its readings are withheld. The source's latest is forwarded late if it comes to be agreed |
+| `outvoted` | It has no such majority, but another sensor has. Its readings are withheld. The source's latest is forwarded late if it comes to be agreed, even if that's only because other sensors have gone silent |
 | `disputed` | No sensor has a majority, as when two disagree and there's no third |
 | `unchecked` | It's the only voter, or it doesn't vote |
 
@@ -140,10 +140,10 @@ A *warning* shows a sensor as `disputed` in place of its verdict, on `sensor` an
 | Standing | Meaning |
 |-|-|
 | `silent` | It has been quiet for more than three of its intervals. Its next report ends that |
-| `frozen` | It repeated exactly one value for `freeze_after_ms`, while most of the others kept moving. A new value ends that, and so does `restore` |
+| `frozen` | It repeated exactly one value for `freeze_after_ms`, while most of the others that counted at the time kept moving. A sensor counts unless it's silent, frozen, stray or excluded. The same value before and after a silence counts as repeated throughout. A new value ends that, and so does `restore` |
 | `stray` | It was outvoted for `stray_after_ms`, and it and the majority have each reported since they began to differ. Agreeing with a majority ends that, and so does `restore` |
 | `excluded` | The operator has taken it out of service. This is shown in place of any other standing |
-| `probation` | Its fault has ended, it has been restored, or it joined late. A fault, being outvoted or a dispute with a trusted sensor starts the time again |
+| `probation` | Its fault has ended, it has been restored, or it joined late. A fault starts the time again, and so does being outvoted or disputed while any sensor is trusted. While none is, being outvoted only stops the clock |
 | `trusted` | It may be the source |
 
 The source is the trusted sensor with the best rank, and a preferred sensor ranks first. NOTES.md has the finer rules.
@@ -182,9 +182,11 @@ Proved of offsets:
 
 Proved of setting a sensor aside and taking it back:
 - Unless it's excluded, it's silent exactly when it has been quiet for more than three intervals or hasn't been heard, and a late report can't hide that.
-- A review finds it frozen exactly when most of the other live sensors that aren't stray are moving, and kept moving for `freeze_after_ms` while it repeated one value. The same value before and after a silence counts as repeated throughout. A new value ends a freeze, and nothing else does unless the sensor is forgotten or restored.† One other sensor's first three reports are never enough to freeze it.
+- A sensor's *witnesses* are the other live sensors that aren't stray. A witness is *moving* for `freeze_after_ms` after each change of more than `movement`, but not after one that it made while it was stray or excluded. Each review notes since when most of a sensor's witnesses have been moving, and starts that again if they aren't.†
+- A review finds a sensor frozen exactly when two things hold. Most of its witnesses are moving, and kept moving for `freeze_after_ms` while it repeated one value, where one that has just dropped out may still count against that, as NOTES.md says. And one of them did so after the time that was noted. So it's never frozen less than `freeze_after_ms` after a review at which most of its witnesses weren't moving.† The same value before and after a silence counts as repeated throughout. A new value ends a freeze, and nothing else does unless the sensor is forgotten or restored.† One other sensor's first three reports are never enough to freeze it.
 - A review finds an outvoted sensor stray exactly when two things hold. Its time outvoted, less what has worn off, has reached `stray_after_ms`. And both it and an agreed sensor have reported since it last became outvoted. It stays stray until it's agreed, forgotten or restored.†
-- After a lapse, a sensor isn't trusted until it reports at least a whole probation later, even if it was forgotten in between. A *lapse* is a review that finds it silent, frozen, stray or excluded. During a probation, so is one that finds it outvoted, or in dispute with a trusted sensor. Only a lapse starts the time again, and a sensor that has served it is trusted.†
+- After a lapse, a sensor isn't trusted until it reports at least a whole probation later, even if it was forgotten in between. A *lapse* is a review that finds it silent, frozen, stray or excluded. During a probation, so is one that finds it outvoted or disputed while another sensor is trusted.
+- Time spent outvoted never counts toward a probation.† Only a lapse, or having just been outvoted when another sensor is trusted, starts the time again.† A sensor that has served it is trusted at its next report that isn't outvoted and doesn't start it again.†
 - A newcomer is trusted at once only within a probation of the first report from a sensor in service, and only if the measurement has room. A sensor is only forgotten while it's silent, to make room.
 
 Proved of orders:
@@ -192,7 +194,8 @@ Proved of orders:
 - An excluded sensor is never the source, is shown as `excluded unchecked` and is never forgotten. Only `restore` ends that. Its report becomes its latest, changes no other sensor and brings no line.
 - Restoring a sensor that's excluded, frozen or stray clears those, with its stillness, movement and time outvoted, and leaves it silent or at the start of a probation.† The rule above on a whole probation holds through any orders.
 - An order forwards no reading.
-- An order takes effect only after a save of the orders file has succeeded, unless it's a `restore` with nothing to save. A measurement starts with just the exclusions and the preference that it's given. That the right orders are written to the file, and read back at a restart, is only tested.
+- An order takes effect only after the core that writes the orders file has answered that it's saved, unless it's a `restore` with nothing to save. That core only answers so if the save succeeded. That each answer reaches the right order is only tested. A measurement starts with just the exclusions and the preference that it's given. That the right orders are written to the file, and read back at a restart, is only tested.
+- The code that serves the three ports makes no call on a file, so it never waits for the disk itself.
 
 Checked at run time, with a panic: that a measurement's clock doesn't go backward, and that a display's position is within its stream.
 
@@ -202,14 +205,15 @@ Only tested:
 - That each datagram and order reaches its measurement, that the timer reviews every measurement, and that displays are woken promptly.
 - The loop that serves a connection: sending the reply to `subscribe`, heartbeats, timeouts, and closing a display that's too slow. These run on a simulated network, with displays that join at generated points and during a switch, and on real sockets with 200 displays and 32 sensors.
 - The control port: reading commands, the replies and `show`, several operators at once, and one who stalls.
-- That orders survive a restart, and that one that's refused isn't left in the file. These run with simulated kills, power cuts and disk faults, and the built broker is killed with 32 sensors excluded. Also that a bad orders file stops the broker.
+- That orders survive a restart, and that one that's refused isn't left in the file. These run with simulated kills, power cuts and disk faults, and the built broker is killed with 32 sensors excluded. Also that a bad orders file, or a link that leads nowhere, stops the broker.
+- That a slow or failing save costs no sensor its trust or its probation, and no display a reading. This runs on a simulated disk, and on the built broker with its renames and opens held up, if strace can run.
 - That an order drops a withheld reading only if it makes it agreed.
 - That a broker that can't open a port says why and exits with 1.
 - That a display that doesn't fit is told `error full` and closed, while the others go on. This runs on real sockets, with 128 open files.
 - That the sensor that's forgotten is the one that has been silent longest, and which of two equal ranks wins when neither is the source.
-- That the rules together find a fault and recover from it. Generated voyages are checked for that by an independent display, with and without orders. They also show that truthful sensors are never stray, whichever are late or die around a sudden change, that no stuck heading stays without a warning while one gyro follows a turn, and that two good gyros outvote a wild one beside a stray fourth.
+- That the rules together find a fault and recover from it. Generated voyages are checked for that by an independent display, with and without orders. The display checks each freeze against who counted at the time, and adds up each probation itself. The voyages also show that truthful sensors are never stray, whichever are late or die around a sudden change, that no stuck heading stays without a warning while one gyro follows a turn, and that two good gyros outvote a wild one beside a stray fourth.
 
 Neither proved nor tested: a port that fails once it's open.
 
 ## Source files
-`panel` corrects one measurement's reports by the offsets in `measurement` and chooses its source, using `sensor`, `vote` and `motion`, and `warning` then says which sensors are shown as disputed. None of those does any I/O. `rules` has the terms of the claims about them. `stream` numbers the resulting events, and `channel` keeps a panel and its stream in step. `publishers`, `subscribers` and `operators` serve the three ports, and share them through `state`. `orders` says what an order is, `desk` carries one out and has `orders_file` save it, and `showing` words the reply to `show`.
+`panel` corrects one measurement's reports by the offsets in `measurement` and chooses its source, using `sensor`, `vote` and `motion`, and `warning` then says which sensors are shown as disputed. None of those does any I/O. `rules` has the terms of the claims about them. `stream` numbers the resulting events, and `channel` keeps a panel and its stream in step. `publishers`, `subscribers` and `operators` serve the three ports, and share them through `state`. `orders` says what an order is, `desk` carries one out and has `clerk` save it in the `orders_file` on a core of its own, and `showing` words the reply to `show`.

@@ -17,7 +17,7 @@ pub data Measurement is Json {
   freeze_after_ms: Milliseconds = 5000,
   stray_after_ms: Milliseconds = 2000,
   probation_ms: Milliseconds = 10_000,
-  backlog: Backlog = 4096,  // how many lines a subscriber may fall behind
+  backlog: Backlog = 4096,  // how many lines may wait to be sent to a subscriber
 
   // What's added to each sensor's values. It's frozen because each report copies its measurement.
   offsets: Frozen<Map<Name, Value>> = Frozen.of(Map()),
