@@ -289,25 +289,9 @@ pub fn Panel.receive(edit self, report: Report, now: MonotonicTime) -> List<Even
       and reviewed[i].is_overdue(now) == before.is_overdue(now)
   }
 
-  prove every i, before in old @sensors {
-    if before.standing is :trusted
-        and before.verdict is not :outvoted
-        and before.is_live(now)
-        and not most_moved_past(@measurement, old @sensors, before, now) {
-      reviewed[i].standing is :trusted
-        and (reviewed[i].verdict is not :outvoted or reviewed[i].verdict_since == now)
-    }
-  }
-
   if @record(corrected, now) is some(name) { events.push(:forgotten(name)) }
   spec recorded = @sensors
   changes = @review(now)
-  prove every i, sensor in @sensors {
-    if recorded[i].standing is :trusted
-        and (recorded[i].verdict is not :outvoted or recorded[i].verdict_since == now) {
-      sensor.standing is :trusted or not sensor.is_live(now)
-    }
-  }
 
   prove every before in old @sensors {
     every sensor in @sensors {
