@@ -783,7 +783,10 @@ fn Panel.judge(edit self, now: MonotonicTime) -> List<Event> {
     sensor.judge(@measurement, verdicts[at], has_trusted, majority_heard_at, now)
   }
 
+  // These steps keep the proof about strays quick.
+  prove has_due_strays(@measurement, old @sensors, @sensors, now)
   mark_outpaced(@measurement, edit @sensors, now)
+  prove has_due_strays(@measurement, old @sensors, @sensors, now)
   prove every name: Name {
     announced_status(@sensors, name) == announced_status(old @sensors, name)
   }
