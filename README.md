@@ -205,7 +205,7 @@ Only tested:
 - That each datagram and order reaches its measurement, that the timer reviews every measurement, and that displays are woken promptly.
 - The loop that serves a connection: sending the reply to `subscribe`, heartbeats, timeouts, and closing a display that's too slow. These run on a simulated network, with displays that join at generated points and during a switch, and on real sockets with 200 displays and 32 sensors.
 - The control port: reading commands, the replies and `show`, several operators at once, and one who stalls.
-- That orders survive a restart, and that one that's refused isn't left in the file. These run with simulated kills, power cuts and disk faults, and the built broker is killed with 32 sensors excluded. Also that a bad orders file, or a link that leads nowhere, stops the broker.
+- That orders survive a restart, and that one that's refused isn't left in the file, unless the broker logs that it couldn't put the file back. These run with simulated kills, power cuts and disk faults, and the built broker is killed with 32 sensors excluded. Also that a bad orders file, or a link that leads nowhere, stops the broker.
 - That a slow or failing save costs no sensor its trust or its probation, and no display a reading. This runs on a simulated disk, and on the built broker with its renames and opens held up, if strace can run.
 - That an order drops a withheld reading only if it makes it agreed.
 - That a broker that can't open a port says why and exits with 1.

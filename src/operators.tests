@@ -464,18 +464,38 @@ test "operators who give orders at once lose none, and the file agrees with the 
   })
 }
 
+const file_in_doubt = "the orders file may not hold the orders that are in force"
+
 test "whatever fails, an exclusion that's answered ok lasts, and one that's refused has no effect" {
   with_control(() => {
     report_once("depth", ["a", "b", "c"])
     expect command("exclude depth a") == ["ok"]
+    since = checkpoint()
     reply = simulate(() => command_from("other", "exclude depth b"))
+    is_file_in_doubt = since.was_logged(file_in_doubt)
     restart()
     saved = orders_shown("depth")
     expect match reply {
       "ok\n" => saved == ["-", "a", "b"]
       "" => saved is ["-", "a"] | ["-", "a", "b"]
-      else => saved == ["-", "a"]
+      else => saved == ["-", "a"] or (is_file_in_doubt and saved == ["-", "a", "b"])
     }
+  })
+}
+
+test "if a refused order can't be taken back out of the file, that's logged and the next save does" {
+  with_control(() => {
+    report_once("depth", ["a", "b", "c"])
+    expect command("exclude depth a") == ["ok"]
+    since = checkpoint()
+    reply = simulate(
+      replay: "error(Disk.close, 1, failed(other)), disk_full(write, 2)",
+      () => command_from("other", "exclude depth b"),
+    )
+    expect reply == "error not-saved\n" and since.was_logged(file_in_doubt)
+    expect orders_shown("depth") == ["-", "a"] and command("prefer depth c") == ["ok"]
+    restart()
+    expect orders_shown("depth") == ["c", "a"]
   })
 }
 
