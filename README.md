@@ -15,7 +15,7 @@ In a third, play a minute of three gyros that fail in turn, or send one report y
     python3 demo/gyros.py
     echo 'heading gyro1 1 1000 1 359.5' > /dev/udp/127.0.0.1/7001
 
-There's no sign-in, so keep every port on a network that you trust. The broker saves nothing but an operator's [orders](#giving-orders). It stops on SIGTERM, and exits with 2 for a bad option, config or orders file, and with 1 if it can't open a port.
+The broker saves nothing but an operator's [orders](#giving-orders). It stops on SIGTERM, and exits with 2 for a bad option, config or orders file, and with 1 if it can't open a port.
 
 ## Config
 The file lists the measurements, as [demo/vessel.json](demo/vessel.json) does. Sensors needn't be listed.
@@ -146,7 +146,17 @@ A *warning* shows a sensor as `disputed` in place of its verdict, on `sensor` an
 | `probation` | Its fault has ended, it has been restored, or it joined late. A fault starts the time again, and so does being outvoted or disputed while any sensor is trusted. While none is, being outvoted only stops the clock |
 | `trusted` | It may be the source |
 
-The source is the trusted sensor with the best rank, and a preferred sensor ranks first. NOTES.md has the finer rules.
+The source is the trusted sensor with the best rank, and a preferred sensor ranks first. When there's no majority, its readings are still forwarded, marked `disputed`. When no sensor is trusted, displays are told that there's no source. [NOTES.md](NOTES.md) has the finer rules.
+
+## Limits
+- **There's no sign-in,** so keep every port on a network that you trust. Anyone who can reach them may publish, subscribe and give orders. One forged datagram can shut a sensor out for half an hour, and a flood of reports for one measurement can silence the others.
+- **A measurement holds 32 sensors.** A 33rd is ignored unless one of them is shown as `silent`, and can be forgotten.
+- **A slow sensor can hold up the readings.** One that has died still votes with its last value for three of its intervals, and isn't found stray for it. A source that restarts with a lower sequence number is ignored for as long.
+- **The majority wins even when it's wrong.** Two sensors that stick together get a good third found stray, and their warning only lasts while the third keeps moving.
+- **A wild sensor can freeze a steady one** if there's no third. The displays are then switched to the wild one, with a warning while the two disagree.
+- **Some faults are missed.** A stuck sensor isn't found frozen if its last digit flickers, or if the others drift by less than `movement` in `freeze_after_ms`, so it only shows up as stray or disputed. A wrong sensor isn't found stray if it gives a good value just before each report from slower ones, though its wrong readings are withheld.
+- **A stray sensor doesn't recover just because the others go quiet.** If it's the last one and has been repaired, `restore` it.
+- **A restart forgives every fault and probation.** Only exclusions and preferences are saved.
 
 ## What's proved, and what's tested
 The proofs hold for every input, within one run of the broker. They begin when a measurement is handed a report or an order, and end at the text that's handed to a display's connection. In what follows:

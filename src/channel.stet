@@ -26,7 +26,7 @@ pub type Channel { pub readonly panel: Panel, pub readonly stream: Stream }
   claim source_shown(none, @stream.events) == @panel.source
   claim tells_every_change([], @stream.events, @panel.sensors) and has_no_news(@panel.sensors)
 
-  // Rule 10.
+  // Rule 8.
   claim keeps_excluded_out(@panel.source, @panel.sensors)
   claim every method except [obey] {
     every name: Name {
@@ -67,7 +67,7 @@ pub fn Channel.receive(edit self, edit tx: Tx, report: Report, now: MonotonicTim
     any Panel.receive(_, _, _) returned events { @stream.events == old @stream.events + events }
   }
 
-  // Rule 12: the panel gets the report once, as it came, and keeps its corrected value.
+  // Rule 9: the panel gets the report once, as it came, and keeps its corrected value.
   claim Panel.receive.calls.size == 1 and Panel.receive(_, report, now) called
   claim if succeeds {
     any sensor in @panel.sensors { is_latest(@panel.measurement, sensor, report, now) }

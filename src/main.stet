@@ -60,7 +60,7 @@ fn main() {
 
 // Takes reports from `socket`, and serves displays at `address`, until the broker shuts down.
 fn forward(socket: net.Socket, address: net.Address) {
-  // Rule 15: a call on a file can hold up its whole core, and no report would be read meanwhile.
+  // Rule 11: a call on a file can hold up its whole core, and no report would be read meanwhile.
   claim never uses files
 
   has_listened = listener.serve(

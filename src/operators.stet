@@ -33,7 +33,7 @@ fn parse_command(line: [u8]) -> Command? {
 
 // Runs until the broker shuts down.
 pub fn serve(socket: net.Conn, desk: Desk) {
-  // Rule 15: this shares its core with the sensors' reports, which a call on a file could hold up.
+  // Rule 11: this shares its core with the sensors' reports, which a call on a file could hold up.
   claim never uses files
 
   with Turn = Semaphore(1) {

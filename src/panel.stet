@@ -104,7 +104,7 @@ pub fn Panel.receive(edit self, report: Report, now: MonotonicTime) -> List<Even
     tells_every_change(old @sensors, result, @sensors) and has_no_news(@sensors)
   }
 
-  // Rule 10: no report excludes a sensor, ends an exclusion or gets an excluded sensor forgotten.
+  // Rule 8: no report excludes a sensor, ends an exclusion or gets an excluded sensor forgotten.
   claim every name: Name {
     is_excluded(@sensors, name) == is_excluded(old @sensors, name)
   }
@@ -147,7 +147,7 @@ pub fn Panel.receive(edit self, report: Report, now: MonotonicTime) -> List<Even
     every sensor in @sensors { sensor.shows_its_fault(now) }
   }
 
-  // Rule 12: the corrected report becomes its sensor's latest, and no other's latest changes.
+  // Rule 9: the corrected report becomes its sensor's latest, and no other's latest changes.
   claim if succeeds and is_in_service { has_sensor(@sensors, report.sensor) }
   claim if succeeds and is_in_service {
     every sensor in @sensors {
@@ -223,7 +223,7 @@ pub fn Panel.receive(edit self, report: Report, now: MonotonicTime) -> List<Even
     }
   }
 
-  // Rule 9: stray sensors can't get a reading past the majority of the rest.
+  // Rule 3: stray sensors can't get a reading past the majority of the rest.
   claim if succeeds and is_in_service {
     every event in result {
       if event is :reading(_, value, _) {
@@ -232,7 +232,7 @@ pub fn Panel.receive(edit self, report: Report, now: MonotonicTime) -> List<Even
     }
   }
 
-  // The source's reading is forwarded at once, unless it's outvoted or rule 9 forbids it.
+  // The source's reading is forwarded at once, unless it's outvoted or rule 3 forbids it.
   claim if succeeds and is_in_service and @source == report.sensor {
     every sensor in @sensors {
       if sensor.name == report.sensor
@@ -250,7 +250,7 @@ pub fn Panel.receive(edit self, report: Report, now: MonotonicTime) -> List<Even
         and result.last() is not some(:reading(_, _, _)))
   }
 
-  // No report leaves the displays waiting for the reading of a source that's agreed, unless rule 9
+  // No report leaves the displays waiting for the reading of a source that's agreed, unless rule 3
   // forbids it.
   claim if succeeds and is_in_service and @is_withholding {
     every sensor in @sensors {
@@ -387,7 +387,7 @@ pub fn Panel.obey(edit self, order: Order, now: MonotonicTime) -> List<Event> fa
   claim if succeeds { has_due_warnings(@measurement, @sensors, now) }
   claim if succeeds { hides_no_dispute(@measurement, @sensors, now) }
 
-  // Rule 11: an order forwards no reading.
+  // Rule 3: an order forwards no reading.
   claim if succeeds {
     every event in result { event is not :reading(_, _, _) }
   }
@@ -432,7 +432,7 @@ fn Panel.apply(edit self, order: Order, now: MonotonicTime) -> List<Event> {
     }
   }
 
-  // Rule 11: an order never leaves a withheld reading any nearer to being forwarded.
+  // Rule 3: an order never leaves a withheld reading any nearer to being forwarded.
   claim if @is_withholding {
     old @is_withholding and @source == old @source and every i, sensor in @sensors {
       if @source == sensor.name and sensor.verdict is :agreed {
@@ -599,7 +599,7 @@ pub fn Panel.review(edit self, now: MonotonicTime) -> List<Event> {
     }
   }
 
-  // Rule 14: no sensor is found frozen before it has repeated its value for `freeze_after_ms`, all
+  // Rule 10: no sensor is found frozen before it has repeated its value for `freeze_after_ms`, all
   // of it while it was outpaced.
   claim every i, sensor in @sensors {
     if sensor.is_frozen and not (old @sensors)[i].is_frozen {
@@ -819,7 +819,7 @@ fn announce(
   claim tells_every_change(old sensors, result, sensors) and has_no_news(sensors)
   claim every event in result { event is :status(_, _, _) }
 
-  // Rule 8: a warning changes nothing else about a sensor.
+  // Rule 7: a warning changes nothing else about a sensor.
   claim sensors.size == old sensors.size
     and every i, sensor in sensors { sensor.is_judged_like((old sensors)[i]) }
 

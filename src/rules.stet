@@ -26,7 +26,7 @@ spec fn offset_sum(measurement: Measurement, report: Report) -> Int {
   report.value.units + (measurement.offsets.get(report.sensor)?.units else 0)
 }
 
-// Rule 12: whether `value` is the report's, corrected once. Only a heading that would be off the
+// Rule 9: whether `value` is the report's, corrected once. Only a heading that would be off the
 // compass differs from the sum, and then by whole turns.
 pub spec fn is_corrected(measurement: Measurement, report: Report, value: Value) -> Bool {
   sum = offset_sum(measurement, report)
@@ -77,7 +77,7 @@ pub spec fn has_place(sensors: [Sensor], report: Report, now: MonotonicTime) -> 
   not is_repeat and has_room
 }
 
-// Rule 13: a sensor with no offset has its value taken as it is, and no report refused for one.
+// Rule 9: a sensor with no offset has its value taken as it is, and no report refused for one.
 pub proof fn no_offset_changes_nothing(
   measurement: Measurement,
   sensors: [Sensor],
@@ -158,7 +158,7 @@ pub spec fn faultless_values(sensors: [Sensor], now: MonotonicTime) -> [Value] {
   sensors.filter(sensor => sensor.is_faultless(now)).map(sensor => sensor.value)
 }
 
-// Rule 9: whether stray sensors are all that prevent a majority, and that of the rest contradicts
+// Rule 3: whether stray sensors are all that prevent a majority, and that of the rest contradicts
 // this value.
 pub spec fn is_outvoted_by_the_rest(
   measurement: Measurement,
@@ -224,7 +224,7 @@ pub spec fn most_are_moving(
   2 * others.count(other => other.has_counted_step(measurement, now)) > others.size
 }
 
-// Rule 14: a sensor's time toward a freeze starts again at every review that doesn't leave most of
+// Rule 10: a sensor's time toward a freeze starts again at every review that doesn't leave most of
 // its witnesses moving.
 pub spec fn has_due_pacing(
   measurement: Measurement,
@@ -410,7 +410,7 @@ pub spec fn has_due_warnings(
   }
 }
 
-// Rule 7: a live sensor isn't shown as unchecked while any that's still reporting, and isn't
+// Rule 6: a live sensor isn't shown as unchecked while any that's still reporting, and isn't
 // excluded, disagrees with it.
 pub spec fn hides_no_dispute(
   measurement: Measurement,
@@ -578,7 +578,7 @@ pub spec fn is_obeyed(
     }
 }
 
-// Rule 10: an excluded sensor isn't the source, and is shown as excluded and unchecked.
+// Rule 8: an excluded sensor isn't the source, and is shown as excluded and unchecked.
 pub spec fn keeps_excluded_out(source: Name?, sensors: [Sensor]) -> Bool {
   every sensor in sensors {
     if sensor.is_excluded {

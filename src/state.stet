@@ -40,7 +40,7 @@ pub fn new(measurements: [Measurement], book: Book) -> SharedState<State> {
 }
 
 pub fn State.receive(edit self, edit tx: Tx, report: Report, now: MonotonicTime) {
-  // Rule 12: nothing corrects a report on its way to the panel.
+  // Rule 9: nothing corrects a report on its way to the panel.
   claim if succeeds {
     Channel.receive.calls.size == 1 and Channel.receive(_, _, report, now) called
   }
