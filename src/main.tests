@@ -5,7 +5,8 @@ import server/scenarios {
   write_bytes_until,
 }
 import ./scenes {
-  Span, Topic, Trial, addresses, leaping, lines_of, publish, receive, send, turning, vessel,
+  Span, Trial, addresses, leaping, lines_of, publish, publish_at_once, receive, send, turning,
+  vessel,
 }
 
 with scenarios
@@ -120,7 +121,8 @@ fn screen_of(measurement: Str, lines: [Text]) -> Screen {
 }
 
 type Unit = a | b | c
-type Step = report(Topic, Unit, is_off: Bool) | pause | join
+type Followed = heading | depth
+type Step = report(Followed, Unit, is_off: Bool) | pause | join
 type Steps = List<Step> where it.size <= 16
 
 const subscribe_to_both = "subscribe heading\nsubscribe depth\n"
@@ -143,7 +145,7 @@ test "whenever a display joins, it shows what the first one does, for each measu
     wait(1s)  // Every sensor goes silent, so no more lines can come between these reads.
     for index, edit lines in received { lines.append(receive("display-{index}")) }
 
-    for topic in Topic.all {
+    for topic in Followed.all {
       whole = received[0].filter(line => line.words().get(1) == topic.name)
       for lines in received {
         own = lines.filter(line => line.words().get(1) == topic.name)
@@ -462,6 +464,72 @@ test "a sensor that's often outvoted stays on probation once another is trusted"
       "20.5 switch - b",
       "20.5 c trusted",
     ]
+  })
+}
+
+test "while none is trusted, a second spent outvoted makes a probation a second longer" {
+  with_broker(() => {
+    var trial = Trial(:depth)
+    _ = trial.play_until(10s, _ => [50, 50, 50])
+    _ = trial.play_until(10.5s, _ => [])
+    _ = trial.play_until(12s, _ => [50, 50, 50])
+    expect trial.play_until(23s, round => [if round < 130 { 90 } else { 50 }, 50, 50]).changes == [
+      "12.0 sensor a probation outvoted",
+      "13.0 sensor a probation agreed",
+      "20.5 sensor b trusted agreed",
+      "20.5 switch - b",
+      "20.5 sensor c trusted agreed",
+      "21.5 sensor a trusted agreed",
+      "21.5 switch b a",
+    ]
+  })
+}
+
+test "a sensor that comes back with the same value is frozen for what moved while it was silent" {
+  with_broker(() => {
+    var trial = Trial(:tension)
+    _ = trial.play_until(0.5s, _ => [0, 0, 0])
+    expect trial.play_until(23s, round => {
+      tension = F64(max(350 - 10 * (round - 45).abs(), 0))
+      [if round < 85 { none } else if round < 120 { 0 } else { 1 }, tension, tension]
+    }).changes
+      == [
+        "0.7 sensor a silent unchecked",
+        "0.7 switch a b",
+        "8.5 sensor a frozen unchecked",
+        "12.0 sensor a probation agreed",
+        "22.0 sensor a trusted agreed",
+        "22.0 switch b a",
+      ]
+  })
+}
+
+test "a withheld reading that's agreed once others are silent waits for a report, and comes once" {
+  with_broker(() => {
+    publish_at_once([
+      "depth a 1 60000 1 50",
+      "depth b 2 60000 1 50",
+      "depth c 3 60000 1 50",
+      "depth d 4 200 1 50",
+      "depth e 5 200 1 50",
+      "depth b 2 60000 2 100",
+      "depth a 1 60000 2 100",
+    ])
+    expect send("bridge", "subscribe depth\n")[..2]
+      == ["following depth 10 a", "sensor depth 10 a trusted outvoted"]
+    wait(800ms)
+    expect receive("bridge") == [
+      "sensor depth 11 a trusted agreed",
+      "sensor depth 12 b trusted agreed",
+      "sensor depth 13 c trusted outvoted",
+      "sensor depth 14 d silent unchecked",
+      "sensor depth 15 e silent unchecked",
+    ]
+
+    publish("depth c 3 60000 2 50")
+    expect receive("bridge") == ["reading depth 16 a 100 agreed"]
+    publish("depth c 3 60000 3 50")
+    expect receive("bridge") == []
   })
 }
 

@@ -35,6 +35,35 @@ test "show lists the sensors by the bytes of their names, with their latest acce
   })
 }
 
+test "displays get sensors in the order that they became known, and show sorts them by name" {
+  with_control(() => {
+    expect send("bridge", "subscribe depth\n") == ["following depth 0 -"]
+    since = checkpoint()
+    publish("depth z 2 60000 1 1.25e1")
+    publish("depth z 2 60000 1 13")
+    publish("depth m 2 60000 1 12.5000004")
+    publish("depth z 2 60000 2 -0")
+    expect receive("bridge") == [
+      "sensor depth 1 z trusted unchecked",
+      "switch depth 2 - z",
+      "reading depth 3 z 12.5 unchecked",
+      "sensor depth 4 z trusted agreed",
+      "sensor depth 5 m trusted agreed",
+      "sensor depth 6 z trusted disputed",
+      "sensor depth 7 m trusted disputed",
+      "reading depth 8 z 0 disputed",
+    ]
+    expect since.was_logged("depth z 2 60000 1 13")
+    expect send("survey", "subscribe depth\n") == [
+      "following depth 8 z",
+      "sensor depth 8 z trusted disputed",
+      "sensor depth 8 m trusted disputed",
+    ]
+    expect show("depth")[1..]
+      == ["latest m trusted disputed 2 12.5", "latest z trusted disputed 2 0"]
+  })
+}
+
 test "a saved exclusion is known from the start, to show and to displays" {
   with_control(`{"orders": {"depth": {"excluded": ["a"], "preferred": "c"}}}`, () => {
     expect command("show depth") == ["showing depth - c 1", "latest a excluded unchecked - - -"]
@@ -181,6 +210,32 @@ test "however a link reaches the orders, and however they're lost, the broker wo
     move("disk", "unmounted")
     if leaves_mount_point { write_file("disk/other", "") }
     expect_refusal()
+  })
+}
+
+fn is_link(path: Path) -> Bool {
+  var found = false
+  scenarios.main_host().run_function(() => {
+    found = (io.stat_no_follow(path) catch _ { none })?.kind == :link
+  })
+
+  found
+}
+
+test "a link's file has to exist, and then orders are saved through the link" {
+  with_orders_on_a_disk(() => {
+    link("o.json", "disk/o.json")
+    move("disk/o.json", "elsewhere.json")
+    broker = run_command(linked_options)
+    expect broker.exit_code == 2 and broker.stderr.contains("link to a file that doesn't exist")
+
+    write_file("disk/o.json", `{"orders":{"speed":{"excluded":["x"]}}}`)
+    start([])
+    scenarios.udp_connect_to("sensors", 8091)
+    report_once("depth", ["a"])
+    expect ask("prefer depth a") == ["ok"] and is_link("o.json")
+    expect read_file("disk/o.json")
+      == `{"orders":{"speed":{"excluded":["x"]},"depth":{"excluded":[],"preferred":"a"}}}` + "\n"
   })
 }
 

@@ -10,6 +10,14 @@ pub const addresses = "--sensors 127.0.0.1:8091 --subscribers 127.0.0.1:8090"
 
 pub fn publish(datagram: Str) { _ = write_bytes("sensors", datagram, 1ms) }
 
+// No review can come between these, as one can between two calls of `publish`.
+pub fn publish_at_once(datagrams: [Str]) {
+  :ok(sensors) = Udp.connect("127.0.0.1", 8091) else panic("there's no socket")
+  for datagram in datagrams { expect Udp.write(sensors, datagram) is :sent }
+
+  scenarios.wait(1ms)
+}
+
 // Sends text on a display's connection, and returns the lines that arrive, apart from heartbeats.
 pub fn send(display: Str, text: Str) -> List<Text> { lines_of(write_bytes(display, text, 100ms)) }
 
@@ -63,7 +71,7 @@ pub fn ask(line: Str) -> List<Text> {
   reply.utf8_lossy().lines().map(each => "{each}")
 }
 
-pub type Topic = heading | depth
+pub type Topic = heading | depth | tension
 
 // The sensors a, b, c and d have the ranks 1 to 4, and report in that order every 100 ms from time
 // 0, while a display watches. It has sockets of its own, since a scene's steps take too long.
