@@ -3,22 +3,24 @@ import ./event {
   Event, batches_join, has_switch, is_announced, source_shown, status_shown, statuses_join,
   statuses_keep_the_source,
 }
+import ./freeze {
+  freezes_none_early, has_due_freezes, has_due_witness_times, same_witnesses, witnesses_of,
+}
 import ./measurement { Measurement }
 import ./name { Name }
 import ./orders { Order, Orders, UnknownSensor }
 import ./report { Report }
 import ./rules {
-  Review, announced_status, dropouts, faultless_values, has_due_freezes, has_due_pacing,
-  has_due_probations, has_due_strays, has_due_verdicts, has_due_warnings, has_no_news, has_place,
-  has_sensor, hides_no_dispute, is_acceptable, is_best, is_corrected, is_due_switch, is_excluded,
-  is_for_known_sensor, keeps_excluded_out, is_obeyed, is_forgiven_fairly, is_held_to, is_latest,
-  is_mostly_accurate, is_outvoted_by_the_rest, is_set_aside_fairly, live_values, majority_prevails,
-  most_moved_past, most_are_moving, same_voters, same_witnesses, tells_every_change, witnesses,
+  Review, announced_status, faultless_values, has_due_probations, has_due_strays, has_due_verdicts,
+  has_no_news, has_place, has_sensor, has_unique_names, hides_no_dispute, is_acceptable, is_best,
+  is_corrected, is_due_switch, is_excluded, is_for_known_sensor, keeps_excluded_out, is_obeyed,
+  is_forgiven_fairly, is_held_to, is_latest, is_mostly_accurate, is_outvoted_by_the_rest,
+  is_set_aside_fairly, live_values, majority_prevails, same_voters, tells_every_change,
 }
 import ./sensor { Sensor }
 import ./value { Value }
 import ./vote { Verdict, Vote, deciding_values, due_verdict, is_far_off }
-import ./warning
+import ./warning { has_due_warnings }
 
 pub const max_sensors = 32
 
@@ -33,12 +35,7 @@ pub type Panel {
   watched_at: MonotonicTime = MonotonicTime.distant_past(),  // the latest excluded sensor's report
   reviews: ProofOnly<List<Review>> = proof_only([]),         // every one so far
 }
-  // No two sensors have the same name.
-  claim every i, a in @sensors {
-    every j, b in @sensors { i == j or a.name != b.name }
-  }
-
-  claim @sensors.size <= max_sensors
+  claim has_unique_names(@sensors) and @sensors.size <= max_sensors
 
   // All were judged together, and any that's stray was set aside.
   claim every sensor in @sensors {
@@ -474,7 +471,7 @@ fn Panel.refusal(self, report: Report, now: MonotonicTime) -> Refusal? {
 
   if not @measurement.scale.allows(report.value) { return :out_of_range }
   if @sensors.first_where(sensor => sensor.name == report.sensor) is some(sensor) {
-    if sensor.has_passed(report, now) { return :out_of_order }
+    if sensor.is_stale(report, now) { return :out_of_order }
   } else if @sensors.size >= max_sensors
       and not @sensors.any(sensor => sensor.may_be_forgotten(now)) {
     return :too_many_sensors
@@ -587,7 +584,8 @@ pub fn Panel.review(edit self, now: MonotonicTime) -> List<Event> {
     and every i, sensor in @sensors { sensor.has_same_input((old @sensors)[i]) }
 
   claim has_due_freezes(@measurement, old @sensors, @sensors, now)
-  claim has_due_pacing(@measurement, old @sensors, @sensors, now)
+  claim freezes_none_early(@measurement, old @sensors, @sensors)
+  claim has_due_witness_times(@measurement, old @sensors, @sensors, now)
   claim has_due_strays(@measurement, old @sensors, @sensors, now)
 
   // Rule 6: a trusted sensor that's live keeps its trust, unless it was and still is outvoted.
@@ -599,17 +597,7 @@ pub fn Panel.review(edit self, now: MonotonicTime) -> List<Event> {
     }
   }
 
-  // Rule 10: no sensor is found frozen before it has repeated its value for `freeze_after_ms`, all
-  // of it while it was outpaced.
-  claim every i, sensor in @sensors {
-    if sensor.is_frozen and not (old @sensors)[i].is_frozen {
-      sensor.heard_at - sensor.motion.held_from >= Duration.from_ms(@measurement.freeze_after_ms)
-        and (old @sensors)[i].outpaced_since is some(since)
-        and sensor.heard_at - since >= Duration.from_ms(@measurement.freeze_after_ms)
-    }
-  }
-
-  @mark_frozen(now)
+  freeze.mark_frozen(@measurement, edit @sensors, now)
   var events = @judge(now)
   proof statuses_keep_the_source(@source, events)
   prove tells_every_change(old @sensors, events, @sensors)
@@ -621,101 +609,6 @@ pub fn Panel.review(edit self, now: MonotonicTime) -> List<Event> {
   }
 
   events
-}
-
-fn Panel.mark_frozen(edit self, now: MonotonicTime) {
-  claim has_due_freezes(@measurement, old @sensors, @sensors, now)
-
-  is_frozen = @sensors.map(sensor => @is_left_behind(sensor, now))
-  for index, edit sensor in @sensors {
-    if is_frozen[index] { sensor.mark_frozen() }
-  }
-}
-
-fn Panel.is_left_behind(self, sensor: Sensor, now: MonotonicTime) -> Bool {
-  claim result == most_moved_past(@measurement, @sensors, sensor, now)
-
-  since = sensor.outpaced_since else return false
-
-  // This is only to save work, since a sensor is seldom still for long while the others move.
-  if sensor.heard_at - sensor.motion.held_from < @measurement.freeze_after() { return false }
-
-  present = @sensors.filter_map(other => if other.name != sensor.name and other.is_witness(now) {
-    other.motion
-  } else {
-    none
-  })
-
-  absent = @sensors.filter_map(other => if other.name != sensor.name and not other.is_witness(now) {
-    other.motion
-  } else {
-    none
-  })
-
-  prove present == witnesses(@sensors, sensor, now) and absent == dropouts(@sensors, sensor, now)
-  sensor.motion.is_left_behind(@measurement, since, present, absent, now)
-}
-
-// This comes after the judging, since those that count then do so until the next review.
-fn mark_outpaced(measurement: Measurement, edit sensors: List<Sensor>, now: MonotonicTime) {
-  proved require every i, a in sensors {
-    every j, b in sensors { i == j or a.name != b.name }
-  }
-
-  claim has_due_pacing(measurement, old sensors, sensors, now)
-  claim every i, sensor in sensors { sensor.is_paced_like((old sensors)[i]) }
-
-  // How many more witnesses are moving than aren't. Each sensor then leaves itself out of that.
-  lead = sensors.sum(sensor => pace(measurement, sensor, now))
-  is_outpaced = sensors.map(sensor => lead - pace(measurement, sensor, now) > 0)
-  prove every i, sensor in sensors {
-    is_outpaced[i] == most_are_moving(measurement, sensors, sensor, now)
-  } by {
-    paces_add_up(measurement, sensors, sensor, now)
-  }
-
-  for index, edit sensor in sensors {
-    invariant every i in 0..index {
-      sensors[i].outpaced_since
-        == if is_outpaced[i] { (old sensors)[i].outpaced_since else now } else { none }
-    }
-
-    sensor.mark_outpaced(is_outpaced[index], now)
-  }
-
-  prove every i, sensor in sensors {
-    is_outpaced[i] == most_are_moving(measurement, sensors, sensor, now)
-  } by {
-    same_witnesses(old sensors, sensors, (old sensors)[i], sensor, now)
-  }
-}
-
-// 1 for a witness that's moving, and -1 for one that isn't.
-fn pace(measurement: Measurement, sensor: Sensor, now: MonotonicTime) -> Int {
-  if not sensor.is_witness(now) { return 0 }
-  if sensor.motion.is_moving(measurement, now) { 1 } else { -1 }
-}
-
-proof fn paces_add_up(
-  measurement: Measurement,
-  sensors: [Sensor],
-  sensor: Sensor,
-  now: MonotonicTime,
-) {
-  require every i, a in sensors {
-    every j, b in sensors { i == j or a.name != b.name }
-  }
-
-  require every other in sensors { other.name != sensor.name or identical(other, sensor) }
-
-  spec others = witnesses(sensors, sensor, now)
-  claim 2 * others.count(other => other.has_counted_step(measurement, now)) - others.size
-    == sensors.sum(each => pace(measurement, each, now))
-      - if has_sensor(sensors, sensor.name) { pace(measurement, sensor, now) } else { 0 }
-
-  if sensors.size > 0 {
-    paces_add_up(measurement, sensors[..sensors.size - 1], sensor, now)
-  }
 }
 
 // A stray sensor may help to make a majority, but it mustn't be all that prevents one.
@@ -733,7 +626,7 @@ fn Panel.vote(self, now: MonotonicTime) -> Vote {
   vote = Vote(@measurement.scale, @measurement.tolerance, values)
   if vote.has_majority { return vote }
 
-  rest = @sensors.filter_map(sensor => if sensor.is_witness(now) { sensor.value } else { none })
+  rest = @sensors.filter_map(sensor => if sensor.has_no_fault(now) { sensor.value } else { none })
   prove rest == faultless_values(@sensors, now)
   if rest.size < 2 or rest == vote.values { return vote }
   recount = Vote(@measurement.scale, @measurement.tolerance, rest)
@@ -748,7 +641,7 @@ fn Panel.judge(edit self, now: MonotonicTime) -> List<Event> {
   claim @reviewed_at == now and @first_heard_at == old @first_heard_at
   claim @reviews.last() is some(review) and review.at == now and review.after == @sensors
   claim has_due_probations(@measurement, old @sensors, @sensors, now)
-  claim has_due_pacing(@measurement, old @sensors, @sensors, now)
+  claim has_due_witness_times(@measurement, old @sensors, @sensors, now)
   claim has_due_strays(@measurement, old @sensors, @sensors, now)
   claim tells_every_change(old @sensors, result, @sensors) and has_no_news(@sensors)
   claim every event in result { event is :status(_, _, _) }
@@ -785,18 +678,18 @@ fn Panel.judge(edit self, now: MonotonicTime) -> List<Event> {
 
   // These steps keep the proof about strays quick.
   prove has_due_strays(@measurement, old @sensors, @sensors, now)
-  mark_outpaced(@measurement, edit @sensors, now)
+  freeze.time_witnesses(@measurement, edit @sensors, now)
   prove has_due_strays(@measurement, old @sensors, @sensors, now)
   prove every name: Name {
     announced_status(@sensors, name) == announced_status(old @sensors, name)
   }
 
-  spec paced = @sensors
+  spec timed = @sensors
   events = announce(@measurement, edit @sensors, now)
   prove every i, sensor in @sensors {
-    witnesses(paced, paced[i], now) == witnesses(@sensors, sensor, now)
+    witnesses_of(timed, timed[i], now) == witnesses_of(@sensors, sensor, now)
   } by {
-    same_witnesses(paced, @sensors, paced[i], sensor, now)
+    same_witnesses(timed, @sensors, timed[i], sensor, now)
   }
 
   @reviewed_at = now
@@ -811,9 +704,7 @@ fn announce(
   edit sensors: List<Sensor>,
   now: MonotonicTime,
 ) -> List<Event> {
-  proved require every i, a in sensors {
-    every j, b in sensors { i == j or a.name != b.name }
-  }
+  proved require has_unique_names(sensors)
 
   claim has_due_warnings(measurement, sensors, now)
   claim tells_every_change(old sensors, result, sensors) and has_no_news(sensors)
@@ -861,9 +752,7 @@ pub fn status_of(sensor: Sensor) -> Event {
 // So that displays don't switch for nothing, the current source stays between equal ranks, and
 // while it's outvoted but not yet stray.
 fn choose_source(sensors: [Sensor], current: Name?, preferred: Name?) -> Name? {
-  proved require every i, a in sensors {
-    every j, b in sensors { i == j or a.name != b.name }
-  }
+  proved require has_unique_names(sensors)
 
   claim is_best(result, sensors, preferred) and is_due_switch(current, result, sensors, preferred)
 

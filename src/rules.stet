@@ -1,8 +1,8 @@
 // The terms of the claims about a measurement's sensors. They restate README.md and NOTES.md, whose
 // rule numbers they use. They mustn't call the code that they judge, or one slip would change both.
 import ./event { Event, status_shown }
+import ./freeze { should_freeze_by_rule }
 import ./measurement { Measurement }
-import ./motion { Motion }
 import ./name { Name }
 import ./orders { Order }
 import ./report { Report }
@@ -15,6 +15,12 @@ import ./vote {
 
 pub spec fn has_sensor(sensors: [Sensor], name: Name) -> Bool {
   any sensor in sensors { sensor.name == name }
+}
+
+pub spec fn has_unique_names(sensors: [Sensor]) -> Bool {
+  every i, a in sensors {
+    every j, b in sensors { i == j or a.name != b.name }
+  }
 }
 
 pub spec fn is_excluded(sensors: [Sensor], name: Name) -> Bool {
@@ -200,79 +206,6 @@ pub spec fn has_due_verdicts(
   }
 }
 
-// The motions of the other sensors that are live and aren't stray.
-pub spec fn witnesses(sensors: [Sensor], sensor: Sensor, now: MonotonicTime) -> [Motion] {
-  sensors
-    .filter(other => other.name != sensor.name and other.is_live(now) and not other.is_stray)
-    .map(other => other.motion)
-}
-
-// The motions of the other sensors that are silent, frozen, stray or excluded.
-pub spec fn dropouts(sensors: [Sensor], sensor: Sensor, now: MonotonicTime) -> [Motion] {
-  sensors
-    .filter(other => other.name != sensor.name and not other.is_faultless(now))
-    .map(other => other.motion)
-}
-
-pub spec fn most_are_moving(
-  measurement: Measurement,
-  sensors: [Sensor],
-  sensor: Sensor,
-  now: MonotonicTime,
-) -> Bool {
-  others = witnesses(sensors, sensor, now)
-  2 * others.count(other => other.has_counted_step(measurement, now)) > others.size
-}
-
-// Rule 10: a sensor's time toward a freeze starts again at every review that doesn't leave most of
-// its witnesses moving.
-pub spec fn has_due_pacing(
-  measurement: Measurement,
-  before: [Sensor],
-  after: [Sensor],
-  now: MonotonicTime,
-) -> Bool {
-  opaque
-  before.size == after.size and every i, sensor in after {
-    sensor.outpaced_since
-      == if most_are_moving(measurement, after, sensor, now) {
-        before[i].outpaced_since else now
-      } else {
-        none
-      }
-  }
-}
-
-pub spec fn most_moved_past(
-  measurement: Measurement,
-  sensors: [Sensor],
-  sensor: Sensor,
-  now: MonotonicTime,
-) -> Bool {
-  opaque
-  since = sensor.outpaced_since else return false
-  sensor.motion.is_due_freeze(
-    measurement,
-    since,
-    witnesses(sensors, sensor, now),
-    dropouts(sensors, sensor, now),
-    now,
-  )
-}
-
-// Whether the frozen sensors are those that already were, and those that most of their witnesses
-// have moved past.
-pub spec fn has_due_freezes(
-  measurement: Measurement,
-  before: [Sensor],
-  after: [Sensor],
-  now: MonotonicTime,
-) -> Bool {
-  before.size == after.size and every i, sensor in before {
-    after[i].is_frozen == (sensor.is_frozen or most_moved_past(measurement, before, sensor, now))
-  }
-}
-
 // Whether each sensor's doubt has been weighed, and it's stray just if that's due.
 pub spec fn has_due_strays(
   measurement: Measurement,
@@ -356,60 +289,6 @@ pub spec fn is_lone_dispute(
   values.size == 2 and measurement.scale.distance(values[0], values[1]) > measurement.tolerance
 }
 
-// A lone voter is one that's live and unchecked. It's in dispute with each frozen sensor that isn't
-// silent or excluded, and is further than the tolerance from it.
-spec fn is_frozen_dispute(
-  measurement: Measurement,
-  frozen: Sensor,
-  voter: Sensor,
-  now: MonotonicTime,
-) -> Bool {
-  voter.is_live(now)
-    and voter.verdict is :unchecked
-    and frozen.is_frozen
-    and not frozen.is_overdue(now)
-    and not frozen.is_excluded
-    and measurement.scale.distance(frozen.value, voter.value) > measurement.tolerance
-}
-
-// Whether one outvoted sensor has moved past every sensor that's agreed.
-spec fn has_stuck_majority(
-  measurement: Measurement,
-  sensors: [Sensor],
-  now: MonotonicTime,
-) -> Bool {
-  any mover in sensors {
-    mover.verdict is :outvoted and every held in sensors {
-      if held.verdict is :agreed { mover.motion.moved_past(held.motion, measurement, now) }
-    }
-  }
-}
-
-pub spec fn is_due_warning(
-  measurement: Measurement,
-  sensors: [Sensor],
-  sensor: Sensor,
-  now: MonotonicTime,
-) -> Bool {
-  if sensor.verdict is :agreed { return has_stuck_majority(measurement, sensors, now) }
-  sensor.verdict is :unchecked and any other in sensors {
-    is_frozen_dispute(measurement, sensor, other, now)
-      or is_frozen_dispute(measurement, other, sensor, now)
-  }
-}
-
-// Whether each sensor is shown with its verdict, or as disputed just if it's due a warning.
-pub spec fn has_due_warnings(
-  measurement: Measurement,
-  sensors: [Sensor],
-  now: MonotonicTime,
-) -> Bool {
-  every sensor in sensors {
-    sensor.shown_verdict
-      == if is_due_warning(measurement, sensors, sensor, now) { :disputed } else { sensor.verdict }
-  }
-}
-
 // Rule 6: a live sensor isn't shown as unchecked while any that's still reporting, and isn't
 // excluded, disagrees with it.
 pub spec fn hides_no_dispute(
@@ -444,27 +323,6 @@ pub proof fn same_voters(before: [Sensor], after: [Sensor], now: MonotonicTime) 
   }
 }
 
-pub proof fn same_witnesses(
-  before: [Sensor],
-  after: [Sensor],
-  sensor: Sensor,
-  later: Sensor,
-  now: MonotonicTime,
-) {
-  require before.size == after.size and sensor.name == later.name
-  require every i, other in after {
-    other.name == before[i].name
-      and other.motion == before[i].motion
-      and other.is_faultless(now) == before[i].is_faultless(now)
-  }
-
-  claim witnesses(before, sensor, now) == witnesses(after, later, now)
-
-  if after.size > 0 {
-    same_witnesses(before[..after.size - 1], after[..after.size - 1], sensor, later, now)
-  }
-}
-
 // What a report, from any sensor, may forgive this one. A silence that no timer had noticed still
 // costs it its trust, a freeze ends just when its value changes, and a stray sensor that was silent
 // has to agree with a majority.
@@ -494,7 +352,7 @@ pub spec fn is_set_aside_fairly(
   if before.standing is not :trusted or after.standing is :trusted { return true }
   before.verdict is :outvoted
     or not before.is_live(now)
-    or most_moved_past(measurement, sensors, before, now)
+    or should_freeze_by_rule(measurement, sensors, before, now)
     or not after.is_live(now)
 }
 

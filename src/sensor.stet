@@ -28,8 +28,8 @@ pub type Sensor {
   pub readonly heard_at: MonotonicTime,
   pub readonly motion: Motion,
 
-  // Since when most of the other sensors that counted at each review have been moving.
-  pub readonly outpaced_since: MonotonicTime? = none,
+  // Since when most of its witnesses have been moving, which times a freeze.
+  pub readonly witnesses_moving_since: MonotonicTime? = none,
   interval: Duration,
   pub readonly sequence: u64,
   pub readonly probation_began: MonotonicTime,  // put later by the time outvoted since then
@@ -43,10 +43,12 @@ pub type Sensor {
   pub readonly is_excluded: Bool = false,
   pub readonly was_stray: ProofOnly<Bool> = proof_only(false),  // as it went into the latest vote
 }
-  claim @motion.value == @value and @motion.held_until == @heard_at
+  claim @motion.value == @value and @motion.still_until == @heard_at
   claim @verdict_since <= @judged_at
   claim every method except [hear, restore] { @motion == old @motion }
-  claim every method except [mark_outpaced] { @outpaced_since == old @outpaced_since }
+  claim every method except [time_witnesses] {
+    @witnesses_moving_since == old @witnesses_moving_since
+  }
   claim every method except [exclude, restore] { @is_excluded == old @is_excluded }
   claim every method except [judge] {
     @standing == old @standing and @probation_began == old @probation_began
@@ -105,7 +107,7 @@ pub fn Sensor.may_be_forgotten(self, now: MonotonicTime) -> Bool {
 
 // UDP can repeat a datagram, or deliver it after a later one. But a sensor that has restarted
 // counts from the beginning again, so any number will do after a silence.
-pub fn Sensor.has_passed(self, report: Report, now: MonotonicTime) -> Bool {
+pub fn Sensor.is_stale(self, report: Report, now: MonotonicTime) -> Bool {
   report.sequence <= @sequence and not @is_silent(now)
 }
 
@@ -113,8 +115,8 @@ pub fn Sensor.hear(edit self, measurement: Measurement, report: Report, now: Mon
   claim @follows(old self, measurement, now)
 
   if measurement.scale.distance(report.value, @value) > 0 { @is_frozen = false }
-  counts = not (@is_frozen or @is_stray or @is_excluded)
-  @motion.observe(measurement, report.value, counts, now)
+  is_witness = not (@is_frozen or @is_stray or @is_excluded)
+  @motion.observe(measurement, report.value, is_witness, now)
   @rank = report.rank
   @value = report.value
   @first_heard_at = @first_heard_at else now
@@ -127,14 +129,13 @@ pub fn Sensor.hear(edit self, measurement: Measurement, report: Report, now: Mon
 // outvoted once the good sensors had each had a fault.
 pub fn Sensor.votes(self, now: MonotonicTime) -> Bool { @is_present(now) and not @is_frozen }
 
-// Whether it's counted in a recount, and its movement counts against a sensor that holds still. A
-// stray one's may be its fault.
-pub fn Sensor.is_witness(self, now: MonotonicTime) -> Bool { @votes(now) and not @is_stray }
+// Only such a sensor takes part in a recount, or is a witness to a freeze.
+pub fn Sensor.has_no_fault(self, now: MonotonicTime) -> Bool { @votes(now) and not @is_stray }
 
 pub fn Sensor.mark_frozen(edit self) { @is_frozen = true }
 
-pub fn Sensor.mark_outpaced(edit self, is_outpaced: Bool, now: MonotonicTime) {
-  @outpaced_since = if is_outpaced { @outpaced_since else now } else { none }
+pub fn Sensor.time_witnesses(edit self, are_most_moving: Bool, now: MonotonicTime) {
+  @witnesses_moving_since = if are_most_moving { @witnesses_moving_since else now } else { none }
 }
 
 pub fn Sensor.exclude(edit self) { @is_excluded = true }
@@ -182,8 +183,8 @@ pub spec fn Sensor.follows(
   measurement: Measurement,
   now: MonotonicTime,
 ) -> Bool {
-  counts = not before.is_stray and not before.is_excluded and not @is_frozen
-  @motion.follows(before.motion, measurement, @value, counts, now)
+  is_witness = not before.is_stray and not before.is_excluded and not @is_frozen
+  @motion.follows(before.motion, measurement, @value, is_witness, now)
     and @is_frozen == (before.is_frozen and measurement.scale.distance(@value, before.value) == 0)
     and (@probation_began, @verdict_since) == (before.probation_began, before.verdict_since)
     and (@standing, @verdict, @doubt, @is_stray, @is_excluded)
@@ -206,9 +207,8 @@ pub spec fn Sensor.is_judged_like(self, other: Sensor) -> Bool {
   identical(self, Sensor { ..other, shown_verdict: @shown_verdict, announced: @announced })
 }
 
-// Whether they differ only in since when they've been outpaced.
-pub spec fn Sensor.is_paced_like(self, other: Sensor) -> Bool {
-  identical(self, Sensor { ..other, outpaced_since: @outpaced_since })
+pub spec fn Sensor.differs_only_in_witness_time(self, other: Sensor) -> Bool {
+  identical(self, Sensor { ..other, witnesses_moving_since: @witnesses_moving_since })
 }
 
 pub spec fn Sensor.is_faultless(self, now: MonotonicTime) -> Bool {

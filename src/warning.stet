@@ -1,7 +1,7 @@
 // Finds the sensors that are shown as disputed though the vote doesn't say so, because still and
 // moving sensors disagree. This comes after the judging, and only changes a word on the displays.
 import ./measurement { Measurement }
-import ./rules { is_due_warning }
+import ./motion { Stillness, kept_moving, kept_moving_by_rule }
 import ./sensor { Sensor }
 
 // Returns whether each sensor has a warning.
@@ -10,7 +10,8 @@ pub fn find_all(measurement: Measurement, sensors: [Sensor], now: MonotonicTime)
     result[i] == is_due_warning(measurement, sensors, sensor, now)
   }
 
-  is_majority_stuck = sensors.any(sensor => outruns_majority(measurement, sensors, sensor, now))
+  is_majority_stuck =
+    sensors.any(sensor => moves_beside_still_majority(measurement, sensors, sensor, now))
   sensors.map(sensor => match sensor.verdict {
     :agreed => is_majority_stuck
     :unchecked => sensor.is_present(now) and sensors.any(other => {
@@ -22,14 +23,15 @@ pub fn find_all(measurement: Measurement, sensors: [Sensor], now: MonotonicTime)
 }
 
 // Sensors that have stuck together look just like steady ones beside one that's wild.
-fn outruns_majority(
+fn moves_beside_still_majority(
   measurement: Measurement,
   sensors: [Sensor],
   sensor: Sensor,
   now: MonotonicTime,
 ) -> Bool {
   sensor.verdict is :outvoted and sensors.all(other => {
-    other.verdict is not :agreed or sensor.motion.leaves_behind(other.motion, measurement, now)
+    other.verdict is not :agreed
+      or kept_moving(sensor.motion.run, other.motion.stillness(), measurement, now)
   })
 }
 
@@ -45,4 +47,63 @@ fn contradicts_lone_voter(
     and voter.verdict is :unchecked
     and voter.votes(now)
     and measurement.scale.distance(sensor.value, voter.value) > measurement.tolerance
+}
+
+// The terms of the claims. They mustn't call the code above, or one slip would change both.
+
+// A lone voter is one that's live and unchecked. It's in dispute with each frozen sensor that isn't
+// silent or excluded, and is further than the tolerance from it.
+spec fn is_frozen_dispute(
+  measurement: Measurement,
+  frozen: Sensor,
+  voter: Sensor,
+  now: MonotonicTime,
+) -> Bool {
+  voter.is_live(now)
+    and voter.verdict is :unchecked
+    and frozen.is_frozen
+    and not frozen.is_overdue(now)
+    and not frozen.is_excluded
+    and measurement.scale.distance(frozen.value, voter.value) > measurement.tolerance
+}
+
+// Whether one outvoted sensor kept moving while each sensor that's agreed was still.
+spec fn has_stuck_majority(
+  measurement: Measurement,
+  sensors: [Sensor],
+  now: MonotonicTime,
+) -> Bool {
+  any mover in sensors {
+    mover.verdict is :outvoted and every held in sensors {
+      still = Stillness { from: held.motion.still_from, until: held.motion.still_until }
+      if held.verdict is :agreed {
+        kept_moving_by_rule(mover.motion.run, still, measurement, now)
+      }
+    }
+  }
+}
+
+spec fn is_due_warning(
+  measurement: Measurement,
+  sensors: [Sensor],
+  sensor: Sensor,
+  now: MonotonicTime,
+) -> Bool {
+  if sensor.verdict is :agreed { return has_stuck_majority(measurement, sensors, now) }
+  sensor.verdict is :unchecked and any other in sensors {
+    is_frozen_dispute(measurement, sensor, other, now)
+      or is_frozen_dispute(measurement, other, sensor, now)
+  }
+}
+
+// Whether each sensor is shown with its verdict, or as disputed just if it's due a warning.
+pub spec fn has_due_warnings(
+  measurement: Measurement,
+  sensors: [Sensor],
+  now: MonotonicTime,
+) -> Bool {
+  every sensor in sensors {
+    sensor.shown_verdict
+      == if is_due_warning(measurement, sensors, sensor, now) { :disputed } else { sensor.verdict }
+  }
 }
