@@ -3,11 +3,13 @@
 import shared_state { Tx, Visitor }
 import tasks
 import ./event { Event, batches_join, is_announced, source_shown, status_shown, statuses_join }
+import ./judging { status_of }
 import ./measurement { Measurement }
 import ./name { Name }
 import ./orders { Order, Orders, UnknownSensor }
-import ./panel { Panel, Refusal, status_of }
+import ./panel { Panel }
 import ./report { Report }
+import ./roster { Refusal }
 import ./rules {
   announced_status, has_no_news, is_excluded, is_latest, keeps_excluded_out, tells_every_change,
 }

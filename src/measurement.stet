@@ -4,6 +4,9 @@ import settings
 import ./name { Name }
 import ./value { Distance, Scale, Value }
 
+// How many sensors one measurement holds.
+pub const max_sensors = 32
+
 type Milliseconds = Int where 1 <= it <= 86_400_000
 
 // One report can add two lines for every sensor, and even the shortest backlog has to hold those.

@@ -1,7 +1,7 @@
 // What the operator can tell the broker to do with a measurement's sensors.
 import json { Json }
+import ./measurement { max_sensors }
 import ./name { Name }
-import ./panel { max_sensors }
 
 // A sensor is named by the operator's own word, which may be no sensor's name.
 pub type Order = exclude(sensor: Text) | restore(sensor: Text) | prefer(sensor: Text?)

@@ -3,26 +3,24 @@ import ./event {
   Event, batches_join, has_switch, is_announced, source_shown, status_shown, statuses_join,
   statuses_keep_the_source,
 }
-import ./freeze {
-  freezes_none_early, has_due_freezes, has_due_witness_times, same_witnesses, witnesses_of,
-}
-import ./measurement { Measurement }
+import ./judging
+import ./measurement { Measurement, max_sensors }
 import ./name { Name }
 import ./orders { Order, Orders, UnknownSensor }
 import ./report { Report }
+import ./roster { Refusal }
 import ./rules {
-  Review, announced_status, faultless_values, has_due_probations, has_due_strays, has_due_verdicts,
-  has_no_news, has_place, has_sensor, has_unique_names, hides_no_dispute, is_acceptable, is_best,
-  is_corrected, is_due_switch, is_excluded, is_for_known_sensor, keeps_excluded_out, is_obeyed,
-  is_forgiven_fairly, is_held_to, is_latest, is_mostly_accurate, is_outvoted_by_the_rest,
-  is_set_aside_fairly, live_values, majority_prevails, same_voters, tells_every_change,
+  Review, announced_status, are_judged, has_due_verdicts, has_no_news, has_place,
+  has_same_exclusions, has_sensor, has_unique_names, hides_no_dispute, is_acceptable, is_best,
+  is_due_switch, is_excluded, is_for_known_sensor, is_forgiven_fairly, is_held_to, is_latest,
+  is_mostly_accurate, is_obeyed, is_outvoted_by_the_rest, is_reviewed, is_set_aside_fairly,
+  keeps_excluded_out, majority_prevails, tells_every_change,
 }
 import ./sensor { Sensor }
+import ./source { choose_source }
 import ./value { Value }
-import ./vote { Verdict, Vote, deciding_values, due_verdict, is_far_off }
+import ./vote { is_far_off }
 import ./warning { has_due_warnings }
-
-pub const max_sensors = 32
 
 pub type Panel {
   pub readonly measurement: Measurement,
@@ -57,13 +55,6 @@ pub type Panel {
 
   claim every method except [receive] { @watched_at == old @watched_at }
   claim every method except [obey, apply] { @preferred == old @preferred }
-
-pub table Refusal  | reason: Literal {
-  out_of_range     | "a compass value has to be from 0 to 360"
-  out_of_order     | "its sequence number is no higher than the sensor's last"
-  too_many_sensors | "the measurement has too many sensors that are reporting"
-  offset_too_far   | "its sensor's offset takes the value beyond 1000000000 or -1000000000"
-}
 
 // The excluded sensors are announced by the first review.
 pub fn Panel.new(measurement: Measurement, orders: Orders = Orders {}) -> Panel {
@@ -102,9 +93,7 @@ pub fn Panel.receive(edit self, report: Report, now: MonotonicTime) -> List<Even
   }
 
   // Rule 8: no report excludes a sensor, ends an exclusion or gets an excluded sensor forgotten.
-  claim every name: Name {
-    is_excluded(@sensors, name) == is_excluded(old @sensors, name)
-  }
+  claim has_same_exclusions(old @sensors, @sensors)
 
   claim if keeps_excluded_out(old @source, old @sensors) { keeps_excluded_out(@source, @sensors) }
 
@@ -257,13 +246,7 @@ pub fn Panel.receive(edit self, report: Report, now: MonotonicTime) -> List<Even
     }
   }
 
-  if @refusal(report, now) is some(refusal) { fail refusal }
-  corrected = Report {
-    ..report,
-    value: @measurement.corrected(report.sensor, report.value) else fail Refusal.offset_too_far,
-  }
-
-  prove is_corrected(@measurement, report, corrected.value)
+  corrected = roster.accept(@measurement, @sensors, report, now)
 
   // An excluded sensor's report mustn't even bring a review, since when those come can decide
   // another sensor's standing.
@@ -334,7 +317,8 @@ pub fn Panel.receive(edit self, report: Report, now: MonotonicTime) -> List<Even
   if not is_own_report and not @is_withholding { return events }
 
   // That review may have changed who's stray, so that a recount would now outvote the source.
-  is_outvoted = source.verdict is :outvoted or @vote(now).verdict(source.value) is :outvoted
+  is_outvoted = source.verdict is :outvoted
+    or judging.hold_vote(@measurement, @sensors, now).verdict(source.value) is :outvoted
   if is_own_report { @is_withholding = is_outvoted }
 
   // The first sensor to see a sudden change is outvoted until the others report it too.
@@ -464,97 +448,14 @@ fn Panel.is_source_agreed(self) -> Bool {
   @sensors.any(sensor => @source == sensor.name and sensor.verdict is :agreed)
 }
 
-fn Panel.refusal(self, report: Report, now: MonotonicTime) -> Refusal? {
-  claim (result is none)
-    == ((@measurement.scale is :linear or 0 <= report.value <= 360)
-      and has_place(@sensors, report, now))
-
-  if not @measurement.scale.allows(report.value) { return :out_of_range }
-  if @sensors.first_where(sensor => sensor.name == report.sensor) is some(sensor) {
-    if sensor.is_stale(report, now) { return :out_of_order }
-  } else if @sensors.size >= max_sensors
-      and not @sensors.any(sensor => sensor.may_be_forgotten(now)) {
-    return :too_many_sensors
-  }
-
-  none
-}
-
-// Makes a corrected report its sensor's latest, and returns the name of any sensor that had to make
+// Makes an accepted report its sensor's latest, and returns the name of any sensor that had to make
 // room.
 fn Panel.record(edit self, report: Report, now: MonotonicTime) -> Name? {
   proved require now == @reviewed_at >= @watched_at and has_place(@sensors, report, now)
 
-  claim @source == old @source and @is_withholding == old @is_withholding and @reviewed_at == now
-  claim has_sensor(@sensors, report.sensor)
-  claim every name: Name {
-    is_excluded(@sensors, name) == is_excluded(old @sensors, name)
-  }
-
-  claim every name: Name {
-    announced_status(@sensors, name)
-      == if result == name { none } else { announced_status(old @sensors, name) }
-  }
-
-  claim every sensor in @sensors {
-    if sensor.name == report.sensor {
-      sensor.has_heard(report, now)
-    } else {
-      (old @sensors).has(sensor)
-    }
-  }
-
-  claim every before in old @sensors {
-    if result == before.name {
-      before.is_overdue(now)
-        and not before.is_excluded
-        and @sensors.size == max_sensors
-        and not has_sensor(@sensors, before.name)
-    } else {
-      has_sensor(@sensors, before.name)
-    }
-  }
-
-  claim every before in old @sensors {
-    every sensor in @sensors {
-      if before.name == report.sensor == sensor.name { sensor.follows(before, @measurement, now) }
-    }
-  }
-
-  claim @first_heard_at == (old @first_heard_at else now)
-  claim if not has_sensor(old @sensors, report.sensor) {
-    is_early = now - (old @first_heard_at else now) < Duration.from_ms(@measurement.probation_ms)
-    @sensors.last() == Sensor(report, now, is_trusted: is_early and old @sensors.size < max_sensors)
-  }
-
-  edit sensor =
-    @sensors.first_where(sensor => sensor.name == report.sensor) else return @admit(report, now)
-  sensor.hear(@measurement, report, now)
-  @first_heard_at = @first_heard_at else now
-  none
-}
-
-// The first sensors are trusted at once, so that displays aren't blank after a start. One that
-// joins later may be a failed sensor under a new name, so it serves a probation.
-fn Panel.admit(edit self, report: Report, now: MonotonicTime) -> Name? {
-  proved require now == @reviewed_at and not has_sensor(@sensors, report.sensor)
-
-  first_heard_at = @first_heard_at else now
-  @first_heard_at = first_heard_at
-  is_full = @sensors.size >= max_sensors
-  forgotten = if is_full { forget_longest_silent(edit @sensors, now) } else { none }
-
-  // Once any sensor has been forgotten, a newcomer might be that one.
-  is_early = now - first_heard_at < @measurement.probation() and not is_full
-  @sensors.push(Sensor(report, now, is_trusted: is_early))
-  forgotten
-}
-
-// Without this, the names of replaced sensors would in time leave no room for a new one.
-fn forget_longest_silent(edit sensors: List<Sensor>, now: MonotonicTime) -> Name {
-  index = sensors.find_min_by(sensor => (not sensor.may_be_forgotten(now), sensor.heard_at))
-    else panic("the panel is full")
-  sensors.remove(index).name
+  began_at = @first_heard_at else now
+  @first_heard_at = began_at
+  roster.record(@measurement, edit @sensors, report, began_at, now)
 }
 
 // Judges every sensor as of `now`, chooses the source, and returns what has changed.
@@ -562,45 +463,22 @@ pub fn Panel.review(edit self, now: MonotonicTime) -> List<Event> {
   require now >= max(@reviewed_at, @watched_at)
 
   claim @reviewed_at == now >= @watched_at and @first_heard_at == old @first_heard_at
-  claim keeps_excluded_out(@source, @sensors)
-  claim every name: Name {
-    is_excluded(@sensors, name) == is_excluded(old @sensors, name)
-  }
-
+  claim keeps_excluded_out(@source, @sensors) and has_same_exclusions(old @sensors, @sensors)
   claim @reviews.last() is some(review) and review.at == now and review.after == @sensors
-  claim has_due_probations(@measurement, old @sensors, @sensors, now)
   claim is_announced(old @source, result) and source_shown(old @source, result) == @source
-  claim tells_every_change(old @sensors, result, @sensors) and has_no_news(@sensors)
+  claim tells_every_change(old @sensors, result, @sensors)
   claim every event in result { event is not :reading(_, _, _) }
   claim has_switch(result) == (@source != old @source)
   claim @is_withholding == (old @is_withholding and @source == old @source)
   claim is_best(@source, @sensors, @preferred)
     and is_due_switch(old @source, @source, @sensors, @preferred)
-  claim has_due_verdicts(@measurement, @sensors, now)
-  claim has_due_warnings(@measurement, @sensors, now)
-  claim hides_no_dispute(@measurement, @sensors, now)
-  claim every sensor in @sensors { sensor.shows_its_fault(now) }
-  claim @sensors.size == old @sensors.size
-    and every i, sensor in @sensors { sensor.has_same_input((old @sensors)[i]) }
+  claim is_reviewed(@measurement, old @sensors, @sensors, now)
+    and are_judged(@measurement, @sensors, now)
 
-  claim has_due_freezes(@measurement, old @sensors, @sensors, now)
-  claim freezes_none_early(@measurement, old @sensors, @sensors)
-  claim has_due_witness_times(@measurement, old @sensors, @sensors, now)
-  claim has_due_strays(@measurement, old @sensors, @sensors, now)
-
-  // Rule 6: a trusted sensor that's live keeps its trust, unless it was and still is outvoted.
-  claim every i, before in old @sensors {
-    if before.standing is :trusted
-        and @sensors[i].is_live(now)
-        and @sensors[i].standing is not :trusted {
-      before.verdict is :outvoted and @sensors[i].verdict is :outvoted
-    }
-  }
-
-  freeze.mark_frozen(@measurement, edit @sensors, now)
-  var events = @judge(now)
+  var events = judging.judge_all(@measurement, edit @sensors, now)
+  @reviewed_at = now
+  @reviews = proof_only(@reviews + [Review { at: now, before: old @sensors, after: @sensors }])
   proof statuses_keep_the_source(@source, events)
-  prove tells_every_change(old @sensors, events, @sensors)
   best = choose_source(@sensors, @source, @preferred)
   if best != @source {
     events.push(:switch(@source, best))
@@ -609,161 +487,4 @@ pub fn Panel.review(edit self, now: MonotonicTime) -> List<Event> {
   }
 
   events
-}
-
-// A stray sensor may help to make a majority, but it mustn't be all that prevents one.
-fn Panel.vote(self, now: MonotonicTime) -> Vote {
-  claim result.scale == @measurement.scale and result.tolerance == @measurement.tolerance
-  claim result.values == deciding_values(
-    @measurement.scale,
-    @measurement.tolerance,
-    live_values(@sensors, now),
-    faultless_values(@sensors, now),
-  )
-
-  values = @sensors.filter_map(sensor => if sensor.votes(now) { sensor.value } else { none })
-  prove values == live_values(@sensors, now)
-  vote = Vote(@measurement.scale, @measurement.tolerance, values)
-  if vote.has_majority { return vote }
-
-  rest = @sensors.filter_map(sensor => if sensor.has_no_fault(now) { sensor.value } else { none })
-  prove rest == faultless_values(@sensors, now)
-  if rest.size < 2 or rest == vote.values { return vote }
-  recount = Vote(@measurement.scale, @measurement.tolerance, rest)
-  if recount.has_majority { recount } else { vote }
-}
-
-// Holds a vote, gives each sensor its verdict and its standing, and returns those that have
-// changed.
-fn Panel.judge(edit self, now: MonotonicTime) -> List<Event> {
-  proved require now >= @reviewed_at
-
-  claim @reviewed_at == now and @first_heard_at == old @first_heard_at
-  claim @reviews.last() is some(review) and review.at == now and review.after == @sensors
-  claim has_due_probations(@measurement, old @sensors, @sensors, now)
-  claim has_due_witness_times(@measurement, old @sensors, @sensors, now)
-  claim has_due_strays(@measurement, old @sensors, @sensors, now)
-  claim tells_every_change(old @sensors, result, @sensors) and has_no_news(@sensors)
-  claim every event in result { event is :status(_, _, _) }
-  claim has_due_verdicts(@measurement, @sensors, now)
-  claim has_due_warnings(@measurement, @sensors, now)
-  claim every sensor in @sensors { sensor.shows_its_fault(now) }
-  claim @source == old @source
-    and @sensors.size == old @sensors.size
-    and every i, sensor in @sensors { sensor.has_same_input((old @sensors)[i]) }
-  claim every i, sensor in @sensors { sensor.is_frozen == (old @sensors)[i].is_frozen }
-
-  vote = @vote(now)
-  has_trusted = @sensors.any(sensor => sensor.votes(now) and sensor.standing is :trusted)
-  verdicts = @sensors.map(sensor => if sensor.votes(now) {
-    vote.verdict(sensor.value)
-  } else {
-    Verdict.unchecked
-  })
-
-  majority_heard_at = last_agreed_report(@sensors, verdicts)
-  for at, edit sensor in @sensors {
-    invariant every i in 0..at {
-      @sensors[i].verdict == verdicts[i]
-        and @sensors[i].is_weighed(
-          (old @sensors)[i],
-          @measurement,
-          majority_heard_at is some(heard_at) and heard_at > @sensors[i].verdict_since,
-          now,
-        )
-    }
-
-    sensor.judge(@measurement, verdicts[at], has_trusted, majority_heard_at, now)
-  }
-
-  // These steps keep the proof about strays quick.
-  prove has_due_strays(@measurement, old @sensors, @sensors, now)
-  freeze.time_witnesses(@measurement, edit @sensors, now)
-  prove has_due_strays(@measurement, old @sensors, @sensors, now)
-  prove every name: Name {
-    announced_status(@sensors, name) == announced_status(old @sensors, name)
-  }
-
-  spec timed = @sensors
-  events = announce(@measurement, edit @sensors, now)
-  prove every i, sensor in @sensors {
-    witnesses_of(timed, timed[i], now) == witnesses_of(@sensors, sensor, now)
-  } by {
-    same_witnesses(timed, @sensors, timed[i], sensor, now)
-  }
-
-  @reviewed_at = now
-  @reviews = proof_only(@reviews + [Review { at: now, before: old @sensors, after: @sensors }])
-  proof same_voters(old @sensors, @sensors, now)
-  events
-}
-
-// Returns the changes in what displays show for the sensors, once those have been judged.
-fn announce(
-  measurement: Measurement,
-  edit sensors: List<Sensor>,
-  now: MonotonicTime,
-) -> List<Event> {
-  proved require has_unique_names(sensors)
-
-  claim has_due_warnings(measurement, sensors, now)
-  claim tells_every_change(old sensors, result, sensors) and has_no_news(sensors)
-  claim every event in result { event is :status(_, _, _) }
-
-  // Rule 7: a warning changes nothing else about a sensor.
-  claim sensors.size == old sensors.size
-    and every i, sensor in sensors { sensor.is_judged_like((old sensors)[i]) }
-
-  var events = List<Event>()
-  warnings = warning.find_all(measurement, sensors, now)
-  for at, edit sensor in sensors {
-    invariant every i, before in old sensors {
-      status_shown(before.name, before.announced, events) == sensors[i].announced
-    }
-
-    if sensor.take_news(warnings[at]) { events.push(status_of(sensor)) }
-  }
-
-  events
-}
-
-fn last_agreed_report(sensors: [Sensor], verdicts: [Verdict]) -> MonotonicTime? {
-  proved require sensors.size == verdicts.size
-
-  claim every i, sensor in sensors {
-    verdicts[i] is not :agreed or (result is some(at) and sensor.heard_at <= at)
-  }
-
-  claim result is none
-    or any i, sensor in sensors { verdicts[i] is :agreed and result == sensor.heard_at }
-
-  var latest: MonotonicTime? = none
-  for index, sensor in sensors {
-    if verdicts[index] is :agreed { latest = max(latest else sensor.heard_at, sensor.heard_at) }
-  }
-
-  latest
-}
-
-pub fn status_of(sensor: Sensor) -> Event {
-  :status(sensor.name, sensor.standing, sensor.shown_verdict)
-}
-
-// So that displays don't switch for nothing, the current source stays between equal ranks, and
-// while it's outvoted but not yet stray.
-fn choose_source(sensors: [Sensor], current: Name?, preferred: Name?) -> Name? {
-  proved require has_unique_names(sensors)
-
-  claim is_best(result, sensors, preferred) and is_due_switch(current, result, sensors, preferred)
-
-  candidates = sensors.filter(sensor => {
-    sensor.standing is :trusted and (sensor.verdict is not :outvoted or current == sensor.name)
-  })
-
-  best = try candidates.min_by(sensor => {
-    first_heard_at = sensor.first_heard_at else MonotonicTime.distant_future()
-    (preferred != sensor.name, sensor.rank, current != sensor.name, first_heard_at)
-  })
-
-  best.name
 }

@@ -1,5 +1,6 @@
 import ./motion { Motion }
 import ./sensor { Standing }
+import ./vote { Verdict }
 
 fn heading() -> Measurement {
   Measurement {

@@ -3,8 +3,8 @@ import net
 import rate_limit { Bucket, BucketLimit }
 import shared_state
 import tasks
-import ./panel { Refusal }
 import ./report
+import ./roster { Refusal }
 import ./state { Shared, UnknownMeasurement }
 
 // This is UDP's own limit, so that an overlong datagram is logged like any other bad one.

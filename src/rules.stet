@@ -1,7 +1,9 @@
 // The terms of the claims about a measurement's sensors. They restate README.md and NOTES.md, whose
 // rule numbers they use. They mustn't call the code that they judge, or one slip would change both.
 import ./event { Event, status_shown }
-import ./freeze { should_freeze_by_rule }
+import ./freeze {
+  freezes_none_early, has_due_freezes, has_due_witness_times, should_freeze_by_rule,
+}
 import ./measurement { Measurement }
 import ./name { Name }
 import ./orders { Order }
@@ -12,6 +14,7 @@ import ./vote {
   any_has_backing, deciding_values, due_verdict, far_off_is_outvoted, has_backing, is_accurate,
   is_far_off,
 }
+import ./warning { has_due_warnings }
 
 pub spec fn has_sensor(sensors: [Sensor], name: Name) -> Bool {
   any sensor in sensors { sensor.name == name }
@@ -25,6 +28,10 @@ pub spec fn has_unique_names(sensors: [Sensor]) -> Bool {
 
 pub spec fn is_excluded(sensors: [Sensor], name: Name) -> Bool {
   any sensor in sensors { sensor.name == name and sensor.is_excluded }
+}
+
+pub spec fn has_same_exclusions(before: [Sensor], after: [Sensor]) -> Bool {
+  every name: Name { is_excluded(after, name) == is_excluded(before, name) }
 }
 
 // The reported value and its own sensor's offset, added up in millionths.
@@ -405,6 +412,41 @@ pub spec fn has_due_probations(
   before.size == after.size and every i, sensor in after {
     sensor.serves_probation(before[i], measurement, has_trusted, now)
   }
+}
+
+// Rule 6: a trusted sensor that's live keeps its trust, unless it was and still is outvoted.
+spec fn keeps_trust(before: [Sensor], after: [Sensor], now: MonotonicTime) -> Bool {
+  before.size == after.size and every i, sensor in after {
+    if before[i].standing is :trusted and sensor.is_live(now) and sensor.standing is not :trusted {
+      before[i].verdict is :outvoted and sensor.verdict is :outvoted
+    }
+  }
+}
+
+// What a review does to the sensors.
+pub spec fn is_reviewed(
+  measurement: Measurement,
+  before: [Sensor],
+  after: [Sensor],
+  now: MonotonicTime,
+) -> Bool {
+  before.size == after.size
+    and (every i, sensor in after { sensor.has_same_input(before[i]) })
+    and has_due_freezes(measurement, before, after, now)
+    and has_due_witness_times(measurement, before, after, now)
+    and freezes_none_early(measurement, before, after)
+    and has_due_strays(measurement, before, after, now)
+    and has_due_probations(measurement, before, after, now)
+    and keeps_trust(before, after, now)
+}
+
+// How a review leaves the sensors.
+pub spec fn are_judged(measurement: Measurement, sensors: [Sensor], now: MonotonicTime) -> Bool {
+  has_due_verdicts(measurement, sensors, now)
+    and has_due_warnings(measurement, sensors, now)
+    and hides_no_dispute(measurement, sensors, now)
+    and has_no_news(sensors)
+    and every sensor in sensors { sensor.shows_its_fault(now) }
 }
 
 pub spec fn is_for_known_sensor(order: Order, sensors: [Sensor]) -> Bool {
