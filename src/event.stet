@@ -40,6 +40,10 @@ pub spec fn has_switch(events: [Event]) -> Bool {
   any event in events { event is :switch(_, _) }
 }
 
+pub spec fn has_no_reading(events: [Event]) -> Bool {
+  every event in events { event is not :reading(_, _, _) }
+}
+
 // The source that a display shows after these events, if it began by showing `start`.
 pub spec fn source_shown(start: Name?, events: [Event]) -> Name? {
   last = events.last() else return start

@@ -1,7 +1,10 @@
-// The sensors of one measurement, and the choice of its source. Nothing here uses a port.
+// One measurement's sensors and its source, and the three things that change them: a report, an
+// order and a review. Nothing here uses a port.
+part panel_rules
+
 import ./event {
-  Event, batches_join, has_switch, is_announced, source_shown, status_shown, statuses_join,
-  statuses_keep_the_source,
+  Event, batches_join, has_no_reading, has_switch, is_announced, source_shown, status_shown,
+  statuses_join, statuses_keep_the_source,
 }
 import ./judging
 import ./measurement { Measurement, max_sensors }
@@ -10,17 +13,14 @@ import ./orders { Order, Orders, UnknownSensor }
 import ./report { Report }
 import ./roster { Refusal }
 import ./rules {
-  Review, announced_status, are_judged, has_due_verdicts, has_no_news, has_place,
-  has_same_exclusions, has_sensor, has_unique_names, hides_no_dispute, is_acceptable, is_best,
-  is_due_switch, is_excluded, is_for_known_sensor, is_forgiven_fairly, is_held_to, is_latest,
-  is_mostly_accurate, is_obeyed, is_outvoted_by_the_rest, is_reviewed, is_set_aside_fairly,
-  keeps_excluded_out, majority_prevails, tells_every_change,
+  Review, announced_status, are_judged, are_treated_fairly, has_no_news, has_place,
+  has_same_exclusions, has_sensor, has_unique_names, is_acceptable, is_admitted_fairly, is_best,
+  is_due_switch, is_excluded, is_for_known_sensor, is_forgiven_fairly, is_held_to, is_heard,
+  is_obeyed, is_outvoted_by_the_rest, is_recorded, is_restored, is_reviewed, is_safe_to_forward,
+  is_set_aside_fairly, keeps_excluded_out, keeps_sensors, tells_every_change,
 }
 import ./sensor { Sensor }
-import ./source { choose_source }
-import ./value { Value }
-import ./vote { is_far_off }
-import ./warning { has_due_warnings }
+import ./source { Unsent, choose_source, may_forward }
 
 pub type Panel {
   pub readonly measurement: Measurement,
@@ -84,165 +84,16 @@ pub fn Panel.receive(edit self, report: Report, now: MonotonicTime) -> List<Even
 
   claim succeeds == is_acceptable(@measurement, old @sensors, report, now)
   claim if fails { identical(self, old self) }
+  claim keeps_sensors(old @sensors, @sensors, now)
   claim if succeeds {
-    is_announced(old @source, result) and source_shown(old @source, result) == @source
+    is_recorded(@measurement, old @sensors, @sensors, report, now) and @is_told(old self, result)
   }
 
-  claim if succeeds and has_no_news(old @sensors) {
-    tells_every_change(old @sensors, result, @sensors) and has_no_news(@sensors)
-  }
-
-  // Rule 8: no report excludes a sensor, ends an exclusion or gets an excluded sensor forgotten.
-  claim has_same_exclusions(old @sensors, @sensors)
-
-  claim if keeps_excluded_out(old @source, old @sensors) { keeps_excluded_out(@source, @sensors) }
-
-  // An excluded sensor's report is corrected and becomes its latest, and changes nothing else.
-  claim if succeeds and is_excluded(old @sensors, report.sensor) {
-    result.is_empty()
-      and identical(self, Panel { ..old self, sensors: @sensors, watched_at: now })
-      and @sensors.size == old @sensors.size
-      and every i, sensor in @sensors {
-        if sensor.name == report.sensor {
-          is_latest(@measurement, sensor, report, now)
-        } else {
-          identical(sensor, (old @sensors)[i])
-        }
-      }
-  }
-
-  // A report from any other sensor is judged.
-  spec is_in_service = not is_excluded(old @sensors, report.sensor)
-  claim if is_in_service { @watched_at == old @watched_at }
-  claim if succeeds and is_in_service {
-    tells_every_change(old @sensors, result, @sensors) and has_no_news(@sensors)
-  }
-
-  claim if succeeds and is_in_service {
-    is_best(@source, @sensors, @preferred) and keeps_excluded_out(@source, @sensors)
-  }
-
-  claim if succeeds and is_in_service { has_due_verdicts(@measurement, @sensors, now) }
-  claim if succeeds and is_in_service { has_due_warnings(@measurement, @sensors, now) }
-  claim if succeeds and is_in_service { hides_no_dispute(@measurement, @sensors, now) }
-  claim if succeeds and is_in_service {
-    @reviews.last() is some(review) and review.at == now and review.after == @sensors
-  }
-
-  claim if succeeds and is_in_service {
-    every sensor in @sensors { sensor.shows_its_fault(now) }
-  }
-
-  // Rule 9: the corrected report becomes its sensor's latest, and no other's latest changes.
-  claim if succeeds and is_in_service { has_sensor(@sensors, report.sensor) }
-  claim if succeeds and is_in_service {
-    every sensor in @sensors {
-      if sensor.name == report.sensor {
-        is_latest(@measurement, sensor, report, now)
-      } else {
-        any before in old @sensors { sensor.has_same_input(before) }
-      }
-    }
-  }
-
-  claim if succeeds and is_in_service {
-    every before in old @sensors {
-      every sensor in @sensors {
-        if sensor.name == before.name {
-          is_forgiven_fairly(@measurement, before, sensor, now)
-            and is_set_aside_fairly(@measurement, old @sensors, before, sensor, now)
-        }
-      }
-    }
-  }
-
-  // A newcomer is trusted at once only within a probation of the first report, and if there's room.
-  claim if succeeds and is_in_service { @first_heard_at == (old @first_heard_at else now) }
-  claim if succeeds and not has_sensor(old @sensors, report.sensor) and report.interval > 0s {
-    is_early = now - (old @first_heard_at else now) < Duration.from_ms(@measurement.probation_ms)
-    every sensor in @sensors {
-      if sensor.name == report.sensor {
-        if is_early and old @sensors.size < max_sensors {
-          sensor.standing is :trusted
-        } else {
-          sensor.standing is :probation and sensor.probation_began == now
-        }
-      }
-    }
-  }
-
-  // A sensor is only forgotten while it's silent, to make room in a full panel.
-  claim every before in old @sensors {
-    has_sensor(@sensors, before.name) or (before.is_overdue(now) and @sensors.size == max_sensors)
-  }
-
-  // The only reading that's forwarded is the latest of a sensor that's fit to follow. It's this
-  // report's, or else one that was withheld and is now agreed.
-  claim if succeeds and is_in_service {
-    every i, event in result {
-      if event is :reading(name, value, verdict) {
-        i == result.size - 1
-          and not @is_withholding
-          and verdict is not :outvoted
-          and any sensor in @sensors {
-            sensor.name == name
-              and sensor.value == value
-              and (name == report.sensor
-                or (old @is_withholding and old @source == name and sensor.verdict is :agreed))
-              and sensor.verdict is not :outvoted
-              and sensor.shown_verdict == verdict
-              and sensor.standing is :trusted
-              and sensor.is_faultless(now)
-          }
-      }
-    }
-  }
-
-  // While most live sensors are accurate, no reading is far off, whatever the rest report.
-  claim every truth: Value {
-    if succeeds and is_in_service and is_mostly_accurate(@measurement, @sensors, truth, now) {
-      every event in result {
-        if event is :reading(_, value, _) {
-          not is_far_off(@measurement.scale, @measurement.tolerance, value, truth)
-        }
-      }
-    }
-  }
-
-  // Rule 3: stray sensors can't get a reading past the majority of the rest.
-  claim if succeeds and is_in_service {
-    every event in result {
-      if event is :reading(_, value, _) {
-        not is_outvoted_by_the_rest(@measurement, @sensors, value, now)
-      }
-    }
-  }
-
-  // The source's reading is forwarded at once, unless it's outvoted or rule 3 forbids it.
-  claim if succeeds and is_in_service and @source == report.sensor {
-    every sensor in @sensors {
-      if sensor.name == report.sensor
-          and sensor.verdict is not :outvoted
-          and not is_outvoted_by_the_rest(@measurement, @sensors, sensor.value, now) {
-        result.last() == :reading(report.sensor, sensor.value, sensor.shown_verdict)
-      }
-    }
-  }
-
-  // One that's outvoted is withheld until it's forwarded, replaced, or the source changes.
-  claim if succeeds and is_in_service {
-    @is_withholding
-      == ((@source == report.sensor or (old @is_withholding and not has_switch(result)))
-        and result.last() is not some(:reading(_, _, _)))
-  }
-
-  // No report leaves the displays waiting for the reading of a source that's agreed, unless rule 3
-  // forbids it.
-  claim if succeeds and is_in_service and @is_withholding {
-    every sensor in @sensors {
-      @source != sensor.name
-        or sensor.verdict is not :agreed
-        or is_outvoted_by_the_rest(@measurement, @sensors, sensor.value, now)
+  claim if succeeds {
+    if is_excluded(old @sensors, report.sensor) {
+      @has_watched(old self, report.sensor, now) and result.is_empty()
+    } else {
+      @has_judged(old self, report, now) and @has_due_reading(old self, report.sensor, result, now)
     }
   }
 
@@ -252,11 +103,24 @@ pub fn Panel.receive(edit self, report: Report, now: MonotonicTime) -> List<Even
   // another sensor's standing.
   excluded_at = @sensors.find_where(sensor => sensor.name == report.sensor and sensor.is_excluded)
   if excluded_at is some(at) {
-    prove not is_in_service and has_sensor(@sensors, report.sensor)
     @sensors[at].hear(@measurement, corrected, now)
     @watched_at = now
     return []
   }
+
+  var events = @judge_report(corrected, now)
+  if @take_reading(report.sensor, now) is some(reading) { events.push(reading) }
+  events
+}
+
+// Takes an accepted report from a sensor in service.
+fn Panel.judge_report(edit self, report: Report, now: MonotonicTime) -> List<Event> {
+  proved require now >= max(@reviewed_at, @watched_at) and has_place(@sensors, report, now)
+  proved require not is_excluded(@sensors, report.sensor)
+
+  claim @has_judged(old self, report, now)
+  claim is_heard(old @sensors, @sensors, report, now) and keeps_sensors(old @sensors, @sensors, now)
+  claim @is_told(old self, result) and @has_forwarded_nothing(old self, result)
 
   // A late report mustn't hide the silence before it, even if no timer has noticed that yet.
   var events = @review(now)
@@ -269,7 +133,10 @@ pub fn Panel.receive(edit self, report: Report, now: MonotonicTime) -> List<Even
       and reviewed[i].is_overdue(now) == before.is_overdue(now)
   }
 
-  if @record(corrected, now) is some(name) { events.push(:forgotten(name)) }
+  began_at = @first_heard_at else now
+  @first_heard_at = began_at
+  forgotten = roster.record(@measurement, edit @sensors, report, began_at, now)
+  if forgotten is some(name) { events.push(:forgotten(name)) }
   spec recorded = @sensors
   changes = @review(now)
 
@@ -306,71 +173,33 @@ pub fn Panel.receive(edit self, report: Report, now: MonotonicTime) -> List<Even
   }
 
   events.append(changes)
-  source = @sensors.first_where(sensor => @source == sensor.name) else return events
+  events
+}
 
-  // The source is fit to follow.
-  prove every sensor in @sensors { @source != sensor.name or identical(sensor, source) }
-  prove source.standing is :trusted and source.is_faultless(now)
-  prove source.verdict is :outvoted or source.shown_verdict is not :outvoted
+// Returns the source's latest reading if it's due after `reporter`'s report, or else withholds it.
+fn Panel.take_reading(edit self, reporter: Name, now: MonotonicTime) -> Event? {
+  proved require @is_settled(now)
 
-  is_own_report = source.name == report.sensor
-  if not is_own_report and not @is_withholding { return events }
-
-  // That review may have changed who's stray, so that a recount would now outvote the source.
-  is_outvoted = source.verdict is :outvoted
-    or judging.hold_vote(@measurement, @sensors, now).verdict(source.value) is :outvoted
-  if is_own_report { @is_withholding = is_outvoted }
-
-  // The first sensor to see a sudden change is outvoted until the others report it too.
-  is_confirmed = @is_withholding and source.verdict is :agreed and not is_outvoted
-  if is_confirmed or (is_own_report and not @is_withholding) {
-    prove every truth: Value {
-      if is_mostly_accurate(@measurement, @sensors, truth, now) {
-        not is_far_off(@measurement.scale, @measurement.tolerance, source.value, truth)
-      }
-    } by {
-      majority_prevails(@measurement, @sensors, source, truth, now)
-    }
-
-    @is_withholding = false
-    events.push(:reading(source.name, source.value, source.shown_verdict))
+  source = try @sensors.first_where(sensor => @source == sensor.name)
+  unsent: Unsent = if source.name == reporter {
+    :fresh
+  } else if @is_withholding {
+    :withheld
+  } else {
+    return none
   }
 
-  events
+  @is_withholding = not may_forward(@measurement, @sensors, source, unsent, now)
+  if @is_withholding { none } else { :reading(source.name, source.value, source.shown_verdict) }
 }
 
 // Carries out an operator's order, and returns what subscribers have to be told.
 pub fn Panel.obey(edit self, order: Order, now: MonotonicTime) -> List<Event> fails UnknownSensor {
   claim succeeds == is_for_known_sensor(order, old @sensors)
   claim if fails { identical(self, old self) }
-  claim if succeeds {
-    is_obeyed(order, old @sensors, old @preferred, @sensors, @preferred)
-  }
-
-  // It takes effect at once, and the displays are told.
+  claim if succeeds { @has_obeyed(old self, order, result, now) }
   claim if succeeds {
     Panel.apply.calls.size == 1 and Panel.apply(_, order, now) returned _
-  }
-
-  claim if succeeds {
-    is_announced(old @source, result) and source_shown(old @source, result) == @source
-  }
-
-  claim if succeeds {
-    tells_every_change(old @sensors, result, @sensors) and has_no_news(@sensors)
-  }
-
-  claim if succeeds {
-    is_best(@source, @sensors, @preferred) and keeps_excluded_out(@source, @sensors)
-  }
-
-  claim if succeeds { has_due_verdicts(@measurement, @sensors, now) }
-  claim if succeeds { has_due_warnings(@measurement, @sensors, now) }
-  claim if succeeds { hides_no_dispute(@measurement, @sensors, now) }
-
-  // Rule 3: an order forwards no reading.
-  claim if succeeds {
-    every event in result { event is not :reading(_, _, _) }
   }
 
   if order.sensor() is some(name) and not @sensors.any(sensor => sensor.name == name) {
@@ -388,30 +217,11 @@ pub fn Panel.obey(edit self, order: Order, now: MonotonicTime) -> List<Event> fa
 
 // Carries out an order just after a review.
 fn Panel.apply(edit self, order: Order, now: MonotonicTime) -> List<Event> {
-  proved require now == @reviewed_at >= @watched_at and is_for_known_sensor(order, @sensors)
-  proved require every sensor in @sensors { sensor.shows_its_fault(now) }
+  proved require @is_settled(now) and is_for_known_sensor(order, @sensors)
 
-  claim is_obeyed(order, old @sensors, old @preferred, @sensors, @preferred)
-  claim is_announced(old @source, result) and source_shown(old @source, result) == @source
-  claim tells_every_change(old @sensors, result, @sensors) and has_no_news(@sensors)
-  claim every event in result { event is not :reading(_, _, _) }
-  claim is_best(@source, @sensors, @preferred) and keeps_excluded_out(@source, @sensors)
+  claim @has_obeyed(old self, order, result, now)
   claim is_due_switch(old @source, @source, @sensors, @preferred)
-  claim has_due_verdicts(@measurement, @sensors, now)
-  claim has_due_warnings(@measurement, @sensors, now)
-  claim hides_no_dispute(@measurement, @sensors, now)
-
-  // A restored sensor has a clean slate, and starts a whole probation unless it's silent.
-  claim every i, before in old @sensors {
-    if order is :restore(name) and before.name == name and before.can_be_restored() {
-      @sensors[i].has_clean_slate(now)
-        and if before.is_overdue(now) {
-          @sensors[i].standing is :silent
-        } else {
-          @sensors[i].standing is :probation and @sensors[i].probation_began == now
-        }
-    }
-  }
+  claim if order is :restore(name) { is_restored(name, old @sensors, @sensors, now) }
 
   // Rule 3: an order never leaves a withheld reading any nearer to being forwarded.
   claim if @is_withholding {
@@ -448,32 +258,15 @@ fn Panel.is_source_agreed(self) -> Bool {
   @sensors.any(sensor => @source == sensor.name and sensor.verdict is :agreed)
 }
 
-// Makes an accepted report its sensor's latest, and returns the name of any sensor that had to make
-// room.
-fn Panel.record(edit self, report: Report, now: MonotonicTime) -> Name? {
-  proved require now == @reviewed_at >= @watched_at and has_place(@sensors, report, now)
-
-  began_at = @first_heard_at else now
-  @first_heard_at = began_at
-  roster.record(@measurement, edit @sensors, report, began_at, now)
-}
-
 // Judges every sensor as of `now`, chooses the source, and returns what has changed.
 pub fn Panel.review(edit self, now: MonotonicTime) -> List<Event> {
   require now >= max(@reviewed_at, @watched_at)
 
-  claim @reviewed_at == now >= @watched_at and @first_heard_at == old @first_heard_at
-  claim keeps_excluded_out(@source, @sensors) and has_same_exclusions(old @sensors, @sensors)
-  claim @reviews.last() is some(review) and review.at == now and review.after == @sensors
-  claim is_announced(old @source, result) and source_shown(old @source, result) == @source
-  claim tells_every_change(old @sensors, result, @sensors)
-  claim every event in result { event is not :reading(_, _, _) }
+  claim is_reviewed(@measurement, old @sensors, @sensors, now) and @is_settled(now)
+  claim has_same_exclusions(old @sensors, @sensors) and @first_heard_at == old @first_heard_at
+  claim @is_told(old self, result) and @has_forwarded_nothing(old self, result)
   claim has_switch(result) == (@source != old @source)
-  claim @is_withholding == (old @is_withholding and @source == old @source)
-  claim is_best(@source, @sensors, @preferred)
-    and is_due_switch(old @source, @source, @sensors, @preferred)
-  claim is_reviewed(@measurement, old @sensors, @sensors, now)
-    and are_judged(@measurement, @sensors, now)
+  claim is_due_switch(old @source, @source, @sensors, @preferred)
 
   var events = judging.judge_all(@measurement, edit @sensors, now)
   @reviewed_at = now

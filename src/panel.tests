@@ -1,5 +1,6 @@
 import ./motion { Motion }
 import ./sensor { Standing }
+import ./value { Value }
 import ./vote { Verdict }
 
 fn heading() -> Measurement {

@@ -58,6 +58,66 @@ pub spec fn is_latest(
     and sensor.has_heard(Report { ..report, value: sensor.value }, now)
 }
 
+// Rule 9: the corrected report is its sensor's latest, and no other sensor's latest has changed.
+pub spec fn is_recorded(
+  measurement: Measurement,
+  before: [Sensor],
+  after: [Sensor],
+  report: Report,
+  now: MonotonicTime,
+) -> Bool {
+  any sensor in after {
+    is_corrected(measurement, report, sensor.value)
+      and is_heard(before, after, Report { ..report, value: sensor.value }, now)
+  }
+}
+
+// The same, of a report that has been corrected already.
+pub spec fn is_heard(
+  before: [Sensor],
+  after: [Sensor],
+  report: Report,
+  now: MonotonicTime,
+) -> Bool {
+  has_sensor(after, report.sensor) and every sensor in after {
+    if sensor.name == report.sensor {
+      sensor.has_heard(report, now)
+    } else {
+      any earlier in before { sensor.has_same_input(earlier) }
+    }
+  }
+}
+
+// A newcomer is trusted at once only within a probation of the first report, and if there's room.
+pub spec fn is_admitted_fairly(
+  measurement: Measurement,
+  before: [Sensor],
+  after: [Sensor],
+  report: Report,
+  began_at: MonotonicTime,
+  now: MonotonicTime,
+) -> Bool {
+  if has_sensor(before, report.sensor) or report.interval <= 0s { return true }
+  is_early = now - began_at < Duration.from_ms(measurement.probation_ms)
+  every sensor in after {
+    if sensor.name == report.sensor {
+      if is_early and before.size < 32 {
+        sensor.standing is :trusted
+      } else {
+        sensor.standing is :probation and sensor.probation_began == now
+      }
+    }
+  }
+}
+
+// Rule 8: no exclusion has begun or ended, and no excluded sensor is forgotten. Any other is only
+// forgotten while it's silent, to make room in a full panel.
+pub spec fn keeps_sensors(before: [Sensor], after: [Sensor], now: MonotonicTime) -> Bool {
+  has_same_exclusions(before, after) and every sensor in before {
+    has_sensor(after, sensor.name) or (sensor.is_overdue(now) and after.size == 32)
+  }
+}
+
 // A report is taken unless it's off the compass, is beyond the linear range once it's corrected, or
 // has no place.
 pub spec fn is_acceptable(
@@ -242,6 +302,21 @@ pub spec fn is_mostly_accurate(
   2 * accurate > values.size
 }
 
+// Rule 3: stray sensors can't get a reading past the majority of the rest. And while most live
+// sensors are accurate, no reading is far off, whatever the others report.
+pub spec fn is_safe_to_forward(
+  measurement: Measurement,
+  sensors: [Sensor],
+  value: Value,
+  now: MonotonicTime,
+) -> Bool {
+  not is_outvoted_by_the_rest(measurement, sensors, value, now) and every truth: Value {
+    if is_mostly_accurate(measurement, sensors, truth, now) {
+      not is_far_off(measurement.scale, measurement.tolerance, value, truth)
+    }
+  }
+}
+
 pub proof fn majority_prevails(
   measurement: Measurement,
   sensors: [Sensor],
@@ -363,6 +438,22 @@ pub spec fn is_set_aside_fairly(
     or not after.is_live(now)
 }
 
+pub spec fn are_treated_fairly(
+  measurement: Measurement,
+  before: [Sensor],
+  after: [Sensor],
+  now: MonotonicTime,
+) -> Bool {
+  every earlier in before {
+    every sensor in after {
+      if sensor.name == earlier.name {
+        is_forgiven_fairly(measurement, earlier, sensor, now)
+          and is_set_aside_fairly(measurement, before, earlier, sensor, now)
+      }
+    }
+  }
+}
+
 // The sensors just before and after they were judged.
 pub spec data Review { at: MonotonicTime, before: List<Sensor>, after: List<Sensor> }
 
@@ -476,6 +567,20 @@ pub spec fn is_obeyed(
         else => sensor.has_same_input(before[i])
       }
     }
+}
+
+// A restored sensor has a clean slate, and starts a whole probation unless it's silent.
+pub spec fn is_restored(name: Str, before: [Sensor], after: [Sensor], now: MonotonicTime) -> Bool {
+  before.size == after.size and every i, sensor in after {
+    if before[i].name == name and before[i].can_be_restored() {
+      sensor.has_clean_slate(now)
+        and if before[i].is_overdue(now) {
+          sensor.standing is :silent
+        } else {
+          sensor.standing is :probation and sensor.probation_began == now
+        }
+    }
+  }
 }
 
 // Rule 8: an excluded sensor isn't the source, and is shown as excluded and unchecked.
