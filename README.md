@@ -226,4 +226,4 @@ Only tested:
 Neither proved nor tested: a port that fails once it's open.
 
 ## Source files
-`panel` takes one measurement's reports by `roster`, judges its sensors by `judging` and chooses its `source`, using `sensor`, `vote`, `motion` and `freeze`, and `warning` then says which sensors are shown as disputed. None of those does any I/O. `rules` has the terms of the claims about them. `stream` numbers the resulting events, and `channel` keeps a panel and its stream in step. `publishers`, `subscribers` and `operators` serve the three ports, and share them through `state`. `orders` says what an order is, `desk` carries one out and has `clerk` save it in the `orders_file` on a core of its own, and `showing` words the reply to `show`.
+`panel` takes one measurement's reports by `roster`, judges its sensors by `judging` and chooses its `source`, using `sensor`, `heard`, `vote`, `motion` and `freeze`, and `warning` then says which sensors are shown as disputed. None of those does any I/O. `rules` has the terms of the claims about them. `stream` numbers the resulting events, and `channel` keeps a panel and its stream in step. `publishers`, `subscribers` and `operators` serve the three ports, and share them through `state`. `orders` says what an order is, `desk` carries one out and has `clerk` save it in the `orders_file` on a core of its own, and `showing` words the reply to `show`.

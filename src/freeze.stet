@@ -34,17 +34,22 @@ fn should_freeze(
   claim result == should_freeze_by_rule(measurement, sensors, sensor, now)
 
   since = sensor.witnesses_moving_since else return false
-  still = sensor.motion.stillness()
+  heard = sensor.heard else return false
+  still = heard.stillness()
 
   // This is only to save work, since a sensor is seldom still for long while the others move.
   if still.until - still.from < measurement.freeze_after() { return false }
 
   witnesses = sensors.filter_map(other => {
-    if other.name != sensor.name and other.has_no_fault(now) { other.motion } else { none }
+    if other.name != sensor.name and other.has_no_fault(now) { other.heard?.motion } else { none }
   })
 
   dropouts = sensors.filter_map(other => {
-    if other.name != sensor.name and not other.has_no_fault(now) { other.motion } else { none }
+    if other.name != sensor.name and not other.has_no_fault(now) {
+      other.heard?.motion
+    } else {
+      none
+    }
   })
 
   prove witnesses == witnesses_of(sensors, sensor, now)
@@ -122,8 +127,9 @@ pub fn time_witnesses(measurement: Measurement, edit sensors: List<Sensor>, now:
 
 // 1 for a witness that's moving, -1 for one that isn't, and 0 for a dropout.
 fn moving_score(measurement: Measurement, sensor: Sensor, now: MonotonicTime) -> Int {
+  heard = sensor.heard else return 0
   if not sensor.has_no_fault(now) { return 0 }
-  if is_moving(sensor.motion.witness_run, measurement, now) { 1 } else { -1 }
+  if is_moving(heard.motion.witness_run, measurement, now) { 1 } else { -1 }
 }
 
 // Whenever they come, a sensor's first three reports can't make another look frozen.
@@ -140,8 +146,8 @@ pub fn two_jumps_freeze_nobody(
   claim result
 
   var jumpy = Motion(values[0], times[0])
-  jumpy.observe(measurement, values[1], is_witness[1], times[1])
-  jumpy.observe(measurement, values[2], is_witness[2], times[2])
+  jumpy.observe(measurement, values[0], values[1], is_witness[1], times[1])
+  jumpy.observe(measurement, values[1], values[2], is_witness[2], times[2])
   not most_kept_moving(measurement, still, since, [jumpy], dropouts, now)
 }
 
@@ -168,9 +174,10 @@ pub spec fn should_freeze_by_rule(
 ) -> Bool {
   opaque
   since = sensor.witnesses_moving_since else return false
+  heard = sensor.heard else return false
   most_kept_moving_by_rule(
     measurement,
-    Stillness { from: sensor.motion.still_from, until: sensor.motion.still_until },
+    Stillness { from: heard.motion.still_from, until: heard.at },
     since,
     witnesses_of(sensors, sensor, now),
     dropouts_of(sensors, sensor, now),
@@ -179,15 +186,19 @@ pub spec fn should_freeze_by_rule(
 }
 
 pub spec fn witnesses_of(sensors: [Sensor], sensor: Sensor, now: MonotonicTime) -> [Motion] {
-  sensors
-    .filter(other => other.name != sensor.name and other.is_faultless(now))
-    .map(other => other.motion)
+  sensors.filter_map(other => {
+    if other.name != sensor.name and other.is_faultless(now) { other.heard?.motion } else { none }
+  })
 }
 
 spec fn dropouts_of(sensors: [Sensor], sensor: Sensor, now: MonotonicTime) -> [Motion] {
-  sensors
-    .filter(other => other.name != sensor.name and not other.is_faultless(now))
-    .map(other => other.motion)
+  sensors.filter_map(other => {
+    if other.name != sensor.name and not other.is_faultless(now) {
+      other.heard?.motion
+    } else {
+      none
+    }
+  })
 }
 
 spec fn most_kept_moving_by_rule(
@@ -260,9 +271,10 @@ pub spec fn freezes_none_early(
   limit = Duration.from_ms(measurement.freeze_after_ms)
   before.size == after.size and every i, sensor in after {
     if sensor.is_frozen and not before[i].is_frozen {
-      sensor.heard_at - sensor.motion.still_from >= limit
+      sensor.heard is some(heard)
+        and heard.at - heard.motion.still_from >= limit
         and before[i].witnesses_moving_since is some(since)
-        and sensor.heard_at - since >= limit
+        and heard.at - since >= limit
     }
   }
 }
@@ -297,7 +309,7 @@ pub proof fn same_witnesses(
   require before.size == after.size and sensor.name == later.name
   require every i, other in after {
     other.name == before[i].name
-      and other.motion == before[i].motion
+      and other.heard == before[i].heard
       and other.is_faultless(now) == before[i].is_faultless(now)
   }
 

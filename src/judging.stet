@@ -55,8 +55,8 @@ fn give_verdicts(measurement: Measurement, edit sensors: List<Sensor>, now: Mono
 
   vote = hold_vote(measurement, sensors, now)
   has_trusted = sensors.any(sensor => sensor.votes(now) and sensor.standing is :trusted)
-  verdicts = sensors.map(sensor => if sensor.votes(now) {
-    vote.verdict(sensor.value)
+  verdicts = sensors.map(sensor => if sensor.votes(now) and sensor.heard is some(heard) {
+    vote.verdict(heard.value)
   } else {
     Verdict.unchecked
   })
@@ -87,12 +87,13 @@ pub fn hold_vote(measurement: Measurement, sensors: [Sensor], now: MonotonicTime
     faultless_values(sensors, now),
   )
 
-  values = sensors.filter_map(sensor => if sensor.votes(now) { sensor.value } else { none })
+  values = sensors.filter_map(sensor => if sensor.votes(now) { sensor.heard?.value } else { none })
   prove values == live_values(sensors, now)
   vote = Vote(measurement.scale, measurement.tolerance, values)
   if vote.has_majority { return vote }
 
-  rest = sensors.filter_map(sensor => if sensor.has_no_fault(now) { sensor.value } else { none })
+  rest =
+    sensors.filter_map(sensor => if sensor.has_no_fault(now) { sensor.heard?.value } else { none })
   prove rest == faultless_values(sensors, now)
   if rest.size < 2 or rest == vote.values { return vote }
   recount = Vote(measurement.scale, measurement.tolerance, rest)
@@ -103,15 +104,19 @@ fn last_agreed_report(sensors: [Sensor], verdicts: [Verdict]) -> MonotonicTime? 
   proved require sensors.size == verdicts.size
 
   claim every i, sensor in sensors {
-    verdicts[i] is not :agreed or (result is some(at) and sensor.heard_at <= at)
+    if verdicts[i] is :agreed and sensor.heard is some(heard) {
+      result is some(at) and heard.at <= at
+    }
   }
 
   claim result is none
-    or any i, sensor in sensors { verdicts[i] is :agreed and result == sensor.heard_at }
+    or any i, sensor in sensors { verdicts[i] is :agreed and result == sensor.heard?.at }
 
   var latest: MonotonicTime? = none
   for index, sensor in sensors {
-    if verdicts[index] is :agreed { latest = max(latest else sensor.heard_at, sensor.heard_at) }
+    if verdicts[index] is :agreed and sensor.heard is some(heard) {
+      latest = max(latest else heard.at, heard.at)
+    }
   }
 
   latest

@@ -9,9 +9,7 @@ import ./measurement { Measurement }
 import ./value { Value }
 
 pub type Motion {
-  pub readonly value: Value,
-  pub readonly still_from: MonotonicTime,  // the first and last reports of exactly this value
-  pub readonly still_until: MonotonicTime,
+  pub readonly still_from: MonotonicTime,  // the first report of the latest value
   anchor: Value?,  // the value after the last step, or none if the next report counts as the first
 
   // The latest run, which can bring a warning. A sensor's first report isn't a step.
@@ -30,15 +28,15 @@ pub data Stillness { from: MonotonicTime, until: MonotonicTime }
 pub fn Motion.new(value: Value, now: MonotonicTime) -> Motion {
   claim result.is_new(value, now)
 
-  Motion { value, still_from: now, still_until: now, anchor: value, witness_until: now }
+  Motion { still_from: now, anchor: value, witness_until: now }
 }
 
-// Counts stillness and movement only from `now`, or if the sensor is silent, from its next report.
-pub fn Motion.restart(edit self, now: MonotonicTime, is_silent: Bool) {
-  claim @is_restarted(now, is_silent) and (@value, @still_until) == (old @value, old @still_until)
+// Forgets all stillness and movement before `now`. With no `anchor`, the next report does so again.
+pub fn Motion.restart(edit self, anchor: Value?, now: MonotonicTime) {
+  claim @is_restarted(anchor, now)
 
   @still_from = now
-  @anchor = if is_silent { none } else { @value }
+  @anchor = anchor
   @run = none
   @witness_run = none
 }
@@ -46,20 +44,19 @@ pub fn Motion.restart(edit self, now: MonotonicTime, is_silent: Bool) {
 pub fn Motion.observe(
   edit self,
   measurement: Measurement,
+  previous: Value,
   value: Value,
   is_witness: Bool,
   now: MonotonicTime,
 ) {
-  claim @follows(old self, measurement, value, is_witness, now)
+  claim @follows(old self, measurement, previous, value, is_witness, now)
 
   anchor = @anchor else {
     self = Motion(value, now)
     return
   }
 
-  if measurement.scale.distance(value, @value) > 0 { @still_from = now }
-  @still_until = now
-  @value = value
+  if measurement.scale.distance(value, previous) > 0 { @still_from = now }
   if is_witness { @witness_until = now }
   if measurement.scale.distance(value, anchor) > measurement.movement {
     @run = with_step(@run, measurement, now)
@@ -67,8 +64,6 @@ pub fn Motion.observe(
     @anchor = value
   }
 }
-
-pub fn Motion.stillness(self) -> Stillness { Stillness { from: @still_from, until: @still_until } }
 
 fn with_step(latest: Run?, measurement: Measurement, now: MonotonicTime) -> Run {
   if latest is some(run) and is_moving(run, measurement, now) {
@@ -107,31 +102,27 @@ pub fn Run.overlap(self, still: Stillness) -> Duration {
 // The terms of the claims. They mustn't call the code above, or one slip would change both.
 
 pub spec fn Motion.is_new(self, value: Value, now: MonotonicTime) -> Bool {
-  (@value, @still_from, @still_until) == (value, now, now) and @anchor == value and @has_no_run()
+  @is_restarted(value, now)
 }
 
-pub spec fn Motion.is_restarted(self, now: MonotonicTime, is_silent: Bool) -> Bool {
-  @still_from == now
-    and @has_no_run()
-    and if is_silent { @anchor is none } else { @anchor == @value }
+pub spec fn Motion.is_restarted(self, anchor: Value?, now: MonotonicTime) -> Bool {
+  @still_from == now and @anchor == anchor and @run is none and @witness_run is none
 }
-
-spec fn Motion.has_no_run(self) -> Bool { @run is none and @witness_run is none }
 
 // Whether this is `before` with one more report.
 pub spec fn Motion.follows(
   self,
   before: Motion,
   measurement: Measurement,
+  previous: Value,
   value: Value,
   is_witness: Bool,
   now: MonotonicTime,
 ) -> Bool {
   anchor = before.anchor else return @is_new(value, now)
-  is_repeat = measurement.scale.distance(value, before.value) == 0
+  is_repeat = measurement.scale.distance(value, previous) == 0
   is_step = measurement.scale.distance(value, anchor) > measurement.movement
-  (@value, @still_from, @still_until)
-      == (value, if is_repeat { before.still_from } else { now }, now)
+  @still_from == (if is_repeat { before.still_from } else { now })
     and @anchor == (if is_step { value } else { anchor })
     and @run == due_run(before.run, is_step, measurement, now)
     and @witness_run == due_run(before.witness_run, is_step and is_witness, measurement, now)

@@ -38,7 +38,7 @@ pub type Panel {
   // All were judged together, and any that's stray was set aside.
   claim every sensor in @sensors {
     sensor.judged_at == @reviewed_at
-      and sensor.heard_at <= max(@reviewed_at, @watched_at)
+      and (if sensor.heard is some(heard) { heard.at <= max(@reviewed_at, @watched_at) })
       and (sensor.standing is not :trusted or not sensor.is_stray)
   }
 
@@ -128,7 +128,7 @@ fn Panel.judge_report(edit self, report: Report, now: MonotonicTime) -> List<Eve
   spec reviewed = @sensors
   prove every i, before in old @sensors {
     reviewed[i].name == before.name
-      and reviewed[i].value == before.value
+      and reviewed[i].heard == before.heard
       and is_forgiven_fairly(@measurement, before, reviewed[i], now)
       and reviewed[i].is_overdue(now) == before.is_overdue(now)
   }
@@ -161,7 +161,7 @@ fn Panel.judge_report(edit self, report: Report, now: MonotonicTime) -> List<Eve
       and @sensors[last].name == report.sensor
       and @sensors[last].is_faultless(now)
       and @sensors[last].standing == recorded[last].standing
-      and (@sensors[last].standing is :trusted or @sensors[last].probation_began == now)
+      and (@sensors[last].standing is :trusted or @sensors[last].probation_served == 0s)
   }
 
   proof batches_join(old @source, events, changes)
@@ -181,6 +181,7 @@ fn Panel.take_reading(edit self, reporter: Name, now: MonotonicTime) -> Event? {
   proved require @is_settled(now)
 
   source = try @sensors.first_where(sensor => @source == sensor.name)
+  value = try source.heard?.value
   unsent: Unsent = if source.name == reporter {
     :fresh
   } else if @is_withholding {
@@ -189,8 +190,8 @@ fn Panel.take_reading(edit self, reporter: Name, now: MonotonicTime) -> Event? {
     return none
   }
 
-  @is_withholding = not may_forward(@measurement, @sensors, source, unsent, now)
-  if @is_withholding { none } else { :reading(source.name, source.value, source.shown_verdict) }
+  @is_withholding = not may_forward(@measurement, @sensors, source, value, unsent, now)
+  if @is_withholding { none } else { :reading(source.name, value, source.shown_verdict) }
 }
 
 // Carries out an operator's order, and returns what subscribers have to be told.

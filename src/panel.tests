@@ -1,4 +1,4 @@
-import ./motion { Motion }
+import ./heard { Heard }
 import ./sensor { Standing }
 import ./value { Value }
 import ./vote { Verdict }
@@ -583,8 +583,8 @@ test "an excluded sensor isn't forgotten, though it has been quiet longest" {
   expect rig.report("c", 10).has(:forgotten("b1"))
 }
 
-fn Rig.histories(self) -> List<(Duration, MonotonicTime, Motion)> {
-  @panel.sensors.map(sensor => (sensor.doubt, sensor.probation_began, sensor.motion))
+fn Rig.histories(self) -> List<(Duration, Duration, Heard?)> {
+  @panel.sensors.map(sensor => (sensor.doubt, sensor.probation_served, sensor.heard))
 }
 
 test "restoring a sensor that has no fault changes nothing, even its probation or its doubt" {
@@ -773,7 +773,7 @@ test "each sensor is judged with its own offset, and one with none as it reports
   expect rig.report("a", 350.5).last() == :reading("a", 0.5, :unchecked)
   expect rig.report("b", 9.5) == [:status("a", :trusted, :agreed), :status("b", :trusted, :agreed)]
   expect rig.report("c", 360) == [:status("c", :trusted, :agreed)]
-  expect rig.panel.sensors.map(sensor => sensor.value) == [0.5, 359.5, 360]
+  expect rig.panel.sensors.map(sensor => sensor.heard?.value) == [0.5, 359.5, 360]
 }
 
 test "a withheld reading is corrected once, and not by the offset of the sensor that releases it" {

@@ -79,7 +79,7 @@ spec fn Panel.forwards_only_the_source(
         and verdict is not :outvoted
         and any sensor in @sensors {
           sensor.name == name
-            and sensor.value == value
+            and sensor.heard?.value == value
             and (name == reporter
               or (before.is_withholding and before.source == name and sensor.verdict is :agreed))
             and sensor.verdict is not :outvoted
@@ -100,10 +100,10 @@ spec fn Panel.forwards_nothing_wrong(self, events: [Event], now: MonotonicTime) 
 // The source's reading is forwarded at once, unless the majority contradicts it.
 spec fn Panel.forwards_at_once(self, reporter: Name, events: [Event], now: MonotonicTime) -> Bool {
   every sensor in @sensors {
-    if @source == reporter == sensor.name
-        and sensor.verdict is not :outvoted
-        and not is_outvoted_by_the_rest(@measurement, @sensors, sensor.value, now) {
-      events.last() == :reading(reporter, sensor.value, sensor.shown_verdict)
+    if @source == reporter == sensor.name and sensor.verdict is not :outvoted {
+      sensor.heard is some(heard)
+        and (is_outvoted_by_the_rest(@measurement, @sensors, heard.value, now)
+          or events.last() == :reading(reporter, heard.value, sensor.shown_verdict))
     }
   }
 }
@@ -121,7 +121,8 @@ spec fn Panel.withholds_the_rest(
   @is_withholding == (was_waiting and events.last() is not some(:reading(_, _, _)))
     and every sensor in @sensors {
       if @is_withholding and @source == sensor.name and sensor.verdict is :agreed {
-        is_outvoted_by_the_rest(@measurement, @sensors, sensor.value, now)
+        sensor.heard is some(heard)
+          and is_outvoted_by_the_rest(@measurement, @sensors, heard.value, now)
       }
     }
 }

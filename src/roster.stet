@@ -82,7 +82,9 @@ pub fn record(
 
   claim every before in old sensors {
     every sensor in sensors {
-      if before.name == report.sensor == sensor.name { sensor.follows(before, measurement, now) }
+      if before.name == report.sensor == sensor.name {
+        sensor.follows(before, measurement, report, now)
+      }
     }
   }
 
@@ -117,7 +119,9 @@ fn admit(
 
 // Without this, the names of replaced sensors would in time leave no room for a new one.
 fn forget_longest_silent(edit sensors: List<Sensor>, now: MonotonicTime) -> Name {
-  index = sensors.find_min_by(sensor => (not sensor.may_be_forgotten(now), sensor.heard_at))
-    else panic("the panel is full")
+  index = sensors.find_min_by(sensor => {
+    (not sensor.may_be_forgotten(now), sensor.heard?.at else MonotonicTime.distant_past())
+  }) else panic("the panel is full")
+
   sensors.remove(index).name
 }

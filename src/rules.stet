@@ -54,8 +54,9 @@ pub spec fn is_latest(
   report: Report,
   now: MonotonicTime,
 ) -> Bool {
-  is_corrected(measurement, report, sensor.value)
-    and sensor.has_heard(Report { ..report, value: sensor.value }, now)
+  sensor.heard is some(heard)
+    and is_corrected(measurement, report, heard.value)
+    and sensor.has_heard(Report { ..report, value: heard.value }, now)
 }
 
 // Rule 9: the corrected report is its sensor's latest, and no other sensor's latest has changed.
@@ -67,8 +68,9 @@ pub spec fn is_recorded(
   now: MonotonicTime,
 ) -> Bool {
   any sensor in after {
-    is_corrected(measurement, report, sensor.value)
-      and is_heard(before, after, Report { ..report, value: sensor.value }, now)
+    sensor.heard is some(heard)
+      and is_corrected(measurement, report, heard.value)
+      and is_heard(before, after, Report { ..report, value: heard.value }, now)
   }
 }
 
@@ -104,7 +106,7 @@ pub spec fn is_admitted_fairly(
       if is_early and before.size < 32 {
         sensor.standing is :trusted
       } else {
-        sensor.standing is :probation and sensor.probation_began == now
+        sensor.standing is :probation and sensor.probation_served == 0s
       }
     }
   }
@@ -139,7 +141,8 @@ pub spec fn is_acceptable(
 pub spec fn has_place(sensors: [Sensor], report: Report, now: MonotonicTime) -> Bool {
   is_repeat = any sensor in sensors {
     sensor.name == report.sensor
-      and report.sequence <= sensor.sequence
+      and sensor.heard is some(heard)
+      and report.sequence <= heard.sequence
       and not sensor.is_overdue(now)
   }
 
@@ -184,8 +187,12 @@ pub proof fn the_right_offset_gives_the_truth(
 }
 
 // A preferred sensor is ahead of 1, the best rank that a sensor can report.
-spec fn due_rank(sensor: Sensor, preferred: Name?) -> Int {
-  if preferred == sensor.name { 0 } else { sensor.rank }
+spec fn due_rank(sensor: Sensor, preferred: Name?) -> Int? {
+  if preferred == sensor.name { 0 } else { sensor.heard?.rank }
+}
+
+spec fn outranks(sensor: Sensor, other: Sensor, preferred: Name?) -> Bool {
+  due_rank(sensor, preferred) is some(own) and due_rank(other, preferred) is some(its) and own < its
 }
 
 // The source is trusted, and no trusted sensor is passed over for a worse rank, or for no source at
@@ -199,7 +206,7 @@ pub spec fn is_best(source: Name?, sensors: [Sensor], preferred: Name?) -> Bool 
     source == sensor.name and sensor.standing is :trusted and every other in sensors {
       other.standing is not :trusted
         or other.verdict is :outvoted
-        or due_rank(sensor, preferred) <= due_rank(other, preferred)
+        or not outranks(other, sensor, preferred)
     }
   }
 }
@@ -215,20 +222,20 @@ pub spec fn is_due_switch(
   previous == next
     or (every sensor in sensors {
       (next != sensor.name or sensor.verdict is not :outvoted)
-        and (previous != sensor.name or sensor.standing is not :trusted or any better in sensors {
-          next == better.name and due_rank(better, preferred) < due_rank(sensor, preferred)
-        })
+        and (previous != sensor.name
+          or sensor.standing is not :trusted
+          or any better in sensors { next == better.name and outranks(better, sensor, preferred) })
     })
 }
 
 // The latest values of the sensors that aren't silent, frozen or excluded.
 pub spec fn live_values(sensors: [Sensor], now: MonotonicTime) -> [Value] {
-  sensors.filter(sensor => sensor.is_live(now)).map(sensor => sensor.value)
+  sensors.filter_map(sensor => if sensor.is_live(now) { sensor.heard?.value } else { none })
 }
 
 // The same, without those that are stray.
 pub spec fn faultless_values(sensors: [Sensor], now: MonotonicTime) -> [Value] {
-  sensors.filter(sensor => sensor.is_faultless(now)).map(sensor => sensor.value)
+  sensors.filter_map(sensor => if sensor.is_faultless(now) { sensor.heard?.value } else { none })
 }
 
 // Rule 3: whether stray sensors are all that prevent a majority, and that of the rest contradicts
@@ -248,7 +255,11 @@ pub spec fn is_outvoted_by_the_rest(
 
 // The latest values of the live sensors that weren't stray as they went into the latest vote.
 pub spec fn recounted_values(sensors: [Sensor], now: MonotonicTime) -> [Value] {
-  sensors.filter(sensor => sensor.is_live(now) and not sensor.was_stray).map(sensor => sensor.value)
+  sensors.filter_map(sensor => if sensor.is_live(now) and not sensor.was_stray {
+    sensor.heard?.value
+  } else {
+    none
+  })
 }
 
 // Whether each sensor has the verdict that a vote among the live ones gives it, or else a recount.
@@ -265,8 +276,8 @@ pub spec fn has_due_verdicts(
   )
   every sensor in sensors {
     sensor.verdict
-      == if sensor.is_live(now) {
-        due_verdict(measurement.scale, measurement.tolerance, counted, sensor.value)
+      == if sensor.is_live(now) and sensor.heard is some(heard) {
+        due_verdict(measurement.scale, measurement.tolerance, counted, heard.value)
       } else {
         :unchecked
       }
@@ -282,7 +293,7 @@ pub spec fn has_due_strays(
 ) -> Bool {
   before.size == after.size and every i, sensor in after {
     has_majority_reported = any other in after {
-      other.verdict is :agreed and other.heard_at > sensor.verdict_since
+      other.verdict is :agreed and other.heard is some(heard) and heard.at > sensor.verdict_since
     }
 
     sensor.is_weighed(before[i], measurement, has_majority_reported, now)
@@ -321,21 +332,23 @@ pub proof fn majority_prevails(
   measurement: Measurement,
   sensors: [Sensor],
   sensor: Sensor,
+  value: Value,
   truth: Value,
   now: MonotonicTime,
 ) {
   require has_due_verdicts(measurement, sensors, now)
   require is_mostly_accurate(measurement, sensors, truth, now)
   require sensors.has(sensor) and sensor.is_live(now) and sensor.verdict is not :outvoted
+  require sensor.heard?.value == value
 
-  claim not is_far_off(measurement.scale, measurement.tolerance, sensor.value, truth)
+  claim not is_far_off(measurement.scale, measurement.tolerance, value, truth)
 
-  if is_far_off(measurement.scale, measurement.tolerance, sensor.value, truth) {
+  if is_far_off(measurement.scale, measurement.tolerance, value, truth) {
     far_off_is_outvoted(
       measurement.scale,
       measurement.tolerance,
       live_values(sensors, now),
-      sensor.value,
+      value,
       truth,
     )
   }
@@ -383,7 +396,7 @@ pub spec fn hides_no_dispute(
       every other in sensors {
         other.is_overdue(now)
           or other.is_excluded
-          or measurement.scale.distance(other.value, sensor.value) <= measurement.tolerance
+          or not other.is_further_than(measurement.tolerance, sensor, measurement)
       }
     }
   }
@@ -392,7 +405,7 @@ pub spec fn hides_no_dispute(
 pub proof fn same_voters(before: [Sensor], after: [Sensor], now: MonotonicTime) {
   require before.size == after.size
   require every i, sensor in after {
-    sensor.value == before[i].value
+    sensor.heard == before[i].heard
       and sensor.is_live(now) == before[i].is_live(now)
       and sensor.was_stray == before[i].is_stray
   }
@@ -414,7 +427,7 @@ pub spec fn is_forgiven_fairly(
   after: Sensor,
   now: MonotonicTime,
 ) -> Bool {
-  has_changed = measurement.scale.distance(after.value, before.value) > 0
+  has_changed = after.is_further_than(0, before, measurement)
   (if before.is_overdue(now) { after.standing is not :trusted })
     and (if has_changed { not after.is_frozen } else { after.is_frozen or not before.is_frozen })
     and (if before.is_stray and before.is_overdue(now) {
@@ -481,8 +494,9 @@ pub spec fn is_held_to(
 ) -> Bool {
   (has_sensor(sensors, name) or sensors.size == 32) and every sensor in sensors {
     sensor.name != name or match sensor.standing {
-      :trusted => sensor.heard_at - lapsed_at >= Duration.from_ms(measurement.probation_ms)
-      :probation => sensor.probation_began >= lapsed_at
+      :trusted => sensor.heard is some(heard)
+        and heard.at - lapsed_at >= Duration.from_ms(measurement.probation_ms)
+      :probation => sensor.probation_served <= sensor.judged_at - lapsed_at
       :silent | :frozen | :stray | :excluded => true
     }
   }
@@ -577,7 +591,7 @@ pub spec fn is_restored(name: Str, before: [Sensor], after: [Sensor], now: Monot
         and if before[i].is_overdue(now) {
           sensor.standing is :silent
         } else {
-          sensor.standing is :probation and sensor.probation_began == now
+          sensor.standing is :probation and sensor.probation_served == 0s
         }
     }
   }

@@ -1,13 +1,10 @@
 // What the broker knows about one sensor, and the rules for setting it aside and taking it back.
+import ./heard { Heard }
 import ./measurement { Measurement }
-import ./motion { Motion }
 import ./name { Name }
-import ./report { Rank, Report }
-import ./value { Value }
+import ./report { Report }
+import ./value { Distance }
 import ./vote { Verdict }
-
-// A sensor is silent once it has been quiet for more than this many of its promised intervals.
-const intervals_until_silent = 3
 
 pub type Standing = trusted | probation | silent | frozen | stray | excluded
 
@@ -15,24 +12,15 @@ pub type Status = (Standing, Verdict)
 
 pub type Sensor {
   pub readonly name: Name,
-
-  // This is none for a sensor that's known only from a saved exclusion. Until it's heard, it's
-  // silent, and the fields that come from a report mean nothing.
-  pub readonly first_heard_at: MonotonicTime?,
-  pub readonly rank: Rank,
-  pub readonly value: Value,
+  pub readonly heard: Heard?,  // none while it's known only from a saved exclusion
   pub readonly standing: Standing,
   pub readonly verdict: Verdict = :unchecked,
   pub readonly verdict_since: MonotonicTime,
   pub readonly shown_verdict: Verdict = :unchecked,  // only for displays, since it may be a warning
-  pub readonly heard_at: MonotonicTime,
-  pub readonly motion: Motion,
 
   // Since when most of its witnesses have been moving, which times a freeze.
   pub readonly witnesses_moving_since: MonotonicTime? = none,
-  interval: Duration,
-  pub readonly sequence: u64,
-  pub readonly probation_began: MonotonicTime,  // put later by the time outvoted since then
+  pub readonly probation_served: Duration = 0s,  // as of `judged_at`
   pub readonly judged_at: MonotonicTime,
   pub readonly announced: Status? = none,  // what displays were last told
   pub readonly doubt: Duration = 0s,       // grows while it's outvoted, and shrinks while it isn't
@@ -43,32 +31,25 @@ pub type Sensor {
   pub readonly is_excluded: Bool = false,
   pub readonly was_stray: ProofOnly<Bool> = proof_only(false),  // as it went into the latest vote
 }
-  claim @motion.value == @value and @motion.still_until == @heard_at
+  claim @heard is not none or @standing is :excluded | :silent
   claim @verdict_since <= @judged_at
-  claim every method except [hear, restore] { @motion == old @motion }
+  claim every method except [hear, restore] { @heard == old @heard }
   claim every method except [time_witnesses] {
     @witnesses_moving_since == old @witnesses_moving_since
   }
   claim every method except [exclude, restore] { @is_excluded == old @is_excluded }
   claim every method except [judge] {
-    @standing == old @standing and @probation_began == old @probation_began
+    @standing == old @standing and @probation_served == old @probation_served
   }
 
 pub fn Sensor.new(report: Report, now: MonotonicTime, is_trusted: Bool) -> Sensor {
-  claim not result.is_frozen and not result.is_stray and result.motion.is_new(report.value, now)
+  claim not result.is_frozen and not result.is_stray and result.heard == Heard(report, now)
 
   Sensor {
     name: report.sensor,
-    first_heard_at: now,
-    rank: report.rank,
-    value: report.value,
+    heard: Heard(report, now),
     standing: if is_trusted { :trusted } else { :probation },
     verdict_since: now,
-    heard_at: now,
-    motion: Motion(report.value, now),
-    interval: report.interval,
-    sequence: report.sequence,
-    probation_began: now,
     judged_at: now,
   }
 }
@@ -77,23 +58,17 @@ pub fn Sensor.excluded_from_start(name: Name) -> Sensor {
   start = MonotonicTime.distant_past()
   Sensor {
     name,
-    first_heard_at: none,
-    rank: 1,
-    value: 0,
+    heard: none,
     standing: :excluded,
     verdict_since: start,
-    heard_at: start,
-    motion: Motion(0, start),
-    interval: 0s,
-    sequence: 0,
-    probation_began: start,
     judged_at: start,
     is_excluded: true,
   }
 }
 
 pub fn Sensor.is_silent(self, now: MonotonicTime) -> Bool {
-  @first_heard_at is none or now - @heard_at > @interval * intervals_until_silent
+  heard = @heard else return true
+  heard.is_silent(now)
 }
 
 // Whether it's reporting, and in service.
@@ -108,21 +83,19 @@ pub fn Sensor.may_be_forgotten(self, now: MonotonicTime) -> Bool {
 // UDP can repeat a datagram, or deliver it after a later one. But a sensor that has restarted
 // counts from the beginning again, so any number will do after a silence.
 pub fn Sensor.is_stale(self, report: Report, now: MonotonicTime) -> Bool {
-  report.sequence <= @sequence and not @is_silent(now)
+  @heard is some(heard) and report.sequence <= heard.sequence and not heard.is_silent(now)
 }
 
 pub fn Sensor.hear(edit self, measurement: Measurement, report: Report, now: MonotonicTime) {
-  claim @follows(old self, measurement, now)
+  claim @follows(old self, measurement, report, now)
 
-  if measurement.scale.distance(report.value, @value) > 0 { @is_frozen = false }
-  is_witness = not (@is_frozen or @is_stray or @is_excluded)
-  @motion.observe(measurement, report.value, is_witness, now)
-  @rank = report.rank
-  @value = report.value
-  @first_heard_at = @first_heard_at else now
-  @heard_at = now
-  @interval = report.interval
-  @sequence = report.sequence
+  edit heard = @heard else {
+    @heard = Heard(report, now)
+    return
+  }
+
+  if measurement.scale.distance(report.value, heard.value) > 0 { @is_frozen = false }
+  heard.add(measurement, report, is_witness: not (@is_frozen or @is_stray or @is_excluded), now)
 }
 
 // A sensor that's stray or on probation still votes. If it didn't, a wrong source could never be
@@ -149,7 +122,7 @@ pub fn Sensor.restore(edit self, now: MonotonicTime) {
   @is_excluded = false
   @is_frozen = false
   @is_stray = false
-  @motion.restart(now, @is_silent(now))
+  if edit @heard is some(heard) { heard.restart_motion(now) }
   @verdict = :unchecked
   @doubt = 0s
 }
@@ -158,11 +131,16 @@ pub spec fn Sensor.can_be_restored(self) -> Bool { @is_excluded or @is_frozen or
 
 // Whether no earlier fault, stillness, movement or time outvoted is held against it.
 pub spec fn Sensor.has_clean_slate(self, now: MonotonicTime) -> Bool {
-  not @can_be_restored() and @motion.is_restarted(now, @is_overdue(now)) and @doubt == 0s
+  not @can_be_restored()
+    and @doubt == 0s
+    and if @heard is some(heard) {
+      heard.motion.is_restarted(if @is_overdue(now) { none } else { heard.value }, now)
+    }
 }
 
 pub spec fn Sensor.is_overdue(self, now: MonotonicTime) -> Bool {
-  @first_heard_at is none or now - @heard_at > @interval * 3
+  heard = @heard else return true
+  now - heard.at > heard.interval * 3
 }
 
 pub spec fn Sensor.is_live(self, now: MonotonicTime) -> Bool {
@@ -170,36 +148,59 @@ pub spec fn Sensor.is_live(self, now: MonotonicTime) -> Bool {
 }
 
 pub spec fn Sensor.has_heard(self, report: Report, now: MonotonicTime) -> Bool {
-  (@name, @rank, @interval, @sequence, @value, @heard_at)
-      == (report.sensor, report.rank, report.interval, report.sequence, report.value, now)
-    and @first_heard_at is not none
+  @name == report.sensor and @heard is some(heard) and heard.is_of(report, now)
 }
 
-// Whether this is `before` with its latest value added. Only a new value ends a freeze, and a
-// report that's made while it's stray, frozen or excluded never helps to freeze another sensor.
+// Whether both have a value, and those are further apart than `limit`.
+pub spec fn Sensor.is_further_than(
+  self,
+  limit: Distance,
+  other: Sensor,
+  measurement: Measurement,
+) -> Bool {
+  @heard is some(own)
+    and other.heard is some(its)
+    and measurement.scale.distance(own.value, its.value) > limit
+}
+
+// Whether this is `before` with one more report. Only a new value ends a freeze, and a report
+// that's made while it's stray, frozen or excluded never helps to freeze another sensor.
 pub spec fn Sensor.follows(
   self,
   before: Sensor,
   measurement: Measurement,
+  report: Report,
   now: MonotonicTime,
 ) -> Bool {
+  heard = @heard else return false
   is_witness = not before.is_stray and not before.is_excluded and not @is_frozen
-  @motion.follows(before.motion, measurement, @value, is_witness, now)
-    and @is_frozen == (before.is_frozen and measurement.scale.distance(@value, before.value) == 0)
-    and (@probation_began, @verdict_since) == (before.probation_began, before.verdict_since)
+  has_due_motion = if before.heard is some(earlier) {
+    heard.motion.follows(earlier.motion, measurement, earlier.value, heard.value, is_witness, now)
+  } else {
+    heard.motion.is_new(heard.value, now)
+  }
+
+  heard.is_of(report, now)
+    and has_due_motion
+    and @is_frozen == (before.is_frozen and not @is_further_than(0, before, measurement))
+    and (@probation_served, @verdict_since, @judged_at)
+      == (before.probation_served, before.verdict_since, before.judged_at)
     and (@standing, @verdict, @doubt, @is_stray, @is_excluded)
       == (before.standing, before.verdict, before.doubt, before.is_stray, before.is_excluded)
 }
 
 pub spec fn Sensor.has_same_report(self, other: Sensor) -> Bool {
-  (@name, @rank, @interval, @sequence, @value, @heard_at)
-      == (other.name, other.rank, other.interval, other.sequence, other.value, other.heard_at)
-    and @first_heard_at == other.first_heard_at
+  @name == other.name
+    and if @heard is some(heard) {
+      other.heard is some(its) and heard.differs_only_in_motion(its)
+    } else {
+      other.heard is none
+    }
 }
 
 // Whether they're alike in all that reports and orders set, apart from faults.
 pub spec fn Sensor.has_same_input(self, other: Sensor) -> Bool {
-  @has_same_report(other) and @motion == other.motion and @is_excluded == other.is_excluded
+  @name == other.name and @heard == other.heard and @is_excluded == other.is_excluded
 }
 
 // Whether they differ only in what displays are told.
@@ -244,7 +245,8 @@ pub spec fn Sensor.is_weighed(
       } else {
         @doubt >= Duration.from_ms(measurement.stray_after_ms)
           and @verdict is :outvoted
-          and @heard_at >= @verdict_since
+          and @heard is some(heard)
+          and heard.at >= @verdict_since
           and has_majority_reported
       }
 }
@@ -260,14 +262,14 @@ pub spec fn Sensor.serves_probation(
   if before.standing is :trusted { return @standing is :trusted }
   if before.standing is not :probation
       or (has_trusted and (before.verdict is :outvoted or @verdict is :outvoted | :disputed)) {
-    return @standing is :probation and @probation_began == now
+    return @standing is :probation and @probation_served == 0s
   }
 
-  outvoted_for = if before.verdict is :outvoted { now - before.judged_at } else { 0s }
-  is_over = now - @probation_began >= Duration.from_ms(measurement.probation_ms)
-    and @heard_at == now
+  newly_served = if before.verdict is :outvoted { 0s } else { now - before.judged_at }
+  is_over = @probation_served >= Duration.from_ms(measurement.probation_ms)
+    and @heard?.at == now
     and @verdict is not :outvoted
-  @probation_began == before.probation_began + outvoted_for
+  @probation_served == before.probation_served + newly_served
     and @standing == if is_over { :trusted } else { :probation }
 }
 
@@ -311,19 +313,21 @@ pub fn Sensor.judge(
   claim if old @standing is not :trusted and @standing is :trusted {
     old @standing is :probation
       and verdict is not :outvoted
-      and @heard_at - @probation_began >= Duration.from_ms(measurement.probation_ms)
+      and @heard?.at == now
+      and @probation_served >= Duration.from_ms(measurement.probation_ms)
   }
 
   claim if @standing is :probation
       and (old @standing is not :probation or (verdict is :outvoted and has_trusted)) {
-    @probation_began == now
+    @probation_served == 0s
   }
 
-  claim @probation_began >= old @probation_began or @probation_began == now
+  claim @probation_served <= old @probation_served + (now - old @judged_at)
+    or @probation_served == 0s
 
   // Rule 4: time spent outvoted never counts.
   claim if old @standing is :probation and old @verdict is :outvoted and @is_faultless(now) {
-    @probation_began == now or @probation_began == old @probation_began + (now - old @judged_at)
+    @probation_served == 0s or @probation_served == old @probation_served
   }
 
   // One that has served it does come back, at a report that the majority agrees with.
@@ -331,8 +335,9 @@ pub fn Sensor.judge(
       and old @verdict is not :outvoted
       and @is_faultless(now)
       and verdict is :agreed
-      and @heard_at == now
-      and now - old @probation_began >= Duration.from_ms(measurement.probation_ms) {
+      and @heard?.at == now
+      and old @probation_served + (now - old @judged_at)
+        >= Duration.from_ms(measurement.probation_ms) {
     @standing is :trusted
   }
 
@@ -349,12 +354,12 @@ pub fn Sensor.judge(
     return
   } else if @standing is not :probation or is_contradicted {
     @standing = :probation
-    @probation_began = now
+    @probation_served = 0s
   } else {
-    if was_outvoted { @probation_began += elapsed }
+    if not was_outvoted { @probation_served += elapsed }
 
     // It takes a report to end a probation, or a slow sensor could serve one by saying nothing.
-    has_served = @heard_at == now and now - @probation_began >= measurement.probation()
+    has_served = @heard?.at == now and @probation_served >= measurement.probation()
     if has_served and verdict is not :outvoted { @standing = :trusted }
   }
 }
@@ -388,7 +393,8 @@ fn Sensor.weigh(
 // So both sides have to have reported since they began to differ.
 fn Sensor.is_outvoted_afresh(self, majority_heard_at: MonotonicTime?) -> Bool {
   @verdict is :outvoted
-    and @heard_at >= @verdict_since
+    and @heard is some(heard)
+    and heard.at >= @verdict_since
     and majority_heard_at is some(at)
     and at > @verdict_since
 }

@@ -15,6 +15,6 @@ pub fn lines(panel: Panel, now: MonotonicTime) -> Text {
 }
 
 fn latest_report(sensor: Sensor, now: MonotonicTime) -> Text {
-  if sensor.first_heard_at is none { return "- - -" }
-  "{sensor.rank} {sensor.value.text().without_trailing_zeros()} {(now - sensor.heard_at).ms()}"
+  heard = sensor.heard else return "- - -"
+  "{heard.rank} {heard.value.text().without_trailing_zeros()} {(now - heard.at).ms()}"
 }

@@ -22,8 +22,8 @@ pub fn choose_source(sensors: [Sensor], current: Name?, preferred: Name?) -> Nam
   })
 
   best = try candidates.min_by(sensor => {
-    first_heard_at = sensor.first_heard_at else MonotonicTime.distant_future()
-    (preferred != sensor.name, sensor.rank, current != sensor.name, first_heard_at)
+    heard = sensor.heard else panic("a trusted sensor has been heard")
+    (preferred != sensor.name, heard.rank, current != sensor.name, heard.first_at)
   })
 
   best.name
@@ -43,30 +43,32 @@ table is_cleared(unsent: Unsent, verdict: Verdict) -> Bool {
   :withheld | :disputed or :unchecked => false
 }
 
+// `value` is the source's latest.
 pub fn may_forward(
   measurement: Measurement,
   sensors: [Sensor],
   source: Sensor,
+  value: Value,
   unsent: Unsent,
   now: MonotonicTime,
 ) -> Bool {
   proved require has_due_verdicts(measurement, sensors, now)
-  proved require sensors.has(source) and source.is_live(now)
+  proved require sensors.has(source) and source.is_live(now) and source.heard?.value == value
 
-  claim if result { is_safe_to_forward(measurement, sensors, source.value, now) }
+  claim if result { is_safe_to_forward(measurement, sensors, value, now) }
   claim result
     == (is_cleared(unsent, source.verdict)
-      and not is_outvoted_by_the_rest(measurement, sensors, source.value, now))
+      and not is_outvoted_by_the_rest(measurement, sensors, value, now))
 
   if not is_cleared(unsent, source.verdict) { return false }
   prove every truth: Value {
     if is_mostly_accurate(measurement, sensors, truth, now) {
-      not is_far_off(measurement.scale, measurement.tolerance, source.value, truth)
+      not is_far_off(measurement.scale, measurement.tolerance, value, truth)
     }
   } by {
-    majority_prevails(measurement, sensors, source, truth, now)
+    majority_prevails(measurement, sensors, source, value, truth, now)
   }
 
   // The latest review may have changed who's stray, so that a recount would now outvote the source.
-  judging.hold_vote(measurement, sensors, now).verdict(source.value) is not :outvoted
+  judging.hold_vote(measurement, sensors, now).verdict(value) is not :outvoted
 }

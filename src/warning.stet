@@ -29,9 +29,11 @@ fn moves_beside_still_majority(
   sensor: Sensor,
   now: MonotonicTime,
 ) -> Bool {
-  sensor.verdict is :outvoted and sensors.all(other => {
+  if sensor.verdict is not :outvoted { return false }
+  run = sensor.heard?.motion.run
+  sensors.all(other => {
     other.verdict is not :agreed
-      or kept_moving(sensor.motion.run, other.motion.stillness(), measurement, now)
+      or (other.heard is some(heard) and kept_moving(run, heard.stillness(), measurement, now))
   })
 }
 
@@ -46,7 +48,9 @@ fn contradicts_lone_voter(
     and sensor.is_present(now)
     and voter.verdict is :unchecked
     and voter.votes(now)
-    and measurement.scale.distance(sensor.value, voter.value) > measurement.tolerance
+    and sensor.heard is some(frozen)
+    and voter.heard is some(voted)
+    and measurement.scale.distance(frozen.value, voted.value) > measurement.tolerance
 }
 
 // The terms of the claims. They mustn't call the code above, or one slip would change both.
@@ -64,7 +68,7 @@ spec fn is_frozen_dispute(
     and frozen.is_frozen
     and not frozen.is_overdue(now)
     and not frozen.is_excluded
-    and measurement.scale.distance(frozen.value, voter.value) > measurement.tolerance
+    and frozen.is_further_than(measurement.tolerance, voter, measurement)
 }
 
 // Whether one outvoted sensor kept moving while each sensor that's agreed was still.
@@ -75,9 +79,14 @@ spec fn has_stuck_majority(
 ) -> Bool {
   any mover in sensors {
     mover.verdict is :outvoted and every held in sensors {
-      still = Stillness { from: held.motion.still_from, until: held.motion.still_until }
       if held.verdict is :agreed {
-        kept_moving_by_rule(mover.motion.run, still, measurement, now)
+        held.heard is some(heard)
+          and kept_moving_by_rule(
+            mover.heard?.motion.run,
+            Stillness { from: heard.motion.still_from, until: heard.at },
+            measurement,
+            now,
+          )
       }
     }
   }
