@@ -18,6 +18,8 @@ import ./value { Value }
 // This comes before the vote, so that a frozen sensor takes no part in it.
 pub fn mark_frozen(measurement: Measurement, edit sensors: List<Sensor>, now: MonotonicTime) {
   claim has_due_freezes(measurement, old sensors, sensors, now)
+  claim freezes_none_early(measurement, old sensors, sensors)
+  claim every i, sensor in sensors { sensor.differs_only_in_freeze((old sensors)[i]) }
 
   is_found = sensors.map(sensor => should_freeze(measurement, sensors, sensor, now))
   for index, edit sensor in sensors {

@@ -1,11 +1,14 @@
 // Judges a measurement's sensors together, and says what displays have to be told of them.
 import ./event { Event, status_shown }
-import ./freeze { same_witnesses, witnesses_of }
+import ./freeze {
+  freezes_none_early, has_due_freezes, has_due_witness_times, same_witnesses, witnesses_of,
+}
 import ./measurement { Measurement }
 import ./name { Name }
 import ./rules {
-  announced_status, are_judged, faultless_values, has_due_strays, has_no_news, has_unique_names,
-  is_reviewed, live_values, same_voters, tells_every_change,
+  announced_status, are_judged, faultless_values, has_due_probations, has_due_strays,
+  has_due_verdicts, has_no_news, has_unique_names, is_reviewed, live_values, keeps_trust,
+  same_voters, tells_every_change,
 }
 import ./sensor { Sensor }
 import ./vote { Verdict, Vote, deciding_values }
@@ -18,7 +21,11 @@ pub fn judge_all(
   now: MonotonicTime,
 ) -> List<Event> {
   proved require has_unique_names(sensors)
-  proved require every sensor in sensors { sensor.judged_at <= now }
+  proved require every sensor in sensors {
+    sensor.judged_at <= now
+      and (if sensor.heard is some(heard) { heard.at <= now })
+      and (sensor.standing is not :trusted or not sensor.is_stray)
+  }
 
   claim is_reviewed(measurement, old sensors, sensors, now)
     and are_judged(measurement, sensors, now)
@@ -28,6 +35,8 @@ pub fn judge_all(
   freeze.mark_frozen(measurement, edit sensors, now)
   spec voters = sensors
   give_verdicts(measurement, edit sensors, now)
+  spec judged = sensors
+  prove keeps_trust(old sensors, sensors, now)
 
   // These steps keep the proof about strays quick.
   prove has_due_strays(measurement, old sensors, sensors, now)
@@ -46,12 +55,31 @@ pub fn judge_all(
   }
 
   proof same_voters(voters, sensors, now)
+  proof same_voters(voters, judged, now)
+  prove has_due_freezes(measurement, old sensors, sensors, now)
+  prove has_due_witness_times(measurement, old sensors, sensors, now)
+  prove freezes_none_early(measurement, old sensors, sensors)
+  prove has_due_strays(measurement, old sensors, sensors, now)
+  prove has_due_probations(measurement, old sensors, sensors, now)
+  prove every i, sensor in sensors { sensor.has_same_input((old sensors)[i]) }
+  prove keeps_trust(old sensors, sensors, now)
   events
 }
 
 // Each sensor's standing then follows from its verdict.
 fn give_verdicts(measurement: Measurement, edit sensors: List<Sensor>, now: MonotonicTime) {
   proved require every sensor in sensors { sensor.judged_at <= now }
+
+  claim has_due_strays(measurement, old sensors, sensors, now)
+  claim has_due_probations(measurement, old sensors, sensors, now)
+  claim has_due_verdicts(measurement, sensors, now)
+  claim every i, sensor in sensors {
+    before = (old sensors)[i]
+    sensor.shows_its_fault(now)
+      and sensor.has_same_input(before)
+      and (sensor.is_frozen, sensor.announced, sensor.witnesses_moving_since)
+        == (before.is_frozen, before.announced, before.witnesses_moving_since)
+  }
 
   vote = hold_vote(measurement, sensors, now)
   has_trusted = sensors.any(sensor => sensor.votes(now) and sensor.standing is :trusted)
@@ -75,6 +103,8 @@ fn give_verdicts(measurement: Measurement, edit sensors: List<Sensor>, now: Mono
 
     sensor.judge(measurement, verdicts[at], has_trusted, majority_heard_at, now)
   }
+
+  proof same_voters(old sensors, sensors, now)
 }
 
 // A stray sensor may help to make a majority, but it mustn't be all that prevents one.

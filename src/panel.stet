@@ -180,7 +180,20 @@ fn Panel.judge_report(edit self, report: Report, now: MonotonicTime) -> List<Eve
 fn Panel.take_reading(edit self, reporter: Name, now: MonotonicTime) -> Event? {
   proved require @is_settled(now)
 
+  claim identical(self, Panel { ..old self, is_withholding: @is_withholding })
+  claim if result is some(event) {
+    event is :reading(_, _, _) and @has_due_reading(old self, reporter, [event], now)
+  } else {
+    @has_due_reading(old self, reporter, [], now)
+  }
+
   source = try @sensors.first_where(sensor => @source == sensor.name)
+
+  // The source is fit to follow.
+  prove every sensor in @sensors { @source != sensor.name or identical(sensor, source) }
+  prove source.standing is :trusted and source.is_faultless(now)
+  prove source.verdict is :outvoted or source.shown_verdict is not :outvoted
+
   value = try source.heard?.value
   unsent: Unsent = if source.name == reporter {
     :fresh

@@ -208,6 +208,10 @@ pub spec fn Sensor.is_judged_like(self, other: Sensor) -> Bool {
   identical(self, Sensor { ..other, shown_verdict: @shown_verdict, announced: @announced })
 }
 
+pub spec fn Sensor.differs_only_in_freeze(self, other: Sensor) -> Bool {
+  identical(self, Sensor { ..other, is_frozen: @is_frozen })
+}
+
 pub spec fn Sensor.differs_only_in_witness_time(self, other: Sensor) -> Bool {
   identical(self, Sensor { ..other, witnesses_moving_since: @witnesses_moving_since })
 }
