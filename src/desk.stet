@@ -4,7 +4,7 @@ import shared_state
 import ./clerk
 import ./orders { Order }
 import ./orders_file { Book }
-import ./state { Shared, State }
+import ./state { Books, Shared, State }
 
 // It's held from working out what to save until the order has taken effect, so that the file and
 // the panels get the orders in the same sequence.
@@ -24,13 +24,13 @@ fn Desk.save_and_obey(self, measurement: Str, order: Order) {
   // An order takes effect only once it's saved, unless it's a restore that changes nothing saved.
   claim before obey(_, _) {
     last State.books_around returned books
-      and ((order is :restore(_) and books.1 == books.0)
-        or any clerk.save(book) returned true { book == books.1 })
+      and ((order is :restore(_) and books.after == books.before)
+        or any clerk.save(book) returned true { book == books.after })
   }
 
   claim if succeeds { obey(measurement, order) returned _ }
 
-  (before, after) = shared_state.read(
+  Books { before, after } = shared_state.read(
     Shared,
     state => state.books_around(@at_start, measurement, order, Clock.monotonic()),
   )

@@ -14,6 +14,7 @@ import ./desk { Desk }
 import ./measurement
 import ./operators
 import ./orders_file { Book }
+import ./protocol
 import ./publishers
 import ./state { Shared }
 import ./subscribers
@@ -26,35 +27,44 @@ data Options is cli.Cli {
   orders: cli.File?,         // where their exclusions and preferences are saved
 }
 
+// Where operators connect, and the file that their orders are saved in.
+data Control { address: net.Address, file: Path }
+
+fn read_control(options: Options) -> Control? {
+  match (options.control, options.orders) {
+    (some(address), some(file)) => Control { address, file: file.path() }
+    (none, none) => none
+    else => fail cli.invalid("broker", "--control and --orders have to be given together")
+  }
+}
+
 // The exit code is 2 for a bad option, config or orders file, and 1 for any other failure.
 fn main() {
   options = cli.read<Options>("broker")
-  if (options.control is none) != (options.orders is none) {
-    fail cli.invalid("broker", "--control and --orders have to be given together")
-  }
-
+  control = read_control(options)
   measurements = measurement.load_all(options.config.path())
-  book = if options.orders is some(file) { orders_file.load(file.path()) } else { Book() }
+  book = control.map(given => orders_file.load(given.file)) else Book()
   _serving = serving.begin()
   socket = net.listen_udp(options.sensors.host, options.sensors.port)
   with Shared = state.new(measurements, book) {
-    if options.control is some(address) and options.orders is some(file) {
-      path = file.path()
-      control = net.listen(address.host, address.port)
-      with Clerk = mailbox.new() {
-        tasks.cancel_when(
-          () => clerk.serve(path),
-          () => {
-            _ = tasks.all(
-              () => forward(socket, options.subscribers),
-              () => operators.serve(control, Desk { at_start: book }),
-            )
-          },
-        )
-      }
-    } else {
-      forward(socket, options.subscribers)
+    match control {
+      some(given) => forward_and_take_orders(socket, options.subscribers, given, book)
+      none => forward(socket, options.subscribers)
     }
+  }
+}
+
+// An order goes from `operators` to the `desk`, which has the `clerk` save it before it's obeyed.
+fn forward_and_take_orders(socket: net.Socket, address: net.Address, control: Control, book: Book) {
+  listening = net.listen(control.address.host, control.address.port)
+  desk = Desk { at_start: book }
+
+  // The clerk is only stopped once the ports are, so that it finishes a save that has begun.
+  with Clerk = mailbox.new() {
+    tasks.cancel_when(
+      () => clerk.serve(control.file),
+      () => tasks.all(() => forward(socket, address), () => operators.serve(listening, desk)),
+    )
   }
 }
 
@@ -69,7 +79,7 @@ fn forward(socket: net.Socket, address: net.Address) {
     subscribers.options,
     port => Console.line("listening on {address.line_with_port(port)}"),
     connection => subscribers.handle_connection(edit connection),
-    subscribers.send_goodbye,
+    protocol.send_goodbye,
     background: () => {
       _ = tasks.all(() => publishers.serve(socket), publishers.watch, subscribers.keep_beating)
     },

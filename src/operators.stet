@@ -6,10 +6,8 @@ import tasks
 import server/listener
 import ./desk { Desk, NotSaved, Turn }
 import ./orders { Order, UnknownSensor }
+import ./protocol { max_line_size, send_goodbye }
 import ./state { Shared, UnknownMeasurement }
-import ./subscribers
-
-const max_line_size = 256
 
 const options: listener.Options = listener.Options {
   shutdown_timeout: 4s,
@@ -42,7 +40,7 @@ pub fn serve(socket: net.Conn, desk: Desk) {
       options,
       () => Net.accept(socket),
       connection => handle_connection(edit connection, desk),
-      subscribers.send_goodbye,
+      send_goodbye,
     )
   }
 }

@@ -54,15 +54,17 @@ pub fn State.obey(edit self, edit tx: Tx, name: Str, order: Order, now: Monotoni
   channel.obey(edit tx, order, now)
 }
 
-// Returns the orders that are in force, and those that will be after this one. Measurements that
-// the config doesn't list keep those in `at_start`.
+// The orders that are in force, and those that will be after one more.
+pub data Books { before: Book, after: Book }
+
+// Measurements that the config doesn't list keep the orders in `at_start`.
 pub fn State.books_around(
   self,
   at_start: Book,
   name: Str,
   order: Order,
   now: MonotonicTime,
-) -> (Book, Book) {
+) -> Books {
   var trial = copy (@channels.get(name) else fail UnknownMeasurement {}).panel
   _ = trial.obey(order, now)
 
@@ -70,7 +72,7 @@ pub fn State.books_around(
   @channels.each((_, channel) => before.set(channel.panel.measurement.name, channel.panel.orders()))
   var after = copy before
   after.set(trial.measurement.name, trial.orders())
-  (before, after)
+  Books { before, after }
 }
 
 pub fn State.review(edit self, edit tx: Tx, now: MonotonicTime) {

@@ -1,13 +1,12 @@
 // Serves one subscriber's TCP connection.
-import net
 import shared_state
 import tasks
 import server/listener
 import ./channel { news }
+import ./protocol { max_line_size }
 import ./state { Shared, State }
 import ./stream { TooFarBehind }
 
-const max_line_size = 256
 const heartbeat_interval = 1s
 
 pub const options: listener.Options = listener.Options {
@@ -127,13 +126,5 @@ pub fn handle_connection(edit connection: listener.Connection) {
 
     // From now on it may only listen. If it dies, a write to it times out.
     if not subscriber.seen.is_empty() { connection.idle_timeout = forever }
-  }
-}
-
-pub fn send_goodbye(socket: net.Conn, reason: listener.EndReason) {
-  match reason {
-    :full => _ = Net.write(socket, "error full\n")
-    :too_long => _ = Net.write(socket, "error bad-command\n")
-    :draining | :idle | :stopped(_) | :closed | :aborted => {}
   }
 }
