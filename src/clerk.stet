@@ -26,7 +26,25 @@ fn ask(job: Job) -> Bool {
 
 // Runs until it's canceled. Only main's own task can call it.
 pub fn serve(file: Path) {
-  cores.each(2, core => if core == 1 { mailbox.serve(Clerk, job => carry_out(file, job)) })
+  claim never uses Clerk except [answer_jobs]
+
+  cores.each(2, core => if core == 1 { answer_jobs(file) })
+}
+
+// This is `mailbox.serve` written out, so that a claim can say which job each reply is for.
+fn answer_jobs(file: Path) {
+  // Rule 8: each job's reply is what came of carrying it out.
+  claim before Clerk.reply(ticket, is_done) {
+    last mailbox.receive<Job, Bool> returned some((asked, job))
+      and asked == ticket
+      and last carry_out(_, done) returned answer
+      and identical(done, job)
+      and answer == is_done
+  }
+
+  while mailbox.receive(Clerk) is some((ticket, job)) { Clerk.reply(ticket, carry_out(file, job)) }
+
+  Clerk.close()
 }
 
 fn carry_out(file: Path, job: Job) -> Bool {
