@@ -8,6 +8,36 @@ pub const vessel: [u8] = embed "../demo/vessel.json"
 
 pub const addresses = "--sensors 127.0.0.1:8091 --subscribers 127.0.0.1:8090"
 
+pub const orders_file = "state/orders.json"
+pub const control = "--control 127.0.0.1:8092 --orders {orders_file}"
+
+// The broker is running, with any further `options`, and sensors can `publish` to it.
+pub fn with_broker(
+  config: [u8] = vessel,
+  options: Str = "",
+  files: [(Str, [u8])] = [],
+  scenario: fn(),
+) {
+  scenarios.run(
+    main.main,
+    settings: "--config vessel.json {addresses} {options}".words().list(),
+    files: [("vessel.json", config)] + files,
+    () => {
+      scenarios.udp_connect_to("sensors", 8091)
+      scenario()
+    },
+  )
+}
+
+// The same with a control port, to which an operator is connected. `orders` is the saved file.
+pub fn with_control(orders: Str? = none, config: [u8] = vessel, scenario: fn()) {
+  file = (if orders is none { "state/other" } else { orders_file }, (orders else "").bytes)
+  with_broker(config, control, [file], () => {
+    connect_to("operator", 8092)
+    scenario()
+  })
+}
+
 pub fn publish(datagram: Str) { _ = write_bytes("sensors", datagram, 1ms) }
 
 // No review can come between these, as one can between two calls of `publish`.
@@ -28,23 +58,36 @@ pub fn lines_of(reply: scenarios.Reply) -> List<Text> {
 
 pub fn receive(display: Str) -> List<Text> { send(display, "") }
 
-pub const orders_file = "state/orders.json"
-pub const control = "--control 127.0.0.1:8092 --orders {orders_file}"
+pub fn position_of(line: Str) -> Int {
+  line.words().get(2)?.to_int() else panic("a line has a position")
+}
 
-pub fn with_control(orders: Str? = none, config: [u8] = vessel, scenario: fn()) {
-  scenarios.run(
-    main.main,
-    settings: "--config vessel.json {addresses} {control}".words().list(),
-    files: [
-      ("vessel.json", config),
-      (if orders is none { "state/other" } else { orders_file }, (orders else "").bytes),
-    ],
-    () => {
-      scenarios.udp_connect_to("sensors", 8091)
-      connect_to("operator", 8092)
-      scenario()
-    },
-  )
+// What a display shows for one measurement, from its lines alone.
+pub data Screen { position: Int = 0, source: Text = "-", sensors: Map<Text, Text> = Map() }
+
+pub fn screen_of(measurement: Str, lines: [Text]) -> Screen {
+  var screen = Screen {}, start = -1
+  for line in lines.filter(line => line.words().get(1) == measurement) {
+    words = line.words().list()
+    position = position_of(line)
+    if words[0] == "following" {
+      start = position
+    } else {
+      is_summary = words[0] == "sensor" and position == start == screen.position
+      expect is_summary or position == screen.position + 1
+    }
+
+    screen.position = position
+    match words {
+      ["following", _, _, source] | ["switch", _, _, _, source] => screen.source = source
+      ["sensor", _, _, name, standing, verdict] => screen.sensors[name] = "{standing} {verdict}"
+      ["forgotten", _, _, name] => expect screen.sensors.swap_remove(name) is not none
+      ["reading", _, _, name, _, _] => expect name == screen.source
+      else => panic("an unexpected line")
+    }
+  }
+
+  screen
 }
 
 pub fn command(line: Str) -> List<Text> { send("operator", "{line}\n") }
