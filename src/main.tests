@@ -2,11 +2,11 @@
 // simulated network and clock.
 import tasks
 import server/scenarios {
-  checkpoint, move_clock, run_command, send_sigterm, udp_connect_to, wait, write_bytes,
-  write_bytes_until,
+  checkpoint, move_clock, send_sigterm, udp_connect_to, wait, write_bytes, write_bytes_until,
 }
 import ./scenes {
-  addresses, lines_of, position_of, publish, receive, screen_of, send, vessel, with_broker,
+  expect_refusal, lines_of, position_of, publish, receive, screen_of, send, usual_options, vessel,
+  with_broker, with_stopped_broker,
 }
 
 with scenarios
@@ -257,21 +257,14 @@ test "a bad config stops the broker, with the reason" {
     (depth.replace("1", "-1"), "tolerance"),
   )
   config = "\{\"measurements\": [{measurements}]}"
-  scenarios.run(main, autostart: false, files: [("bad.json", config)], () => {
-    since = checkpoint()
-    _ = run_command("--config bad.json {addresses}")
-    expect since.exit_codes() == [2] and since.was_logged(reason)
-  })
+  with_stopped_broker(config, () => expect_refusal(usual_options, exit_code: 2, [reason]))
 }
 
 test "a broker that can't open a port says why, and exits with 1" {
   (sensors, subscribers) = each((8093, 8090), (8091, 8092))
+  ports = "--sensors 127.0.0.1:{sensors} --subscribers 127.0.0.1:{subscribers}"
   with_broker(() => {
-    second = run_command(
-      "--config vessel.json --sensors 127.0.0.1:{sensors} --subscribers 127.0.0.1:{subscribers}"
-    )
-    expect second.exit_code == 1 and second.stdout == ""
-    expect second.stderr.contains("the address is already in use")
+    expect_refusal("--config vessel.json {ports}", exit_code: 1, ["the address is already in use"])
   })
 }
 

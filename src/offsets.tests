@@ -1,8 +1,8 @@
 // These tests run the real main, with offsets in its config, on a simulated network and clock.
-import server/scenarios { checkpoint, run_command }
-import ./main
+import server/scenarios { checkpoint }
 import ./scenes {
-  Span, Trial, addresses, ask, command, publish, receive, restart, send, show, vessel, with_control,
+  Span, Trial, ask, command, expect_refusal, publish, receive, restart, send, show, usual_options,
+  vessel, with_control, with_stopped_broker,
 }
 import ./value { Number, Value }
 
@@ -181,14 +181,7 @@ test "a bad offset or name stops the broker, with its line and the reason" {
     (`[4.2]`, "offsets must be an object"),
     (`null`, "offsets is null"),
   )
-  scenarios.run(
-    main.main,
-    autostart: false,
-    files: [("bad.json", config_with(depth: offsets))],
-    () => {
-      broker = run_command("--config bad.json {addresses}")
-      expect broker.exit_code == 2 and broker.stdout == ""
-      expect broker.stderr.contains(`"bad.json":4:`) and broker.stderr.contains(reason)
-    },
-  )
+  with_stopped_broker(config_with(depth: offsets), () => {
+    expect_refusal(usual_options, exit_code: 2, [`"vessel.json":4:`, reason])
+  })
 }

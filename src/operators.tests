@@ -4,13 +4,12 @@ import io
 import net
 import tasks
 import server/scenarios {
-  checkpoint, close, connect_to, kill, power_loss, read_file, run_command, send_sigterm,
-  set_disk_fault, start, wait, write_bytes, write_file,
+  checkpoint, close, connect_to, kill, power_loss, read_file, send_sigterm, set_disk_fault, start,
+  wait, write_bytes, write_file,
 }
-import ./main
 import ./scenes {
-  Span, Trial, addresses, ask, command, control, leaping, lines_of, orders_file, publish, receive,
-  restart, send, show, turning, vessel, with_control,
+  Span, Trial, ask, command, control, expect_refusal, leaping, lines_of, orders_file, publish,
+  receive, restart, send, show, turning, usual_options, vessel, with_control, with_stopped_broker,
 }
 
 with scenarios
@@ -110,15 +109,9 @@ test "--control and --orders only go together, and the orders need a folder" {
     "--control 127.0.0.1:8092 --orders vessel.json/orders.json",
     "--control 127.0.0.1:8092 --orders state",
   )
-  scenarios.run(
-    main.main,
-    autostart: false,
-    files: [("vessel.json", vessel), ("state/other", "")],
-    () => {
-      broker = run_command("--config vessel.json {addresses} {options}")
-      expect broker.exit_code == 2 and broker.stdout == "" and broker.stderr.contains("--orders")
-    },
-  )
+  with_stopped_broker(files: [("state/other", "")], () => {
+    expect_refusal("{usual_options} {options}", exit_code: 2, ["--orders"])
+  })
 }
 
 test "an orders file that can't be understood stops the broker, and is left alone" {
@@ -132,32 +125,20 @@ test "an orders file that can't be understood stops the broker, and is left alon
     `{"orders": {"depth": {"excluded": ["a"]}, "depth": {}}}`,
     "\{\"orders\": \{\"depth\": \{\"excluded\": [{crowd}]}}}",
   )
-  scenarios.run(
-    main.main,
-    autostart: false,
-    files: [("vessel.json", vessel), (orders_file, orders)],
-    () => {
-      broker = run_command("--config vessel.json {addresses} {control}")
-      expect broker.exit_code == 2 and broker.stdout == "" and broker.stderr.contains("--orders")
-      expect read_file(orders_file) == orders
-    },
-  )
+  with_stopped_broker(files: [(orders_file, orders)], () => {
+    expect_refusal("{usual_options} {control}", exit_code: 2, ["--orders"])
+    expect read_file(orders_file) == orders
+  })
 }
 
 const excluding_a = `{"orders":{"depth":{"excluded":["a"]}}}`
 
+const linked_control = "--control 127.0.0.1:8092 --orders o.json"
+
 // The broker isn't started, and its orders are to be in o.json.
 fn with_orders_on_a_disk(scenario: fn()) {
-  scenarios.run(
-    main.main,
-    autostart: false,
-    settings: linked_options.words().list(),
-    files: [("vessel.json", vessel), ("disk/o.json", excluding_a)],
-    scenario,
-  )
+  with_stopped_broker(options: linked_control, files: [("disk/o.json", excluding_a)], scenario)
 }
-
-const linked_options = "--config vessel.json {addresses} --control 127.0.0.1:8092 --orders o.json"
 
 fn link(at: Path, target: Path) {
   scenarios.main_host().run_function(() => file_details.make_symlink(target, at) catch _ {
@@ -177,19 +158,13 @@ fn depth_at_start() -> List<Text> {
   lines
 }
 
-fn expect_refusal() {
-  broker = scenarios.start_command(linked_options)
-  expect broker.wait_for_exit(1s) == 2
-  expect broker.stdout() == "" and broker.stderr().contains("--orders")
-}
-
 test "an orders file that's a link into a missing folder stops the broker" {
   with_orders_on_a_disk(() => {
     expect depth_at_start() == ["showing depth - - 0"]
     link("o.json", "disk/o.json")
     expect depth_at_start() == ["showing depth - - 1", "latest a excluded unchecked - - -"]
     move("disk", "unmounted")
-    expect_refusal()
+    expect_refusal("{usual_options} {linked_control}", exit_code: 2, ["--orders"])
     move("unmounted", "disk")
     expect depth_at_start() == ["showing depth - - 1", "latest a excluded unchecked - - -"]
   })
@@ -209,7 +184,7 @@ test "however a link reaches the orders, and however they're lost, the broker wo
     expect depth_at_start() == ["showing depth - - 1", "latest a excluded unchecked - - -"]
     move("disk", "unmounted")
     if leaves_mount_point { write_file("disk/other", "") }
-    expect_refusal()
+    expect_refusal("{usual_options} {linked_control}", exit_code: 2, ["--orders"])
   })
 }
 
@@ -226,8 +201,9 @@ test "a link's file has to exist, and then orders are saved through the link" {
   with_orders_on_a_disk(() => {
     link("o.json", "disk/o.json")
     move("disk/o.json", "elsewhere.json")
-    broker = run_command(linked_options)
-    expect broker.exit_code == 2 and broker.stderr.contains("link to a file that doesn't exist")
+    expect_refusal("{usual_options} {linked_control}", exit_code: 2, [
+      "link to a file that doesn't exist",
+    ])
 
     write_file("disk/o.json", `{"orders":{"speed":{"excluded":["x"]}}}`)
     start([])
@@ -241,14 +217,9 @@ test "a link's file has to exist, and then orders are saved through the link" {
 
 test "a broker that can't open its control port, or another beside it, exits with 1" {
   (subscribers, operators) = each((8094, 8092), (8090, 8094))
-  with_control(() => {
-    second = run_command(
-      "--config vessel.json --sensors 127.0.0.1:8093 --subscribers 127.0.0.1:{subscribers} "
-        + "--control 127.0.0.1:{operators} --orders {orders_file}"
-    )
-    expect second.exit_code == 1 and second.stdout == ""
-    expect second.stderr.contains("the address is already in use")
-  })
+  options = "--config vessel.json --sensors 127.0.0.1:8093 --subscribers 127.0.0.1:{subscribers} "
+    + "--control 127.0.0.1:{operators} --orders {orders_file}"
+  with_control(() => expect_refusal(options, exit_code: 1, ["the address is already in use"]))
 }
 
 // The sensors promise a long interval, and report once.

@@ -6,27 +6,43 @@ import ./main
 
 pub const vessel: [u8] = embed "../demo/vessel.json"
 
-pub const addresses = "--sensors 127.0.0.1:8091 --subscribers 127.0.0.1:8090"
+pub const usual_options =
+  "--config vessel.json --sensors 127.0.0.1:8091 --subscribers 127.0.0.1:8090"
 
 pub const orders_file = "state/orders.json"
 pub const control = "--control 127.0.0.1:8092 --orders {orders_file}"
 
-// The broker is running, with any further `options`, and sensors can `publish` to it.
+fn run_scene(config: [u8], options: Str, files: [(Str, [u8])], autostart: Bool, scenario: fn()) {
+  scenarios.run(
+    main.main,
+    autostart,
+    settings: "{usual_options} {options}".words().list(),
+    files: [("vessel.json", config)] + files,
+    scenario,
+  )
+}
+
+// The broker is installed with its config and these files. `start` gives it any further `options`.
+pub fn with_stopped_broker(
+  config: [u8] = vessel,
+  options: Str = "",
+  files: [(Str, [u8])] = [],
+  scenario: fn(),
+) {
+  run_scene(config, options, files, autostart: false, scenario)
+}
+
+// The broker is running, and sensors can `publish` to it.
 pub fn with_broker(
   config: [u8] = vessel,
   options: Str = "",
   files: [(Str, [u8])] = [],
   scenario: fn(),
 ) {
-  scenarios.run(
-    main.main,
-    settings: "--config vessel.json {addresses} {options}".words().list(),
-    files: [("vessel.json", config)] + files,
-    () => {
-      scenarios.udp_connect_to("sensors", 8091)
-      scenario()
-    },
-  )
+  run_scene(config, options, files, autostart: true, () => {
+    scenarios.udp_connect_to("sensors", 8091)
+    scenario()
+  })
 }
 
 // The same with a control port, to which an operator is connected. `orders` is the saved file.
@@ -36,6 +52,13 @@ pub fn with_control(orders: Str? = none, config: [u8] = vessel, scenario: fn()) 
     connect_to("operator", 8092)
     scenario()
   })
+}
+
+// Starts a broker that has to stop at once, without listening, and give all of these reasons.
+pub fn expect_refusal(options: Str, exit_code: u8, reasons: [Str]) {
+  broker = scenarios.start_command(options)
+  expect broker.wait_for_exit(1s) == exit_code and broker.stdout() == ""
+  for reason in reasons { expect broker.stderr().contains(reason) }
 }
 
 pub fn publish(datagram: Str) { _ = write_bytes("sensors", datagram, 1ms) }
