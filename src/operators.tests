@@ -1,15 +1,15 @@
 // These tests run the real main, with a control port, on a simulated network, disk and clock.
 import file_details
 import io
-import net
 import tasks
 import server/scenarios {
   checkpoint, close, connect_to, kill, power_loss, read_file, send_sigterm, set_disk_fault, start,
   wait, write_bytes, write_file,
 }
 import ./scenes {
-  Span, Trial, ask, command, control, expect_refusal, leaping, lines_of, orders_file, publish,
-  receive, restart, send, show, turning, usual_options, vessel, with_control, with_stopped_broker,
+  Asking, Span, Trial, ask, command, control, expect_refusal, leaping, lines_of, orders_file,
+  publish, receive, restart, send, show, start_asking, turning, usual_options, vessel, with_control,
+  with_stopped_broker,
 }
 
 with scenarios
@@ -466,12 +466,6 @@ fn orders_shown(measurement: Str) -> List<Text> {
   ["{lines[0].words().list()[3]}"] + excluded
 }
 
-// Gives a command on a connection of its own, and returns the reply, or "" if none comes.
-fn command_from(operator: Str, line: Str) -> Text {
-  connect_to(operator, 8092)
-  write_bytes(operator, "{line}\n", 20s).bytes().utf8_lossy()
-}
-
 test "operators who give orders at once lose none, and the file agrees with the broker" {
   with_control(() => {
     for measurement in ["depth", "heading"] { report_once(measurement, ["a", "b", "c"]) }
@@ -480,9 +474,12 @@ test "operators who give orders at once lose none, and the file agrees with the 
       "exclude depth a", "exclude depth b", "restore depth b", "prefer depth b", "prefer depth c",
       "exclude heading c",
     ]
-    replies =
-      simulate(only: [], () => tasks.map_index(6, i => command_from("operator-{i}", orders[i])))
-    expect replies == List.filled(6, "ok\n")
+    replies = simulate(only: [], () => tasks.map_index(6, i => {
+      connect_to("operator-{i}", 8092)
+      command(orders[i], "operator-{i}", patience: 20s)
+    }))
+
+    expect replies.all(reply => reply == ["ok"])
     depth = orders_shown("depth")
     expect depth is ["b" | "c", "a"] | ["b" | "c", "a", "b"]
     restart()
@@ -492,18 +489,24 @@ test "operators who give orders at once lose none, and the file agrees with the 
 
 const file_in_doubt = "the orders file may not hold the orders that are in force"
 
+// The order is from a second operator, who waits out the simulated faults.
+fn exclude_b() -> List<Text> {
+  connect_to("other", 8092)
+  command("exclude depth b", "other", patience: 20s)
+}
+
 test "whatever fails, an exclusion that's answered ok lasts, and one that's refused has no effect" {
   with_control(() => {
     report_once("depth", ["a", "b", "c"])
     expect command("exclude depth a") == ["ok"]
     since = checkpoint()
-    reply = simulate(() => command_from("other", "exclude depth b"))
+    reply = simulate(() => exclude_b())
     is_file_in_doubt = since.was_logged(file_in_doubt)
     restart()
     saved = orders_shown("depth")
     expect match reply {
-      "ok\n" => saved == ["-", "a", "b"]
-      "" => saved is ["-", "a"] | ["-", "a", "b"]
+      ["ok"] => saved == ["-", "a", "b"]
+      [] => saved is ["-", "a"] | ["-", "a", "b"]
       else => saved == ["-", "a"] or (is_file_in_doubt and saved == ["-", "a", "b"])
     }
   })
@@ -516,9 +519,9 @@ test "if a refused order can't be taken back out of the file, that's logged and 
     since = checkpoint()
     reply = simulate(
       replay: "error(Disk.close, 1, failed(other)), disk_full(write, 2)",
-      () => command_from("other", "exclude depth b"),
+      () => exclude_b(),
     )
-    expect reply == "error not-saved\n" and since.was_logged(file_in_doubt)
+    expect reply == ["error not-saved"] and since.was_logged(file_in_doubt)
     expect orders_shown("depth") == ["-", "a"] and command("prefer depth c") == ["ok"]
     restart()
     expect orders_shown("depth") == ["c", "a"]
@@ -579,8 +582,7 @@ test "an exclusion whose sensor is forgotten during the save is refused, and isn
 test "an operator who stops reading holds up no display, and no other operator" {
   with_control(() => {
     fill_panel()
-    stalled = net.connect("127.0.0.1", 8092)
-    stalled.add("show depth\nprefer depth s2\n".repeat(200))
+    _stalled = start_asking("show depth\nprefer depth s2\n".repeat(200).trim())
     wait(10s)
     _ = send("bridge", "subscribe depth\n")
     expect command("prefer depth s3") == ["ok"]
@@ -594,18 +596,12 @@ test "an operator who stops reading holds up no display, and no other operator" 
 }
 
 // Three gyros report a heading of 50 from time 0, and an order for depth is given at 1 s.
-fn order_during_headings() -> (Trial, net.Conn) {
+fn order_during_headings() -> (Trial, Asking) {
   report_once("depth", ["a"])
   var trial = Trial(:heading)
   _ = trial.play_until(1s, _ => [50, 50, 50])
   set_disk_fault(:stalled("state"))
-  operator = net.connect("127.0.0.1", 8092)
-  operator.add("exclude depth a\n")
-  (trial, operator)
-}
-
-fn next_reply(operator: net.Conn) -> Text {
-  (operator.next() else panic("there's no reply")).utf8_lossy()
+  (trial, start_asking("exclude depth a"))
 }
 
 test "an order on a slow disk costs another measurement no sensor and no reading" {
@@ -616,7 +612,7 @@ test "an order on a slow disk costs another measurement no sensor and no reading
     set_disk_fault(:ok)
     expect trial.play_until(3s, _ => [50, 50, 50])
       == Span { readings: List.filled(16, "a 50 agreed") }
-    expect next_reply(operator) == "ok\n" and orders_shown("depth") == ["-", "a"]
+    expect operator.reply() == ["ok"] and orders_shown("depth") == ["-", "a"]
   })
 }
 
@@ -627,16 +623,15 @@ test "a gyro that dies while an order is being saved is still replaced" {
       == ["1.2 sensor a silent unchecked", "1.2 switch a b"]
     set_disk_fault(:ok)
     expect trial.play_until(3s, _ => [none, 50, 50]).changes == []
-    expect next_reply(operator) == "ok\n"
+    expect operator.reply() == ["ok"]
   })
 }
 
 test "however long several orders take, and though they fail, a probation goes on meanwhile" {
-  (fault, reply) = each((scenarios.DiskFault.slow(1s), "ok\n"), (:error, "error not-saved\n"))
+  (fault, reply) = each((scenarios.DiskFault.slow(1s), "ok"), (:error, "error not-saved"))
   with_control(() => {
     var (trial, operator) = order_during_headings()
-    other = net.connect("127.0.0.1", 8092)
-    other.add("prefer depth a\n")
+    other = start_asking("prefer depth a")
     _ = trial.play_until(1.4s, _ => [50, none, 50])
     expect trial.play_until(9s, _ => [50, 50, 50]).changes == ["1.4 sensor b probation agreed"]
     expect ask("show depth")[0] == "showing depth a - 1"
@@ -646,7 +641,7 @@ test "however long several orders take, and though they fail, a probation goes o
       readings: List.filled(60, "a 50 agreed"),
     }
 
-    expect next_reply(operator) == reply and next_reply(other) == reply
+    expect operator.reply() == [reply] and other.reply() == [reply]
   })
 }
 
@@ -654,11 +649,10 @@ test "a shutdown waits for an order that's being saved, however long that takes"
   with_control(() => {
     report_once("depth", ["a"])
     set_disk_fault(:slow(6s))
-    operator = net.connect("127.0.0.1", 8092)
-    operator.add("exclude depth a\n")
+    operator = start_asking("exclude depth a")
     wait(100ms)
     since = checkpoint()
     send_sigterm()
-    expect since.exit_codes() == [0] and next_reply(operator) == "ok\n"
+    expect since.exit_codes() == [0] and operator.reply() == ["ok"]
   })
 }

@@ -113,7 +113,30 @@ pub fn screen_of(measurement: Str, lines: [Text]) -> Screen {
   screen
 }
 
-pub fn command(line: Str) -> List<Text> { send("operator", "{line}\n") }
+// There are two ways to be an operator. `command` is the usual one: it sends one or more lines on a
+// connection that the scene has named, and returns all that comes back. But it only returns after
+// 100 ms of quiet, so where the time matters, as between a Trial's rounds, use `ask`.
+pub fn command(lines: Str, operator: Str = "operator", patience: Duration = 100ms) -> List<Text> {
+  lines_of(write_bytes(operator, "{lines}\n", patience))
+}
+
+// Gives one command on a new connection, and returns the reply as soon as it comes.
+pub fn ask(line: Str) -> List<Text> { start_asking(line).reply() }
+
+// An `ask` that hasn't yet waited for its reply.
+pub type Asking { connection: net.Conn }
+
+pub fn start_asking(lines: Str) -> Asking {
+  connection = net.connect("127.0.0.1", 8092)
+  connection.add("{lines}\n")
+  Asking { connection }
+}
+
+pub fn Asking.reply(self) -> List<Text> {
+  text = (@connection.next() else panic("there's no reply")).utf8_lossy()
+  expect text.ends_with("\n")
+  text.lines().map(line => "{line}")
+}
 
 // The reply to `show`, without the ages.
 pub fn show(measurement: Str) -> List<Text> {
@@ -127,14 +150,6 @@ pub fn restart() {
   start([])
   close("operator")
   connect_to("operator", 8092)
-}
-
-// Gives a command between two of a Trial's rounds, and returns the reply as soon as it comes.
-pub fn ask(line: Str) -> List<Text> {
-  operator = net.connect("127.0.0.1", 8092)
-  operator.add("{line}\n")
-  reply = operator.next() else panic("there's no reply")
-  reply.utf8_lossy().lines().map(each => "{each}")
 }
 
 pub type Topic = heading | depth | tension
