@@ -2,7 +2,7 @@
 // always exactly that of the position where it starts reading.
 import shared_state { Tx, Visitor }
 import tasks
-import ./event { Event, batches_join, is_announced, source_shown, status_shown, statuses_join }
+import ./event { Event, batches_join, is_announced, source_shown, status_shown }
 import ./judging { status_of }
 import ./measurement { Measurement }
 import ./name { Name }
@@ -10,9 +10,7 @@ import ./orders { Order, Orders, UnknownSensor }
 import ./panel { Panel }
 import ./report { Report }
 import ./roster { Refusal }
-import ./rules {
-  announced_status, has_no_news, is_excluded, is_latest, keeps_excluded_out, tells_every_change,
-}
+import ./rules { has_no_news, is_excluded, is_latest, keeps_excluded_out, tells_every_change }
 import ./sensor { Sensor, Standing }
 import ./stream { Stream }
 import ./vote { Verdict }

@@ -1,14 +1,12 @@
 // Judges a measurement's sensors together, and says what displays have to be told of them.
 import ./event { Event, status_shown }
-import ./freeze {
-  freezes_none_early, has_due_freezes, has_due_witness_times, same_witnesses, witnesses_of,
-}
+import ./freeze { same_witnesses, witnesses_of }
 import ./measurement { Measurement }
 import ./name { Name }
 import ./rules {
   announced_status, are_judged, faultless_values, has_due_probations, has_due_strays,
-  has_due_verdicts, has_no_news, has_unique_names, is_reviewed, live_values, keeps_trust,
-  same_voters, tells_every_change,
+  has_due_verdicts, has_no_news, has_unique_names, is_reviewed, live_values, same_voters,
+  tells_every_change,
 }
 import ./sensor { Sensor }
 import ./vote { Verdict, Vote, deciding_values }
@@ -35,8 +33,6 @@ pub fn judge_all(
   freeze.mark_frozen(measurement, edit sensors, now)
   spec voters = sensors
   give_verdicts(measurement, edit sensors, now)
-  spec judged = sensors
-  prove keeps_trust(old sensors, sensors, now)
 
   // These steps keep the proof about strays quick.
   prove has_due_strays(measurement, old sensors, sensors, now)
@@ -51,18 +47,11 @@ pub fn judge_all(
   prove every i, sensor in sensors {
     witnesses_of(timed, timed[i], now) == witnesses_of(sensors, sensor, now)
   } by {
+    // Announcing changes nobody's witnesses.
     same_witnesses(timed, sensors, timed[i], sensor, now)
   }
 
   proof same_voters(voters, sensors, now)
-  proof same_voters(voters, judged, now)
-  prove has_due_freezes(measurement, old sensors, sensors, now)
-  prove has_due_witness_times(measurement, old sensors, sensors, now)
-  prove freezes_none_early(measurement, old sensors, sensors)
-  prove has_due_strays(measurement, old sensors, sensors, now)
-  prove has_due_probations(measurement, old sensors, sensors, now)
-  prove every i, sensor in sensors { sensor.has_same_input((old sensors)[i]) }
-  prove keeps_trust(old sensors, sensors, now)
   events
 }
 

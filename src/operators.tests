@@ -3,8 +3,8 @@ import file_details
 import io
 import tasks
 import server/scenarios {
-  checkpoint, close, connect_to, kill, power_loss, read_file, send_sigterm, set_disk_fault, start,
-  wait, write_bytes, write_file,
+  checkpoint, connect_to, kill, power_loss, read_file, send_sigterm, set_disk_fault, start, wait,
+  write_bytes, write_file,
 }
 import ./scenes {
   Asking, Span, Trial, ask, command, control, expect_refusal, leaping, lines_of, orders_file,

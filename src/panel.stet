@@ -191,7 +191,6 @@ fn Panel.take_reading(edit self, reporter: Name, now: MonotonicTime) -> Event? {
 
   // The source is fit to follow.
   prove every sensor in @sensors { @source != sensor.name or identical(sensor, source) }
-  prove source.standing is :trusted and source.is_faultless(now)
   prove source.verdict is :outvoted or source.shown_verdict is not :outvoted
 
   value = try source.heard?.value

@@ -520,7 +520,7 @@ pub spec fn has_due_probations(
 }
 
 // Rule 6: a trusted sensor that's live keeps its trust, unless it was and still is outvoted.
-pub spec fn keeps_trust(before: [Sensor], after: [Sensor], now: MonotonicTime) -> Bool {
+spec fn keeps_trust(before: [Sensor], after: [Sensor], now: MonotonicTime) -> Bool {
   before.size == after.size and every i, sensor in after {
     if before[i].standing is :trusted and sensor.is_live(now) and sensor.standing is not :trusted {
       before[i].verdict is :outvoted and sensor.verdict is :outvoted

@@ -1,5 +1,6 @@
 // Finds the sensors that are shown as disputed though the vote doesn't say so, because still and
 // moving sensors disagree. This comes after the judging, and only changes a word on the displays.
+// Any step counts here, even a stray sensor's, which is unlike the rule in freeze.stet.
 import ./measurement { Measurement }
 import ./motion { Stillness, kept_moving, kept_moving_by_rule }
 import ./sensor { Sensor }
