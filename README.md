@@ -1,21 +1,38 @@
 # Sensor source broker
 
-Several sensors publish one measurement, such as a vessel's heading, over UDP. The broker sets aside those that go silent, freeze or stray, and sends the best survivor's readings to every display over TCP, announcing each change of source.
+A pipe laying vessel carries several sensors for each of its heading, depth and pipe tension, and its survey displays should all follow the same one. This broker makes that choice for them. Sensors send it their values over UDP, and it sets aside any that go silent, freeze or stray from the majority. It sends the best survivor's readings to every display over TCP, and announces each change of source.
 
-Build it with `stet release`, and start it:
+## Running it
+Build the broker, and start it with the demo's config:
 
-    out/main --config demo/vessel.json --sensors 127.0.0.1:7001 --subscribers 127.0.0.1:7002
+    stet build
+    tmp/main --config demo/vessel.json --sensors 127.0.0.1:7001 --subscribers 127.0.0.1:7002
 
-In a second terminal (bash), be a display:
+Then paste this into a second terminal that runs bash. It subscribes as a display, plays two gyros, and after five seconds prints what the display got. Press Ctrl-C to end it.
 
-    exec 3<>/dev/tcp/127.0.0.1/7002; echo subscribe heading >&3; cat <&3
-
-In a third, play a minute of three gyros that fail in turn, or send one report yourself:
-
-    python3 demo/gyros.py
+    exec 3<>/dev/tcp/127.0.0.1/7002; echo subscribe heading >&3; sleep 1
     echo 'heading gyro1 1 1000 1 359.5' > /dev/udp/127.0.0.1/7001
+    echo 'heading gyro2 2 60000 1 0.5' > /dev/udp/127.0.0.1/7001
+    sleep 4
+    echo 'heading gyro2 2 60000 2 0.7' > /dev/udp/127.0.0.1/7001
+    grep -v heartbeat <&3
 
-The broker saves nothing but an operator's [orders](#giving-orders). It stops on SIGTERM, and exits with 2 for a bad option, config or orders file, and with 1 if it can't open a port.
+The display gets these lines:
+
+    following heading 0 -
+    sensor heading 1 gyro1 trusted unchecked
+    switch heading 2 - gyro1
+    reading heading 3 gyro1 359.5 unchecked
+    sensor heading 4 gyro1 trusted agreed
+    sensor heading 5 gyro2 trusted agreed
+    sensor heading 6 gyro1 silent unchecked
+    sensor heading 7 gyro2 trusted unchecked
+    switch heading 8 gyro1 gyro2
+    reading heading 9 gyro2 0.7 unchecked
+
+gyro1 has rank 1, so it becomes the source, and gyro2 agrees with it across north. But gyro1 promised a report every 1000 ms. After three seconds without one it's set aside, and the display is switched to gyro2 before it gets gyro2's next reading. For a longer show, restart the broker and run `python3 demo/gyros.py`, which plays a minute of three gyros that fail in turn.
+
+For real use, build with `stet release`, which runs the proofs and the tests and writes out/main. The broker stops on SIGTERM. It exits with 2 for a bad option, config or orders file, and with 1 if it can't open a port.
 
 ## Config
 The file lists the measurements, as [demo/vessel.json](demo/vessel.json) does. Sensors needn't be listed.
@@ -100,7 +117,7 @@ Exclusions and preferences are saved in the orders file before `ok` is sent, and
 ### An example: two gyros stick together
 Start the broker with a control port, and in a second terminal play three gyros in a turn:
 
-    out/main --config demo/vessel.json --sensors 127.0.0.1:7001 --subscribers 127.0.0.1:7002 \
+    tmp/main --config demo/vessel.json --sensors 127.0.0.1:7001 --subscribers 127.0.0.1:7002 \
       --control 127.0.0.1:7003 --orders orders.json
     python3 demo/stuck_pair.py
 
@@ -159,71 +176,33 @@ The source is the trusted sensor with the best rank, and a preferred sensor rank
 - **A restart forgives every fault and probation.** Only exclusions and preferences are saved.
 
 ## What's proved, and what's tested
-The proofs hold for every input, within one run of the broker. They begin when a measurement is handed a report or an order, and end at the text that's handed to a display's connection. In what follows:
-- A sensor's *value* is its latest one, corrected by its offset.
-- A sensor is *live* if it isn't silent, frozen or excluded. So one that has died is live, with its last value, until three of its intervals have passed.
-- A *review* judges a measurement's sensors and chooses its source. There's one on a timer, and one before and after each order and accepted report.
-- An excluded sensor's report brings no review, so "after each report" leaves those out.
+These are proved for every input, within one run of the broker. The proofs begin when a measurement is handed a report or an order, and end at the text that's handed to a display's connection.
 
-What's said of a report or an order is proved of the whole step in which a measurement takes it, except in a sentence marked †. Such a sentence is proved of the step's main parts, such as its reviews. That the rest of the step doesn't undo it is only tested.
+- **Displays get one stream.** Each time that a display is served, it's handed exactly the lines that it hasn't had, unless more than `backlog` are waiting. One that joins late is told what an early one shows at that point. Every reading comes from the source that was last announced.
+- **The source is the best sensor.** It's trusted, and no trusted sensor with a better rank is passed over unless it's outvoted.
+- **A reading is the source's latest value, corrected by its own offset.** It's forwarded as it arrives unless the majority contradicts it, and never while the majority does. While more than half of the voters are within half the tolerance of the truth, no reading is off by more than one and a half tolerances.
+- **Each time that the sensors are judged, they get the verdicts and warnings described above,** and are found silent, frozen or stray just when the rules say so. Headings are compared the short way round, and two voters that disagree, with no third, are both disputed.
+- **A sensor that's set aside isn't trusted again for at least a whole probation,** whatever the operator orders.
+- **An excluded sensor is never the source,** and its reports change no other sensor. No order forwards a reading.
+- **An order takes effect only after its save has succeeded,** unless it's a `restore` with nothing to save. This relies on the library's mailbox to carry each request and its reply. The code that serves the ports never calls on a file itself.
 
-Proved of the stream:
-- Each event has one line with the next position, and a line never changes afterward.
-- Each time that a display is served, it's sent exactly the lines after its position, and its position moves to the last of them. It's found too slow exactly when more than `backlog` lines are waiting to be handed to its connection. Lines that the network is holding for it don't count, so a slow display can be thousands of lines further behind.
-- A display that joins late is told just the source, standings, verdicts and warnings that an early one shows at that position, and reads on from there.
-- In a whole stream, every reading comes from the source that was last announced.
+The rest is only tested:
+- The tests cover reading datagrams, commands and the config, the wording of lines, `show`, the exit codes, and the loop that serves each connection, with its heartbeats and timeouts. They also check that each report and order reaches its measurement, and that the timer has the sensors judged.
+- They check that the right orders are saved and survive a restart, and that a slow disk costs no sensor its trust. Those run with simulated kills, power cuts and disk faults.
+- On generated voyages, an independent display checks that the rules together find each fault and recover from it, and that no reading comes twice.
+- Scripts run the built broker on real sockets, with 32 sensors, 200 displays and 100,000 offsets.
 
-Proved of the source and its readings:
-- A report is refused exactly when it's off the compass as it was sent, is linear and beyond ±1,000,000,000 once it's corrected, is a repeat or overtaken while its sensor isn't silent, or is from a 33rd sensor while each of the 32 is reporting or excluded. A refusal changes nothing, and any other report is corrected and becomes its sensor's latest.
-- After each report, order and review, every verdict is that of a vote among the live sensors' latest values, or of its recount, as described above. A review's recount leaves out just the sensors that were stray when that review began. Headings are compared by the shorter turn, wherever north lies.
-- The source is trusted, and no trusted sensor with a better rank is passed over unless it's outvoted. A preferred sensor counts as having the best. A switch never leads to an outvoted sensor, and only leaves a trusted one for a better rank.†
-- When stray sensors are all that prevent a majority, no reading that the majority of the rest contradicts is forwarded. That counts any sensor that the same report makes stray.
-- Apart from that, the source's reading is forwarded as it arrives, unless it's outvoted. No reading comes from a sensor that's silent, frozen, stray or excluded.
-- A withheld reading is forwarded at the first report after which it's agreed, even if that's only because other sensors have gone silent. It's dropped instead if the source reports again or changes, or if an order makes it agreed.† Nothing else is forwarded, and no reading is forwarded twice.†
-- While the values of more than half of the live sensors are within half the tolerance of the truth, no forwarded reading is off by more than one and a half tolerances. That says nothing of a majority that's wrong.
-- If just two sensors are live and they disagree, both are disputed. A sensor only loses its trust by going silent, freezing, having been outvoted or being excluded.† So one of the two can still be found frozen, if it repeats its value while the other keeps moving.
-- After each report, order and review, a sensor is shown with its verdict, or as disputed exactly when it's due a warning, and a reading has the same word. No live sensor is shown as unchecked while one that isn't silent or excluded disagrees with it.
-- Giving a warning changes nothing else about a sensor, and all that's proved here of the source, readings and standings goes by the verdicts alone.
-
-Proved of offsets:
-- A report that's taken leaves its sensor, excluded or not, with exactly the reported value plus that sensor's own offset. A heading that would be off the compass is brought back onto it by whole turns. No review, order or other sensor's report changes that value, and each reading is its sensor's value. That `show` prints it is only tested.
-- A sensor with no offset keeps just the value that it reports, and none of its reports is refused because of an offset.
-- A sensor that's off by just what its offset takes away is at no distance from the truth, even across north.
-
-Proved of setting a sensor aside and taking it back:
-- Unless it's excluded, it's silent exactly when it has been quiet for more than three intervals or hasn't been heard, and a late report can't hide that.
-- A sensor's *witnesses* are the other live sensors that aren't stray. A witness is *moving* for `freeze_after_ms` after each change of more than `movement`, but not after one that it made while it was stray or excluded. Each review notes since when most of a sensor's witnesses have been moving, and starts that again if they aren't.†
-- A review finds a sensor frozen exactly when two things hold. Most of its witnesses are moving, and kept moving for `freeze_after_ms` while it repeated one value, where one that has just dropped out may still count against that, as NOTES.md says. And one of them did so after the time that was noted. So it's never frozen less than `freeze_after_ms` after a review at which most of its witnesses weren't moving.† The same value before and after a silence counts as repeated throughout. A new value ends a freeze, and nothing else does unless the sensor is forgotten or restored.† One other sensor's first three reports are never enough to freeze it.
-- A review finds an outvoted sensor stray exactly when two things hold. Its time outvoted, less what has worn off, has reached `stray_after_ms`. And both it and an agreed sensor have reported since it last became outvoted. It stays stray until it's agreed, forgotten or restored.†
-- After a lapse, a sensor isn't trusted until it reports at least a whole probation later, even if it was forgotten in between. A *lapse* is a review that finds it silent, frozen, stray or excluded. During a probation, so is one that finds it outvoted or disputed while another sensor is trusted.
-- Time spent outvoted never counts toward a probation.† Only a lapse, or having just been outvoted when another sensor is trusted, starts the time again.† A sensor that has served it is trusted at its next report that isn't outvoted and doesn't start it again.†
-- A newcomer is trusted at once only within a probation of the first report from a sensor in service, and only if the measurement has room. A sensor is only forgotten while it's silent, to make room.
-
-Proved of orders:
-- A measurement refuses an order exactly when it names a sensor that isn't known, and that changes nothing. Otherwise it sets just the exclusion or the preference that it names, and the stream gets every change.
-- An excluded sensor is never the source, is shown as `excluded unchecked` and is never forgotten. Only `restore` ends that. Its report becomes its latest, changes no other sensor and brings no line.
-- Restoring a sensor that's excluded, frozen or stray clears those, with its stillness, movement and time outvoted, and leaves it silent or at the start of a probation.† The rule above on a whole probation holds through any orders.
-- An order forwards no reading.
-- An order takes effect only after the core that writes the orders file has answered that it's saved, unless it's a `restore` with nothing to save. That core only answers so if the save succeeded. That each answer reaches the right order is only tested. A measurement starts with just the exclusions and the preference that it's given. That the right orders are written to the file, and read back at a restart, is only tested.
-- The code that serves the three ports makes no call on a file, so it never waits for the disk itself.
-
-Checked at run time, with a panic: that a measurement's clock doesn't go backward, and that a display's position is within its stream.
-
-Only tested:
-- Reading datagrams, commands and the config, and the wording of lines. The proofs share the functions that word them.
-- That the config's offsets reach their measurement. Generated offsets and values are followed from the file and the datagram to a display and to `show`, and the built broker is run with 32 sensors and 100,000 offsets.
-- That each datagram and order reaches its measurement, that the timer reviews every measurement, and that displays are woken promptly.
-- The loop that serves a connection: sending the reply to `subscribe`, heartbeats, timeouts, and closing a display that's too slow. These run on a simulated network, with displays that join at generated points and during a switch, and on real sockets with 200 displays and 32 sensors.
-- The control port: reading commands, the replies and `show`, several operators at once, and one who stalls.
-- That orders survive a restart, and that one that's refused isn't left in the file, unless the broker logs that it couldn't put the file back. These run with simulated kills, power cuts and disk faults, and the built broker is killed with 32 sensors excluded. Also that a bad orders file, or a link that leads nowhere, stops the broker.
-- That a slow or failing save costs no sensor its trust or its probation, and no display a reading. This runs on a simulated disk, and on the built broker with its renames and opens held up, if strace can run.
-- That an order drops a withheld reading only if it makes it agreed.
-- That a broker that can't open a port says why and exits with 1.
-- That a display that doesn't fit is told `error full` and closed, while the others go on. This runs on real sockets, with 128 open files.
-- That the sensor that's forgotten is the one that has been silent longest, and which of two equal ranks wins when neither is the source.
-- That the rules together find a fault and recover from it. Generated voyages are checked for that by an independent display, with and without orders. The display checks each freeze against who counted at the time, and adds up each probation itself. The voyages also show that truthful sensors are never stray, whichever are late or die around a sudden change, that no stuck heading stays without a warning while one gyro follows a turn, and that two good gyros outvote a wild one beside a stray fourth.
-
-Neither proved nor tested: a port that fails once it's open.
+A port that fails once it's open is neither proved nor tested. `stet prove --list-claims` lists exactly what's proved, and `stet test --scripts` runs the tests.
 
 ## Source files
-`panel` takes one measurement's reports by `roster`, judges its sensors by `judging` and chooses its `source`, using `sensor`, `heard`, `vote`, `motion` and `freeze`, and `warning` then says which sensors are shown as disputed. None of those does any I/O. `rules` has the terms of the claims about them. `stream` numbers the resulting events, and `channel` keeps a panel and its stream in step. `publishers`, `subscribers` and `operators` serve the three ports, and share them through `state`. `orders` says what an order is, `desk` carries one out and has `clerk` save it in the `orders_file` on a core of its own, and `showing` words the reply to `show`.
+| Files in src/ | What they do |
+|-|-|
+| `main`, `measurement` | Read the options and the config, and start the rest |
+| `publishers`, `subscribers`, `operators` | Serve the three ports, with `report`, `protocol` and `showing` for their words |
+| `state`, `channel`, `stream`, `event` | Keep each measurement's panel in step with its numbered lines |
+| `panel` | Takes one measurement's reports and orders, and does no I/O |
+| `roster`, `judging`, `source` | Admit and forget a panel's sensors, judge them together, and choose what's forwarded |
+| `vote`, `freeze`, `warning` | Hold the rules for a verdict, a freeze and a warning |
+| `sensor`, `heard`, `motion` | Keep one sensor's standing, its latest report and its movement |
+| `orders`, `desk`, `clerk`, `orders_file` | Carry out an order, once it has been saved on a core of its own |
+| `rules`, `panel_rules` | Define the terms of the claims, apart from the code that they check |
